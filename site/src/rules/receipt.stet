@@ -1,0 +1,100 @@
+// How a sale is expanded into dated payouts.
+import ./calendar { Day, first_business_day, is_business_day }
+import ./sale { Centavos, InstallmentCount, Sale, Tariff }
+
+// One payout of one sale. `net` is what the shop gets, and `fee` is its share of the sale's fee.
+// It falls `due` by the tariff, and lands on its `payday`.
+pub type Installment {
+  pub readonly receipt: Int,
+  pub readonly number: Int,
+  pub readonly tariff: Tariff,
+  pub readonly sold_on: Day,
+  pub readonly refunded_on: Day?,
+  pub readonly due: Day,
+  pub readonly payday: Day,
+  pub readonly net: Centavos,
+  pub readonly fee: Centavos,
+}
+  // Payouts never land on a nonbusiness day, or before they're due.
+  claim is_business_day(@payday)
+  claim @sold_on <= @due <= @payday
+
+pub type Receipt {
+  pub readonly sale: Sale,
+  pub readonly fee: Centavos,
+  pub readonly installments: List<Installment>,
+}
+  // The installments add up to the net amount, and their fees to the fee, to the centavo.
+  claim @installments.sum(it => it.net) == @sale.price - @fee
+  claim @installments.sum(it => it.fee) == @fee
+  claim @installments.size == @sale.payment.installment_count()
+  // No installment loses track of its sale, or of that sale's refund.
+  claim every it in @installments {
+    it.receipt == @sale.number and it.sold_on == @sale.day and it.refunded_on == @sale.refunded_on
+  }
+
+pub fn Receipt.new(take sale: Sale) -> Receipt {
+  claim result.sale == sale and result.fee == sale.fee()
+
+  (fee, count, tariff) = (sale.fee(), sale.payment.installment_count(), sale.payment.tariff())
+  nets = split(sale.price - fee, count)
+  fees = split(fee, count)
+  var installments = List<Installment>()
+  for at in 0..count {
+    due = sale.day + tariff.wait * (at + 1)
+    installments.push(Installment {
+      receipt: sale.number,
+      number: at + 1,
+      tariff,
+      sold_on: sale.day,
+      refunded_on: sale.refunded_on,
+      due,
+      payday: first_business_day(due),
+      net: nets[at],
+      fee: fees[at],
+    })
+  }
+
+  Receipt { sale, fee, installments }
+}
+
+pub fn Receipt.net(self) -> Centavos { @sale.price - @fee }
+
+// The odd centavos go one each to the earliest shares.
+fn split(amount: Centavos, count: InstallmentCount) -> List<Centavos> {
+  claim result.size == count and result.sum() == amount
+  claim every share in result { amount / count <= share <= amount / count + 1 }
+
+  var shares = List<Centavos>()
+  for at in 0..count {
+    shares.push(amount / count + if at < amount % count { 1 } else { 0 })
+  }
+
+  shares
+}
+
+// A refund cancels the installments that hadn't been paid yet. Those that had stay in their
+// deposits, and the shop returns that money to the customer from its own account.
+pub table Status | label: Str {
+  paid           | "Paid"
+  upcoming       | "To come"
+  canceled       | "Canceled"
+  returned       | "Paid, then returned"
+}
+
+// Deposits arrive in the morning, so today's has been paid, and so has one on the day of a refund.
+pub fn Installment.status(self, today: Day) -> Status {
+  if @refunded_on is some(refund_day) {
+    return if @payday > refund_day { :canceled } else { :returned }
+  }
+
+  if @payday > today { :upcoming } else { :paid }
+}
+
+// This is what reaches the bank on the payday.
+pub fn Installment.deposited(self) -> Centavos {
+  if @refunded_on is some(refund_day) and @payday > refund_day { 0 } else { @net }
+}
+
+// This is the installment's share of the price.
+pub fn Installment.gross(self) -> Centavos { @net + @fee }
