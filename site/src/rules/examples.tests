@@ -1,6 +1,6 @@
 // A few sales that are small enough to work out by hand.
 import ./calendar { day_of }
-import ./receipt { Receipt }
+import ./receipt { Installment, Receipt }
 import ./sale { Sale }
 
 // The fee is 34.90, and 965.10 is paid in thirds of 321.70: on Dec 10, on Jan 11 because Jan 9 is a
@@ -20,4 +20,8 @@ pub fn refunded_desk() -> Receipt {
 // The fee is 1.49. It's sold on a Friday, so 98.51 is paid on Monday, Jan 11.
 pub fn lamp() -> Receipt {
   Receipt(Sale { number: 3, day: day_of(2027, 1, 8), item: "Lamp", price: 100_00, payment: :debit })
+}
+
+pub fn all_installments() -> List<Installment> {
+  sofa().installments + refunded_desk().installments + lamp().installments
 }

@@ -1,0 +1,46 @@
+// The link between the two calendars. Every installment is on both: under the day of its sale on
+// one, and under its payday on the other. So a span of either picks out a list of installments.
+import ./calendar { Day, Span }
+import ./receipt { Installment }
+import ./sale { Centavos }
+
+pub table Side | label: Str {
+  sales        | "Sales"
+  deposits     | "Deposits"
+}
+
+pub fn Side.day_of(self, installment: Installment) -> Day {
+  if self is :sales { installment.sold_on } else { installment.payday }
+}
+
+// Sales are counted at their full price, and deposits by what reaches the bank.
+pub fn Side.amount_of(self, installment: Installment) -> Centavos {
+  if self is :sales { installment.gross() } else { installment.deposited() }
+}
+
+// Returns what the installments come to on each day of the span.
+pub fn Side.daily_amounts(self, installments: [Installment], span: Span) -> List<Int> {
+  claim result.size == span.length()
+  claim every at, amount in result { amount == @amount_on(installments, span.first + at) }
+
+  var amounts = List.filled(span.length(), 0)
+  for installment in installments {
+    day = @day_of(installment)
+    if span.has(day) { amounts[day - span.first] += @amount_of(installment) }
+  }
+
+  amounts
+}
+
+spec fn Side.amount_on(self, installments: [Installment], day: Int) -> Int {
+  installments.sum(it => if @day_of(it) == day { @amount_of(it) } else { 0 })
+}
+
+pub data Selection { side: Side, span: Span }
+
+pub fn Selection.pick(self, installments: [Installment]) -> List<Installment> {
+  claim if @side is :sales { result == installments.filter(it => @span.has(it.sold_on)) }
+  claim if @side is :deposits { result == installments.filter(it => @span.has(it.payday)) }
+
+  installments.filter(it => @span.has(@side.day_of(it)))
+}

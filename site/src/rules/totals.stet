@@ -1,0 +1,48 @@
+// Where the money in a list of installments goes.
+import ./calendar { Day }
+import ./receipt { Installment }
+
+// `returned` is the part of `paid` that has since gone back to customers.
+pub data Totals {
+  gross: Int = 0,
+  fees: Int = 0,
+  canceled: Int = 0,
+  paid: Int = 0,
+  upcoming: Int = 0,
+  returned: Int = 0,
+}
+
+pub fn Totals.of(installments: [Installment], today: Day) -> Totals {
+  claim result.gross == installments.sum(it => it.gross())
+  claim result.fees == installments.sum(it => it.fee)
+  claim result.paid + result.upcoming == installments.sum(it => it.deposited())
+
+  // Every centavo of the price is in exactly one place.
+  claim result.gross == result.fees + result.canceled + result.paid + result.upcoming
+
+  var totals = Totals {}
+  for installment in installments {
+    totals.gross += installment.gross()
+    totals.fees += installment.fee
+    status = installment.status(today)
+    match status {
+      :paid | :returned => totals.paid += installment.net
+      :upcoming => totals.upcoming += installment.net
+      :canceled => totals.canceled += installment.net
+    }
+
+    if status is :returned { totals.returned += installment.net }
+  }
+
+  totals
+}
+
+pub fn Totals.deposited(self) -> Int { @paid + @upcoming }
+
+// Returns how many days the average real takes to get from the till to the bank, to the nearest
+// day. It's none if nothing gets there.
+pub fn average_wait(installments: [Installment]) -> Int? {
+  deposited = installments.sum(it => it.deposited())
+  if deposited == 0 { return none }
+  (installments.sum(it => it.deposited() * (it.payday - it.sold_on)) + deposited / 2) / deposited
+}
