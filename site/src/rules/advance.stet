@@ -1,0 +1,74 @@
+// Early payment, or "antecipação": the provider pays future installments now, less a discount.
+import ./calendar { Day, Span, first_business_day, is_business_day }
+import ./receipt { Installment }
+import ./sale { Centavos }
+import ./selection { Side }
+
+// A rate is in basis points for each 30 days, so 200 is 2% a month.
+pub type MonthlyRate = Int where 0 <= it <= 500
+
+// What could be paid early, if the shop asked today.
+pub type Offer {
+  pub readonly today: Day,
+  pub readonly arrives_on: Day,
+  pub readonly installments: List<Installment>,
+}
+  // A refunded installment is never offered, and nor is one that's already paid.
+  claim every it in @installments { it.refunded_on is none and it.payday > @today }
+  // Early money lands on a business day too, and always sooner than it would have.
+  claim is_business_day(@arrives_on) and @arrives_on > @today
+  claim every it in @installments { it.payday > @arrives_on }
+
+pub fn Offer.new(candidates: [Installment], today: Day) -> Offer {
+  claim result.today == today
+
+  // Everything else is offered, and only once.
+  claim result.installments
+    == candidates.filter(it => it.refunded_on is none and it.payday > result.arrives_on)
+
+  arrives_on = first_business_day(today + 1)
+  installments = candidates.filter(it => it.status(today) is :upcoming and it.payday > arrives_on)
+  Offer { today, arrives_on, installments }
+}
+
+// This is what the shop gets by waiting.
+pub fn Offer.face_value(self) -> Centavos { @installments.sum(it => it.net) }
+
+pub fn Offer.cost(self, rate: MonthlyRate) -> Centavos {
+  // The shop never ends up owing money for an advance.
+  claim result <= @face_value()
+
+  @installments.sum(it => discount(it.net, it.payday - @arrives_on, rate))
+}
+
+pub fn Offer.proceeds(self, rate: MonthlyRate) -> Centavos { @face_value() - @cost(rate) }
+
+// This is a simple discount with no compounding, to the nearest centavo.
+fn discount(net: Centavos, days_early: Int, rate: MonthlyRate) -> Int {
+  require days_early > 0
+  claim 0 <= result <= net
+
+  min((net * rate * days_early + 150_000) / 300_000, net)
+}
+
+// How much of an offer would have arrived by a day, if the shop waited for it.
+pub data Step { day: Day, total: Int }
+
+// Returns a step for each day that brings some money, in order.
+pub fn Offer.steps_if_waiting(self) -> List<Step> {
+  last = @installments.map(it => it.payday).max() else return []
+  span = Span { first: @arrives_on, last }
+  var steps = List<Step>(), total = 0
+  for at, amount in Side.deposits.daily_amounts(@installments, span) {
+    total += amount
+    if amount > 0 { steps.push(Step { day: span.first + at, total }) }
+  }
+
+  steps
+}
+
+// Returns the first day on which waiting has brought in as much as the advance would.
+pub fn Offer.break_even(self, rate: MonthlyRate) -> Day? {
+  proceeds = @proceeds(rate)
+  @steps_if_waiting().first_where(step => step.total >= proceeds)?.day
+}
