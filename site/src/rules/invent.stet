@@ -1,0 +1,53 @@
+// Invents a year of receipts for a shop.
+import random { Rng }
+import ./calendar { Day, Span, date_of, day_of, first_business_day }
+import ./receipt { Receipt }
+import ./sale { Sale, Tariff, most_installments }
+import ./selection { Side }
+import ./shops { Shop, habits, items }
+
+const first_receipt_number = 1001
+const refund_chance = 0.035
+const latest_refund = 75
+
+// Returns the days that a calendar covers. The shop opened at the start of this month last year,
+// and its deposits run on to the end of the month in which today's sales could last be paid.
+pub fn extent(side: Side, today: Day) -> Span {
+  date = date_of(today)
+  first = day_of(date.year - 1, date.month, 1)
+  if side is :sales { return Span { first, last: today } }
+  last_payday = first_business_day(today + most_installments * Tariff.credit_long.wait)
+  Span { first, last: Span.of_month(last_payday).last }
+}
+
+// Each day has its own stream of random numbers, so that tomorrow doesn't rewrite today's sales.
+pub fn invent_receipts(shop: Shop, seed: Int, today: Day) -> List<Receipt> {
+  var receipts = List<Receipt>()
+  for day in extent(:sales, today).first..=today {
+    var rng = random.stream(seed, day)
+    count = (shop.expected_sales(day) * (0.6 + 0.8 * rng.float())).round().to_int_clamped(0, 999)
+    for _ in 0..count {
+      var sale = invent_sale(edit rng, shop, first_receipt_number + receipts.size, day)
+      if sale.refunded_on is some(refund_day) and refund_day > today { sale.refunded_on = none }
+      receipts.push(Receipt(sale))
+    }
+  }
+
+  receipts
+}
+
+fn invent_sale(edit rng: Rng, shop: Shop, number: Int, day: Day) -> Sale {
+  (item, usual_reais) = rng.choice(items(shop)) else panic("every shop sells something")
+
+  // Prices end in 90 centavos, as they do in a shop window.
+  price = usual_reais * rng.between(75, 130) / 100 * 100 + 90
+  ways = habits(shop)
+  chosen = rng.weighted(ways.map(way => way.1)) else panic("every shop takes some payment")
+  refunded_on = if rng.chance(refund_chance) {
+    some(day + rng.between(1, latest_refund))
+  } else {
+    none
+  }
+
+  Sale { number, day, item, price, payment: ways[chosen].0, refunded_on }
+}
