@@ -1,0 +1,29 @@
+// Whose books are open, and on what day.
+import locale
+import ./rules/calendar { Day }
+import ./rules/invent { invent_receipts }
+import ./rules/shops { Shop }
+
+pub var today = read_today()
+pub var shop = Shop.furniture
+var seed = 1
+
+pub live receipts = invent_receipts(@shop, @seed, @today)
+pub live installments = @receipts.flat_map(receipt => receipt.installments)
+
+pub fn open(chosen: Shop) { @shop = chosen }
+
+pub fn invent_another_year() { @seed += 1 }
+
+fn read_today() -> Day {
+  date = locale.local_date(Clock.now()) else panic("the clock is outside the calendar")
+  date.day_number()
+}
+
+// A page that's left open overnight mustn't go on offering what was paid this morning.
+task follow_the_date {
+  loop {
+    await sleep(1m)
+    if read_today() != @today { @today = read_today() }
+  }
+}

@@ -1,0 +1,27 @@
+// An amount for each day of one calendar.
+import ../rules/calendar { Day, Span }
+import ../rules/receipt { Installment }
+import ../rules/selection { Side }
+
+pub type Series { span: Span, amounts: List<Int> }
+
+pub fn Series.new(side: Side, installments: [Installment], span: Span) -> Series {
+  Series { span, amounts: side.daily_amounts(installments, span) }
+}
+
+pub fn Series.on(self, day: Day) -> Int { @amounts[day - @span.first] }
+
+pub fn Series.over(self, days: Span) -> Int {
+  @amounts[days.first - @span.first..days.last - @span.first + 1].sum()
+}
+
+pub fn Series.peak(self) -> Int { @amounts.max() else 0 }
+
+// Returns a round amount, in centavos, that's no more than `most` and over a third of it.
+pub fn round_amount_below(most: Int) -> Int {
+  var power = 1
+  while power * 10 <= most { power *= 10 }
+  if power * 5 <= most { power * 5 } else if power * 2 <= most { power * 2 } else { power }
+}
+
+expect [99_999, 100_000, 250_000, 0].map(round_amount_below) == [50_000, 100_000, 200_000, 1]
