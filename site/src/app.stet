@@ -1,11 +1,12 @@
 import icons { Icon }
 import widgets/tooltips
 import ./books
+import ./brush
 import ./chart/stage { Stage }
 import ./rules/shops { Shop }
 
 view Page() {
-  <main class="dashboard">
+  <main class="dashboard" on.keydown.escape={brush.cancel()}>
     <Masthead/>
     <Stage/>
     <tooltips.Tooltips delay={120ms}/>

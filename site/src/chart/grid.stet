@@ -26,13 +26,13 @@ pub fn Grid.percent_across(self, day: Day) -> F64 {
 
 // The first and last weeks may be short.
 pub fn Grid.weeks(self) -> List<Span> {
-  List.filled_by(@columns(), column => @clip(Span.of_week(@first_monday() + 7 * column)))
+  List.filled_by(@columns(), column => Span.of_week(@first_monday() + 7 * column).clipped_to(@span))
 }
 
 pub fn Grid.months(self) -> List<Span> {
   var months = List<Span>(), day = @span.first
   while day <= @span.last {
-    month = @clip(Span.of_month(day))
+    month = Span.of_month(day).clipped_to(@span)
     months.push(month)
     day = month.last + 1
   }
@@ -40,12 +40,22 @@ pub fn Grid.months(self) -> List<Span> {
   months
 }
 
-// Returns the part of a span that's on the grid, or else the nearest day that is.
-pub fn Grid.clip(self, wanted: Span) -> Span {
-  claim @span.has(result.first) and @span.has(result.last)
-  claim every day in wanted.first..=wanted.last { result.has(day) == @span.has(day) }
-
-  Span { first: @nearest(wanted.first), last: @nearest(wanted.last) }
+// Returns the day at a point, or the nearest one. `across` and `down` run from 0 to 1 on the grid.
+pub fn Grid.day_at(self, across: F64, down: F64) -> Day {
+  column = (across * F64(@columns())).floor().to_int_clamped(0, @columns() - 1)
+  row = (down * 7.0).floor().to_int_clamped(0, 6)
+  (@first_monday() + 7 * column + row).clamp(@span.first, @span.last)
 }
 
-fn Grid.nearest(self, day: Int) -> Day { day.clamp(@span.first, @span.last) }
+// Returns the corners of a span's squares, clockwise, as SVG's `points`.
+pub fn Grid.outline(self, span: Span) -> Text {
+  (left, right) = (@left(span.first), @left(span.last) + cell_size)
+  (start, end, bottom) = (top(span.first), top(span.last) + cell_size, 7 * cell_size)
+  if right - left == cell_size {
+    return "{left},{start} {right},{start} {right},{end} {left},{end}"
+  }
+
+  (inner_left, inner_right) = (left + cell_size, right - cell_size)
+  "{left},{start} {inner_left},{start} {inner_left},0 {right},0 "
+    + "{right},{end} {inner_right},{end} {inner_right},{bottom} {left},{bottom}"
+}

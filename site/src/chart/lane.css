@@ -2,15 +2,42 @@
 .lane.sales { --lit: var(--sale) }
 .lane.deposits { --lit: var(--deposit); flex-direction: column-reverse }
 
-svg { display: block; width: 100%; overflow: visible }
+svg { display: block; width: 100%; overflow: visible; cursor: crosshair }
+.days { touch-action: pan-y }
 
-.months { position: relative; height: 2.1rem; font-size: 0.72rem; color: #a5bab3 }
-.months > * { position: absolute }
+.months { position: relative; height: 2.3rem }
 
-.bars rect { fill: var(--unlit); fill-opacity: 0.6 }
-.bars text { fill: #8fa69f; font-size: 10px }
-.mark { stroke: #fff; stroke-opacity: 0.14; stroke-dasharray: 2 4 }
+.months button {
+  position: absolute;
+  display: flex;
+  flex-direction: column;
+  align-items: start;
+  justify-content: start;
+  gap: 0;
+  width: auto;
+  min-height: 0;
+  height: 100%;
+  margin-left: -0.3rem;
+  padding: 0.1rem 0.3rem;
+  border-radius: 6px;
+  color: #a5bab3;
+  font-size: 0.75rem;
+  line-height: 1.35;
+}
 
-.day { fill: var(--unlit) }
-.day.closed { fill: transparent; stroke: #fff; stroke-opacity: 0.06 }
-.day.holiday { stroke: #f4a3c0; stroke-opacity: 0.85 }
+.months button:hover { background: #ffffff1a; color: #fff }
+.amount { color: var(--lit); font-weight: 600; font-variant-numeric: tabular-nums }
+
+.whole { fill: var(--unlit); fill-opacity: 0.5 }
+.part { fill: var(--lit) }
+.bars text { fill: #8fa69f; font-size: 10px; pointer-events: none }
+.deposits .bars text { text-anchor: end; translate: 0 -9px }
+.mark { stroke: #fff; stroke-opacity: 0.16; stroke-dasharray: 2 4 }
+
+/* The stroke fills the gaps between squares, so that the pointer is always on one. */
+.day { fill: var(--unlit); stroke: transparent; stroke-width: 2 }
+.day.lit { fill: var(--lit) }
+.day.closed { fill: transparent; stroke: #fff; stroke-opacity: 0.06; stroke-width: 1 }
+.day.holiday { stroke: #f4a3c0; stroke-opacity: 0.7 }
+.day:hover { stroke: #fff; stroke-opacity: 1; stroke-width: 1 }
+.outline { fill: none; stroke: #fff; stroke-width: 1.3; stroke-linejoin: round; pointer-events: none }

@@ -1,87 +1,136 @@
 // One of the two calendars, with its months, a bar for each week and a square for each day.
+import ../brush
 import ../rules/calendar { Day, Span, date_of, holiday, is_business_day }
 import ../rules/selection { Side }
 import ../words
 import ./grid { Grid, cell_size, top }
 import ./series { Series, round_amount_below }
 
-const bars_height = 84
+const days_height = 7 * cell_size
 
-// `tallest` is the amount that fills a bar. Both lanes get the same, so their bars can be compared.
-pub view Lane(side: Side, grid: Grid, all: Series, tallest: Int, ...div) {
+// `scale` is the length of bar for each centavo. Both lanes get the same, so they can be compared.
+pub view Lane(side: Side, grid: Grid, all: Series, scale: F64, ...div) {
+  live lit = Series(side, brush.picked, grid.span)
+
   <div class="lane {side.name}" ...>
-    <Months grid={grid}/>
-    <Bars side={side} grid={grid} all={all} tallest={tallest}/>
-    <Days side={side} grid={grid} all={all}/>
+    <Months side={side} grid={grid} lit={@lit}/>
+    <Bars side={side} grid={grid} all={all} lit={@lit} scale={scale}/>
+    <Days side={side} grid={grid} all={all} lit={@lit}/>
   </div>
 }
 
-view Months(grid: Grid) {
+view Months(side: Side, grid: Grid, lit: Series) {
   <div class="months">
     for month in grid.months() key month.first {
       date = date_of(month.first)
-      <span style.left="{grid.percent_across(month.first)}%">
-        if date.month == 1 { <b>"{date.year}"</b> } else { {words.month_name(month.first)} }
-      </span>
+      <button
+        class="plain"
+        style.left="{grid.percent_across(month.first)}%"
+        aria-label="{side.label} of {words.month_and_year(month.first)}"
+        on.click={brush.choose(brush.widened(side, month, event))}
+      >
+        <span>
+          if date.month == 1 { <b>"{date.year}"</b> } else { {words.month_name(month.first)} }
+        </span>
+        if lit.over(month) > 0 {
+          <span class="amount">{words.short_amount(lit.over(month))}</span>
+        }
+      </button>
     }
   </div>
 }
 
-// Sales rise from their calendar, and deposits hang from theirs.
-view Bars(side: Side, grid: Grid, all: Series, tallest: Int) {
-  live mark = round_amount_below(tallest)
-  live mark_y = bar_end(side, bar_length(@mark, tallest))
+// A drawing that can be dragged across, a day or a week at a time.
+view Brushable(side: Side, grid: Grid, height: F64, is_by_week: Bool, children: view(), ...svg) {
+  fn span_under(event: PointerEvent) -> Span {
+    day = grid.day_at(event.x / event.width, event.y / event.height)
+    if is_by_week { Span.of_week(day) } else { Span.of_day(day) }
+  }
 
-  <svg class="bars" viewBox="0 0 {grid.width()} {bars_height}" aria-hidden="true">
-    <line class="mark" x1="0" x2={grid.width()} y1={@mark_y} y2={@mark_y}/>
-    <text x="2" y={@mark_y + if side is :sales { 11.0 } else { -4.0 }}>
-      "R$ {words.short_amount(@mark)} a week"
-    </text>
-    for week in grid.weeks() key week.first {
-      <Bar side={side} x={grid.left(week.first)} length={bar_length(all.over(week), tallest)}/>
-    }
+  <svg
+    viewBox="0 0 {grid.width()} {height}"
+    on.pointerdown={brush.press(side, span_under(event), event)}
+    on.pointermove={brush.move_to(span_under(event), event)}
+    on.pointerup={brush.release(event)}
+    on.pointercancel={brush.cancel()}
+    ...
+  >
+    children()
   </svg>
 }
 
-view Bar(side: Side, x: Int, length: F64, ...rect) {
-  live y = if side is :sales { bar_end(side, length) } else { 0.0 }
+// Sales rise from their calendar, and deposits hang from theirs.
+view Bars(side: Side, grid: Grid, all: Series, lit: Series, scale: F64) {
+  live best = all.best_of(grid.weeks())
+  live height = max(F64(@best) * scale, 1.0)
+  live mark = round_amount_below(@best)
+  live mark_y = if side is :sales { @height - F64(@mark) * scale } else { F64(@mark) * scale }
 
-  <rect x={x + 1} y={@y} width={cell_size - 2} height={length} rx="1" .../>
+  <Brushable
+    side={side}
+    grid={grid}
+    height={@height}
+    is_by_week={true}
+    class="bars"
+    aria-hidden="true"
+  >
+    <line class="mark" x1="0" x2={grid.width()} y1={@mark_y} y2={@mark_y}/>
+    <g transform={if side is :sales { "matrix(1 0 0 -1 0 {@height})" }}>
+      for week in grid.weeks() key week.first {
+        x = grid.left(week.first) + 1
+        <rect class="whole" x={x} width={cell_size - 2} height={F64(all.over(week)) * scale}/>
+        <rect class="part" x={x} width={cell_size - 2} height={F64(lit.over(week)) * scale}/>
+      }
+    </g>
+    <text x={if side is :sales { grid.width() + 4 } else { grid.width() }} y={@mark_y + 3.0}>
+      "R$ {words.short_amount(@mark)} a week"
+    </text>
+  </Brushable>
 }
 
-fn bar_length(amount: Int, tallest: Int) -> F64 {
-  F64(bars_height) * F64(amount) / F64(max(tallest, 1))
-}
-
-fn bar_end(side: Side, length: F64) -> F64 {
-  if side is :sales { F64(bars_height) - length } else { length }
-}
-
-view Days(side: Side, grid: Grid, all: Series) {
+view Days(side: Side, grid: Grid, all: Series, lit: Series) {
   live peak = all.peak()
+  live lit_peak = lit.peak()
 
-  <svg
+  <Brushable
+    side={side}
+    grid={grid}
+    height={F64(days_height)}
+    is_by_week={false}
     class="days"
-    viewBox="0 0 {grid.width()} {7 * cell_size}"
     role="img"
     aria-label="{side.label} calendar"
   >
     for day in grid.span.first..=grid.span.last {
-      <Square side={side} day={day} x={grid.left(day)} amount={all.on(day)} peak={@peak}/>
+      <Square
+        side={side}
+        day={day}
+        x={grid.left(day)}
+        whole={all.on(day)}
+        part={lit.on(day)}
+        peak={if lit.on(day) > 0 { @lit_peak } else { @peak }}
+      />
     }
-  </svg>
+    if brush.selection.side == side {
+      <polygon class="outline" points={grid.outline(brush.selection.span)}/>
+    }
+  </Brushable>
 }
 
-view Square(side: Side, day: Day, x: Int, amount: Int, peak: Int) {
+// `part` is how much of the day's `whole` amount belongs to the selection.
+view Square(side: Side, day: Day, x: Int, whole: Int, part: Int, peak: Int) {
   live is_closed = side is :deposits and not is_business_day(day)
   live tip = if @is_closed {
     "{holiday(day) else "Weekend"}, so no deposit"
+  } else if 0 < part < whole {
+    "{words.money(part)} of {words.money(whole)}"
   } else {
-    words.money(amount)
+    words.money(whole)
   }
 
   <rect
     class="day"
+    class.lit={part > 0}
     class.closed={@is_closed}
     class.holiday={@is_closed and holiday(day) is not none}
     x={x + 1}
@@ -89,7 +138,7 @@ view Square(side: Side, day: Day, x: Int, amount: Int, peak: Int) {
     width={cell_size - 2}
     height={cell_size - 2}
     rx="2"
-    fill-opacity={brightness(amount, peak)}
+    fill-opacity={brightness(if part > 0 { part } else { whole }, peak)}
     data-tip="{words.long_date(day)} · {@tip}"
   />
 }

@@ -17,6 +17,8 @@ pub fn Series.over(self, days: Span) -> Int {
 
 pub fn Series.peak(self) -> Int { @amounts.max() else 0 }
 
+pub fn Series.best_of(self, spans: [Span]) -> Int { spans.map(days => @over(days)).max() else 0 }
+
 // Returns a round amount, in centavos, that's no more than `most` and over a third of it.
 pub fn round_amount_below(most: Int) -> Int {
   var power = 1

@@ -5,15 +5,15 @@ import ./grid { Grid }
 import ./lane { Lane }
 import ./series { Series }
 
+// The tallest bar of each lane share this height, in the drawings' units.
+const room_for_bars = 140.0
+
 live sales_grid = Grid { span: extent(:sales, books.today) }
 live deposits_grid = Grid { span: extent(:deposits, books.today) }
 live sales = Series(:sales, books.installments, @sales_grid.span)
 live deposits = Series(:deposits, books.installments, @deposits_grid.span)
-live tallest = max(best_week(@sales, @sales_grid), best_week(@deposits, @deposits_grid))
-
-fn best_week(series: Series, grid: Grid) -> Int {
-  grid.weeks().map(week => series.over(week)).max() else 0
-}
+live best_weeks = @sales.best_of(@sales_grid.weeks()) + @deposits.best_of(@deposits_grid.weeks())
+live scale = room_for_bars / F64(max(@best_weeks, 1))
 
 pub view Stage() {
   live sales_width = 100.0 * F64(@sales_grid.columns()) / F64(@deposits_grid.columns())
@@ -24,10 +24,10 @@ pub view Stage() {
         side={:sales}
         grid={@sales_grid}
         all={@sales}
-        tallest={@tallest}
+        scale={@scale}
         style.width="{@sales_width}%"
       />
-      <Lane side={:deposits} grid={@deposits_grid} all={@deposits} tallest={@tallest}/>
+      <Lane side={:deposits} grid={@deposits_grid} all={@deposits} scale={@scale}/>
     </div>
   </section>
 }

@@ -88,3 +88,17 @@ pub fn Span.of_month(day: Day) -> Span {
 pub fn Span.has(self, day: Day) -> Bool { @first <= day <= @last }
 
 pub fn Span.length(self) -> Int { @last - @first + 1 }
+
+// Returns the shortest span that covers both.
+pub fn Span.joined(self, other: Span) -> Span {
+  Span { first: min(@first, other.first), last: max(@last, other.last) }
+}
+
+// Returns the part of this span that's within the bounds, or else the nearest day that is.
+pub fn Span.clipped_to(self, bounds: Span) -> Span {
+  claim bounds.has(result.first) and bounds.has(result.last)
+  claim every day in @first..=@last { result.has(day) == bounds.has(day) }
+
+  (low, high) = (bounds.first, bounds.last)
+  Span { first: @first.clamp(low, high), last: @last.clamp(low, high) }
+}

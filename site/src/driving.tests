@@ -1,0 +1,18 @@
+// Steps and questions that the page tests share. The simulated clock starts on March 1, 2027.
+import test_tabs { BrowserTab, css }
+import time { Date }
+
+// Puts the pointer on a day's square. A square is 12 units wide, and both calendars begin in the
+// week of February 23, 2026.
+pub fn point_at_day(tab: BrowserTab, lane: Str, date: Str) {
+  calendar = css(".{lane} .days")
+  day = Date.parse(date) else panic("that's a date")
+  first_monday = Date.of(2026, 2, 23) else panic("that's a date")
+  column = time.days_between(first_monday, day) / 7
+  tab.point_at(calendar, F64(12 * column + 6), F64(12 * day.weekday() - 6))
+}
+
+// Returns the text of each element that matches, with plain spaces.
+pub fn shown(tab: BrowserTab, selector: Str) -> List<Text> {
+  tab.texts(css(selector)).map(text => text.replace("\u{a0}", " "))
+}
