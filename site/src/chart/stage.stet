@@ -1,9 +1,11 @@
 // The two calendars, on one axis of time.
 import ../books
+import ../brush
 import ../rules/invent { extent }
 import ./grid { Grid }
 import ./lane { Lane }
 import ./series { Series }
+import ./threads { Threads }
 
 // The tallest bar of each lane share this height, in the drawings' units.
 const room_for_bars = 140.0
@@ -27,6 +29,7 @@ pub view Stage() {
         scale={@scale}
         style.width="{@sales_width}%"
       />
+      <Threads installments={brush.picked} grid={@deposits_grid}/>
       <Lane side={:deposits} grid={@deposits_grid} all={@deposits} scale={@scale}/>
     </div>
   </section>

@@ -1,0 +1,85 @@
+// A slow, plain version of the page's sums, for the page tests to compare with. It takes the
+// invented sales, and shares no other code with the page.
+import time { Date }
+import ./rules/invent { invent_receipts }
+import ./rules/sale { Payment }
+import ./rules/shops { Shop }
+
+const holidays = """
+  2026-04-03 2026-04-21 2026-05-01 2026-06-04 2026-09-07 2026-10-12 2026-11-02 2026-11-20 2026-12-25
+  2027-01-01 2027-02-08 2027-02-09 2027-03-26 2027-04-21 2027-05-27 2027-09-07 2027-10-12 2027-11-02
+  2027-11-15 2028-02-28 2028-02-29
+  """
+
+pub data Payout {
+  receipt: Int,
+  payment: Payment,
+  sold: Date,
+  lands: Date,
+  net: Int,
+  fee: Int,
+  is_refunded: Bool,
+  is_canceled: Bool,
+}
+
+pub fn Payout.cash(self) -> Int {
+  if @is_canceled { 0 } else { @net }
+}
+
+pub fn on(text: Str) -> Date { Date.parse(text) else panic("that's a date") }
+
+fn plus(date: Date, days: Int) -> Date { date.plus_days(days) else panic("that's a date") }
+
+// Returns the fee, the number of installments and the days between them.
+fn terms(price: Int, payment: Payment) -> (Int, Int, Int) {
+  match payment {
+    :pix => ((price * 99 + 5000) / 10_000, 1, 0)
+    :debit => ((price * 149 + 5000) / 10_000, 1, 1)
+    :boleto => (349, 1, 2)
+    :credit(1) => ((price * 299 + 5000) / 10_000, 1, 30)
+    :credit(count) if count <= 6 => ((price * 349 + 5000) / 10_000, count, 30)
+    :credit(count) => ((price * 399 + 5000) / 10_000, count, 30)
+  }
+}
+
+// Returns the payouts of the sales that were made between two dates, as of March 1, 2027.
+pub fn sold_between(first: Str, last: Str, shop: Shop = :furniture) -> List<Payout> {
+  var payouts = List<Payout>()
+  for receipt in invent_receipts(shop, 1, on("2027-03-01").day_number()) {
+    sale = receipt.sale
+    sold = Date.from_day_number(sale.day)
+    if sold < on(first) or sold > on(last) { continue }
+    (whole_fee, count, gap) = terms(sale.price, sale.payment)
+    var net_left = sale.price - whole_fee, fee_left = whole_fee
+    for done in 0..count {
+      var lands = plus(sold, gap * (done + 1))
+      while lands.weekday() > 5 or holidays.contains("{lands}") { lands = plus(lands, 1) }
+      (net, fee) = (net_left.ceil_div(count - done), fee_left.ceil_div(count - done))
+      net_left -= net
+      fee_left -= fee
+      payouts.push(Payout {
+        receipt: sale.number,
+        payment: sale.payment,
+        sold,
+        lands,
+        net,
+        fee,
+        is_refunded: sale.refunded_on is not none,
+        is_canceled: sale.refunded_on is some(day) and day < lands.day_number(),
+      })
+    }
+  }
+
+  payouts
+}
+
+pub fn landing_between(first: Str, last: Str, shop: Shop = :furniture) -> List<Payout> {
+  sold_between("2026-03-01", last, shop: shop).filter(it => on(first) <= it.lands <= on(last))
+}
+
+pub fn reais(centavos: Int) -> Text {
+  "R$ {(centavos / 100).with_commas()}.{(centavos % 100).zero_pad(2)}"
+}
+
+// Returns the calendars' column for a date.
+pub fn week_of(date: Date) -> Int { time.days_between(on("2026-02-23"), date) / 7 }

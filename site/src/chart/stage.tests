@@ -1,0 +1,78 @@
+import test_tabs { BrowserTab, css, open_tab }
+import time { Date }
+import ../by_hand { Payout, landing_between, on, reais, sold_between, week_of }
+import ../driving { shown }
+
+with test_tabs
+
+fn number_at(tab: BrowserTab, selector: Str, attribute: Str) -> F64 {
+  tab.attribute(css(selector), attribute)?.to_float() else panic("{selector} has no {attribute}")
+}
+
+fn square(lane: Str, date: Date) -> Text {
+  ".{lane} .day[x='{12 * week_of(date) + 1}'][y='{12 * date.weekday() - 11}']"
+}
+
+fn tip(tab: BrowserTab, lane: Str, date: Str) -> Text {
+  (tab.attribute(css(square(lane, on(date))), "data-tip") else "").replace("\u{a0}", " ")
+}
+
+fn black_friday_week() -> List<Payout> { sold_between("2026-11-23", "2026-11-29") }
+
+test "selected sales light up just the days on which their money lands" {
+  tab = open_tab("/")
+  paydays = Set.of(black_friday_week().filter(it => it.cash() > 0).map(it => it.lands))
+  expect tab.count(css(".deposits .lit")) == paydays.size
+  for day in paydays { expect tab.count(css("{square("deposits", day)}.lit")) == 1 }
+}
+
+test "selected deposits light up just the days of the sales behind them" {
+  tab = open_tab("/")
+  tab.click("Deposits of January 2028")
+  days = Set.of(landing_between("2028-01-01", "2028-01-31").map(it => it.sold))
+  expect tab.count(css(".sales .lit")) == days.size
+  for day in days { expect tab.count(css("{square("sales", day)}.lit")) == 1 }
+}
+
+test "a square's tip has the day's amount, and the selection's part of it" {
+  tab = open_tab("/")
+  sold = sold_between("2026-11-27", "2026-11-27").sum(it => it.net + it.fee)
+  expect tip(tab, "sales", "2026-11-27") == "Fri, Nov 27, 2026 · {reais(sold)}"
+  whole = landing_between("2026-12-28", "2026-12-28").sum(it => it.cash())
+  part = black_friday_week().filter(it => it.lands == on("2026-12-28")).sum(it => it.cash())
+  expect tip(tab, "deposits", "2026-12-28") == "Mon, Dec 28, 2026 · {reais(part)} of {reais(whole)}"
+}
+
+test "each month is labeled with what the selection brings in it" {
+  tab = open_tab("/")
+  march = black_friday_week().filter(it => "{it.lands}".starts_with("2027-03")).sum(it => it.cash())
+  thousands = (F64(march) / 100_000.0).to_fixed(1)
+  expect shown(tab, `[aria-label="Deposits of March 2027"] .amount`) == ["{thousands}k"]
+}
+
+test "the bars of both lanes are to one scale" {
+  tab = open_tab("/")
+  sales_bar = number_at(tab, `.sales .part[x="469"]`, "height")
+  per_centavo = sales_bar / F64(black_friday_week().sum(it => it.net + it.fee))
+  whole = landing_between("2026-12-28", "2027-01-03").sum(it => it.cash())
+  part = black_friday_week().filter(it => week_of(it.lands) == 44).sum(it => it.cash())
+  for (class, amount) in [("whole", whole), ("part", part)] {
+    drawn = number_at(tab, ".deposits .{class}[x='529']", "height")
+    expect (drawn - F64(amount) * per_centavo).abs() < 0.001
+  }
+}
+
+test "a thread runs to each week that the selection pays into, and is as wide as its share" {
+  tab = open_tab("/")
+  var weeks = Map<Int, Int>()
+  for it in black_friday_week() {
+    if it.cash() > 0 { weeks.get_or_insert(week_of(it.lands), 0) += it.cash() }
+  }
+
+  largest = weeks.values().max() else 1
+  expect tab.count(css(".threads path")) == weeks.size
+  for week, amount in weeks {
+    width = number_at(tab, ".threads [d^='M474 0'][d$=' {12 * week + 6} 130']", "stroke-width")
+    expect (width - max(8.0 * F64(amount) / F64(largest), 0.5)).abs() < 0.001
+  }
+}
