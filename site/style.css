@@ -26,3 +26,4 @@ html, body { background: light-dark(#f7f3ea, #131412) }
 .masthead p { margin: 0.15rem 0 0; color: var(--muted-foreground) }
 .sold { color: var(--sale) }
 .banked { color: var(--deposit) }
+.swatch { display: inline-block; width: 0.7rem; height: 0.7rem; margin-right: 0.4rem; border-radius: 3px }

@@ -4,6 +4,7 @@ import ./rules/calendar { Span, date_of }
 import ./rules/invent { extent }
 import ./rules/selection { Selection, Side }
 import ./rules/shops { black_friday }
+import ./rules/totals { Totals }
 
 // A drag covers everything from its anchor, where it began, to what's under the pointer now.
 data Drag { pointer: Int, anchor: Span, selection: Selection }
@@ -14,6 +15,7 @@ var drag: Drag? = none
 // The calendars move on with the date, so what was chosen may since have slid off them.
 pub live selection = on_calendar(@drag?.selection else @chosen)
 pub live picked = @selection.pick(books.installments)
+pub live totals = Totals.of(@picked, books.today)
 
 fn last_black_friday_week() -> Span {
   year = date_of(books.today).year

@@ -23,7 +23,7 @@ pub fn month_and_year(day: Day) -> Text {
   "{time.month_names[date_of(day).month - 1]} {date_of(day).year}"
 }
 
-fn month_and_day(day: Day) -> Text { "{month_name(day)} {date_of(day).day}" }
+pub fn month_and_day(day: Day) -> Text { "{month_name(day)} {date_of(day).day}" }
 
 pub fn date(day: Day) -> Text { "{month_and_day(day)}, {date_of(day).year}" }
 

@@ -31,13 +31,14 @@ svg { display: block; width: 100%; overflow: visible; cursor: crosshair }
 .whole { fill: var(--unlit); fill-opacity: 0.5 }
 .part { fill: var(--lit) }
 .bars text { fill: #8fa69f; font-size: 10px; pointer-events: none }
-.deposits .bars text { text-anchor: end; translate: 0 -9px }
+.deposits .bars text { text-anchor: end; translate: 0 -15px }
 .mark { stroke: #fff; stroke-opacity: 0.16; stroke-dasharray: 2 4 }
 
 /* The stroke fills the gaps between squares, so that the pointer is always on one. */
-.day { fill: var(--unlit); stroke: transparent; stroke-width: 2 }
+.day { fill: #3d5550; stroke: transparent; stroke-width: 2 }
 .day.lit { fill: var(--lit) }
 .day.closed { fill: transparent; stroke: #fff; stroke-opacity: 0.06; stroke-width: 1 }
 .day.holiday { stroke: #f4a3c0; stroke-opacity: 0.7 }
 .day:hover { stroke: #fff; stroke-opacity: 1; stroke-width: 1 }
 .outline { fill: none; stroke: #fff; stroke-width: 1.3; stroke-linejoin: round; pointer-events: none }
+.now { fill: #fff; pointer-events: none }

@@ -1,4 +1,5 @@
 // One of the two calendars, with its months, a bar for each week and a square for each day.
+import ../books
 import ../brush
 import ../rules/calendar { Day, Span, date_of, holiday, is_business_day }
 import ../rules/selection { Side }
@@ -82,7 +83,7 @@ view Bars(side: Side, grid: Grid, all: Series, lit: Series, scale: F64) {
         <rect class="part" x={x} width={cell_size - 2} height={F64(lit.over(week)) * scale}/>
       }
     </g>
-    <text x={if side is :sales { grid.width() + 4 } else { grid.width() }} y={@mark_y + 3.0}>
+    <text x={if side is :sales { 0 } else { grid.width() }} y={@mark_y + 11.0}>
       "R$ {words.short_amount(@mark)} a week"
     </text>
   </Brushable>
@@ -111,6 +112,12 @@ view Days(side: Side, grid: Grid, all: Series, lit: Series) {
         peak={if lit.on(day) > 0 { @lit_peak } else { @peak }}
       />
     }
+    <circle
+      class="now"
+      cx={grid.left(books.today) + cell_size / 2}
+      cy={top(books.today) + cell_size / 2}
+      r="2.5"
+    />
     if brush.selection.side == side {
       <polygon class="outline" points={grid.outline(brush.selection.span)}/>
     }
@@ -145,5 +152,5 @@ view Square(side: Side, day: Day, x: Int, whole: Int, part: Int, peak: Int) {
 
 // The square root keeps an ordinary day visible beside Black Friday.
 fn brightness(amount: Int, peak: Int) -> F64 {
-  if amount == 0 { 0.12 } else { 0.25 + 0.75 * (F64(amount) / F64(peak)).sqrt() }
+  if amount == 0 { 0.12 } else { 0.35 + 0.65 * (F64(amount) / F64(peak)).sqrt() }
 }

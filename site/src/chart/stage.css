@@ -6,4 +6,43 @@
   color: #eef5f0;
 }
 
-.chart { position: relative; user-select: none }
+.chart { position: relative; margin-left: 1.6rem; user-select: none }
+
+.lane-name {
+  position: absolute;
+  top: 30%;
+  left: -1.7rem;
+  margin: 0;
+  font: 600 0.72rem var(--font-sans);
+  letter-spacing: 0.12em;
+  text-transform: uppercase;
+  writing-mode: vertical-rl;
+  rotate: 180deg;
+}
+
+.lane-name.lower { top: 68% }
+
+.between { position: relative }
+.today { position: absolute; inset-block: 0; border-left: 1px dashed #ffffff80 }
+
+.today span {
+  position: absolute;
+  top: 0.2rem;
+  padding: 0.1rem 0.55rem;
+  border-radius: 1rem;
+  background: #eef5f0;
+  color: #0a1a18;
+  font-size: 0.7rem;
+  font-weight: 600;
+  white-space: nowrap;
+  translate: -50% 0;
+}
+
+.legend, .legend ul { display: flex; flex-wrap: wrap; gap: 0.3rem 1.1rem; justify-content: space-between }
+.legend { margin-top: 0.5rem; color: #a5bab3; font-size: 0.8rem }
+.legend p, .legend ul, .legend li { margin: 0; padding: 0; list-style: none }
+.swatch.sale { background: var(--sale) }
+.swatch.deposit { background: var(--deposit) }
+.swatch.weekend { border: 1px solid #ffffff30 }
+.swatch.bank-holiday { border: 1px solid #f4a3c0 }
+.swatch.dot { border-radius: 50%; background: #fff; scale: 0.55 }

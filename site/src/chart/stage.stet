@@ -2,6 +2,8 @@
 import ../books
 import ../brush
 import ../rules/invent { extent }
+import ../words
+import ./caption { Caption }
 import ./grid { Grid }
 import ./lane { Lane }
 import ./series { Series }
@@ -18,10 +20,14 @@ live best_weeks = @sales.best_of(@sales_grid.weeks()) + @deposits.best_of(@depos
 live scale = room_for_bars / F64(max(@best_weeks, 1))
 
 pub view Stage() {
-  live sales_width = 100.0 * F64(@sales_grid.columns()) / F64(@deposits_grid.columns())
+  live column_width = 100.0 / F64(@deposits_grid.columns())
+  live sales_width = F64(@sales_grid.columns()) * @column_width
+  live today_across = @sales_width - @column_width / 2.0
 
   <section class="stage dark" aria-label="Calendars">
+    <Caption/>
     <div class="chart">
+      <h2 class="lane-name sold">"Sales"</h2>
       <Lane
         side={:sales}
         grid={@sales_grid}
@@ -29,8 +35,28 @@ pub view Stage() {
         scale={@scale}
         style.width="{@sales_width}%"
       />
-      <Threads installments={brush.picked} grid={@deposits_grid}/>
+      <div class="between">
+        <Threads installments={brush.picked} grid={@deposits_grid}/>
+        <div class="today" style.left="{@today_across}%">
+          <span>"Today, {words.month_and_day(books.today)}"</span>
+        </div>
+      </div>
       <Lane side={:deposits} grid={@deposits_grid} all={@deposits} scale={@scale}/>
+      <h2 class="lane-name lower banked">"Deposits"</h2>
     </div>
+    <Legend/>
   </section>
+}
+
+view Legend() {
+  <footer class="legend">
+    <p>"Drag across either calendar, or click a day, a week's bar or a month."</p>
+    <ul>
+      <li><i class="swatch sale"></i>"Sold"</li>
+      <li><i class="swatch deposit"></i>"Deposited"</li>
+      <li><i class="swatch dot"></i>"Today"</li>
+      <li><i class="swatch weekend"></i>"Weekend"</li>
+      <li><i class="swatch bank-holiday"></i>"Bank holiday"</li>
+    </ul>
+  </footer>
 }

@@ -76,3 +76,19 @@ test "a thread runs to each week that the selection pays into, and is as wide as
     expect (width - max(8.0 * F64(amount) / F64(largest), 0.5)).abs() < 0.001
   }
 }
+
+test "the caption tells the selection's story" {
+  tab = open_tab("/")
+  week = black_friday_week()
+  (count, cash) = (Set.of(week.map(it => it.receipt)).size, week.sum(it => it.cash()))
+  waited = week.sum(it => it.cash() * time.days_between(it.sold, it.lands))
+  expect shown(tab, ".caption h2") == ["Nov 23 – Nov 29, 2026"]
+  expect shown(tab, ".story")[0].starts_with(
+    "{count} sales worth {reais(week.sum(it => it.net + it.fee))}, paid out as {reais(cash)} in "
+  )
+  expect shown(tab, ".caption dd") == [
+    "{(F64(waited) / F64(cash)).to_fixed(0)} days",
+    reais(week.sum(it => it.fee)),
+    reais(week.filter(it => it.lands > on("2027-03-01")).sum(it => it.cash())),
+  ]
+}

@@ -1,0 +1,26 @@
+// The selection in words. It sits over the future, where the sales calendar has nothing to show.
+import ../books
+import ../brush
+import ../rules/totals { average_wait }
+import ../story { story }
+import ../words
+
+pub view Caption() {
+  live side = brush.selection.side
+  live wait = average_wait(brush.picked)
+
+  <div class="caption">
+    <p class="eyebrow">"{books.shop.title} · {@side.label}"</p>
+    <h2 class={if @side is :sales { "sold" } else { "banked" }}>
+      {words.dates(brush.selection.span)}
+    </h2>
+    <p class="story" role="status">{story(brush.selection, brush.picked, books.today)}</p>
+    <dl>
+      <div>
+        <dt>"Average wait"</dt><dd>{@wait.map(days => days.with_noun("day", "days")) else "–"}</dd>
+      </div>
+      <div><dt>"Fees"</dt><dd>{words.money(brush.totals.fees)}</dd></div>
+      <div><dt>"Still to come"</dt><dd>{words.money(brush.totals.upcoming)}</dd></div>
+    </dl>
+  </div>
+}

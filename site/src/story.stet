@@ -1,0 +1,50 @@
+// Says in a sentence what a selection comes to.
+import ./rules/calendar { Day, Span, first_business_day }
+import ./rules/receipt { Installment }
+import ./rules/selection { Selection }
+import ./words { money }
+
+pub fn story(selection: Selection, picked: [Installment], today: Day) -> Text {
+  match selection.side {
+    :sales => story_of_sales(picked)
+    :deposits => story_of_deposits(selection.span, picked, today)
+  }
+}
+
+fn story_of_sales(picked: [Installment]) -> Text {
+  if picked.is_empty() { return "Nothing was sold then." }
+  sales = "{sale_count(picked)} worth {money(picked.sum(it => it.gross()))}"
+  landing = picked.filter(it => it.deposited() > 0)
+  if landing.is_empty() {
+    return "{sales}, refunded before any of it reached the bank."
+  }
+
+  paydays = Set.of(landing.map(it => it.payday))
+  "{sales}, paid out as {money(landing.sum(it => it.deposited()))} "
+    + "in {paydays.size.with_noun("deposit", "deposits")} {period(landing.map(it => it.payday))}."
+}
+
+fn story_of_deposits(span: Span, picked: [Installment], today: Day) -> Text {
+  reopening = first_business_day(span.first)
+  if reopening > span.last {
+    return "The banks are closed, so whatever falls due waits until {words.long_date(reopening)}."
+  }
+
+  landing = picked.filter(it => it.deposited() > 0)
+  if landing.is_empty() { return "No money lands then." }
+  paydays = Set.of(landing.map(it => it.payday))
+  outlook = if span.last > today { " New sales will add to it." } else { "" }
+  "{money(landing.sum(it => it.deposited()))} "
+    + "in {paydays.size.with_noun("deposit", "deposits")}, "
+    + "from {sale_count(landing)} made {period(landing.map(it => it.sold_on))}.{outlook}"
+}
+
+fn sale_count(installments: [Installment]) -> Text {
+  Set.of(installments.map(it => it.receipt)).size.with_noun("sale", "sales")
+}
+
+fn period(days: [Day]) -> Text {
+  (some(first), some(last)) = (days.min(), days.max()) else panic("there's at least one day")
+  if first == last { return "on {words.date(first)}" }
+  "between {words.date(first)} and {words.date(last)}"
+}

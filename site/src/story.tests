@@ -1,0 +1,31 @@
+import ./rules/calendar { day_of }
+import ./rules/examples { all_installments, refunded_desk }
+import ./rules/selection { Side }
+
+fn told(side: Side, first: Day, last: Day) -> Text {
+  selection = Selection { side, span: Span { first, last } }
+  story(selection, selection.pick(all_installments()), day_of(2027, 1, 8)).replace("\u{a0}", " ")
+}
+
+test "sales are followed to their deposits" {
+  expect told(:sales, day_of(2026, 11, 1), day_of(2026, 11, 30))
+    == "2 sales worth R$ 1,600.00, paid out as R$ 1,158.12 in 4 deposits between Dec 10, 2026 and Feb 10, 2027."
+  expect told(:sales, day_of(2027, 1, 8), day_of(2027, 1, 8))
+    == "1 sale worth R$ 100.00, paid out as R$ 98.51 in 1 deposit on Jan 11, 2027."
+}
+
+test "a deposit is traced to its sales, leaving out the one that was refunded" {
+  expect told(:deposits, day_of(2027, 1, 11), day_of(2027, 1, 11))
+    == "R$ 420.21 in 1 deposit, from 2 sales made between Nov 10, 2026 and Jan 8, 2027. "
+      + "New sales will add to it."
+  expect told(:deposits, day_of(2026, 12, 10), day_of(2026, 12, 10))
+    == "R$ 321.70 in 1 deposit, from 1 sale made on Nov 10, 2026."
+}
+
+test "an empty selection says why" {
+  expect told(:sales, day_of(2026, 12, 1), day_of(2026, 12, 2)) == "Nothing was sold then."
+  expect told(:deposits, day_of(2027, 1, 9), day_of(2027, 1, 10))
+    == "The banks are closed, so whatever falls due waits until Mon, Jan 11, 2027."
+  expect told(:deposits, day_of(2027, 1, 12), day_of(2027, 1, 12)) == "No money lands then."
+  expect story_of_sales(refunded_desk().installments[1..]).ends_with("reached the bank.")
+}
