@@ -6,6 +6,7 @@
 :root {
   --sale: light-dark(#bd5400, #ffac4d);
   --deposit: light-dark(#087554, #4fe3ae);
+  --fee: light-dark(#c23b66, #f487ab);
   --font-heading: "Iowan Old Style", "Palatino Linotype", Charter, Georgia, "Liberation Serif", serif;
   --radius: 10px;
 }
@@ -27,3 +28,27 @@ html, body { background: light-dark(#f7f3ea, #131412) }
 .sold { color: var(--sale) }
 .banked { color: var(--deposit) }
 .swatch { display: inline-block; width: 0.7rem; height: 0.7rem; margin-right: 0.4rem; border-radius: 3px }
+
+.panels { display: grid; grid-template-columns: repeat(auto-fit, minmax(min(100%, 20rem), 1fr)); gap: 1rem }
+
+.panel {
+  display: flex;
+  flex-direction: column;
+  gap: 0.85rem;
+  min-width: 0;
+  padding: 1.1rem 1.25rem;
+  border: 1px solid var(--border);
+  border-radius: 18px;
+  background: var(--card);
+}
+
+.panel h2 { margin: 0; font: 700 1.3rem/1.2 var(--font-heading) }
+.panel > header { display: flex; flex-wrap: wrap; gap: 0.25rem 1rem; align-items: baseline; justify-content: space-between }
+.panel > header p, .aside { margin: 0; color: var(--muted-foreground); font-size: 0.85rem }
+
+/* A sum that's set out line by line, as on a bank statement. */
+.sums { display: grid; grid-template-columns: 1fr; gap: 0.4rem; margin: 0 }
+.sums > div { display: flex; gap: 1rem; align-items: baseline; justify-content: space-between }
+.sums dt { color: inherit; font: inherit }
+.sums dd { margin: 0; font-variant-numeric: tabular-nums; white-space: nowrap }
+.sums .total { padding-top: 0.45rem; border-top: 1px solid var(--border); font-size: 1.1rem; font-weight: 700 }

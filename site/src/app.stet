@@ -2,6 +2,7 @@ import icons { Icon }
 import widgets/tooltips
 import ./books
 import ./brush
+import ./cards/breakdown { Breakdown, Fees }
 import ./chart/stage { Stage }
 import ./rules/shops { Shop }
 
@@ -9,6 +10,7 @@ view Page() {
   <main class="dashboard" on.keydown.escape={brush.cancel()}>
     <Masthead/>
     <Stage/>
+    <div class="panels"><Breakdown/><Fees/></div>
     <tooltips.Tooltips delay={120ms}/>
   </main>
 }

@@ -7,6 +7,14 @@ pub fn money(centavos: Int) -> Text {
   "R$\u{a0}{(centavos / 100).with_commas()}.{(centavos % 100).zero_pad(2)}"
 }
 
+pub fn deduction(centavos: Int) -> Text {
+  if centavos == 0 { money(0) } else { "−{money(centavos)}" }
+}
+
+pub fn percent(basis_points: Int) -> Text {
+  "{basis_points / 100}.{(basis_points % 100).zero_pad(2)}%"
+}
+
 // This is for a chart's labels, where there's room for three digits.
 pub fn short_amount(centavos: Int) -> Text {
   reais = (centavos + 50) / 100

@@ -1,0 +1,78 @@
+// Where the selection's money goes, and what each way to pay costs.
+import ../books
+import ../brush
+import ../rules/sale { Tariff }
+import ../rules/totals { Totals }
+import ../words { money, percent }
+
+pub view Breakdown() {
+  live totals = brush.totals
+
+  <section class="panel breakdown">
+    <h2>"Where the money goes"</h2>
+    <div class="meter" aria-hidden="true">
+      <i class="paid" style.flex-grow={@totals.paid}></i>
+      <i class="upcoming" style.flex-grow={@totals.upcoming}></i>
+      <i class="canceled" style.flex-grow={@totals.canceled}></i>
+      <i class="fees" style.flex-grow={@totals.fees}></i>
+    </div>
+    <dl class="sums">
+      <div>
+        <dt>
+          if brush.selection.side is :sales { "Sold for" } else { "Installments before fees" }
+        </dt>
+        <dd>{money(@totals.gross)}</dd>
+      </div>
+      <div><dt><i class="swatch fees"></i>"Fees"</dt><dd>{words.deduction(@totals.fees)}</dd></div>
+      <div>
+        <dt><i class="swatch canceled"></i>"Canceled by refunds"</dt>
+        <dd>{words.deduction(@totals.canceled)}</dd>
+      </div>
+      <div class="total"><dt>"Reaches the bank"</dt><dd>{money(@totals.deposited())}</dd></div>
+      <div><dt><i class="swatch paid"></i>"Already paid"</dt><dd>{money(@totals.paid)}</dd></div>
+      <div>
+        <dt><i class="swatch upcoming"></i>"Still to come"</dt><dd>{money(@totals.upcoming)}</dd>
+      </div>
+    </dl>
+    if @totals.returned > 0 {
+      <p class="aside">
+        "The shop has since returned {money(@totals.returned)} of what was paid to refunded customers."
+      </p>
+    }
+  </section>
+}
+
+pub view Fees() {
+  <section class="panel fee-list">
+    <header>
+      <h2>"Fees"</h2>
+      if brush.totals.gross > 0 {
+        <p>"{percent(basis_points_of(brush.totals))} on average"</p>
+      }
+    </header>
+    <ul>
+      for tariff in Tariff.all { <TariffRow tariff={tariff}/> }
+    </ul>
+  </section>
+}
+
+fn basis_points_of(totals: Totals) -> Int {
+  (totals.fees * 10_000 + totals.gross / 2) / totals.gross
+}
+
+view TariffRow(tariff: Tariff) {
+  live totals = Totals.of(brush.picked.filter(it => it.tariff == tariff), books.today)
+  live price = if tariff.flat_fee > 0 {
+    "{money(tariff.flat_fee)} each"
+  } else {
+    percent(tariff.basis_points)
+  }
+
+  <li class.unused={@totals.gross == 0}>
+    <span>{tariff.label} " " <small>{@price}</small></span>
+    <span class="charged">
+      {money(@totals.fees)} " " <small>"on {money(@totals.gross)}"</small>
+    </span>
+    <i style.width="{100.0 * F64(@totals.fees) / F64(max(brush.totals.fees, 1))}%"></i>
+  </li>
+}

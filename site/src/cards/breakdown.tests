@@ -1,0 +1,59 @@
+import test_tabs { BrowserTab, open_tab }
+import ../by_hand { Payout, landing_between, on, reais, sold_between }
+import ../driving { shown }
+
+with test_tabs
+
+fn expect_breakdown(tab: BrowserTab, payouts: [Payout]) {
+  today = on("2027-03-01")
+  expect shown(tab, ".breakdown dd") == [
+    reais(payouts.sum(it => it.net + it.fee)),
+    "−" + reais(payouts.sum(it => it.fee)),
+    "−" + reais(payouts.sum(it => it.net - it.cash())),
+    reais(payouts.sum(it => it.cash())),
+    reais(payouts.filter(it => it.lands <= today).sum(it => it.cash())),
+    reais(payouts.filter(it => it.lands > today).sum(it => it.cash())),
+  ]
+}
+
+test "the breakdown follows the selection, on either calendar and in any shop" {
+  tab = open_tab("/")
+  week = sold_between("2026-11-23", "2026-11-29")
+  expect_breakdown(tab, week)
+  returned = week.filter(it => it.is_refunded).sum(it => it.cash())
+  expect shown(tab, ".breakdown .aside")[0].contains("returned {reais(returned)} of")
+
+  // March has today's deposit, which is paid, and later ones, which aren't.
+  tab.click("Deposits of March 2027")
+  expect_breakdown(tab, landing_between("2027-03-01", "2027-03-31"))
+  tab.click("Boutique")
+  expect_breakdown(tab, landing_between("2027-03-01", "2027-03-31", shop: :boutique))
+}
+
+test "the fees are split by the way that people paid" {
+  tab = open_tab("/")
+  week = sold_between("2026-11-23", "2026-11-29")
+  groups = [
+    week.filter(it => it.payment is :pix),
+    week.filter(it => it.payment is :debit),
+    week.filter(it => it.payment is :boleto),
+    week.filter(it => it.payment is :credit(1)),
+    week.filter(it => it.payment is :credit(2..=6)),
+    week.filter(it => it.payment is :credit(7..=12)),
+  ]
+  expect shown(tab, ".charged") == groups.map(group => {
+    "{reais(group.sum(it => it.fee))} on {reais(group.sum(it => it.net + it.fee))}"
+  })
+
+  share = 100.0 * F64(week.sum(it => it.fee)) / F64(week.sum(it => it.net + it.fee))
+  expect shown(tab, ".fee-list header p") == ["{share.to_fixed(2)}% on average"]
+}
+
+test "a selection with nothing in it comes to zero" {
+  tab = open_tab("/")
+  tab.click("Bakery")
+  tab.click("Deposits of January 2028")
+  expect shown(tab, ".story") == ["No money lands then."]
+  expect shown(tab, ".breakdown dd") == List.filled(6, "R$ 0.00")
+  expect shown(tab, ".fee-list header p").is_empty()
+}
