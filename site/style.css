@@ -6,6 +6,8 @@
 :root {
   --sale: light-dark(#bd5400, #ffac4d);
   --deposit: light-dark(#087554, #4fe3ae);
+  --upcoming: light-dark(#8fd9bd, #24795c);
+  --canceled: light-dark(#aaa59a, #77736a);
   --fee: light-dark(#c23b66, #f487ab);
   --font-heading: "Iowan Old Style", "Palatino Linotype", Charter, Georgia, "Liberation Serif", serif;
   --radius: 10px;
@@ -29,7 +31,10 @@ html, body { background: light-dark(#f7f3ea, #131412) }
 .banked { color: var(--deposit) }
 .swatch { display: inline-block; width: 0.7rem; height: 0.7rem; margin-right: 0.4rem; border-radius: 3px }
 
-.panels { display: grid; grid-template-columns: repeat(auto-fit, minmax(min(100%, 20rem), 1fr)); gap: 1rem }
+.panels { display: grid; grid-template-columns: minmax(0, 1fr); gap: 1rem }
+
+@media (min-width: 42rem) { .panels { grid-template-columns: 1fr 1fr } .panels > :last-child { grid-column: 1 / -1 } }
+@media (min-width: 72rem) { .panels { grid-template-columns: 1fr 1.1fr 1.45fr } .panels > :last-child { grid-column: auto } }
 
 .panel {
   display: flex;

@@ -3,14 +3,17 @@ import widgets/tooltips
 import ./books
 import ./brush
 import ./cards/breakdown { Breakdown, Fees }
+import ./cards/early { EarlyPayment }
 import ./chart/stage { Stage }
+import ./ledger/ledger { Ledger }
 import ./rules/shops { Shop }
 
 view Page() {
   <main class="dashboard" on.keydown.escape={brush.cancel()}>
     <Masthead/>
     <Stage/>
-    <div class="panels"><Breakdown/><Fees/></div>
+    <div class="panels"><Breakdown/><Fees/><EarlyPayment/></div>
+    <Ledger/>
     <tooltips.Tooltips delay={120ms}/>
   </main>
 }

@@ -1,17 +1,24 @@
 // Whose books are open, and on what day.
 import locale
+import ./rules/advance { MonthlyRate }
 import ./rules/calendar { Day }
 import ./rules/invent { invent_receipts }
+import ./rules/receipt { Receipt }
 import ./rules/shops { Shop }
 
 pub var today = read_today()
 pub var shop = Shop.furniture
+pub var rate: MonthlyRate = 200
 var seed = 1
 
 pub live receipts = invent_receipts(@shop, @seed, @today)
 pub live installments = @receipts.flat_map(receipt => receipt.installments)
 
+pub fn receipt(number: Int) -> Receipt? { @receipts.first_where(it => it.sale.number == number) }
+
 pub fn open(chosen: Shop) { @shop = chosen }
+
+pub fn set_rate(chosen: MonthlyRate) { @rate = chosen }
 
 pub fn invent_another_year() { @seed += 1 }
 

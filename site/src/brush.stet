@@ -1,5 +1,6 @@
 // What's selected, and the drag that may be about to change it.
 import ./books
+import ./rules/advance { Offer }
 import ./rules/calendar { Span, date_of }
 import ./rules/invent { extent }
 import ./rules/selection { Selection, Side }
@@ -13,9 +14,11 @@ var chosen = Selection { side: :sales, span: last_black_friday_week() }
 var drag: Drag? = none
 
 // The calendars move on with the date, so what was chosen may since have slid off them.
+pub live settled = on_calendar(@chosen)
 pub live selection = on_calendar(@drag?.selection else @chosen)
 pub live picked = @selection.pick(books.installments)
 pub live totals = Totals.of(@picked, books.today)
+pub live offer = Offer(@picked, books.today)
 
 fn last_black_friday_week() -> Span {
   year = date_of(books.today).year

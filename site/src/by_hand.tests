@@ -42,10 +42,15 @@ fn terms(price: Int, payment: Payment) -> (Int, Int, Int) {
   }
 }
 
-// Returns the payouts of the sales that were made between two dates, as of March 1, 2027.
-pub fn sold_between(first: Str, last: Str, shop: Shop = :furniture) -> List<Payout> {
+// Returns the payouts of the sales that were made between two dates.
+pub fn sold_between(
+  first: Str,
+  last: Str,
+  shop: Shop = :furniture,
+  today: Str = "2027-03-01",
+) -> List<Payout> {
   var payouts = List<Payout>()
-  for receipt in invent_receipts(shop, 1, on("2027-03-01").day_number()) {
+  for receipt in invent_receipts(shop, 1, on(today).day_number()) {
     sale = receipt.sale
     sold = Date.from_day_number(sale.day)
     if sold < on(first) or sold > on(last) { continue }
@@ -73,8 +78,14 @@ pub fn sold_between(first: Str, last: Str, shop: Shop = :furniture) -> List<Payo
   payouts
 }
 
-pub fn landing_between(first: Str, last: Str, shop: Shop = :furniture) -> List<Payout> {
-  sold_between("2026-03-01", last, shop: shop).filter(it => on(first) <= it.lands <= on(last))
+pub fn landing_between(
+  first: Str,
+  last: Str,
+  shop: Shop = :furniture,
+  today: Str = "2027-03-01",
+) -> List<Payout> {
+  sold_between("2026-03-01", last, shop: shop, today: today)
+    .filter(it => on(first) <= it.lands <= on(last))
 }
 
 pub fn reais(centavos: Int) -> Text {

@@ -1,7 +1,7 @@
 .meter { display: flex; height: 1.1rem; overflow: hidden; border-radius: 6px; background: var(--muted) }
 .paid { background: var(--deposit) }
-.upcoming { background: light-dark(#8fd9bd, #24795c) }
-.canceled { background: light-dark(#aaa59a, #77736a) }
+.upcoming { background: var(--upcoming) }
+.canceled { background: var(--canceled) }
 .fees { background: var(--fee) }
 
 ul { display: grid; gap: 0.55rem; margin: 0; padding: 0; list-style: none }

@@ -1,14 +1,15 @@
 p, h2, dl, dd { margin: 0 }
 
-.eyebrow, dt { color: #a5bab3; font-size: 0.72rem; letter-spacing: 0.07em; text-transform: uppercase }
+dt { color: #a5bab3; font-size: 0.76rem; white-space: nowrap }
+.eyebrow { color: #a5bab3; font-size: 0.72rem; letter-spacing: 0.07em; text-transform: uppercase }
 h2 { margin: 0.15rem 0 0.35rem; font-family: var(--font-heading); font-size: clamp(1.5rem, 2.3vw, 2.2rem); line-height: 1.15 }
 
 /* Room is kept for the longest story, so that nothing jumps during a drag. */
 .story { min-height: 3lh; font-size: clamp(0.95rem, 1.15vw, 1.1rem); line-height: 1.4 }
 
-dl { display: grid; grid-template-columns: 1fr 1.2fr 1.3fr; gap: 0.75rem; margin-top: 0.3rem }
+dl { display: grid; grid-template-columns: 0.85fr 1fr 1.1fr 1.15fr; gap: 0.6rem; margin-top: 0.3rem }
 dl > div { display: block; padding-top: 0.5rem; border-top: 1px solid #ffffff26 }
-dd { font-size: clamp(0.95rem, 1.4vw, 1.3rem); font-weight: 600; font-variant-numeric: tabular-nums }
+dd { font-size: clamp(0.9rem, 1.2vw, 1.2rem); font-weight: 600; font-variant-numeric: tabular-nums }
 
 @media (min-width: 1150px) {
   .caption { position: absolute; z-index: 1; top: 1.3rem; right: 2rem; left: 60%; pointer-events: none }

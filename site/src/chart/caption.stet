@@ -21,6 +21,7 @@ pub view Caption() {
       </div>
       <div><dt>"Fees"</dt><dd>{words.money(brush.totals.fees)}</dd></div>
       <div><dt>"Still to come"</dt><dd>{words.money(brush.totals.upcoming)}</dd></div>
+      <div><dt>"Cost to get it early"</dt><dd>{words.money(brush.offer.cost(books.rate))}</dd></div>
     </dl>
   </div>
 }

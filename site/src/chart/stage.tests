@@ -86,7 +86,7 @@ test "the caption tells the selection's story" {
   expect shown(tab, ".story")[0].starts_with(
     "{count} sales worth {reais(week.sum(it => it.net + it.fee))}, paid out as {reais(cash)} in "
   )
-  expect shown(tab, ".caption dd") == [
+  expect shown(tab, ".caption dd")[..3] == [
     "{(F64(waited) / F64(cash)).to_fixed(0)} days",
     reais(week.sum(it => it.fee)),
     reais(week.filter(it => it.lands > on("2027-03-01")).sum(it => it.cash())),

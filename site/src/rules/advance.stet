@@ -31,6 +31,18 @@ pub fn Offer.new(candidates: [Installment], today: Day) -> Offer {
   Offer { today, arrives_on, installments }
 }
 
+// How many installments weren't offered, for each reason. The `imminent` ones will have landed by
+// the time that an advance could.
+pub data LeftOut { refunded: Int, paid: Int, imminent: Int }
+
+pub fn Offer.left_out_of(self, candidates: [Installment]) -> LeftOut {
+  LeftOut {
+    refunded: candidates.count(it => it.refunded_on is not none),
+    paid: candidates.count(it => it.status(@today) is :paid),
+    imminent: candidates.count(it => it.status(@today) is :upcoming and it.payday <= @arrives_on),
+  }
+}
+
 // This is what the shop gets by waiting.
 pub fn Offer.face_value(self) -> Centavos { @installments.sum(it => it.net) }
 

@@ -6,7 +6,7 @@ import ./sale { Sale, Tariff, most_installments }
 import ./selection { Side }
 import ./shops { Shop, habits, items }
 
-const first_receipt_number = 1001
+const most_sales_a_day = 100
 const refund_chance = 0.035
 const latest_refund = 75
 
@@ -25,9 +25,10 @@ pub fn invent_receipts(shop: Shop, seed: Int, today: Day) -> List<Receipt> {
   var receipts = List<Receipt>()
   for day in extent(:sales, today).first..=today {
     var rng = random.stream(seed, day)
-    count = (shop.expected_sales(day) * (0.6 + 0.8 * rng.float())).round().to_int_clamped(0, 999)
-    for _ in 0..count {
-      var sale = invent_sale(edit rng, shop, first_receipt_number + receipts.size, day)
+    count = (shop.expected_sales(day) * (0.6 + 0.8 * rng.float())).round()
+      .to_int_clamped(0, most_sales_a_day)
+    for at in 0..count {
+      var sale = invent_sale(edit rng, shop, receipt_number(day, at), day)
       if sale.refunded_on is some(refund_day) and refund_day > today { sale.refunded_on = none }
       receipts.push(Receipt(sale))
     }
@@ -35,6 +36,9 @@ pub fn invent_receipts(shop: Shop, seed: Int, today: Day) -> List<Receipt> {
 
   receipts
 }
+
+// A number comes from its day, so it stays the same when the oldest month drops off the books.
+fn receipt_number(day: Day, at: Int) -> Int { (1000 + day.floor_mod(9000)) * most_sales_a_day + at }
 
 fn invent_sale(edit rng: Rng, shop: Shop, number: Int, day: Day) -> Sale {
   (item, usual_reais) = rng.choice(items(shop)) else panic("every shop sells something")

@@ -8,8 +8,9 @@ test "every sale, refund and payout fits on the calendars" {
   today = each(day_of(2027, 1, 8), day_of(2028, 2, 29), day_of(2027, 1, 5))
   receipts = invent_receipts(each(Shop.all), 1, today)
   expect receipts.size > 1000 and receipts.any(it => it.sale.refunded_on is not none)
-  for at, receipt in receipts {
-    expect receipt.sale.number == 1001 + at and extent(:sales, today).has(receipt.sale.day)
+  expect Set.of(receipts.map(it => it.sale.number)).size == receipts.size
+  for receipt in receipts {
+    expect extent(:sales, today).has(receipt.sale.day)
     expect receipt.installments.all(it => extent(:deposits, today).has(it.payday))
     if receipt.sale.refunded_on is some(day) { expect receipt.sale.day < day <= today }
   }
@@ -24,4 +25,10 @@ test "a new day adds sales and refunds, and changes nothing else" {
     is_new_refund = sale.refunded_on == day_of(2027, 1, 9)
     expect receipt.sale == if is_new_refund { Sale { ..sale, refunded_on: none } } else { sale }
   }
+}
+
+test "a receipt keeps its number into a new month" {
+  last = invent_receipts(:boutique, 1, day_of(2027, 1, 31)).last() else panic("it sells daily")
+  february = invent_receipts(:boutique, 1, day_of(2027, 2, 1))
+  expect february.first_where(it => it.sale.number == last.sale.number)?.sale.day == last.sale.day
 }

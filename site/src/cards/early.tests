@@ -1,0 +1,92 @@
+import test_tabs { css, open_tab, wait }
+import time
+import ../by_hand { Payout, landing_between, on, reais, sold_between }
+import ../driving { shown }
+import ../rules/calendar { day_of }
+
+with test_tabs
+
+fn offered(payouts: [Payout]) -> List<Payout> {
+  payouts.filter(it => not it.is_refunded and it.lands > on("2027-03-02"))
+}
+
+fn cost_of(payouts: [Payout], percent_a_month: F64) -> Int {
+  payouts.sum(it => {
+    days = F64(time.days_between(on("2027-03-02"), it.lands))
+    (F64(it.net) * percent_a_month * days / 3000.0).round().to_int() else panic("that's a number")
+  })
+}
+
+test "the quote prices what's unpaid and unrefunded, at the slider's rate" {
+  tab = open_tab("/")
+  future = offered(sold_between("2026-11-23", "2026-11-29"))
+  face = future.sum(it => it.net)
+  expect shown(tab, ".early dt") == [
+    "{future.size} installments, if you wait",
+    "Cost of not waiting",
+    "You'd get on Tue, Mar 2, 2027",
+  ]
+  for (slider, rate) in [("200", 2.0), ("350", 3.5)] {
+    tab.type("Monthly rate", slider)
+    cost = cost_of(future, rate)
+    expect shown(tab, ".early output") == ["{rate.to_fixed(2)}% a month"]
+    expect shown(tab, ".early dd") == [reais(face), "−{reais(cost)}", reais(face - cost)]
+    expect shown(tab, ".caption dd").last() == reais(cost)
+  }
+}
+
+test "every installment that isn't offered is counted under its reason" {
+  tab = open_tab("/")
+  tab.click("Sales of January 2027")
+  (refunded, kept) = (
+    sold_between("2027-01-01", "2027-01-31").filter(it => it.is_refunded),
+    sold_between("2027-01-01", "2027-01-31").filter(it => not it.is_refunded),
+  )
+  expect shown(tab, ".left-out .badge") == [
+    "{kept.count(it => it.lands <= on("2027-03-01"))} already paid",
+    "{refunded.size} refunded",
+    "{kept.count(it => it.lands == on("2027-03-02"))} due on the next business day",
+  ]
+}
+
+test "the advance's line is at its share of the whole, and waiting crosses it on the day named" {
+  tab = open_tab("/")
+  future = offered(sold_between("2026-11-23", "2026-11-29")).sorted_by(it => it.lands)
+  (face, cost) = (future.sum(it => it.net), cost_of(future, 2.0))
+  level = tab.attribute(css(".advance"), "y1")?.to_float() else 0.0
+  expect (level - 100.0 * F64(cost) / F64(face)).abs() < 0.001
+
+  var received = 0, at = 0
+  while received + future[at].net < face - cost {
+    received += future[at].net
+    at += 1
+  }
+
+  expect shown(tab, ".break-even")
+    == ["Waiting catches up on {words.date(future[at].lands.day_number())}"]
+}
+
+test "the staircase rises on each payday" {
+  start = day_of(2027, 3, 2)
+  last = Step { day: start + 40, total: 400 }
+  expect staircase([Step { day: start + 10, total: 100 }, last], start, last)
+    == "M0 100H24.0V75.0H96.0V0.0H100V100Z"
+}
+
+test "past deposits have nothing to offer" {
+  tab = open_tab("/")
+  expect not tab.is_visible("Nothing in this selection can be paid early.")
+  tab.click("Deposits of February 2027")
+  expect tab.is_visible("Nothing in this selection can be paid early.")
+}
+
+test "a page that's left open overnight stops offering what has been paid" {
+  tab = open_tab("/")
+  tab.click("Deposits of March 2027")
+  wait(16h)
+  landed =
+    landing_between("2027-03-01", "2027-03-02", today: "2027-03-02").count(it => not it.is_refunded)
+  expect shown(tab, ".left-out .badge")[0] == "{landed} already paid"
+  expect shown(tab, ".today") == ["Today, Mar 2"]
+  expect shown(tab, ".early dt").last() == "You'd get on Wed, Mar 3, 2027"
+}

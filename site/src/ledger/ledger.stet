@@ -1,0 +1,150 @@
+// The selection line by line: the receipts that are in it, and the deposits that they make.
+import extra/data_table { DataTable, Query, column }
+import widgets/tabs
+import ../books
+import ../brush
+import ../rules/calendar { Span }
+import ../rules/receipt { Receipt }
+import ../rules/selection { Selection }
+import ../words { money }
+import ./rows { deposit_rows, receipt_rows }
+
+table Listing | label: Str {
+  receipts    | "Receipts"
+  deposits    | "Deposits"
+}
+
+const page_size = 10
+
+// The tables wait for a drag to end, since they're slow to redraw and mostly out of sight.
+live picked = brush.settled.pick(books.installments)
+
+pub view Ledger() {
+  var listing = Listing.receipts
+
+  fn trace_deposit(day: Int) {
+    brush.choose(Selection { side: :deposits, span: Span.of_day(day) })
+    @listing = :receipts
+  }
+
+  <section class="panel ledger">
+    <header>
+      <h2>"{brush.settled.side.label} of {words.dates(brush.settled.span)}"</h2>
+      <tabs.Tabs
+        id="listing"
+        aria-label="Listing"
+        items={Listing.all}
+        selected={@listing}
+        on.select={@listing = value}
+      >
+        view label(choice) { {choice.label} }
+      </tabs.Tabs>
+    </header>
+    <tabs.Panel id="listing">
+      match @listing {
+        :receipts => <Receipts/>
+        :deposits => <Deposits on.trace={trace_deposit(value)}/>
+      }
+    </tabs.Panel>
+  </section>
+}
+
+view Receipts() {
+  var query = Query { page_size }
+  live rows = receipt_rows(books.receipts, @picked, books.today)
+  live columns = [
+    column("item", "Item", also_shows: ["reference"]),
+    column("sold", "Sold"),
+    column("payment", "Payment"),
+    column("progress", "Installments"),
+    column("price", "Price"),
+    column("fee", "Fee"),
+    column(
+      "deposited",
+      if brush.settled.side is :sales { "To the bank" } else { "In this selection" },
+    ),
+  ]
+  live table = data_table.table(
+    @rows,
+    row => row.reference,
+    @columns,
+    @query,
+    default_sort: "-deposited",
+    on.query: @query = value,
+  )
+
+  task turn_to_first_page {
+    restart on brush.settled
+    @query = @query.with_page(1)
+  }
+
+  <DataTable table={@table} label="Receipts" empty="There are no receipts in this selection.">
+    view cell(row, field) {
+      match field {
+        "item" => <span>{row.item} " " <small class="muted">{row.reference}</small></span>
+        "sold" => "{words.date(row.sold.day_number())}"
+        "progress" => <Progress receipt={books.receipt(row.number)} summary={row.progress}/>
+        "price" => "{money(row.price.units)}"
+        "fee" => "{money(row.fee.units)}"
+        "deposited" => <b>{money(row.deposited.units)}</b>
+        else => "{@table.cell_text(row, field)}"
+      }
+    }
+  </DataTable>
+}
+
+// There's a mark for each installment, and those that are in the selection stand taller.
+view Progress(receipt: Receipt?, summary: Str) {
+  <span class="progress">
+    if receipt is some(found) {
+      <span class="marks" aria-hidden="true">
+        for it in found.installments key it.number {
+          <i
+            class="is-{it.status(books.today).name}"
+            class.picked={brush.settled.span.has(brush.settled.side.day_of(it))}
+          ></i>
+        }
+      </span>
+    }
+    {summary}
+  </span>
+}
+
+view Deposits(on.trace: Int) {
+  var query = Query { page_size }
+  live rows = deposit_rows(@picked, books.today)
+  live columns = [
+    column("date", "Date"),
+    column("status", "Status"),
+    column("sales", "Sales"),
+    column("fees", "Fees"),
+    column("amount", if brush.settled.side is :sales { "From these sales" } else { "Deposit" }),
+  ]
+  live table = data_table.table(
+    @rows,
+    row => "{row.date}",
+    @columns,
+    @query,
+    default_sort: "date",
+    on.query: @query = value,
+  )
+
+  task turn_to_first_page {
+    restart on brush.settled
+    @query = @query.with_page(1)
+  }
+
+  <DataTable table={@table} label="Deposits" empty="There are no deposits in this selection.">
+    view cell(row, field) {
+      day = row.date.day_number()
+      match field {
+        "date" => <button class="link row-link" on.click={on.trace(day)}>
+          {words.long_date(day)}
+        </button>
+        "fees" => "{money(row.fees.units)}"
+        "amount" => <b>{money(row.amount.units)}</b>
+        else => "{@table.cell_text(row, field)}"
+      }
+    }
+  </DataTable>
+}

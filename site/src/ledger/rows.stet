@@ -1,0 +1,75 @@
+// The rows of the two tables.
+import fields { Fields }
+import time { Date }
+import ../rules/calendar { Day, date_of }
+import ../rules/receipt { Installment, Receipt, Status }
+
+// The tables sort and search by amounts as they're written, and not by centavos.
+pub type Reais = Decimal(2)
+
+// `deposited` is just the part of the receipt that's in the selection.
+pub data ReceiptRow {
+  number: Int,
+  reference: Text,
+  item: Text,
+  sold: Date,
+  payment: Text,
+  progress: Text,
+  price: Reais,
+  fee: Reais,
+  deposited: Reais,
+}
+
+pub ReceiptRow is Fields
+
+// Returns a row for each receipt that has a picked installment.
+pub fn receipt_rows(receipts: [Receipt], picked: [Installment], today: Day) -> List<ReceiptRow> {
+  var deposited = Map<Int, Int>()
+  for it in picked { deposited.get_or_insert(it.receipt, 0) += it.deposited() }
+
+  receipts.filter_map(receipt => {
+    sale = receipt.sale
+    part = try deposited.get(sale.number)
+    ReceiptRow {
+      number: sale.number,
+      reference: "#{sale.number}",
+      item: sale.item,
+      sold: date_of(sale.day),
+      payment: sale.payment.label(),
+      progress: progress(receipt, today),
+      price: Reais.units(sale.price),
+      fee: Reais.units(receipt.fee),
+      deposited: Reais.units(part),
+    }
+  })
+}
+
+fn progress(receipt: Receipt, today: Day) -> Text {
+  if receipt.sale.refunded_on is not none { return "Refunded" }
+  paid = receipt.installments.count(it => it.status(today) is :paid)
+  if paid == receipt.installments.size {
+    "Paid"
+  } else {
+    "{paid} of {receipt.installments.size} paid"
+  }
+}
+
+pub data DepositRow { date: Date, status: Text, sales: Int, fees: Reais, amount: Reais }
+
+pub DepositRow is Fields
+
+// Returns a row for each day on which some of the picked money lands.
+pub fn deposit_rows(picked: [Installment], today: Day) -> List<DepositRow> {
+  var by_payday = Map<Day, List<Installment>>()
+  for it in picked {
+    if it.deposited() > 0 { by_payday.get_or_insert(it.payday, []).push(it) }
+  }
+
+  by_payday.map((payday, installments) => DepositRow {
+    date: date_of(payday),
+    status: if payday > today { Status.upcoming.label } else { Status.paid.label },
+    sales: installments.size,
+    fees: Reais.units(installments.sum(it => it.fee)),
+    amount: Reais.units(installments.sum(it => it.deposited())),
+  })
+}
