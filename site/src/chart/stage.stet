@@ -24,7 +24,7 @@ pub view Stage() {
   live sales_width = F64(@sales_grid.columns()) * @column_width
   live today_across = @sales_width - @column_width / 2.0
 
-  <section class="stage dark" aria-label="Calendars">
+  <section id="calendars" class="stage dark" aria-label="Calendars">
     <Caption/>
     <div class="chart">
       <h2 class="lane-name sold">"Sales"</h2>

@@ -8,6 +8,7 @@ import ../rules/receipt { Receipt }
 import ../rules/selection { Selection }
 import ../words { money }
 import ./rows { deposit_rows, receipt_rows }
+import ./slip { Slip }
 
 table Listing | label: Str {
   receipts    | "Receipts"
@@ -50,6 +51,7 @@ pub view Ledger() {
 }
 
 view Receipts() {
+  var opened: Int? = none
   var query = Query { page_size }
   live rows = receipt_rows(books.receipts, @picked, books.today)
   live columns = [
@@ -81,7 +83,16 @@ view Receipts() {
   <DataTable table={@table} label="Receipts" empty="There are no receipts in this selection.">
     view cell(row, field) {
       match field {
-        "item" => <span>{row.item} " " <small class="muted">{row.reference}</small></span>
+        "item" => <span>
+          <button
+            class="link row-link"
+            aria-label="{row.item} {row.reference}"
+            on.click={@opened = row.number}
+          >
+            {row.item}
+          </button> " "
+          <small class="muted">{row.reference}</small>
+        </span>
         "sold" => "{words.date(row.sold.day_number())}"
         "progress" => <Progress receipt={books.receipt(row.number)} summary={row.progress}/>
         "price" => "{money(row.price.units)}"
@@ -90,7 +101,15 @@ view Receipts() {
         else => "{@table.cell_text(row, field)}"
       }
     }
+    view buttons() {
+      <p class="aside wide-only">
+        "Tall marks are the installments in the selection. Click a row for its slip."
+      </p>
+    }
   </DataTable>
+  if @opened is some(number) and books.receipt(number) is some(receipt) {
+    <Slip receipt={receipt} on.close={@opened = none}/>
+  }
 }
 
 // There's a mark for each installment, and those that are in the selection stand taller.
@@ -145,6 +164,9 @@ view Deposits(on.trace: Int) {
         "amount" => <b>{money(row.amount.units)}</b>
         else => "{@table.cell_text(row, field)}"
       }
+    }
+    view buttons() {
+      <p class="aside wide-only">"Click a deposit to see the sales that make it up."</p>
     }
   </DataTable>
 }

@@ -47,6 +47,7 @@ pub fn receipt_rows(receipts: [Receipt], picked: [Installment], today: Day) -> L
 fn progress(receipt: Receipt, today: Day) -> Text {
   if receipt.sale.refunded_on is not none { return "Refunded" }
   paid = receipt.installments.count(it => it.status(today) is :paid)
+  if paid == 0 { return "To come" }
   if paid == receipt.installments.size {
     "Paid"
   } else {

@@ -6,8 +6,8 @@ test "a receipt's row has its whole price and fee, and its part of the selection
   rows = receipt_rows([sofa(), refunded_desk(), lamp()], picked, day_of(2027, 1, 8))
   expect rows.map(it => "{it.item} {it.payment} {it.progress} {it.price} {it.fee} {it.deposited}")
     == [
-      "Sofa Credit 3× 1 of 3 paid 1000.00 34.90 321.70",
-      "Desk Credit 3× Refunded 600.00 20.94 0.00",
+      "Sofa Credit 3x 1 of 3 paid 1000.00 34.90 321.70",
+      "Desk Credit 3x Refunded 600.00 20.94 0.00",
     ]
 }
 

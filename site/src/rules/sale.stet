@@ -15,9 +15,9 @@ pub table Tariff | label: Str     | basis_points: Centavos | flat_fee: Centavos 
   pix            | "Pix"          | 99                     | 0                  | 0
   debit          | "Debit"        | 149                    | 0                  | 1
   boleto         | "Boleto"       | 0                      | 349                | 2
-  credit_once    | "Credit 1×"    | 299                    | 0                  | 30
-  credit_short   | "Credit 2–6×"  | 349                    | 0                  | 30
-  credit_long    | "Credit 7–12×" | 399                    | 0                  | 30
+  credit_once    | "Credit 1x"    | 299                    | 0                  | 30
+  credit_short   | "Credit 2–6x"  | 349                    | 0                  | 30
+  credit_long    | "Credit 7–12x" | 399                    | 0                  | 30
 }
 
 pub fn Payment.tariff(self) -> Tariff {
@@ -36,7 +36,7 @@ pub fn Payment.installment_count(self) -> InstallmentCount {
 }
 
 pub fn Payment.label(self) -> Text {
-  if self is :credit(count) { "Credit {count}×" } else { @tariff().label }
+  if self is :credit(count) { "Credit {count}x" } else { @tariff().label }
 }
 
 // A refund is always of the whole sale, and is only recorded once it has happened.

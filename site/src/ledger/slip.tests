@@ -1,0 +1,53 @@
+import test_tabs { BrowserTab, css, open_tab, role }
+import ../by_hand { Payout, reais, sold_between }
+import ../driving { shown }
+import ../rules/calendar { day_of }
+import ../rules/examples { lamp, refunded_desk, sofa }
+
+// Opens the first Black Friday receipt that fits, and returns its payouts.
+fn open_receipt(tab: BrowserTab, fits: fn(Payout) -> Bool) -> List<Payout> {
+  day = sold_between("2026-11-27", "2026-11-27")
+  number = day.first_where(fits)?.receipt else panic("Black Friday has every kind of sale")
+  tab.type(css(".ledger input[type=search]"), "{number}")
+  tab.click(css("tbody .row-link"))
+  day.filter(it => it.receipt == number)
+}
+
+test "a slip lists installments that add up to its net, and says which were moved" with test_tabs {
+  tab = open_tab("/")
+  payouts = open_receipt(tab, it => it.payment is :credit(12) and not it.is_refunded)
+  (net, fee) = (payouts.sum(it => it.net), payouts.sum(it => it.fee))
+  expect shown(tab, ".slip dd") == [reais(net + fee), "−{reais(fee)}", reais(net)]
+  expect shown(tab, ".slip .net") == payouts.map(it => reais(it.net))
+  expect shown(tab, ".slip li .link") == payouts.map(it => words.long_date(it.lands.day_number()))
+  expect shown(tab, ".slip .status-word")
+    == List<Text>.filled(3, "Paid") + List<Text>.filled(9, "To come")
+  expect shown(tab, ".slip small") == [
+    "Moved from Dec 27, a weekend",
+    "Moved from Mar 27, a weekend",
+    "Moved from Jul 25, a weekend",
+    "Moved from Oct 23, a weekend",
+  ]
+  tab.press("escape")
+  expect tab.count(role(:dialog)) == 0
+}
+
+test "an installment's date selects its deposit" with test_tabs {
+  tab = open_tab("/")
+  _ = open_receipt(tab, it => it.payment is :credit(10))
+  tab.click("Mon, Dec 28, 2026")
+  expect tab.count(role(:dialog)) == 0
+  expect shown(tab, ".ledger h2") == ["Deposits of Mon, Dec 28, 2026"]
+}
+
+fn verdict_on_december_11(receipt: Receipt) -> Text {
+  verdict(receipt, day_of(2026, 12, 11), 200).replace("\u{a0}", " ")
+}
+
+test "a slip ends with what could be paid early" {
+  expect verdict_on_december_11(sofa())
+    == "Getting R$ 643.40 of it early would cost R$ 18.45, at 2.00% a month."
+  expect verdict_on_december_11(refunded_desk())
+    == "Refunded on Dec 11, 2026, so none of it can be paid early."
+  expect verdict(lamp(), day_of(2027, 1, 8), 200) == "There's nothing left to pay early."
+}
