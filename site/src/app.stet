@@ -7,10 +7,12 @@ import ./cards/early { EarlyPayment }
 import ./chart/stage { Stage }
 import ./ledger/ledger { Ledger }
 import ./rules/shops { Shop }
+import ./toolbar { Toolbar }
 
 view Page() {
   <main class="dashboard" on.keydown.escape={brush.cancel()}>
     <Masthead/>
+    <Toolbar/>
     <Stage/>
     <div class="panels"><Breakdown/><Fees/><EarlyPayment/></div>
     <Ledger/>

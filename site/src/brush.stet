@@ -1,16 +1,16 @@
 // What's selected, and the drag that may be about to change it.
 import ./books
+import ./presets { Preset }
 import ./rules/advance { Offer }
-import ./rules/calendar { Span, date_of }
+import ./rules/calendar { Span }
 import ./rules/invent { extent }
 import ./rules/selection { Selection, Side }
-import ./rules/shops { black_friday }
 import ./rules/totals { Totals }
 
 // A drag covers everything from its anchor, where it began, to what's under the pointer now.
 data Drag { pointer: Int, anchor: Span, selection: Selection }
 
-var chosen = Selection { side: :sales, span: last_black_friday_week() }
+var chosen = Preset.black_friday_week.selection(books.today)
 var drag: Drag? = none
 
 // The calendars move on with the date, so what was chosen may since have slid off them.
@@ -19,11 +19,6 @@ pub live selection = on_calendar(@drag?.selection else @chosen)
 pub live picked = @selection.pick(books.installments)
 pub live totals = Totals.of(@picked, books.today)
 pub live offer = Offer(@picked, books.today)
-
-fn last_black_friday_week() -> Span {
-  year = date_of(books.today).year
-  Span.of_week(black_friday(if black_friday(year) <= books.today { year } else { year - 1 }))
-}
 
 fn on_calendar(wanted: Selection) -> Selection {
   Selection { side: wanted.side, span: wanted.span.clipped_to(extent(wanted.side, books.today)) }

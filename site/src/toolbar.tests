@@ -1,0 +1,37 @@
+import test_tabs { open_tab }
+import ./driving { shown }
+
+with test_tabs
+
+test "each preset selects what it says, and shows that it's chosen" {
+  tab = open_tab("/")
+  for (preset, heading) in [
+    ("All sales", "Sales of Mar 1, 2026 – Mar 1, 2027"),
+    ("Next deposit", "Deposits of Tue, Mar 2, 2027"),
+    ("Next 30 days", "Deposits of Mar 2 – Mar 31, 2027"),
+    ("After Carnival", "Deposits of Wed, Feb 10, 2027"),
+    ("Black Friday week", "Sales of Nov 23 – Nov 29, 2026"),
+  ] {
+    tab.click(preset)
+    expect shown(tab, ".ledger h2") == [heading]
+    expect shown(tab, ".presets [aria-pressed=true]") == [preset]
+  }
+}
+
+test "the dates follow the selection, and select in either order" {
+  tab = open_tab("/")
+  tab.click("Next 30 days")
+  expect (tab.value("Calendar"), tab.value("From"), tab.value("To"))
+    == ("deposits", "2027-03-02", "2027-03-31")
+  tab.type("From", "2027-04-10")
+  expect shown(tab, ".ledger h2") == ["Deposits of Mar 2 – Mar 31, 2027"]
+  tab.click("Select")
+  expect shown(tab, ".ledger h2") == ["Deposits of Mar 31 – Apr 10, 2027"]
+}
+
+test "a date that's blank or off the calendar selects nothing" {
+  tab = open_tab("/")
+  tab.type("To", each("", "2027-03-02"))
+  tab.click("Select")
+  expect shown(tab, ".ledger h2") == ["Sales of Nov 23 – Nov 29, 2026"]
+}
