@@ -12,10 +12,13 @@ data Drag { pointer: Int, anchor: Span, selection: Selection }
 
 var chosen = Preset.black_friday_week.selection(books.today)
 var drag: Drag? = none
+pub var is_playing = false
+var last_played: Selection? = none
 
 // The calendars move on with the date, so what was chosen may since have slid off them.
 pub live settled = on_calendar(@chosen)
 pub live selection = on_calendar(@drag?.selection else @chosen)
+pub live is_moving = @is_playing or @drag is not none
 pub live picked = @selection.pick(books.installments)
 pub live totals = Totals.of(@picked, books.today)
 pub live offer = Offer(@picked, books.today)
@@ -26,6 +29,7 @@ fn on_calendar(wanted: Selection) -> Selection {
 
 pub fn choose(wanted: Selection) {
   @drag = none
+  @is_playing = false
   @chosen = wanted
 }
 
@@ -38,6 +42,7 @@ pub fn widened(side: Side, span: Span, event: PointerEvent) -> Selection {
 pub fn press(side: Side, span: Span, event: PointerEvent) {
   is_second_finger = @drag is some(drag) and drag.pointer != event.id
   if event.button != 0 or is_second_finger { return }
+  @is_playing = false
   pressed = widened(side, span, event)
   @drag = Drag { pointer: event.id, anchor: pressed.span, selection: pressed }
 }
@@ -55,6 +60,41 @@ pub fn release(event: PointerEvent) {
 
 // This puts back what was selected before the drag.
 pub fn cancel() { @drag = none }
+
+// An arrow key slides the selection, or with Shift moves its end. On the other calendar, it starts
+// a new selection at today.
+pub fn nudge(side: Side, days: Int, is_stretching: Bool) {
+  now = @settled.span
+  span = if @settled.side != side {
+    Span.of_day(books.today)
+  } else if is_stretching {
+    Span { first: now.first, last: max(now.last + days, now.first) }
+  } else {
+    now.slid(days, extent(side, books.today))
+  }
+
+  choose(Selection { side, span })
+}
+
+pub fn play_or_pause() { @is_playing = not @is_playing }
+
+// This walks through the sales a week at a time. It goes on from where it was paused, unless
+// something else has been selected since.
+task play {
+  run while @is_playing
+
+  year = extent(:sales, books.today)
+  var day = if @settled == @last_played { @settled.span.last + 1 } else { year.first }
+  while day <= year.last {
+    week = Span.of_week(day).clipped_to(year)
+    @chosen = Selection { side: :sales, span: week }
+    @last_played = if week.last < year.last { @chosen } else { none }
+    await sleep(300ms)
+    day = week.last + 1
+  }
+
+  @is_playing = false
+}
 
 // A button that's let go in another window may never be reported.
 task cancel_on_leaving {

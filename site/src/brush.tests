@@ -1,5 +1,5 @@
-import test_tabs { BrowserTab, css, open_blank_tab, open_tab }
-import ./driving { point_at_day }
+import test_tabs { BrowserTab, css, open_blank_tab, open_tab, wait }
+import ./driving { point_at_day, shown }
 
 with test_tabs
 
@@ -67,4 +67,45 @@ test "a second finger doesn't take over a drag, and a scroll cancels it" {
   expect lit_days(tab, "sales") == 1
   tab.cancel_touch()
   expect lit_days(tab, "sales") == 7
+}
+
+fn heading(tab: BrowserTab) -> Text { shown(tab, ".ledger h2")[0] }
+
+test "the arrow keys slide and stretch the selection, and stop at the calendar's edge" {
+  tab = open_tab("/")
+  tab.press_in(css(".sales .days"), "right")
+  expect heading(tab) == "Sales of Nov 30 – Dec 6, 2026"
+  tab.press("shift+up")
+  expect heading(tab) == "Sales of Nov 30 – Dec 5, 2026"
+  tab.click("Sales of February 2027")
+  tab.press_in(css(".sales .days"), "right")
+  expect heading(tab) == "Sales of Feb 2 – Mar 1, 2027"
+
+  tab.press_in(css(".deposits .days"), "down")
+  tab.press("shift+left")
+  expect heading(tab) == "Deposits of Mon, Mar 1, 2027"
+}
+
+test "the year plays a week at a time, and goes on from a pause" {
+  tab = open_tab("/")
+  tab.click("Play the year")
+  wait(700ms)
+  tab.click("Pause")
+  wait(5s)
+  expect heading(tab) == "Sales of Mar 9 – Mar 15, 2026"
+  tab.click("Play the year")
+  expect heading(tab) == "Sales of Mar 16 – Mar 22, 2026"
+  wait(20s)
+  expect heading(tab) == "Sales of Mon, Mar 1, 2027"
+  tab.click("Play the year")
+  expect heading(tab) == "Sales of Sun, Mar 1, 2026"
+}
+
+test "selecting something stops the year from playing" {
+  tab = open_tab("/")
+  tab.click("Play the year")
+  wait(1s)
+  tab.click("Next deposit")
+  wait(1s)
+  expect heading(tab) == "Deposits of Tue, Mar 2, 2027" and tab.is_visible("Play the year")
 }

@@ -1,4 +1,5 @@
 // The ways to select without dragging.
+import icons { Icon }
 import time { Date }
 import ./books
 import ./brush
@@ -20,6 +21,13 @@ pub view Toolbar() {
           <i class="swatch of-{selection.side.name}"></i>{preset.label}
         </button>
       }
+      <button class="small" on.click={brush.play_or_pause()}>
+        if brush.is_playing {
+          <Icon name={icons.pause}/>"Pause"
+        } else {
+          <Icon name={icons.play}/>"Play the year"
+        }
+      </button>
     </div>
     <DateForm/>
   </div>

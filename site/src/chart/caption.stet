@@ -14,7 +14,9 @@ pub view Caption() {
     <h2 class={if @side is :sales { "sold" } else { "banked" }}>
       {words.dates(brush.selection.span)}
     </h2>
-    <p class="story" role="status">{story(brush.selection, brush.picked, books.today)}</p>
+    <p class="story" role="status" aria-busy={brush.is_moving}>
+      {story(brush.selection, brush.picked, books.today)}
+    </p>
     <dl>
       <div>
         <dt>"Average wait"</dt><dd>{@wait.map(days => days.with_noun("day", "days")) else "–"}</dd>

@@ -3,7 +3,8 @@
 .lane.deposits { --lit: var(--deposit); flex-direction: column-reverse }
 
 svg { display: block; width: 100%; overflow: visible; cursor: crosshair }
-.days { touch-action: pan-y }
+.days { touch-action: pan-y; outline: none }
+.days:focus-visible { outline: 2px solid var(--lit); outline-offset: 2px }
 
 .months { position: relative; height: 2.3rem }
 

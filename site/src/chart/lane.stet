@@ -99,8 +99,10 @@ view Days(side: Side, grid: Grid, all: Series, lit: Series) {
     height={F64(days_height)}
     is_by_week={false}
     class="days"
-    role="img"
-    aria-label="{side.label} calendar"
+    role="application"
+    aria-label="{side.label} calendar. The arrow keys move the selection, and with Shift they stretch it."
+    tabindex="0"
+    on.keydown={steer(side, event)}
   >
     for day in grid.span.first..=grid.span.last {
       <Square
@@ -122,6 +124,23 @@ view Days(side: Side, grid: Grid, all: Series, lit: Series) {
       <polygon class="outline" points={grid.outline(brush.selection.span)}/>
     }
   </Brushable>
+}
+
+table days_for_key(key: Str) -> Int? {
+  "ArrowLeft"  => -7
+  "ArrowRight" => 7
+  "ArrowUp"    => -1
+  "ArrowDown"  => 1
+  else         => none
+}
+
+fn steer(side: Side, event: KeyEvent) {
+  days = days_for_key(event.key) else return
+
+  // The browser has its own uses for these, such as going back.
+  if event.alt or event.ctrl or event.meta { return }
+  event.prevent_default()
+  brush.nudge(side, days, event.shift)
 }
 
 // `part` is how much of the day's `whole` amount belongs to the selection.

@@ -50,7 +50,9 @@ pub view Stage() {
 
 view Legend() {
   <footer class="legend">
-    <p>"Drag across either calendar, or click a day, a week's bar or a month."</p>
+    <p>
+      "Drag across either calendar, or click a day, a week's bar or a month. The arrow keys move the selection."
+    </p>
     <ul>
       <li><i class="swatch sale"></i>"Sold"</li>
       <li><i class="swatch deposit"></i>"Deposited"</li>

@@ -102,3 +102,12 @@ pub fn Span.clipped_to(self, bounds: Span) -> Span {
   (low, high) = (bounds.first, bounds.last)
   Span { first: @first.clamp(low, high), last: @last.clamp(low, high) }
 }
+
+// Returns this span moved by some days, or as far as it can go within the bounds.
+pub fn Span.slid(self, days: Int, bounds: Span) -> Span {
+  require bounds.has(@first) and bounds.has(@last)
+  claim result.length() == @length() and bounds.has(result.first) and bounds.has(result.last)
+
+  shift = days.clamp(bounds.first - @first, bounds.last - @last)
+  Span { first: @first + shift, last: @last + shift }
+}
