@@ -27,6 +27,7 @@ html, body { background: light-dark(#f7f3ea, #131412) }
 .masthead { display: flex; flex-wrap: wrap; gap: 0.75rem 2rem; align-items: center; justify-content: space-between }
 .masthead h1 { font-size: 2.3rem; line-height: 1.1; letter-spacing: -0.02em }
 .masthead p { margin: 0.15rem 0 0; color: var(--muted-foreground) }
+.masthead select { width: auto }
 .sold { color: var(--sale) }
 .banked { color: var(--deposit) }
 .swatch { display: inline-block; width: 0.7rem; height: 0.7rem; margin-right: 0.4rem; border-radius: 3px }

@@ -6,6 +6,7 @@ import ./cards/breakdown { Breakdown, Fees }
 import ./cards/early { EarlyPayment }
 import ./chart/stage { Stage }
 import ./ledger/ledger { Ledger }
+import ./rules/sale { Tariff }
 import ./rules/shops { Shop }
 import ./toolbar { Toolbar }
 
@@ -36,6 +37,10 @@ view Masthead() {
           </button>
         }
       </div>
+      <select aria-label="Payments" value={books.only} on.change={books.show_only(value)}>
+        <option value="">"All payments"</option>
+        for tariff in Tariff.all { <option value={tariff.name}>"{tariff.label} only"</option> }
+      </select>
       <button class="ghost" on.click={books.invent_another_year()}>
         <Icon name={icons.dices}/>"New receipts"
       </button>

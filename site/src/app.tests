@@ -1,5 +1,7 @@
 // The simulated clock starts on Monday, March 1, 2027.
 import test_tabs { css, open_tab }
+import ./by_hand { reais, sold_between }
+import ./driving { shown }
 
 with test_tabs
 
@@ -9,4 +11,38 @@ test "the calendars have a square for each day, and say why the banks are closed
   expect tab.count(css(`.holiday[data-tip="Tue, Feb 9, 2027 · Carnival, so no deposit"]`)) == 1
   expect tab.count(css(`.closed[data-tip="Sun, Feb 7, 2027 · Weekend, so no deposit"]`)) == 1
   expect tab.count(css(".sales .closed")) == 0
+}
+
+test "the page can be narrowed to one way to pay, and widened again" {
+  tab = open_tab("/")
+  week = sold_between("2026-11-23", "2026-11-29")
+  tab.type("Payments", "pix")
+  expect shown(tab, ".eyebrow") == ["Casa Jatobá · Sales · Pix only"]
+  expect shown(tab, ".breakdown .total dd")
+    == [reais(week.filter(it => it.payment is :pix).sum(it => it.cash()))]
+  tab.type("Payments", "")
+  expect shown(tab, ".breakdown .total dd") == [reais(week.sum(it => it.cash()))]
+}
+
+test "a shop that never takes a way to pay has empty calendars" {
+  tab = open_tab("/")
+  tab.click("Bakery")
+  tab.type("Payments", "boleto")
+  expect shown(tab, ".story") == ["Nothing was sold then."]
+  expect tab.count(css(".day")) == 366 + 731 and tab.count(css(".lit, .mark")) == 0
+  expect tab.is_visible("There are no receipts in this selection.")
+}
+
+test "new receipts change the figures, and keep the selection" {
+  tab = open_tab("/")
+  tab.click("Next 30 days")
+  before = shown(tab, ".story")
+  tab.click("New receipts")
+  expect shown(tab, ".story") != before
+  expect shown(tab, ".caption h2") == ["Mar 2 – Mar 31, 2027"]
+}
+
+test "nothing that's clicked or typed at random breaks the page" {
+  set_time_limit(120s)
+  open_tab("/").run_random_steps(60)
 }

@@ -4,6 +4,7 @@ import ./rules/advance { MonthlyRate }
 import ./rules/calendar { Day }
 import ./rules/invent { invent_receipts }
 import ./rules/receipt { Receipt }
+import ./rules/sale { Tariff }
 import ./rules/shops { Shop }
 
 pub var today = read_today()
@@ -11,12 +12,18 @@ pub var shop = Shop.furniture
 pub var rate: MonthlyRate = 200
 var seed = 1
 
-pub live receipts = invent_receipts(@shop, @seed, @today)
+// If this is set, the whole page is about just one way to pay.
+pub var only: Tariff? = none
+
+live invented = invent_receipts(@shop, @seed, @today)
+pub live receipts = @invented.filter(it => @only is none or @only == it.sale.payment.tariff())
 pub live installments = @receipts.flat_map(receipt => receipt.installments)
 
 pub fn receipt(number: Int) -> Receipt? { @receipts.first_where(it => it.sale.number == number) }
 
 pub fn open(chosen: Shop) { @shop = chosen }
+
+pub fn show_only(tariff: Tariff?) { @only = tariff }
 
 pub fn set_rate(chosen: MonthlyRate) { @rate = chosen }
 

@@ -109,3 +109,11 @@ test "selecting something stops the year from playing" {
   wait(1s)
   expect heading(tab) == "Deposits of Tue, Mar 2, 2027" and tab.is_visible("Play the year")
 }
+
+test "a click right on the line between two squares selects one day, and the page settles" {
+  tab = open_tab("/")
+  tab.point_at(css(".deposits .days"), 636.0, 42.0)
+  tab.pointer_down()
+  tab.pointer_up()
+  expect lit_days(tab, "deposits") == 1
+}

@@ -10,7 +10,10 @@ pub view Caption() {
   live wait = average_wait(brush.picked)
 
   <div class="caption">
-    <p class="eyebrow">"{books.shop.title} · {@side.label}"</p>
+    <p class="eyebrow">
+      "{books.shop.title} · {@side.label}"
+      if books.only is some(tariff) { " · {tariff.label} only" }
+    </p>
     <h2 class={if @side is :sales { "sold" } else { "banked" }}>
       {words.dates(brush.selection.span)}
     </h2>

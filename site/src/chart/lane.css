@@ -40,6 +40,9 @@ svg { display: block; width: 100%; overflow: visible; cursor: crosshair }
 .day.lit { fill: var(--lit) }
 .day.closed { fill: transparent; stroke: #fff; stroke-opacity: 0.06; stroke-width: 1 }
 .day.holiday { stroke: #f4a3c0; stroke-opacity: 0.7 }
-.day:hover { stroke: #fff; stroke-opacity: 1; stroke-width: 1 }
+
+/* A thinner stroke here would shrink the square out from under the pointer, and make it flicker. */
+.day:hover { stroke: #fff; stroke-opacity: 1; stroke-width: 2 }
+
 .outline { fill: none; stroke: #fff; stroke-width: 1.3; stroke-linejoin: round; pointer-events: none }
 .now { fill: #fff; pointer-events: none }

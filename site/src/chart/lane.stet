@@ -9,6 +9,9 @@ import ./series { Series, round_amount_below }
 
 const days_height = 7 * cell_size
 
+// The two lanes' tallest bars share this height, in the drawings' units.
+pub const room_for_bars = 140.0
+
 // `scale` is the length of bar for each centavo. Both lanes get the same, so they can be compared.
 pub view Lane(side: Side, grid: Grid, all: Series, scale: F64, ...div) {
   live lit = Series(side, brush.picked, grid.span)
@@ -63,7 +66,7 @@ view Brushable(side: Side, grid: Grid, height: F64, is_by_week: Bool, children: 
 // Sales rise from their calendar, and deposits hang from theirs.
 view Bars(side: Side, grid: Grid, all: Series, lit: Series, scale: F64) {
   live best = all.best_of(grid.weeks())
-  live height = max(F64(@best) * scale, 1.0)
+  live height = if @best > 0 { F64(@best) * scale } else { room_for_bars / 2.0 }
   live mark = round_amount_below(@best)
   live mark_y = if side is :sales { @height - F64(@mark) * scale } else { F64(@mark) * scale }
 
@@ -75,7 +78,6 @@ view Bars(side: Side, grid: Grid, all: Series, lit: Series, scale: F64) {
     class="bars"
     aria-hidden="true"
   >
-    <line class="mark" x1="0" x2={grid.width()} y1={@mark_y} y2={@mark_y}/>
     <g transform={if side is :sales { "matrix(1 0 0 -1 0 {@height})" }}>
       for week in grid.weeks() key week.first {
         x = grid.left(week.first) + 1
@@ -83,9 +85,12 @@ view Bars(side: Side, grid: Grid, all: Series, lit: Series, scale: F64) {
         <rect class="part" x={x} width={cell_size - 2} height={F64(lit.over(week)) * scale}/>
       }
     </g>
-    <text x={if side is :sales { 0 } else { grid.width() }} y={@mark_y + 11.0}>
-      "R$ {words.short_amount(@mark)} a week"
-    </text>
+    if @best > 0 {
+      <line class="mark" x1="0" x2={grid.width()} y1={@mark_y} y2={@mark_y}/>
+      <text x={if side is :sales { 0 } else { grid.width() }} y={@mark_y + 11.0}>
+        "R$ {words.short_amount(@mark)} a week"
+      </text>
+    }
   </Brushable>
 }
 

@@ -5,12 +5,9 @@ import ../rules/invent { extent }
 import ../words
 import ./caption { Caption }
 import ./grid { Grid }
-import ./lane { Lane }
+import ./lane { Lane, room_for_bars }
 import ./series { Series }
 import ./threads { Threads }
-
-// The tallest bar of each lane share this height, in the drawings' units.
-const room_for_bars = 140.0
 
 live sales_grid = Grid { span: extent(:sales, books.today) }
 live deposits_grid = Grid { span: extent(:deposits, books.today) }
