@@ -26,6 +26,7 @@ html, body { background: light-dark(#f7f3ea, #131412) }
 
 .masthead { display: flex; flex-wrap: wrap; gap: 0.75rem 2rem; align-items: center; justify-content: space-between }
 .masthead h1 { font-size: 2.3rem; line-height: 1.1; letter-spacing: -0.02em }
+.masthead hgroup { flex: 1 1 24rem }
 .masthead p { margin: 0.15rem 0 0; color: var(--muted-foreground) }
 .masthead select { width: auto }
 .sold { color: var(--sale) }
@@ -57,4 +58,7 @@ html, body { background: light-dark(#f7f3ea, #131412) }
 .sums > div { display: flex; gap: 1rem; align-items: baseline; justify-content: space-between }
 .sums dt { color: inherit; font: inherit }
 .sums dd { margin: 0; font-variant-numeric: tabular-nums; white-space: nowrap }
-.sums .total { padding-top: 0.45rem; border-top: 1px solid var(--border); font-size: 1.1rem; font-weight: 700 }
+.sums .total { padding-top: 0.45rem; border-top: 1px solid var(--border); font-size: 1.02rem; font-weight: 700 }
+
+/* The tip lets the pointer through, so that the squares under it can still be pressed. */
+.day-tip { max-width: 95vw; background: #eef5f0; color: #0a1a18; pointer-events: none }

@@ -1,4 +1,5 @@
 import icons { Icon }
+import widgets/floating
 import widgets/tooltips
 import ./books
 import ./brush
@@ -8,6 +9,7 @@ import ./chart/stage { Stage }
 import ./ledger/ledger { Ledger }
 import ./rules/sale { Tariff }
 import ./rules/shops { Shop }
+import ./small_print { SmallPrint }
 import ./toolbar { Toolbar }
 
 view Page() {
@@ -17,7 +19,12 @@ view Page() {
     <Stage/>
     <div class="panels"><Breakdown/><Fees/><EarlyPayment/></div>
     <Ledger/>
-    <tooltips.Tooltips delay={120ms}/>
+    <SmallPrint/>
+    <tooltips.Tooltips
+      placement={floating.Placement { side: :top, align: :center, gap: 10 }}
+      popup_class="day-tip"
+      delay={120ms}
+    />
   </main>
 }
 

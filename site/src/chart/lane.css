@@ -32,7 +32,6 @@ svg { display: block; width: 100%; overflow: visible; cursor: crosshair }
 .whole { fill: var(--unlit); fill-opacity: 0.5 }
 .part { fill: var(--lit) }
 .bars text { fill: #8fa69f; font-size: 10px; pointer-events: none }
-.deposits .bars text { text-anchor: end; translate: 0 -15px }
 .mark { stroke: #fff; stroke-opacity: 0.16; stroke-dasharray: 2 4 }
 
 /* The stroke fills the gaps between squares, so that the pointer is always on one. */

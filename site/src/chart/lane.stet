@@ -87,9 +87,10 @@ view Bars(side: Side, grid: Grid, all: Series, lit: Series, scale: F64) {
     </g>
     if @best > 0 {
       <line class="mark" x1="0" x2={grid.width()} y1={@mark_y} y2={@mark_y}/>
-      <text x={if side is :sales { 0 } else { grid.width() }} y={@mark_y + 11.0}>
-        "R$ {words.short_amount(@mark)} a week"
-      </text>
+      <g transform="translate({grid.width() + if side is :sales { 5 } else { -42 }} {@mark_y})">
+        <text y="-3">"R$ {words.short_amount(@mark).replace(".0", "")}"</text>
+        <text y="10">"a week"</text>
+      </g>
     }
   </Brushable>
 }

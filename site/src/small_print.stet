@@ -1,0 +1,29 @@
+// The assumptions behind the figures.
+
+pub view SmallPrint() {
+  <footer class="small-print">
+    <div>
+      <h2>"When money lands"</h2>
+      <p>
+        "Pix is due on the day of the sale, debit a day later and a boleto two days later. "
+        "Credit installments are due every 30 days. Whatever is due on a weekend or a national "
+        "bank holiday lands on the next business day."
+      </p>
+    </div>
+    <div>
+      <h2>"Refunds"</h2>
+      <p>
+        "A refund cancels the installments that haven't been paid. Past deposits stay as they "
+        "were, and the shop returns that part from its own account. The fee isn't given back."
+      </p>
+    </div>
+    <div>
+      <h2>"Early payment"</h2>
+      <p>
+        "Known as " <i lang="pt-BR">"antecipação"</i> ", it arrives on the next business day. "
+        "Each installment costs its amount × the monthly rate × the days it comes early ÷ 30. "
+        "The shops, receipts and rates here are all invented."
+      </p>
+    </div>
+  </footer>
+}
