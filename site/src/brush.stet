@@ -18,7 +18,7 @@ var last_played: Selection? = none
 // The calendars move on with the date, so what was chosen may since have slid off them.
 pub live settled = on_calendar(@chosen)
 pub live selection = on_calendar(@drag?.selection else @chosen)
-pub live is_moving = @is_playing or @drag is not none
+pub live is_dragging = @drag is not none
 pub live picked = @selection.pick(books.installments)
 pub live totals = Totals.of(@picked, books.today)
 pub live offer = Offer(@picked, books.today)

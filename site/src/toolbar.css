@@ -9,3 +9,11 @@
 .of-deposits { background: var(--deposit) }
 
 form > * { width: auto; min-height: 2rem; margin: 0; padding-block: 0; font-size: 0.85rem }
+
+@media (max-width: 40rem) {
+  .presets { flex-wrap: nowrap; overflow-x: auto; padding: 2px }
+  .presets button { flex: none }
+  form { display: grid; flex: 1; grid-template-columns: 1fr 1fr }
+  form > * { min-width: 0; font-size: 1rem }
+  form > select, form > button { order: 1 }
+}

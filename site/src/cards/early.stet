@@ -58,7 +58,7 @@ view Quote(offer: Offer, rate: MonthlyRate) {
       <dt>"Cost of not waiting"</dt><dd class="cost">{words.deduction(offer.cost(rate))}</dd>
     </div>
     <div class="total">
-      <dt>"You'd get on {words.long_date(offer.arrives_on)}"</dt>
+      <dt>"You'd get on {words.month_and_day(offer.arrives_on)}"</dt>
       <dd>{money(offer.proceeds(rate))}</dd>
     </div>
   </dl>

@@ -21,11 +21,8 @@ test "the quote prices what's unpaid and unrefunded, at the slider's rate" {
   tab = open_tab("/")
   future = offered(sold_between("2026-11-23", "2026-11-29"))
   face = future.sum(it => it.net)
-  expect shown(tab, ".early dt") == [
-    "{future.size} installments, if you wait",
-    "Cost of not waiting",
-    "You'd get on Tue, Mar 2, 2027",
-  ]
+  expect shown(tab, ".early dt")
+    == ["{future.size} installments, if you wait", "Cost of not waiting", "You'd get on Mar 2"]
   for (slider, rate) in [("200", 2.0), ("350", 3.5)] {
     tab.type("Monthly rate", slider)
     cost = cost_of(future, rate)
@@ -88,5 +85,5 @@ test "a page that's left open overnight stops offering what has been paid" {
     landing_between("2027-03-01", "2027-03-02", today: "2027-03-02").count(it => not it.is_refunded)
   expect shown(tab, ".left-out .badge")[0] == "{landed} already paid"
   expect shown(tab, ".today") == ["Today, Mar 2"]
-  expect shown(tab, ".early dt").last() == "You'd get on Wed, Mar 3, 2027"
+  expect shown(tab, ".early dt").last() == "You'd get on Mar 3"
 }

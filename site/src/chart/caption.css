@@ -14,3 +14,11 @@ dd { font-size: clamp(0.9rem, 1.2vw, 1.2rem); font-weight: 600; font-variant-num
 @media (min-width: 1150px) {
   .caption { position: absolute; z-index: 1; top: 1.3rem; right: 2rem; left: 60%; pointer-events: none }
 }
+
+@media (max-width: 34rem) {
+  /* The figures go below the chart, so that it reaches the first screen. */
+  .caption { display: contents }
+  .story { min-height: 4lh }
+  dl { order: 1; grid-template-columns: 1fr 1fr; margin-top: 1rem }
+  dd { font-size: 1.05rem }
+}

@@ -17,7 +17,7 @@ pub view Caption() {
     <h2 class={if @side is :sales { "sold" } else { "banked" }}>
       {words.dates(brush.selection.span)}
     </h2>
-    <p class="story" role="status" aria-busy={brush.is_moving}>
+    <p class="story" role="status" aria-busy={brush.is_dragging or brush.is_playing}>
       {story(brush.selection, brush.picked, books.today)}
     </p>
     <dl>

@@ -1,17 +1,26 @@
 .stage {
   position: relative;
-  padding: 1.1rem 1.25rem;
+  display: flex;
+  flex-direction: column;
+  padding: 1.1rem clamp(0.8rem, 2vw, 1.25rem);
   border-radius: 18px;
   background: radial-gradient(110% 120% at 40% 45%, #12302a, #0a1a18);
   color: #eef5f0;
 }
 
-.chart { position: relative; margin-left: 1.6rem; user-select: none }
+.frame { position: relative; padding-left: 1.5rem }
+.chart { user-select: none }
+
+@media (max-width: 1149.98px) {
+  .frame { margin-top: 0.9rem }
+  #scroller { overflow-x: auto; scrollbar-color: #56706a transparent }
+  .chart { width: 1100px; padding: 2px 6px }
+}
 
 .lane-name {
   position: absolute;
   top: 30%;
-  left: -1.7rem;
+  left: 0;
   margin: 0;
   font: 600 0.72rem var(--font-sans);
   letter-spacing: 0.12em;
@@ -39,6 +48,7 @@
 }
 
 .legend, .legend ul { display: flex; flex-wrap: wrap; gap: 0.3rem 1.1rem; justify-content: space-between }
+.legend ul { justify-content: start }
 .legend { margin-top: 0.5rem; color: #a5bab3; font-size: 0.8rem }
 .legend p, .legend ul, .legend li { margin: 0; padding: 0; list-style: none }
 .swatch.sale { background: var(--sale) }

@@ -1,4 +1,5 @@
 // The two calendars, on one axis of time.
+import page
 import ../books
 import ../brush
 import ../rules/invent { extent }
@@ -16,39 +17,67 @@ live deposits = Series(:deposits, books.installments, @deposits_grid.span)
 live best_weeks = @sales.best_of(@sales_grid.weeks()) + @deposits.best_of(@deposits_grid.weeks())
 live scale = room_for_bars / F64(max(@best_weeks, 1))
 
+// In a window that's narrower than this, the chart scrolls sideways. stage.css has the same width.
+const wide_window = 1150
+
 pub view Stage() {
-  live column_width = 100.0 / F64(@deposits_grid.columns())
-  live sales_width = F64(@sales_grid.columns()) * @column_width
-  live today_across = @sales_width - @column_width / 2.0
+  task keep_selection_in_sight {
+    restart on brush.settled
+
+    await next_draw()
+    if Window.size().0 < wide_window { scroll_to_selection() }
+  }
 
   <section id="calendars" class="stage dark" aria-label="Calendars">
     <Caption/>
-    <div class="chart">
+    <div class="frame">
       <h2 class="lane-name sold">"Sales"</h2>
-      <Lane
-        side={:sales}
-        grid={@sales_grid}
-        all={@sales}
-        scale={@scale}
-        style.width="{@sales_width}%"
-      />
-      <div class="between">
-        <Threads installments={brush.picked} grid={@deposits_grid}/>
-        <div class="today" style.left="{@today_across}%">
-          <span>"Today, {words.month_and_day(books.today)}"</span>
-        </div>
-      </div>
-      <Lane side={:deposits} grid={@deposits_grid} all={@deposits} scale={@scale}/>
       <h2 class="lane-name lower banked">"Deposits"</h2>
+      <div id="scroller"><Chart/></div>
     </div>
     <Legend/>
   </section>
 }
 
+fn scroll_to_selection() {
+  frame = page.rect("#scroller") else return
+  chart = page.rect(".chart") else return
+  outline = page.rect(".chart .outline") else return
+  if outline.x < frame.x + frame.width and outline.x + outline.width > frame.x { return }
+
+  // Threads run to the right from sales and to the left from deposits, so they get that side.
+  margin = frame.width * if brush.settled.side is :sales { 0.15 } else { 0.7 }
+  Window.scroll("scroller", (outline.x - chart.x - margin).to_int_clamped(0, wide_window), 0)
+}
+
+view Chart() {
+  live column_width = 100.0 / F64(@deposits_grid.columns())
+  live sales_width = F64(@sales_grid.columns()) * @column_width
+
+  <div class="chart">
+    <Lane
+      side={:sales}
+      grid={@sales_grid}
+      all={@sales}
+      scale={@scale}
+      style.width="{@sales_width}%"
+    />
+    <div class="between">
+      <Threads installments={brush.picked} grid={@deposits_grid}/>
+      <div class="today" style.left="{@sales_width - @column_width / 2.0}%">
+        <span>"Today, {words.month_and_day(books.today)}"</span>
+      </div>
+    </div>
+    <Lane side={:deposits} grid={@deposits_grid} all={@deposits} scale={@scale}/>
+  </div>
+}
+
 view Legend() {
   <footer class="legend">
     <p>
-      "Drag across either calendar, or click a day, a week's bar or a month. The arrow keys move the selection."
+      "Drag across either calendar, or click a day, a week's bar or a month. "
+      <span class="wide-only">"The arrow keys move the selection."</span>
+      <span class="narrow-only">"Swipe the threads to scroll."</span>
     </p>
     <ul>
       <li><i class="swatch sale"></i>"Sold"</li>

@@ -1,4 +1,4 @@
-import test_tabs { BrowserTab, css, open_tab }
+import test_tabs { BrowserTab, css, open_blank_tab, open_tab, wait }
 import time { Date }
 import ../by_hand { Payout, landing_between, on, reais, sold_between, week_of }
 import ../driving { shown }
@@ -91,4 +91,16 @@ test "the caption tells the selection's story" {
     reais(week.sum(it => it.fee)),
     reais(week.filter(it => it.lands > on("2027-03-01")).sum(it => it.cash())),
   ]
+}
+
+test "on a phone the page fits, and the chart scrolls to what's selected" {
+  tab = open_blank_tab()
+  tab.resize(360, 740)
+  tab.visit("/")
+  for preset in ["Black Friday week", "All sales", "Next 30 days"] {
+    tab.click(preset)
+    wait(1s)
+    expect tab.bounding_box(css(".outline")).overlaps(tab.bounding_box(css("#scroller")))
+    expect not tab.overflows_horizontally(css("html"))
+  }
 }
