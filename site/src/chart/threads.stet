@@ -20,12 +20,20 @@ fn threads_of(installments: [Installment], grid: Grid) -> List<Thread> {
 
 fn middle(column: Int) -> Int { column * cell_size + cell_size / 2 }
 
+table opacity_for(thread_count: Int) -> F64 {
+  0..=50    => 0.8
+  51..=150  => 0.5
+  151..=450 => 0.3
+  else      => 0.18
+}
+
 pub view Threads(installments: List<Installment>, grid: Grid) {
   live threads = threads_of(installments, grid)
   live largest = @threads.map(thread => thread.amount).max() else 1
 
-  // A crowd of threads is drawn fainter, so that it doesn't turn into one solid shape.
-  live opacity = (5.0 / F64(@threads.size + 1).sqrt()).clamp(0.16, 0.8)
+  // A crowd of threads is drawn fainter, so that it doesn't turn into one solid shape. This
+  // changes in a few steps, since each change has the browser restyle every thread.
+  live opacity = opacity_for(@threads.size)
 
   <svg
     class="threads"
