@@ -1,4 +1,4 @@
-import test_tabs { BrowserTab, open_tab }
+import test_tabs { BrowserTab, css, open_tab }
 import ../by_hand { Payout, landing_between, on, reais, sold_between }
 import ../driving { shown }
 
@@ -56,4 +56,30 @@ test "a selection with nothing in it comes to zero" {
   expect shown(tab, ".story") == ["No money lands then."]
   expect shown(tab, ".breakdown dd") == List.filled(6, "R$ 0.00")
   expect shown(tab, ".fee-list header p").is_empty()
+}
+
+test "the meter's parts and the fees' bars are in proportion" {
+  tab = open_tab("/")
+  week = sold_between("2026-11-23", "2026-11-29")
+  (fees, canceled) = (week.sum(it => it.fee), week.sum(it => it.net - it.cash()))
+  paid = week.filter(it => it.lands <= on("2027-03-01")).sum(it => it.cash())
+  upcoming = week.sum(it => it.cash()) - paid
+  gross = week.sum(it => it.net + it.fee)
+  for (part, amount) in [
+    ("paid", paid),
+    ("upcoming", upcoming),
+    ("canceled", canceled),
+    ("fees", fees),
+  ] {
+    expect_share(tab, ".meter .{part}", ".meter", F64(amount) / F64(gross))
+  }
+
+  longest = week.filter(it => it.payment is :credit(7..=12)).sum(it => it.fee)
+  expect_share(tab, ".fee-list li:last-child i", ".fee-list ul", F64(longest) / F64(fees))
+}
+
+// The part's width has to be right to within a pixel.
+fn expect_share(tab: BrowserTab, part: Str, whole: Str, share: F64) {
+  expect (tab.bounding_box(css(part)).width - share * tab.bounding_box(css(whole)).width).abs()
+    < 1.0
 }

@@ -42,3 +42,15 @@ test "a new selection starts at the first page" {
   tab.click("Sales of June 2026")
   expect shown(tab, "tbody small") == june
 }
+
+test "a receipt's row shows its figures, and a mark for each installment" {
+  tab = open_tab("/")
+  day = sold_between("2026-11-27", "2026-11-27")
+  number = day.first_where(it => it.payment is :credit(10) and not it.is_refunded)?.receipt else 0
+  payouts = day.filter(it => it.receipt == number)
+  (net, fee) = (payouts.sum(it => it.net), payouts.sum(it => it.fee))
+  tab.type(css(".ledger input[type=search]"), "{number}")
+  expect shown(tab, "tbody :is(td, th):not(:first-child)")
+    == ["Nov 27, 2026", "Credit 10x", "3 of 10 paid", reais(net + fee), reais(fee), reais(net)]
+  expect tab.count(css(".marks .is-paid")) == 3 and tab.count(css(".marks .is-upcoming")) == 7
+}

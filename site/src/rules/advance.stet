@@ -21,6 +21,7 @@ pub type Offer {
 
 pub fn Offer.new(candidates: [Installment], today: Day) -> Offer {
   claim result.today == today
+  claim every skipped in today + 1..result.arrives_on { not is_business_day(skipped) }
 
   // Everything else is offered, and only once.
   claim result.installments

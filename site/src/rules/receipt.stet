@@ -36,6 +36,11 @@ pub type Receipt {
 pub fn Receipt.new(take sale: Sale) -> Receipt {
   claim result.sale == sale and result.fee == sale.fee()
 
+  // The installments are as equal as whole centavos allow.
+  claim every a in result.installments {
+    every b in result.installments { a.net - b.net <= 1 }
+  }
+
   (fee, count, tariff) = (sale.fee(), sale.payment.installment_count(), sale.payment.tariff())
   nets = split(sale.price - fee, count)
   fees = split(fee, count)
