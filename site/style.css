@@ -11,6 +11,7 @@
   --fee: light-dark(#c23b66, #f487ab);
   --font-heading: "Iowan Old Style", "Palatino Linotype", Charter, Georgia, "Liberation Serif", serif;
   --radius: 10px;
+  --background: var(--card); /* The tables take this color, and they sit on cards. */
 }
 
 html, body { background: light-dark(#f7f3ea, #131412) }
@@ -61,4 +62,5 @@ html, body { background: light-dark(#f7f3ea, #131412) }
 .sums .total { padding-top: 0.45rem; border-top: 1px solid var(--border); font-size: 1.02rem; font-weight: 700 }
 
 /* The tip lets the pointer through, so that the squares under it can still be pressed. */
-.day-tip { max-width: 95vw; background: #eef5f0; color: #0a1a18; pointer-events: none }
+.day-tip { pointer-events: none }
+.day-tip [role="tooltip"] { max-width: 95vw; background: #eef5f0; color: #0a1a18 }

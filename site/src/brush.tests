@@ -12,6 +12,8 @@ test "a drag selects the days between its ends, in either direction" {
   tab.pointer_down()
   point_at_day(tab, "sales", "2026-09-25")
   expect lit_days(tab, "sales") == 10
+  expect tab.attribute(css(".outline"), "points")
+    == "348,24 360,24 360,0 372,0 372,60 360,60 360,84 348,84"
   point_at_day(tab, "sales", "2026-09-14")
   tab.pointer_up()
   point_at_day(tab, "sales", "2026-12-01")
@@ -44,6 +46,8 @@ test "a month's name selects it, and Shift adds another" {
   tab.key_down("shift")
   tab.click("Sales of July 2026")
   expect lit_days(tab, "sales") == 61
+  tab.click("Deposits of May 2027")
+  expect heading(tab) == "Deposits of May 2027"
 }
 
 test "Escape puts back what was selected before the drag" {
@@ -116,4 +120,10 @@ test "a click right on the line between two squares selects one day, and the pag
   tab.pointer_down()
   tab.pointer_up()
   expect lit_days(tab, "deposits") == 1
+}
+
+test "a right click leaves the selection alone" {
+  tab = open_tab("/")
+  tab.right_click(css(".sales .days"))
+  expect lit_days(tab, "sales") == 7
 }

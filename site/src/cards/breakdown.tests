@@ -45,6 +45,14 @@ test "the fees are split by the way that people paid" {
     "{reais(group.sum(it => it.fee))} on {reais(group.sum(it => it.net + it.fee))}"
   })
 
+  expect shown(tab, ".fee-list li > :first-child") == [
+    "Pix 0.99%",
+    "Debit 1.49%",
+    "Boleto R$ 3.49 each",
+    "Credit 1x 2.99%",
+    "Credit 2–6x 3.49%",
+    "Credit 7–12x 3.99%",
+  ]
   share = 100.0 * F64(week.sum(it => it.fee)) / F64(week.sum(it => it.net + it.fee))
   expect shown(tab, ".fee-list header p") == ["{share.to_fixed(2)}% on average"]
 }

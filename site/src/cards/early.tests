@@ -53,6 +53,11 @@ test "the advance's line is at its share of the whole, and waiting crosses it on
   level = tab.attribute(css(".advance"), "y1")?.to_float() else 0.0
   expect (level - 100.0 * F64(cost) / F64(face)).abs() < 0.001
 
+  paydays = Set.of(future.map(it => it.lands))
+  outline = tab.attribute(css(".waiting"), "d") else ""
+  expect outline.split('V').list().size == paydays.size + 2
+    and outline.ends_with("H96.0V0.0H100V100Z")
+
   var received = 0, at = 0
   while received + future[at].net < face - cost {
     received += future[at].net

@@ -113,3 +113,21 @@ test "today is marked on both calendars, and the bars' scale is labeled" {
   per_centavo = number_at(tab, `.sales .part[x="469"]`, "height") / F64(sold)
   expect (number_at(tab, ".deposits .mark", "y1") - 20_000_00.0 * per_centavo).abs() < 0.001
 }
+
+test "the brightest square is the one that gets the most of the selection" {
+  tab = open_tab("/")
+  var days = Map<Date, Int>()
+  for it in black_friday_week() { days.get_or_insert(it.lands, 0) += it.cash() }
+  most = days.values().max() else 0
+  for day, amount in days {
+    if amount == 0 { continue }
+    drawn = number_at(tab, square("deposits", day), "fill-opacity")
+    expect (drawn - 0.35 - 0.65 * (F64(amount) / F64(most)).sqrt()).abs() < 0.001
+  }
+}
+
+test "a month's name is over its first week" {
+  tab = open_tab("/")
+  name = tab.bounding_box(css(`[aria-label="Deposits of June 2026"] span`))
+  expect (name.x - tab.bounding_box(css(square("deposits", on("2026-06-01")))).x).abs() < 4.0
+}

@@ -5,5 +5,3 @@
 .marks .is-upcoming { background: var(--upcoming) }
 .marks .is-canceled { background: var(--canceled) }
 .marks .is-returned { background: var(--fee) }
-
-.ledger { --background: var(--card) }

@@ -40,6 +40,15 @@ test "an installment's date selects its deposit" with test_tabs {
   expect shown(tab, ".ledger h2") == ["Deposits of Mon, Dec 28, 2026"]
 }
 
+test "a slip quotes at the slider's rate, and leads back to its day's sales" with test_tabs {
+  tab = open_tab("/")
+  tab.type("Monthly rate", "350")
+  _ = open_receipt(tab, it => it.payment is :credit(10) and not it.is_refunded)
+  expect shown(tab, ".verdict")[0].ends_with("at 3.50% a month.")
+  tab.click("Sold on Fri, Nov 27, 2026")
+  expect shown(tab, ".ledger h2") == ["Sales of Fri, Nov 27, 2026"]
+}
+
 fn verdict_on_december_11(receipt: Receipt) -> Text {
   verdict(receipt, day_of(2026, 12, 11), 200).replace("\u{a0}", " ")
 }
