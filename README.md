@@ -21,11 +21,11 @@ server, and saves nothing. It needs Node 22.15 or later to build and run.
 
 ## The rules that it keeps
 
-These are proved for every input, of calls that return. The first three are claims on types, so no
+These are proved for every input, of calls that return. Those in bold are claims on types, so no
 code can make a receipt, an installment or an offer that breaks them.
 
 1. **A receipt's installments add up to its net amount,** to the centavo, and their fees add up to
-   its fee. No two differ by more than a centavo.
+   its fee. No two of its installments differ by more than a centavo.
 2. **A payout never lands on one of the calendar's nonbusiness days,** or before it's due. Nor does an
    early payment land on one. Which days those are is only tested: weekends over a century, and
    holidays against lists for 2026 and 2027.
@@ -35,7 +35,8 @@ code can make a receipt, an installment or an offer that breaks them.
 4. A fee is never more than the price, and early payment never costs more than the money it brings
    forward.
 5. A selection has exactly the installments that were sold in its span, or that land in it. A day's
-   amount on a calendar is the sum of that day's installments.
+   amount on a calendar is the sum of that day's installments. What each one counts for there,
+   at full price or net of fees and refunds, is only tested.
 6. A selection's fees, canceled money, paid money and money to come add up to its amount before fees.
 
 These are only tested: the size of each fee and of the early payment's cost, the due dates, how a

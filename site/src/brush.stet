@@ -15,7 +15,7 @@ var drag: Drag? = none
 pub var is_playing = false
 var last_played: Selection? = none
 
-// The calendars move on with the date, so what was chosen may since have slid off them.
+// `selection` follows a drag as it goes, and `settled` waits for it to end.
 pub live settled = on_calendar(@chosen)
 pub live selection = on_calendar(@drag?.selection else @chosen)
 pub live is_dragging = @drag is not none
@@ -23,6 +23,7 @@ pub live picked = @selection.pick(books.installments)
 pub live totals = Totals.of(@picked, books.today)
 pub live offer = Offer(@picked, books.today)
 
+// The calendars move on with the date, so what was chosen may since have slid off them.
 fn on_calendar(wanted: Selection) -> Selection {
   Selection { side: wanted.side, span: wanted.span.clipped_to(extent(wanted.side, books.today)) }
 }
