@@ -12,7 +12,7 @@ dl > div { display: block; padding-top: 0.5rem; border-top: 1px solid #ffffff26 
 dd { font-size: clamp(0.9rem, 1.2vw, 1.2rem); font-weight: 600; font-variant-numeric: tabular-nums }
 
 @media (min-width: 1150px) {
-  .caption { position: absolute; z-index: 1; top: 1.3rem; right: 2rem; left: 60%; pointer-events: none }
+  .caption { position: absolute; z-index: 1; top: 1.3rem; right: 2rem; left: 61%; pointer-events: none }
 }
 
 @media (max-width: 34rem) {

@@ -32,6 +32,8 @@ svg { display: block; width: 100%; overflow: visible; cursor: crosshair }
 .whole { fill: var(--unlit); fill-opacity: 0.5 }
 .part { fill: var(--lit) }
 .bars text { fill: #8fa69f; font-size: 10px; pointer-events: none }
+.sales .bars text { translate: 5px 3px }
+.deposits .bars text { text-anchor: end; translate: 0 -4px }
 .mark { stroke: #fff; stroke-opacity: 0.16; stroke-dasharray: 2 4 }
 
 /* The stroke fills the gaps between squares, so that the pointer is always on one. */

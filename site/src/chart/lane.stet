@@ -87,10 +87,9 @@ view Bars(side: Side, grid: Grid, all: Series, lit: Series, scale: F64) {
     </g>
     if @best > 0 {
       <line class="mark" x1="0" x2={grid.width()} y1={@mark_y} y2={@mark_y}/>
-      <g transform="translate({grid.width() + if side is :sales { 5 } else { -42 }} {@mark_y})">
-        <text y="-3">"R$ {words.short_amount(@mark).replace(".0", "")}"</text>
-        <text y="10">"a week"</text>
-      </g>
+      <text x={grid.width()} y={@mark_y}>
+        "R$ {words.short_amount(@mark).replace(".0", "")} a week"
+      </text>
     }
   </Brushable>
 }

@@ -108,7 +108,7 @@ test "on a phone the page fits, and the chart scrolls to what's selected" {
 test "today is marked on both calendars, and the bars' scale is labeled" {
   tab = open_tab("/")
   expect tab.count(css(".now[cx='642'][cy='6']")) == 2
-  expect shown(tab, ".bars text") == ["R$ 100k", "a week", "R$ 20k", "a week"]
+  expect shown(tab, ".bars text") == ["R$ 100k a week", "R$ 20k a week"]
   sold = black_friday_week().sum(it => it.net + it.fee)
   per_centavo = number_at(tab, `.sales .part[x="469"]`, "height") / F64(sold)
   expect (number_at(tab, ".deposits .mark", "y1") - 20_000_00.0 * per_centavo).abs() < 0.001
