@@ -1,6 +1,7 @@
 // How a sale is expanded into dated payouts.
 import ./calendar { Day, first_business_day, is_business_day }
 import ./sale { Centavos, InstallmentCount, Sale, Tariff }
+import ./terms { promised_due_day, promised_installments }
 
 // One payout of one sale. `net` is what the shop gets, and `fee` is its share of the sale's fee.
 // It falls `due` by the tariff, and lands on its `payday`.
@@ -18,6 +19,8 @@ pub type Installment {
   // Payouts never land on a nonbusiness day, or before they're due.
   claim is_business_day(@payday)
   claim @sold_on <= @due <= @payday
+  // Nor is one held past a day on which the banks were open.
+  claim every skipped in @due..@payday { not is_business_day(skipped) }
 
 pub type Receipt {
   pub readonly sale: Sale,
@@ -27,7 +30,13 @@ pub type Receipt {
   // The installments add up to the net amount, and their fees to the fee, to the centavo.
   claim @installments.sum(it => it.net) == @sale.price - @fee
   claim @installments.sum(it => it.fee) == @fee
-  claim @installments.size == @sale.payment.installment_count()
+  claim @installments.size == promised_installments(@sale.payment)
+  // They're numbered from 1, and each is due on the day that the small print gives.
+  claim every at, it in @installments {
+    it.number == at + 1
+      and it.tariff == @sale.payment.tariff()
+      and it.due == promised_due_day(@sale.payment, @sale.day, at + 1)
+  }
   // No installment loses track of its sale, or of that sale's refund.
   claim every it in @installments {
     it.receipt == @sale.number and it.sold_on == @sale.day and it.refunded_on == @sale.refunded_on
@@ -39,6 +48,12 @@ pub fn Receipt.new(take sale: Sale) -> Receipt {
   // The installments are as equal as whole centavos allow.
   claim every a in result.installments {
     every b in result.installments { a.net - b.net <= 1 }
+  }
+
+  // An installment never lands before an earlier one, and the odd centavos go to the earliest.
+  claim every at in 1..result.installments.size {
+    result.installments[at - 1].payday <= result.installments[at].payday
+      and result.installments[at - 1].net >= result.installments[at].net
   }
 
   (fee, count, tariff) = (sale.fee(), sale.payment.installment_count(), sale.payment.tariff())
@@ -69,6 +84,7 @@ pub fn Receipt.net(self) -> Centavos { @sale.price - @fee }
 fn split(amount: Centavos, count: InstallmentCount) -> List<Centavos> {
   claim result.size == count and result.sum() == amount
   claim every share in result { amount / count <= share <= amount / count + 1 }
+  claim every at in 1..result.size { result[at - 1] >= result[at] }
 
   var shares = List<Centavos>()
   for at in 0..count {
