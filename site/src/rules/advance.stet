@@ -3,6 +3,7 @@ import ./calendar { Day, Span, first_business_day, is_business_day }
 import ./receipt { Installment }
 import ./sale { Centavos }
 import ./selection { Side }
+import ./terms { promised_cost }
 
 // A rate is in basis points for each 30 days, so 200 is 2% a month.
 pub type MonthlyRate = Int where 0 <= it <= 500
@@ -48,20 +49,41 @@ pub fn Offer.left_out_of(self, candidates: [Installment]) -> LeftOut {
 pub fn Offer.face_value(self) -> Centavos { @installments.sum(it => it.net) }
 
 pub fn Offer.cost(self, rate: MonthlyRate) -> Centavos {
-  // The shop never ends up owing money for an advance.
+  claim result == @installments.sum(it => promised_cost(it.net, rate, it.payday - @arrives_on))
+
+  // The shop never ends up owing money for an advance, and pays nothing if there's no rate.
   claim result <= @face_value()
+  claim if rate == 0 { result == 0 }
 
   @installments.sum(it => discount(it.net, it.payday - @arrives_on, rate))
 }
 
-pub fn Offer.proceeds(self, rate: MonthlyRate) -> Centavos { @face_value() - @cost(rate) }
+pub fn Offer.proceeds(self, rate: MonthlyRate) -> Centavos {
+  claim result + @cost(rate) == @installments.sum(it => it.net)
+
+  @face_value() - @cost(rate)
+}
 
 // This is a simple discount with no compounding, to the nearest centavo.
 fn discount(net: Centavos, days_early: Int, rate: MonthlyRate) -> Int {
   require days_early > 0
+  claim result == promised_cost(net, rate, days_early)
   claim 0 <= result <= net
 
   min((net * rate * days_early + 150_000) / 300_000, net)
+}
+
+// A lower rate never costs the shop more.
+pub proof fn cost_rises_with_rate(offer: Offer, lower: MonthlyRate, higher: MonthlyRate) {
+  require lower <= higher
+  claim offer.cost(lower) <= offer.cost(higher)
+
+  prove every it in offer.installments {
+    promised_cost(it.net, lower, it.payday - offer.arrives_on)
+      <= promised_cost(it.net, higher, it.payday - offer.arrives_on)
+  } by {
+    mul_monotonic(lower, higher, it.net * (it.payday - offer.arrives_on))
+  }
 }
 
 // How much of an offer would have arrived by a day, if the shop waited for it.

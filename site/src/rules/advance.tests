@@ -35,3 +35,10 @@ test "waiting catches up when its total reaches the advance" {
   expect offer.break_even(200) == day_of(2027, 2, 10)
   expect offer.break_even(0) == day_of(2027, 2, 10)
 }
+
+test discount {
+  100_00, 30, 200  => 2_00
+  25, 30, 200      => 1  // That's exactly half a centavo.
+  24, 30, 200      => 0
+  100_00, 700, 500 => 100_00  // The formula alone would take 116.67.
+}

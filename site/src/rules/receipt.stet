@@ -1,7 +1,7 @@
 // How a sale is expanded into dated payouts.
 import ./calendar { Day, first_business_day, is_business_day }
 import ./sale { Centavos, InstallmentCount, Sale, Tariff }
-import ./terms { promised_due_day, promised_installments }
+import ./terms { promised_due_day, promised_fee, promised_installments }
 
 // One payout of one sale. `net` is what the shop gets, and `fee` is its share of the sale's fee.
 // It falls `due` by the tariff, and lands on its `payday`.
@@ -30,6 +30,8 @@ pub type Receipt {
   // The installments add up to the net amount, and their fees to the fee, to the centavo.
   claim @installments.sum(it => it.net) == @sale.price - @fee
   claim @installments.sum(it => it.fee) == @fee
+  // The fee and the number of installments are the ones that the shop was promised.
+  claim @fee == promised_fee(@sale.price, @sale.payment)
   claim @installments.size == promised_installments(@sale.payment)
   // They're numbered from 1, and each is due on the day that the small print gives.
   claim every at, it in @installments {
@@ -78,7 +80,11 @@ pub fn Receipt.new(take sale: Sale) -> Receipt {
   Receipt { sale, fee, installments }
 }
 
-pub fn Receipt.net(self) -> Centavos { @sale.price - @fee }
+pub fn Receipt.net(self) -> Centavos {
+  claim result == @installments.sum(it => it.net)
+
+  @sale.price - @fee
+}
 
 // The odd centavos go one each to the earliest shares.
 fn split(amount: Centavos, count: InstallmentCount) -> List<Centavos> {

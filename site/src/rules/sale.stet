@@ -1,5 +1,6 @@
 // What happens at the till, and what the payment provider charges for it.
 import ./calendar { Day }
+import ./terms { promised_fee }
 
 // All money is in centavos, so sums are exact.
 pub type Centavos = Int where it >= 0
@@ -51,6 +52,8 @@ pub data Sale {
 
 // The fee is rounded to the nearest centavo.
 pub fn Sale.fee(self) -> Centavos {
+  claim result == promised_fee(@price, @payment)
+
   // A sale never costs the shop money, however small it is.
   claim result <= @price
 

@@ -20,3 +20,32 @@ pub spec fn promised_due_day(payment: Payment, sold_on: Int, number: Int) -> Int
     :credit(_) => sold_on + 30 * number
   }
 }
+
+// These are the prices that the "Fees" card lists.
+pub spec fn promised_fee(price: Int, payment: Payment) -> Int {
+  match payment {
+    :pix => charge(price * 99, 10_000, price)
+    :debit => charge(price * 149, 10_000, price)
+    :boleto => charge(3_49, 1, price)
+    :credit(1) => charge(price * 299, 10_000, price)
+    :credit(2..=6) => charge(price * 349, 10_000, price)
+    :credit(_) => charge(price * 399, 10_000, price)
+  }
+}
+
+// "Each installment costs its amount × the monthly rate × the days it comes early ÷ 30." The rate
+// is in basis points.
+pub spec fn promised_cost(amount: Int, rate: Int, days_early: Int) -> Int {
+  charge(amount * rate * days_early, 10_000 * 30, amount)
+}
+
+// A charge is `dividend` ÷ `divisor` to the nearest centavo, and half a centavo rounds up. But it's
+// never more than the amount that it's taken from.
+spec fn charge(dividend: Int, divisor: Int, amount: Int) -> Int {
+  require divisor > 0
+  claim if 0 <= dividend <= amount * divisor {
+    -divisor < 2 * (result * divisor - dividend) <= divisor
+  }
+
+  if dividend > amount * divisor { amount } else { (2 * dividend + divisor) / (2 * divisor) }
+}

@@ -1,0 +1,16 @@
+import test_tabs { open_tab }
+import ./driving { shown }
+
+// If one of these sentences changes, rules/terms.stet has to change with it.
+test "the small print has the terms that the claims quote" with test_tabs {
+  print = shown(open_tab("/"), ".small-print p").join(" ")
+  for sentence in [
+    "Pix is due on the day of the sale, debit a day later and a boleto two days later.",
+    "Credit installments are due every 30 days.",
+    "Whatever is due on a weekend or a national bank holiday lands on the next business day.",
+    "it arrives on the next business day.",
+    "Each installment costs its amount × the monthly rate × the days it comes early ÷ 30.",
+  ] {
+    expect print.contains(sentence)
+  }
+}
