@@ -8,6 +8,8 @@ test "the small print has the terms that the claims quote" with test_tabs {
     "Pix is due on the day of the sale, debit a day later and a boleto two days later.",
     "Credit installments are due every 30 days.",
     "Whatever is due on a weekend or a national bank holiday lands on the next business day.",
+    "A refund cancels the installments that haven't been paid.",
+    "Past deposits stay as they were, and the shop returns that part from its own account.",
     "it arrives on the next business day.",
     "Each installment costs its amount × the monthly rate × the days it comes early ÷ 30.",
   ] {

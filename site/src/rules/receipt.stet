@@ -1,7 +1,10 @@
 // How a sale is expanded into dated payouts.
 import ./calendar { Day, first_business_day, is_business_day }
 import ./sale { Centavos, InstallmentCount, Sale, Tariff }
-import ./terms { promised_due_day, promised_fee, promised_installments }
+import ./terms {
+  is_canceled, is_paid, is_returned, is_to_come, promised_due_day, promised_fee,
+  promised_installments,
+}
 
 // One payout of one sale. `net` is what the shop gets, and `fee` is its share of the sale's fee.
 // It falls `due` by the tariff, and lands on its `payday`.
@@ -111,6 +114,13 @@ pub table Status | label: Str {
 
 // Deposits arrive in the morning, so today's has been paid, and so has one on the day of a refund.
 pub fn Installment.status(self, today: Day) -> Status {
+  claim match result {
+    :paid => is_paid(self, today)
+    :upcoming => is_to_come(self, today)
+    :canceled => is_canceled(self)
+    :returned => is_returned(self)
+  }
+
   if @refunded_on is some(refund_day) {
     return if @payday > refund_day { :canceled } else { :returned }
   }

@@ -3,6 +3,7 @@
 import ./calendar { Day, Span }
 import ./receipt { Installment }
 import ./sale { Centavos }
+import ./terms { is_canceled }
 
 pub table Side | label: Str {
   sales        | "Sales"
@@ -20,7 +21,7 @@ pub fn Side.amount_of(self, installment: Installment) -> Centavos {
 
 // Returns what the installments come to on each day of the span.
 pub fn Side.daily_amounts(self, installments: [Installment], span: Span) -> List<Int> {
-  claim result.size == span.length()
+  claim result.size == span.last - span.first + 1
   claim every at, amount in result { amount == @amount_on(installments, span.first + at) }
 
   var amounts = List.filled(span.length(), 0)
@@ -33,14 +34,23 @@ pub fn Side.daily_amounts(self, installments: [Installment], span: Span) -> List
 }
 
 spec fn Side.amount_on(self, installments: [Installment], day: Int) -> Int {
-  installments.sum(it => if @day_of(it) == day { @amount_of(it) } else { 0 })
+  match self {
+    :sales => installments.sum(it => if it.sold_on == day { it.net + it.fee } else { 0 })
+    :deposits =>
+      installments.sum(it => if it.payday == day and not is_canceled(it) { it.net } else { 0 })
+  }
 }
 
 pub data Selection { side: Side, span: Span }
 
 pub fn Selection.pick(self, installments: [Installment]) -> List<Installment> {
-  claim if @side is :sales { result == installments.filter(it => @span.has(it.sold_on)) }
-  claim if @side is :deposits { result == installments.filter(it => @span.has(it.payday)) }
+  claim if @side is :sales {
+    result == installments.filter(it => @span.first <= it.sold_on <= @span.last)
+  }
+
+  claim if @side is :deposits {
+    result == installments.filter(it => @span.first <= it.payday <= @span.last)
+  }
 
   installments.filter(it => @span.has(@side.day_of(it)))
 }

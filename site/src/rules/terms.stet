@@ -1,6 +1,7 @@
 // What the page promises a shop, for the claims to hold the code to. None of this is built.
 //
 // It repeats the tariffs on purpose. If it read them from the code, a slip there would change both.
+import ./receipt { Installment }
 import ./sale { Payment }
 
 pub spec fn promised_installments(payment: Payment) -> Int {
@@ -48,4 +49,24 @@ spec fn charge(dividend: Int, divisor: Int, amount: Int) -> Int {
   }
 
   if dividend > amount * divisor { amount } else { (2 * dividend + divisor) / (2 * divisor) }
+}
+
+// "A refund cancels the installments that haven't been paid. Past deposits stay as they were, and
+// the shop returns that part from its own account." Deposits arrive in the morning, so one on the
+// day of the refund has been paid.
+pub spec fn is_canceled(it: Installment) -> Bool {
+  it.refunded_on is some(refund_day) and refund_day < it.payday
+}
+
+pub spec fn is_returned(it: Installment) -> Bool {
+  it.refunded_on is some(refund_day) and it.payday <= refund_day
+}
+
+// These two are of installments whose sale stands. Today's deposit has been paid.
+pub spec fn is_paid(it: Installment, today: Int) -> Bool {
+  it.refunded_on is none and it.payday <= today
+}
+
+pub spec fn is_to_come(it: Installment, today: Int) -> Bool {
+  it.refunded_on is none and today < it.payday
 }

@@ -1,6 +1,7 @@
 // Where the money in a list of installments goes.
 import ./calendar { Day }
 import ./receipt { Installment }
+import ./terms { is_canceled, is_paid, is_returned, is_to_come }
 
 // `returned` is the part of `paid` that has since gone back to customers.
 pub data Totals {
@@ -13,12 +14,24 @@ pub data Totals {
 }
 
 pub fn Totals.of(installments: [Installment], today: Day) -> Totals {
-  claim result.gross == installments.sum(it => it.gross())
+  claim result.gross == installments.sum(it => it.net + it.fee)
   claim result.fees == installments.sum(it => it.fee)
+  claim result.canceled == net_of(installments, is_canceled)
+  claim result.returned == net_of(installments, is_returned)
+  claim result.paid == net_of(installments, it => is_paid(it, today) or is_returned(it))
+  claim result.upcoming == net_of(installments, it => is_to_come(it, today))
   claim result.paid + result.upcoming == installments.sum(it => it.deposited())
 
   // Every centavo of the price is in exactly one place.
   claim result.gross == result.fees + result.canceled + result.paid + result.upcoming
+
+  // The shop never returns more than it was paid.
+  claim 0 <= result.returned <= result.paid
+
+  // "Already paid" is just what the bank has by now. `invent_receipts` claims the condition.
+  claim if every it in installments { (it.refunded_on else today) <= today } {
+    result.paid == net_of(installments, it => it.payday <= today and not is_canceled(it))
+  }
 
   var totals = Totals {}
   for installment in installments {
@@ -35,6 +48,10 @@ pub fn Totals.of(installments: [Installment], today: Day) -> Totals {
   }
 
   totals
+}
+
+spec fn net_of(installments: [Installment], counts: fn(Installment) -> Bool) -> Int {
+  installments.sum(it => if counts(it) { it.net } else { 0 })
 }
 
 pub fn Totals.deposited(self) -> Int { @paid + @upcoming }
