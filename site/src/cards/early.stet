@@ -7,7 +7,7 @@ import ../words { money, percent }
 
 pub view EarlyPayment() {
   live offer = brush.offer
-  live left_out = @offer.left_out_of(brush.picked)
+  live left_out = @offer.left_out
 
   <section class="panel early">
     <header>

@@ -3,16 +3,21 @@ import ./calendar { Day, Span, first_business_day, is_business_day }
 import ./receipt { Installment }
 import ./sale { Centavos }
 import ./selection { Side }
-import ./terms { promised_cost }
+import ./terms { is_paid, promised_cost }
 
 // A rate is in basis points for each 30 days, so 200 is 2% a month.
 pub type MonthlyRate = Int where 0 <= it <= 500
+
+// How many installments weren't offered, for each reason. The `imminent` ones land on the day that
+// an advance would.
+pub data LeftOut { refunded: Int, paid: Int, imminent: Int }
 
 // What could be paid early, if the shop asked today.
 pub type Offer {
   pub readonly today: Day,
   pub readonly arrives_on: Day,
   pub readonly installments: List<Installment>,
+  pub readonly left_out: LeftOut,
 }
   // A refunded installment is never offered, and nor is one that's already paid.
   claim every it in @installments { it.refunded_on is none and it.payday > @today }
@@ -28,21 +33,28 @@ pub fn Offer.new(candidates: [Installment], today: Day) -> Offer {
   claim result.installments
     == candidates.filter(it => it.refunded_on is none and it.payday > result.arrives_on)
 
+  // Each reason counts just the installments that it's true of.
+  claim result.left_out.refunded == candidates.count(it => it.refunded_on is not none)
+  claim result.left_out.paid == candidates.count(it => is_paid(it, today))
+  claim result.left_out.imminent
+    == candidates.count(it => it.refunded_on is none and it.payday == result.arrives_on)
+
+  // No installment goes unexplained, or is counted twice.
+  claim candidates.size
+    == result.installments.size
+      + result.left_out.refunded
+      + result.left_out.paid
+      + result.left_out.imminent
+
   arrives_on = first_business_day(today + 1)
   installments = candidates.filter(it => it.status(today) is :upcoming and it.payday > arrives_on)
-  Offer { today, arrives_on, installments }
-}
-
-// How many installments weren't offered, for each reason. The `imminent` ones will have landed by
-// the time that an advance could.
-pub data LeftOut { refunded: Int, paid: Int, imminent: Int }
-
-pub fn Offer.left_out_of(self, candidates: [Installment]) -> LeftOut {
-  LeftOut {
+  left_out = LeftOut {
     refunded: candidates.count(it => it.refunded_on is not none),
-    paid: candidates.count(it => it.status(@today) is :paid),
-    imminent: candidates.count(it => it.status(@today) is :upcoming and it.payday <= @arrives_on),
+    paid: candidates.count(it => it.status(today) is :paid),
+    imminent: candidates.count(it => it.status(today) is :upcoming and it.payday <= arrives_on),
   }
+
+  Offer { today, arrives_on, installments, left_out }
 }
 
 // This is what the shop gets by waiting.

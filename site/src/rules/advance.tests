@@ -12,6 +12,13 @@ test "an installment is offered until it would arrive just as soon by itself" {
   expect offered_on(day_of(2027, 2, 5)) == ""  // Carnival holds up the advance too.
 }
 
+test "a refunded installment counts as refunded alone, even if it was paid or is about to be" {
+  // On this Friday, each sale has a payday on Monday, and the sofa and the desk have each had one.
+  offer = Offer(all_installments(), day_of(2027, 1, 8))
+  expect offer.installments.size == 1
+  expect offer.left_out == LeftOut { refunded: 3, paid: 1, imminent: 2 }
+}
+
 test "nothing of a refunded sale is offered" {
   offer = Offer(refunded_desk().installments, day_of(2026, 12, 11))
   expect offer.installments.is_empty() and offer.cost(200) == 0 and offer.break_even(200) is none
