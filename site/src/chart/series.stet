@@ -6,6 +6,10 @@ import ../rules/selection { Side }
 pub type Series { span: Span, amounts: List<Int> }
 
 pub fn Series.new(side: Side, installments: [Installment], span: Span) -> Series {
+  // Money that's off the calendar would just vanish from the chart, so this stops it loudly.
+  require installments.all(it => span.has(side.day_of(it)))
+  claim result.amounts.sum() == installments.sum(it => side.amount_of(it))
+
   Series { span, amounts: side.daily_amounts(installments, span) }
 }
 

@@ -81,6 +81,8 @@ pub fn Span.of_week(day: Day) -> Span {
 }
 
 pub fn Span.of_month(day: Day) -> Span {
+  claim result.first <= day <= result.last
+
   month = date_of(day).year_month()
   Span { first: month.first_day().day_number(), last: month.last_day().day_number() }
 }

@@ -20,14 +20,40 @@ pub fn extent(side: Side, today: Day) -> Span {
   Span { first, last: Span.of_month(last_payday).last }
 }
 
+// Whatever is sold on a day of the sales calendar, each of its payouts has a day on the other.
+pub proof fn payouts_fit_calendar(receipt: Receipt, today: Day) {
+  claim if extent(:sales, today) returns sales and extent(:deposits, today) returns deposits {
+    if sales.first <= receipt.sale.day <= sales.last {
+      every it in receipt.installments { deposits.first <= it.payday <= deposits.last }
+    }
+  }
+}
+
 // Each day has its own stream of random numbers, so that tomorrow doesn't rewrite today's sales.
 pub fn invent_receipts(shop: Shop, seed: Int, today: Day) -> List<Receipt> {
+  // Every sale has a day on the sales calendar.
+  claim if extent(:sales, today) returns sales {
+    every it in result { sales.first <= it.sale.day <= sales.last }
+  }
+
+  // A refund comes after its sale, and isn't on the books until it has happened.
+  claim every it in result { is_refund_past(it.sale, today) }
+
   var receipts = List<Receipt>()
-  for day in extent(:sales, today).first..=today {
+  open_days = extent(:sales, today)
+  for day in open_days.first..=today {
+    invariant every it in receipts {
+      open_days.has(it.sale.day) and is_refund_past(it.sale, today)
+    }
+
     var rng = random.stream(seed, day)
     count = (shop.expected_sales(day) * (0.6 + 0.8 * rng.float())).round()
       .to_int_clamped(0, most_sales_a_day)
     for at in 0..count {
+      invariant every it in receipts {
+        open_days.has(it.sale.day) and is_refund_past(it.sale, today)
+      }
+
       var sale = invent_sale(edit rng, shop, receipt_number(day, at), day)
       if sale.refunded_on is some(refund_day) and refund_day > today { sale.refunded_on = none }
       receipts.push(Receipt(sale))
@@ -35,6 +61,10 @@ pub fn invent_receipts(shop: Shop, seed: Int, today: Day) -> List<Receipt> {
   }
 
   receipts
+}
+
+spec fn is_refund_past(sale: Sale, today: Day) -> Bool {
+  if sale.refunded_on is some(day) { sale.day < day <= today } else { true }
 }
 
 // A number comes from its day, so it stays the same when the oldest month drops off the books.

@@ -24,6 +24,11 @@ pub fn Side.daily_amounts(self, installments: [Installment], span: Span) -> List
   claim result.size == span.last - span.first + 1
   claim every at, amount in result { amount == @amount_on(installments, span.first + at) }
 
+  // If the span has a day for each of them, not a centavo is lost.
+  claim if every it in installments { span.has(@day_of(it)) } {
+    result.sum() == installments.sum(it => @amount_of(it))
+  }
+
   var amounts = List.filled(span.length(), 0)
   for installment in installments {
     day = @day_of(installment)
