@@ -5,10 +5,13 @@ import ./rules/invent { invent_receipts }
 import ./rules/sale { Payment }
 import ./rules/shops { Shop }
 
+// These are the ones that fall on a weekday, from January 2026 to March 2029.
 const holidays = """
+  2026-01-01 2026-02-16 2026-02-17
   2026-04-03 2026-04-21 2026-05-01 2026-06-04 2026-09-07 2026-10-12 2026-11-02 2026-11-20 2026-12-25
   2027-01-01 2027-02-08 2027-02-09 2027-03-26 2027-04-21 2027-05-27 2027-09-07 2027-10-12 2027-11-02
-  2027-11-15 2028-02-28 2028-02-29
+  2027-11-15 2028-02-28 2028-02-29 2028-04-14 2028-04-21 2028-05-01 2028-06-15 2028-09-07 2028-10-12
+  2028-11-02 2028-11-15 2028-11-20 2028-12-25 2029-01-01 2029-02-12 2029-02-13 2029-03-30
   """
 
 pub data Payout {
@@ -84,8 +87,31 @@ pub fn landing_between(
   shop: Shop = :furniture,
   today: Str = "2027-03-01",
 ) -> List<Payout> {
-  sold_between("2026-03-01", last, shop: shop, today: today)
+  sold_between("2026-01-01", last, shop: shop, today: today)
     .filter(it => on(first) <= it.lands <= on(last))
+}
+
+// Returns the six figures of "Where the money goes", for payouts that include a canceled one.
+pub fn breakdown_of(payouts: [Payout], today: Str = "2027-03-01") -> List<Text> {
+  [
+    reais(payouts.sum(it => it.net + it.fee)),
+    "−" + reais(payouts.sum(it => it.fee)),
+    "−" + reais(payouts.sum(it => it.net - it.cash())),
+    reais(payouts.sum(it => it.cash())),
+    reais(payouts.filter(it => it.lands <= on(today)).sum(it => it.cash())),
+    reais(payouts.filter(it => it.lands > on(today)).sum(it => it.cash())),
+  ]
+}
+
+pub fn offered(payouts: [Payout], arrival: Str = "2027-03-02") -> List<Payout> {
+  payouts.filter(it => not it.is_refunded and it.lands > on(arrival))
+}
+
+pub fn cost_of(payouts: [Payout], percent_a_month: F64, arrival: Str = "2027-03-02") -> Int {
+  payouts.sum(it => {
+    days = F64(time.days_between(on(arrival), it.lands))
+    (F64(it.net) * percent_a_month * days / 3000.0).round().to_int() else panic("that's a number")
+  })
 }
 
 pub fn reais(centavos: Int) -> Text {

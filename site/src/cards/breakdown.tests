@@ -1,19 +1,11 @@
 import test_tabs { BrowserTab, css, open_tab }
-import ../by_hand { Payout, landing_between, on, reais, sold_between }
+import ../by_hand { Payout, breakdown_of, landing_between, on, reais, sold_between }
 import ../driving { shown }
 
 with test_tabs
 
 fn expect_breakdown(tab: BrowserTab, payouts: [Payout]) {
-  today = on("2027-03-01")
-  expect shown(tab, ".breakdown dd") == [
-    reais(payouts.sum(it => it.net + it.fee)),
-    "−" + reais(payouts.sum(it => it.fee)),
-    "−" + reais(payouts.sum(it => it.net - it.cash())),
-    reais(payouts.sum(it => it.cash())),
-    reais(payouts.filter(it => it.lands <= today).sum(it => it.cash())),
-    reais(payouts.filter(it => it.lands > today).sum(it => it.cash())),
-  ]
+  expect shown(tab, ".breakdown dd") == breakdown_of(payouts)
 }
 
 test "the breakdown follows the selection, on either calendar and in any shop" {

@@ -1,21 +1,9 @@
 import test_tabs { css, open_tab, wait }
-import time
-import ../by_hand { Payout, landing_between, on, reais, sold_between }
+import ../by_hand { cost_of, landing_between, offered, on, reais, sold_between }
 import ../driving { shown }
 import ../rules/calendar { day_of }
 
 with test_tabs
-
-fn offered(payouts: [Payout]) -> List<Payout> {
-  payouts.filter(it => not it.is_refunded and it.lands > on("2027-03-02"))
-}
-
-fn cost_of(payouts: [Payout], percent_a_month: F64) -> Int {
-  payouts.sum(it => {
-    days = F64(time.days_between(on("2027-03-02"), it.lands))
-    (F64(it.net) * percent_a_month * days / 3000.0).round().to_int() else panic("that's a number")
-  })
-}
 
 test "the quote prices what's unpaid and unrefunded, at the slider's rate" {
   tab = open_tab("/")

@@ -1,0 +1,100 @@
+// The page on other days than the usual Monday, and in other time zones than UTC.
+import clock { FakeClock }
+import test_tabs { BrowserTab, css, open_blank_tab, role, wait }
+import time
+import ./by_hand { breakdown_of, cost_of, offered, on, reais, sold_between }
+import ./driving { shown }
+
+with test_tabs
+
+const brazil = "America/Sao_Paulo"
+
+fn clock_at(moment: Str) -> FakeClock {
+  FakeClock { ms: (time.parse(moment) else panic("that's a moment")).ms() }
+}
+
+fn open_in(zone: Str) -> BrowserTab {
+  tab = open_blank_tab()
+  tab.set_time_zone(zone)
+  tab.visit("/")
+  tab
+}
+
+fn month_and_day(date: Str) -> Text { "{time.month_names[on(date).month - 1][..3]} {on(date).day}" }
+
+// Reads back the figures that rest on the date. `arrival` is the next business day.
+fn expect_date(tab: BrowserTab, today: Str, arrival: Str) {
+  expect shown(tab, ".today") == ["Today, {month_and_day(today)}"]
+  tab.click("All sales")
+  payouts = sold_between("2026-01-01", today, today: today)
+  opening = "{on(today).year - 1}-{today[5..7]}-01"
+  expect (tab.value("From"), tab.value("To")) == (opening, today)
+
+  expect shown(tab, ".breakdown dd") == breakdown_of(payouts, today: today)
+  returned = payouts.filter(it => it.is_refunded).sum(it => it.cash())
+  expect shown(tab, ".breakdown .aside")[0].contains("returned {reais(returned)} of")
+
+  early = offered(payouts, arrival: arrival)
+  (face, cost) = (early.sum(it => it.net), cost_of(early, 2.0, arrival: arrival))
+  expect shown(tab, ".early dd") == [reais(face), "−{reais(cost)}", reais(face - cost)]
+  expect shown(tab, ".early dt").last() == "You'd get on {month_and_day(arrival)}"
+  kept = payouts.filter(it => not it.is_refunded)
+  expect shown(tab, ".left-out .badge") == [
+    "{kept.count(it => it.lands <= on(today)).with_commas()} already paid",
+    "{payouts.size - kept.size} refunded",
+    "{kept.count(it => it.lands == on(arrival))} due on the next business day",
+  ]
+
+  // Every payday has a square, and none of those is a closed one.
+  paydays = Set.of(payouts.filter(it => it.cash() > 0).map(it => it.lands))
+  expect tab.count(css(".deposits .lit")) == paydays.size
+  expect tab.count(css(".lit.closed")) == 0
+
+  // The tables draw the same line between paid and to come.
+  latest = paydays.keys().filter(day => day <= on(today)).max() else panic("something was paid")
+  tab.click("Next deposit")
+  expect (tab.value("From"), tab.value("To")) == (arrival, arrival)
+  tab.type("From", "{latest}")
+  tab.click("Select")
+  tab.click(role(:tab, "Deposits"))
+  expect shown(tab, "tbody tr > :nth-child(2)") == ["Paid", "To come"]
+}
+
+test "the page opens on a Friday, a weekend, a holiday or the edge of a month" {
+  set_time_limit(120s)
+  (date, arrival) = each(
+    ("2027-01-08", "2027-01-11"),  // Friday
+    ("2027-01-09", "2027-01-11"),  // Saturday
+    ("2027-01-31", "2027-02-01"),  // Sunday, and the month's last day
+    ("2027-02-05", "2027-02-10"),  // The Friday before Carnival
+    ("2027-04-21", "2027-04-22"),  // Tiradentes, on a Wednesday
+    ("2027-01-01", "2027-01-04"),  // New Year's Day
+    ("2028-02-29", "2028-03-01"),  // A leap day, in Carnival
+  )
+  with Clock = clock_at("{date}T12:00:00-03:00") { expect_date(open_in(brazil), date, arrival) }
+}
+
+test "at one moment, today is the device's date, on either side of UTC's" {
+  set_time_limit(120s)
+  (moment, zone, date, arrival) = each(
+    ("2027-03-04T23:30:00-03:00", brazil, "2027-03-04", "2027-03-05"),
+    ("2027-03-04T23:30:00-03:00", "UTC", "2027-03-05", "2027-03-08"),
+    ("2027-03-05T00:30:00+09:00", "Asia/Tokyo", "2027-03-05", "2027-03-08"),
+  )
+  with Clock = clock_at(moment) { expect_date(open_in(zone), date, arrival) }
+}
+
+test "a page that's open in Brazil turns the month at its own midnight, and not at UTC's" {
+  set_time_limit(120s)
+  (date, tomorrow, arrival, next_arrival) = each(
+    ("2027-03-31", "2027-04-01", "2027-04-01", "2027-04-02"),
+    ("2027-12-31", "2028-01-01", "2028-01-03", "2028-01-03"),
+  )
+  with Clock = clock_at("{date}T20:30:00-03:00") {
+    tab = open_in(brazil)
+    wait(3h + 29m)
+    expect_date(tab, date, arrival)
+    wait(2m)
+    expect_date(tab, tomorrow, next_arrival)
+  }
+}
