@@ -1,5 +1,6 @@
 // Whose books are open, and on what day.
 import locale
+import tab
 import ./rules/advance { MonthlyRate }
 import ./rules/calendar { Day }
 import ./rules/invent { invent_receipts }
@@ -35,9 +36,12 @@ fn read_today() -> Day {
 }
 
 // A page that's left open overnight mustn't go on offering what was paid this morning.
+// Timers stand still while a device sleeps, so the date is also read when the page is come back to.
 task follow_the_date {
+  restart on tab.visible
+
   loop {
-    await sleep(1m)
     if read_today() != @today { @today = read_today() }
+    await sleep(1m)
   }
 }

@@ -98,3 +98,31 @@ test "a page that's open in Brazil turns the month at its own midnight, and not 
     expect_date(tab, tomorrow, next_arrival)
   }
 }
+
+test "a selection and a slip of the oldest month leave with it" {
+  with Clock = clock_at("2027-03-31T23:58:00-03:00") {
+    tab = open_in(brazil)
+    tab.click("Sales of March 2026")
+    tab.click(css("tbody tr:first-child .row-link"))
+    expect tab.count(role(:dialog)) == 1
+    wait(3m)
+    expect tab.count(role(:dialog)) == 0
+    expect shown(tab, ".ledger h2") == ["Sales of Wed, Apr 1, 2026"]
+    first_day = sold_between("2026-04-01", "2026-04-01", today: "2027-04-01")
+    expect shown(tab, ".breakdown dd")[0] == reais(first_day.sum(it => it.net + it.fee))
+  }
+}
+
+// A device that wakes has a new date, and its timers are where they were. A tab's clock can't be
+// made to jump, so here the date changes between two of the page's looks at it.
+test "a page that's come back to has the new date at once" {
+  set_time_limit(120s)
+  with Clock = clock_at("2027-03-04T23:59:50-03:00") {
+    tab = open_in(brazil)
+    expect shown(tab, ".today") == ["Today, Mar 4"]
+    tab.hide()
+    wait(20s)
+    tab.show()
+    expect_date(tab, "2027-03-05", "2027-03-08")
+  }
+}
