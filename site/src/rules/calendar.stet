@@ -53,7 +53,12 @@ pub fn holiday(day: Day) -> Text? {
   try moving_holiday(day - easter(date.year))
 }
 
-pub fn is_business_day(day: Day) -> Bool { not is_weekend(day) and holiday(day) is none }
+pub fn is_business_day(day: Day) -> Bool {
+  // The library numbers its weekdays from 1, so 5 is Friday.
+  claim result == (date_of(day).weekday() <= 5 and holiday(day) is none)
+
+  not is_weekend(day) and holiday(day) is none
+}
 
 // Returns the day itself if the banks are open, and otherwise the day that they next open.
 pub fn first_business_day(from: Day) -> Day {

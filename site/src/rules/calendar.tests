@@ -12,6 +12,8 @@ test "the banks close on the published holidays" {
     == "01-01 02-16 02-17 04-03 04-21 05-01 06-04 09-07 10-12 11-02 11-20 12-25"
   expect closed_weekdays(2027).join(" ")
     == "01-01 02-08 02-09 03-26 04-21 05-27 09-07 10-12 11-02 11-15"
+  expect closed_weekdays(2028).join(" ")
+    == "02-28 02-29 04-14 04-21 05-01 06-15 09-07 10-12 11-02 11-15 11-20 12-25"
 }
 
 test "Easter is right in ordinary years, at its extremes and in the years that need a correction" {
@@ -20,6 +22,25 @@ test "Easter is right in ordinary years, at its extremes and in the years that n
   ] {
     date = Date.parse(known) else panic("that's a date")
     expect date_of(easter(date.year)) == date
+  }
+}
+
+// This is Gauss's method, which shares no step with the code's.
+fn easter_by_gauss(year: Int) -> Day {
+  century = year / 100
+  moon = (15 + century - (13 + 8 * century) / 25 - century / 4) % 30
+  full_moon = (19 * (year % 19) + moon) % 30
+  sunday = (2 * (year % 4) + 4 * (year % 7) + 6 * full_moon + 4 + century - century / 4) % 7
+  is_week_late = sunday == 6 and (full_moon == 29 or (full_moon == 28 and year % 19 > 10))
+  day_of(year, 3, 22) + full_moon + sunday - if is_week_late { 7 } else { 0 }
+}
+
+test "in every Gregorian year, the moving holidays follow Gauss's Easter" {
+  for year in 1583..=9999 {
+    sunday = easter_by_gauss(year)
+    expect easter(year) == sunday
+    expect [-48, -47, -2, 60].all(days => not is_business_day(sunday + days))
+    expect is_business_day(sunday - 46)  // The banks reopen on Ash Wednesday.
   }
 }
 
