@@ -2,7 +2,7 @@
 import clock { FakeClock }
 import test_tabs { BrowserTab, css, open_blank_tab, role, wait }
 import time
-import ./by_hand { breakdown_of, cost_of, offered, on, reais, sold_between }
+import ./by_hand { Payout, breakdown_of, cost_of, offered, on, reais, sold_between }
 import ./driving { shown }
 
 with test_tabs
@@ -124,5 +124,40 @@ test "a page that's come back to has the new date at once" {
     wait(20s)
     tab.show()
     expect_date(tab, "2027-03-05", "2027-03-08")
+  }
+}
+
+// Opens the slip of a sale that has an installment on each side of one that lands on this date.
+fn open_slip(tab: BrowserTab, payouts: [Payout], date: Str) -> List<Payout> {
+  middle = payouts.first_where(it => {
+    it.lands == on(date)
+      and not it.is_refunded
+      and it.payment is :credit(10)
+      and 40 < time.days_between(it.sold, it.lands) < 280
+  }) else panic("the furniture shop has such a sale for most days")
+
+  tab.click("All sales")
+  tab.type(css(".ledger input[type=search]"), "{middle.receipt}")
+  tab.click(css("tbody .row-link"))
+  payouts.filter(it => it.receipt == middle.receipt)
+}
+
+test "on a Friday night, a slip has Friday's installment as paid, and doesn't offer Monday's" {
+  set_time_limit(120s)
+  (friday, monday, tuesday) = ("2027-03-05", "2027-03-08", "2027-03-09")
+  with Clock = clock_at("{friday}T23:30:00-03:00") {
+    tab = open_in(brazil)
+    all = sold_between("2026-03-01", friday, today: friday)
+    payouts = open_slip(tab, all, each(friday, monday, tuesday))
+    paid = payouts.count(it => it.lands <= on(friday))
+    expect shown(tab, ".slip .status-word")
+      == List<Text>.filled(paid, "Paid") + List<Text>.filled(10 - paid, "To come")
+    expect shown(tab, "tbody .progress") == ["{paid} of 10 paid"]
+    expect tab.count(css(".marks .is-paid")) == paid
+
+    early = offered(payouts, arrival: monday)
+    (face, cost) = (early.sum(it => it.net), cost_of(early, 2.0, arrival: monday))
+    expect shown(tab, ".verdict")
+      == ["Getting {reais(face)} of it early would cost {reais(cost)}, at 2.00% a month."]
   }
 }
