@@ -54,6 +54,8 @@ pub fn Offer.new(candidates: [Installment], today: Day) -> Offer {
     imminent: candidates.count(it => it.status(today) is :upcoming and it.payday <= arrives_on),
   }
 
+  // No payday falls on the closed days between today and the advance.
+  prove every it in candidates { it.payday <= today or arrives_on <= it.payday }
   Offer { today, arrives_on, installments, left_out }
 }
 
