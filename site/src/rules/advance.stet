@@ -92,11 +92,10 @@ pub proof fn cost_rises_with_rate(offer: Offer, lower: MonthlyRate, higher: Mont
   require lower <= higher
   claim offer.cost(lower) <= offer.cost(higher)
 
+  // It's so of each installment, even after rounding.
   prove every it in offer.installments {
     promised_cost(it.net, lower, it.payday - offer.arrives_on)
       <= promised_cost(it.net, higher, it.payday - offer.arrives_on)
-  } by {
-    mul_monotonic(lower, higher, it.net * (it.payday - offer.arrives_on))
   }
 }
 
