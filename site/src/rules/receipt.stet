@@ -52,13 +52,14 @@ pub fn Receipt.new(take sale: Sale) -> Receipt {
 
   // The installments are as equal as whole centavos allow.
   claim every a in result.installments {
-    every b in result.installments { a.net - b.net <= 1 }
+    every b in result.installments { a.net - b.net <= 1 and a.fee - b.fee <= 1 }
   }
 
   // An installment never lands before an earlier one, and the odd centavos go to the earliest.
   claim every at in 1..result.installments.size {
     result.installments[at - 1].payday <= result.installments[at].payday
       and result.installments[at - 1].net >= result.installments[at].net
+      and result.installments[at - 1].fee >= result.installments[at].fee
   }
 
   (fee, count, tariff) = (sale.fee(), sale.payment.installment_count(), sale.payment.tariff())
