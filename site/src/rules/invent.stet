@@ -40,7 +40,8 @@ pub fn invent_receipts(shop: Shop, seed: Int, today: Day) -> List<Receipt> {
   claim every it in result { is_refund_past(it.sale, today) }
 
   var receipts = List<Receipt>()
-  for day in extent(:sales, today).first..=today {
+  open_days = extent(:sales, today)
+  for day in open_days.first..=today {
     var rng = random.stream(seed, day)
     count = (shop.expected_sales(day) * (0.6 + 0.8 * rng.float())).round()
       .to_int_clamped(0, most_sales_a_day)
