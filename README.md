@@ -22,34 +22,53 @@ server, and saves nothing. It needs Node 22.15 or later to build and run.
 ## The rules that it keeps
 
 These are proved for every input, of calls that return. Those in bold are claims on types, so no
-code can make a receipt, an installment or an offer that breaks them.
+code can make a receipt, an installment or an offer that breaks them. The claims take the prices, the
+waits and the refund rules from `rules/terms.stet`, which states them a second time, apart from the
+code. So a change of tariff has to be made in both places.
 
 1. **A receipt's installments add up to its net amount,** to the centavo, and their fees add up to
-   its fee. No two of its installments differ by more than a centavo.
-2. **A payout never lands on one of the calendar's nonbusiness days,** or before it's due. Nor does an
-   early payment land on one. Which days those are is only tested: weekends over a century, and
-   holidays against lists for 2026 and 2027.
-3. **A refunded or already paid installment is never offered for early payment.** Every other one in
-   the selection is offered, unless it lands by the next business day anyway. That the page keeps
-   today's date up to date is only tested.
-4. A fee is never more than the price, and early payment never costs more than the money it brings
-   forward.
-5. A selection has exactly the installments that were sold in its span, or that land in it. A day's
-   amount on a calendar is the sum of that day's installments. What each one counts for there,
-   at full price or net of fees and refunds, is only tested.
-6. A selection's fees, canceled money, paid money and money to come add up to its amount before fees.
+   its fee. No two of them differ by more than a centavo, in either, and the earliest are the larger.
+2. **A sale's fee is the listed one for its way to pay,** to the nearest centavo, and never more than
+   the price.
+3. **Each installment is due on the day that the small print gives, and lands on the first business
+   day from then.** So a payout never lands on a nonbusiness day, and nor does an early payment. A
+   business day is any Monday to Friday that isn't a holiday. Which days are holidays is only tested:
+   against lists for 2026 to 2028, and for those that follow Easter, in every Gregorian year.
+4. **A refunded or already paid installment is never offered for early payment.** Each installment in
+   a selection is either offered or counted under just one reason, which is true of it: it's refunded,
+   it's paid, or it lands on the next business day anyway.
+5. Early payment arrives on the next business day, and costs what the small print says, with each
+   installment rounded to the nearest centavo. It never costs more than the money that it brings
+   forward, and a lower rate never costs more.
+6. A selection has exactly the installments that were sold in its span, or that land in it. A day's
+   sales are the full price of what was sold then. Its deposit is the net amount of what lands then,
+   less what refunds have canceled.
+7. A selection's fees, canceled money, paid money and money to come add up to its amount before fees.
+   Each is the sum of just the installments that belong in it, and so is the money returned to
+   customers. "Already paid" is exactly what has reached the bank by today, given that no refund is
+   dated later than today, and no invented one is.
+8. Every invented sale has a day on the sales calendar, and each of its payouts has one on the
+   deposits calendar. A calendar's days add up to all the money that it's given.
 
-These are only tested: the size of each fee and of the early payment's cost, the due dates, how a
-refund divides paid from canceled, the invented sales, and all that the page draws and does. The page
-tests compare its figures, tables and drawings with examples that were worked by hand, and with a
-separate plain model in `site/src/by_hand.tests`.
+The proofs stop at the rules' functions. That the page passes them the right receipts, rate and date
+is only tested. One thing is checked at run time: a calendar that's given an installment with no day
+on it panics, and doesn't drop it.
+
+These are only tested too: the average wait and fee, the day on which waiting catches up, the tables'
+rows, what the invented sales are, that the month which leaves the books has nothing left to pay, and
+all that the page draws and does. The page tests compare its figures, tables and drawings with
+examples that were worked by hand, and with a separate plain model in `site/src/by_hand.tests`. Most
+open on one Monday. Those in `site/src/books.tests` open on Fridays, weekends, holidays and late
+evenings in Brazil, and stay open over the end of a month and of a year. A device that sleeps for
+days, or whose date is set back, isn't tested, since a test can't make a tab's clock jump.
 
 ## What the brief left open
 
 - Fees and waits are examples, in the `Tariff` table. Credit installments are due every 30 days from
   the sale, and the odd centavos go to the earliest. Even Pix waits for a business day here.
 - The calendar has today's national bank holidays, with Carnival and Corpus Christi, and no local ones.
-- Deposits arrive in the morning, so today's counts as paid. Today is the device's date.
+- Deposits arrive in the morning, so today's counts as paid. Today is the device's date, which
+  is read each minute and whenever the page comes back into view. So it can be a minute behind.
 - A refund is of the whole sale, and cancels the installments that haven't been paid. The shop returns
   the rest from its own account, so past deposits don't change. The fee isn't given back.
 - Early payment is only quoted, and can't be taken. It would arrive on the next business day, at a
