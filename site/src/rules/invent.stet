@@ -42,10 +42,20 @@ pub fn invent_receipts(shop: Shop, seed: Int, today: Day) -> List<Receipt> {
   var receipts = List<Receipt>()
   open_days = extent(:sales, today)
   for day in open_days.first..=today {
+    // The prover can find these two invariants by itself, but only by a long search.
+    invariant every it in receipts {
+      open_days.has(it.sale.day) and is_refund_past(it.sale, today)
+    }
+
     var rng = random.stream(seed, day)
     count = (shop.expected_sales(day) * (0.6 + 0.8 * rng.float())).round()
       .to_int_clamped(0, most_sales_a_day)
     for at in 0..count {
+      // Each new receipt keeps it true.
+      invariant every it in receipts {
+        open_days.has(it.sale.day) and is_refund_past(it.sale, today)
+      }
+
       var sale = invent_sale(edit rng, shop, receipt_number(day, at), day)
       if sale.refunded_on is some(refund_day) and refund_day > today { sale.refunded_on = none }
       receipts.push(Receipt(sale))
