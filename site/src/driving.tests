@@ -12,6 +12,14 @@ pub fn point_at_day(tab: BrowserTab, lane: Str, date: Str) {
   tab.point_at(calendar, F64(12 * column + 6), F64(12 * day.weekday() - 6))
 }
 
+// Selects some days as a person with only a keyboard would.
+pub fn select_dates(tab: BrowserTab, lane: Str, first: Str, last: Str) {
+  tab.type("Calendar", lane)
+  tab.type("From", first)
+  tab.type("To", last)
+  tab.press_in("Select", "enter")
+}
+
 // Returns the text of each element that matches, with plain spaces.
 pub fn shown(tab: BrowserTab, selector: Str) -> List<Text> {
   tab.texts(css(selector)).map(text => text.replace("\u{a0}", " "))

@@ -1,6 +1,6 @@
 import test_tabs { css, open_tab, role }
 import ../by_hand { landing_between, on, reais, sold_between }
-import ../driving { shown }
+import ../driving { select_dates, shown }
 
 with test_tabs
 
@@ -53,4 +53,13 @@ test "a receipt's row shows its figures, and a mark for each installment" {
   expect shown(tab, "tbody :is(td, th):not(:first-child)")
     == ["Nov 27, 2026", "Credit 10x", "3 of 10 paid", reais(net + fee), reais(fee), reais(net)]
   expect tab.count(css(".marks .is-paid")) == 3 and tab.count(css(".marks .is-upcoming")) == 7
+}
+
+test "a sale whose installment was canceled isn't shown as part of that deposit" {
+  // Of the 15 installments that were to land on this day, a refund has canceled one.
+  tab = open_tab("/")
+  select_dates(tab, "deposits", "2027-06-02", "2027-06-02")
+  expect shown(tab, ".story")[0].contains("from 14 sales")
+  expect tab.count(css(".sales .lit")) == 7
+  expect tab.is_visible("1–10 of 14")
 }
