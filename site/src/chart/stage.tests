@@ -29,7 +29,8 @@ test "selected sales light up just the days on which their money lands" {
 test "selected deposits light up just the days of the sales behind them" {
   tab = open_tab("/")
   tab.click("Deposits of January 2028")
-  days = Set.of(landing_between("2028-01-01", "2028-01-31").map(it => it.sold))
+  landing = landing_between("2028-01-01", "2028-01-31").filter(it => it.cash() > 0)
+  days = Set.of(landing.map(it => it.sold))
   expect tab.count(css(".sales .lit")) == days.size
   for day in days { expect tab.count(css("{square("sales", day)}.lit")) == 1 }
 }
