@@ -20,6 +20,7 @@ pub live settled = on_calendar(@chosen)
 pub live selection = on_calendar(@drag?.selection else @chosen)
 pub live is_dragging = @drag is not none
 pub live picked = @selection.pick(books.installments)
+pub live links = @selection.links(books.installments)
 pub live totals = Totals.of(@picked, books.today)
 pub live offer = Offer(@picked, books.today)
 

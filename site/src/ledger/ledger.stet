@@ -18,7 +18,7 @@ table Listing | label: Str {
 const page_size = 10
 
 // The tables wait for a drag to end, since they're slow to redraw and mostly out of sight.
-live picked = brush.settled.pick(books.installments)
+live links = brush.settled.links(books.installments)
 
 pub view Ledger() {
   var listing = Listing.receipts
@@ -53,7 +53,7 @@ pub view Ledger() {
 view Receipts() {
   var opened: Int? = none
   var query = Query { page_size }
-  live rows = receipt_rows(books.receipts, @picked, books.today)
+  live rows = receipt_rows(books.receipts, @links, books.today)
   live columns = [
     column("item", "Item", also_shows: ["reference"]),
     column("sold", "Sold"),
@@ -131,7 +131,7 @@ view Progress(receipt: Receipt?, summary: Str) {
 
 view Deposits(on.trace: Int) {
   var query = Query { page_size }
-  live rows = deposit_rows(@picked, books.today)
+  live rows = deposit_rows(@links, books.today)
   live columns = [
     column("date", "Date"),
     column("status", "Status"),

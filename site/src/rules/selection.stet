@@ -59,3 +59,15 @@ pub fn Selection.pick(self, installments: [Installment]) -> List<Installment> {
 
   installments.filter(it => @span.has(@side.day_of(it)))
 }
+
+// Returns the picked installments that link the selection to its sales. A canceled one is still
+// part of what was sold, but it puts nothing into a deposit.
+pub fn Selection.links(self, installments: [Installment]) -> List<Installment> {
+  claim if @side is :sales { result == @pick(installments) }
+  claim if @side is :deposits {
+    result == @pick(installments).filter(it => not is_canceled(it) and it.net > 0)
+  }
+
+  picked = @pick(installments)
+  if @side is :sales { picked } else { picked.filter(it => it.deposited() > 0) }
+}
