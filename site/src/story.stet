@@ -1,13 +1,16 @@
 // Says in a sentence what a selection comes to.
 import ./rules/calendar { Day, Span, first_business_day }
+import ./rules/outlook { can_new_sale_land }
 import ./rules/receipt { Installment }
+import ./rules/sale { Tariff }
 import ./rules/selection { Selection }
 import ./words { money }
 
-pub fn story(selection: Selection, picked: [Installment], today: Day) -> Text {
+// `only` is the one way to pay that the page is narrowed to, if it is.
+pub fn story(selection: Selection, picked: [Installment], only: Tariff?, today: Day) -> Text {
   match selection.side {
     :sales => story_of_sales(picked)
-    :deposits => story_of_deposits(selection.span, picked, today)
+    :deposits => story_of_deposits(selection.span, picked, only, today)
   }
 }
 
@@ -24,7 +27,7 @@ fn story_of_sales(picked: [Installment]) -> Text {
     + "in {paydays.size.with_noun("deposit", "deposits")} {period(landing.map(it => it.payday))}."
 }
 
-fn story_of_deposits(span: Span, picked: [Installment], today: Day) -> Text {
+fn story_of_deposits(span: Span, picked: [Installment], only: Tariff?, today: Day) -> Text {
   reopening = first_business_day(span.first)
   if reopening > span.last {
     return "The banks are closed, so whatever falls due waits until {words.long_date(reopening)}."
@@ -33,7 +36,9 @@ fn story_of_deposits(span: Span, picked: [Installment], today: Day) -> Text {
   landing = picked.filter(it => it.deposited() > 0)
   if landing.is_empty() { return "No money lands then." }
   paydays = Set.of(landing.map(it => it.payday))
-  outlook = if span.last > today { " New sales will add to it." } else { "" }
+  can_grow =
+    Tariff.all.any(it => (only is none or only == it) and can_new_sale_land(span, it, today))
+  outlook = if can_grow { " New sales will add to it." } else { "" }
   "{money(landing.sum(it => it.deposited()))} "
     + "in {paydays.size.with_noun("deposit", "deposits")}, "
     + "from {sale_count(landing)} made {period(landing.map(it => it.sold_on))}.{outlook}"

@@ -4,7 +4,8 @@ import ./rules/selection { Side }
 
 fn told(side: Side, first: Day, last: Day) -> Text {
   selection = Selection { side, span: Span { first, last } }
-  story(selection, selection.pick(all_installments()), day_of(2027, 1, 8)).replace("\u{a0}", " ")
+  story(selection, selection.pick(all_installments()), none, day_of(2027, 1, 8))
+    .replace("\u{a0}", " ")
 }
 
 test "sales are followed to their deposits" {
