@@ -1,5 +1,5 @@
 // Which deposits are final, and which can still grow.
-import ./calendar { Day, Span, is_business_day }
+import ./calendar { Day, Span, first_business_day, is_business_day }
 import ./sale { Payment, Tariff }
 import ./terms { promised_due_day }
 
@@ -14,7 +14,17 @@ pub fn can_new_sale_land(span: Span, tariff: Tariff, today: Day) -> Bool {
     }
   }
 
-  span.last > today
+  earliest = max(span.first, today + 1 + tariff.wait)
+  payday = first_business_day(earliest)
+
+  // The sale that gets there is the one that falls due on that day.
+  prove every payment: Payment {
+    if payment.tariff() == tariff and payday <= span.last {
+      lands_in(span, promised_due_day(payment, payday - tariff.wait, 1))
+    }
+  }
+
+  payday <= span.last
 }
 
 spec fn lands_in(span: Span, due: Int) -> Bool {
