@@ -127,3 +127,11 @@ test "a right click leaves the selection alone" {
   tab.right_click(css(".sales .days"))
   expect lit_days(tab, "sales") == 7
 }
+
+test "the keyboard can find out which holiday has closed the banks" {
+  tab = open_tab("/")
+  tab.click("After Carnival")
+  tab.press_in(css(".deposits .days"), "up")
+  expect shown(tab, ".story")
+    == ["The banks are closed for Carnival, so whatever falls due waits until Wed, Feb 10, 2027."]
+}
