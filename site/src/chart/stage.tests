@@ -1,7 +1,8 @@
 import test_tabs { BrowserTab, css, open_blank_tab, open_tab, wait }
 import time { Date }
 import ../by_hand { Payout, landing_between, on, reais, sold_between, week_of }
-import ../driving { shown }
+import ../driving { select_dates, shown }
+import ../rules/calendar { holiday }
 
 with test_tabs
 
@@ -42,6 +43,27 @@ test "a square's tip has the day's amount, and the selection's part of it" {
   whole = landing_between("2026-12-28", "2026-12-28").sum(it => it.cash())
   part = black_friday_week().filter(it => it.lands == on("2026-12-28")).sum(it => it.cash())
   expect tip(tab, "deposits", "2026-12-28") == "Mon, Dec 28, 2026 · {reais(part)} of {reais(whole)}"
+}
+
+test "whatever a deposit's tip says, the caption says too when its day is selected by keyboard" {
+  set_time_limit(120s)
+  tab = open_tab("/")
+  opening = on("2026-03-01").day_number()
+  for day in opening..opening + 731 {
+    date = Date.from_day_number(day)
+
+    // That's every holiday, and a spread of the other days.
+    if holiday(day) is none and day % 45 != 0 { continue }
+    select_dates(tab, "deposits", "{date}", "{date}")
+    said = tip(tab, "deposits", "{date}").cut_text(" · ").1 else panic("a tip has two parts")
+    expected = match said {
+      "Weekend, so no deposit" => "The banks are closed"
+      "R$ 0.00" => "No money lands then."
+      else => said.replace(", so no deposit", "")
+    }
+
+    expect shown(tab, ".story")[0].contains(expected)
+  }
 }
 
 test "each month is labeled with what the selection brings in it" {
