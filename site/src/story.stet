@@ -1,5 +1,5 @@
 // Says in a sentence what a selection comes to.
-import ./rules/calendar { Day, Span, first_business_day }
+import ./rules/calendar { Day, Span, first_business_day, holiday }
 import ./rules/outlook { can_new_sale_land }
 import ./rules/receipt { Installment }
 import ./rules/sale { Tariff }
@@ -30,7 +30,8 @@ fn story_of_sales(picked: [Installment]) -> Text {
 fn story_of_deposits(span: Span, picked: [Installment], only: Tariff?, today: Day) -> Text {
   reopening = first_business_day(span.first)
   if reopening > span.last {
-    return "The banks are closed, so whatever falls due waits until {words.long_date(reopening)}."
+    return "The banks are closed{for_holidays(span)}, "
+      + "so whatever falls due waits until {words.long_date(reopening)}."
   }
 
   landing = picked.filter(it => it.deposited() > 0)
@@ -42,6 +43,16 @@ fn story_of_deposits(span: Span, picked: [Installment], only: Tariff?, today: Da
   "{money(landing.sum(it => it.deposited()))} "
     + "in {paydays.size.with_noun("deposit", "deposits")}, "
     + "from {sale_count(landing)} made {period(landing.map(it => it.sold_on))}.{outlook}"
+}
+
+// A square's tip names its holiday too, but only a pointer can reach that.
+fn for_holidays(span: Span) -> Text {
+  var names = Set<Text>()
+  for day in span.first..=span.last {
+    if holiday(day) is some(name) { names.add(name) }
+  }
+
+  if names.is_empty() { "" } else { " for {names.keys().join(" and ")}" }
 }
 
 fn sale_count(installments: [Installment]) -> Text {

@@ -30,3 +30,10 @@ test "an empty selection says why" {
   expect told(:deposits, day_of(2027, 1, 12), day_of(2027, 1, 12)) == "No money lands then."
   expect story_of_sales(refunded_desk().installments[1..]).ends_with("reached the bank.")
 }
+
+test "each holiday that closes the banks is named once" {
+  expect told(:deposits, day_of(2027, 2, 6), day_of(2027, 2, 9))
+    == "The banks are closed for Carnival, so whatever falls due waits until Wed, Feb 10, 2027."
+  expect told(:deposits, day_of(2025, 4, 18), day_of(2025, 4, 21))
+    .starts_with("The banks are closed for Good Friday and Tiradentes, so")
+}
