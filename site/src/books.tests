@@ -99,6 +99,15 @@ test "a page that's open in Brazil turns the month at its own midnight, and not 
   }
 }
 
+test "a page that's in view has the new date just after midnight" {
+  with Clock = clock_at("2027-03-04T23:59:50-03:00") {
+    tab = open_in(brazil)
+    wait(11s)
+    expect shown(tab, ".today") == ["Today, Mar 5"]
+    expect shown(tab, ".early dt").last() == "You'd get on Mar 8"
+  }
+}
+
 test "a selection and a slip of the oldest month leave with it" {
   with Clock = clock_at("2027-03-31T23:58:00-03:00") {
     tab = open_in(brazil)
