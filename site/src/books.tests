@@ -108,6 +108,26 @@ test "a page that's in view has the new date just after midnight" {
   }
 }
 
+test "whenever it was opened or come back to, the page turns the date within a second of midnight" {
+  set_time_limit(120s)
+  (zone, offset) = each((brazil, "-03:00"), ("Asia/Kathmandu", "+05:45"))
+  (opened, is_come_back_to) = each((125s, false), (90s, true), (61500ms, false), (200s, true))
+  midnight = clock_at("2027-03-05T00:00:00{offset}").ms
+  with Clock = FakeClock { ms: midnight - opened.ms() } {
+    tab = open_in(zone)
+    wait(17s)
+    if is_come_back_to {
+      tab.hide()
+      tab.show()
+    }
+
+    wait(opened - 18s)
+    expect shown(tab, ".today") == ["Today, Mar 4"]
+    wait(2s)
+    expect shown(tab, ".today") == ["Today, Mar 5"]
+  }
+}
+
 test "a selection and a slip of the oldest month leave with it" {
   with Clock = clock_at("2027-03-31T23:58:00-03:00") {
     tab = open_in(brazil)
