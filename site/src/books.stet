@@ -8,7 +8,7 @@ import ./rules/receipt { Receipt }
 import ./rules/sale { Tariff }
 import ./rules/shops { Shop }
 
-pub var today = read_today()
+pub var today = day_at(Clock.now())
 pub var shop = Shop.furniture
 pub var rate: MonthlyRate = 200
 var seed = 1
@@ -30,8 +30,8 @@ pub fn set_rate(chosen: MonthlyRate) { @rate = chosen }
 
 pub fn invent_another_year() { @seed += 1 }
 
-fn read_today() -> Day {
-  date = locale.local_date(Clock.now()) else panic("the clock is outside the calendar")
+fn day_at(moment: Moment) -> Day {
+  date = locale.local_date(moment) else panic("the clock is outside the calendar")
   date.day_number()
 }
 
@@ -41,7 +41,10 @@ task follow_the_date {
   restart on tab.visible
 
   loop {
-    if read_today() != @today { @today = read_today() }
-    await sleep(1m)
+    now = Clock.now()
+    if day_at(now) != @today { @today = day_at(now) }
+
+    // Midnight is on the minute in every time zone.
+    await sleep(1m - Duration.from_ms(now.ms().floor_mod(1m.ms())))
   }
 }
