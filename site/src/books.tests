@@ -156,6 +156,26 @@ test "a page that's come back to has the new date at once" {
   }
 }
 
+// A tab's clock can't be made to jump, but these zones' dates did.
+test "after the date skips a day or goes back a month, the page is as if it had just been opened" {
+  set_time_limit(120s)
+  (moment, zone, before, after) = each(
+    ("2011-12-29T23:59:10-10:00", "Pacific/Apia", "Today, Dec 29", "Today, Dec 31"),
+    ("2009-11-01T00:00:10-02:30", "America/St_Johns", "Today, Nov 1", "Today, Oct 31"),
+  )
+  with Clock = clock_at(moment) {
+    tab = open_in(zone)
+    tab.click("All sales")
+    expect shown(tab, ".today") == [before]
+    wait(1m)
+    expect shown(tab, ".today") == [after]
+
+    fresh = open_in(zone)
+    select_dates(fresh, "sales", tab.value("From"), tab.value("To"))
+    expect shown(tab, "main") == shown(fresh, "main")
+  }
+}
+
 // Opens the slip of a sale that has an installment on each side of one that lands on this date.
 fn open_slip(tab: BrowserTab, payouts: [Payout], date: Str) -> List<Payout> {
   middle = payouts.first_where(it => {
