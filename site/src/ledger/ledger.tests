@@ -33,6 +33,15 @@ test "a search finds the refunds" {
   expect refunded.size > 0 and tab.count(css("tbody tr")) == refunded.size
 }
 
+test "a search finds an amount or a date that's typed as the table shows it" {
+  tab = open_tab("/")
+  tab.type(css(".ledger input[type=search]"), "R$ 4,096.90")
+  expect shown(tab, "tbody small") == ["#378405"]
+  tab.click(role(:tab, "Deposits"))
+  tab.type(css(".ledger input[type=search]"), "Mon, Dec 28, 2026")
+  expect shown(tab, "tbody .row-link") == ["Mon, Dec 28, 2026"]
+}
+
 test "a new selection starts at the first page" {
   tab = open_tab("/")
   tab.click("Sales of June 2026")
