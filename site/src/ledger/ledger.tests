@@ -42,6 +42,20 @@ test "a search finds an amount or a date that's typed as the table shows it" {
   expect shown(tab, "tbody .row-link") == ["Mon, Dec 28, 2026"]
 }
 
+test "in either table, every cell's text finds its row, whether it's typed or pasted" {
+  set_time_limit(120s)
+  tab = open_tab("/")
+  tab.click(role(:tab, each("Receipts", "Deposits")))
+  row = shown(tab, "tbody tr")[0]
+  for cell in shown(tab, "tbody tr:first-child :is(td, th)") {
+    // A copied amount has a space that doesn't break.
+    for text in [cell, cell.replace("R$ ", "R$\u{a0}")] {
+      tab.type(css(".ledger input[type=search]"), text)
+      expect shown(tab, "tbody tr").first() == row
+    }
+  }
+}
+
 test "a new selection starts at the first page" {
   tab = open_tab("/")
   tab.click("Sales of June 2026")
