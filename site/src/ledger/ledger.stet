@@ -6,7 +6,7 @@ import ../brush
 import ../rules/calendar { Span }
 import ../rules/receipt { Receipt }
 import ../rules/selection { Selection }
-import ../words { money }
+import ../words
 import ./rows { deposit_rows, receipt_rows }
 import ./slip { Slip }
 
@@ -59,11 +59,12 @@ view Receipts() {
     column("sold", "Sold"),
     column("payment", "Payment"),
     column("progress", "Installments"),
-    column("price", "Price"),
-    column("fee", "Fee"),
+    column("price", "Price", also_shows: ["price_text"]),
+    column("fee", "Fee", also_shows: ["fee_text"]),
     column(
       "deposited",
       if brush.settled.side is :sales { "To the bank" } else { "In this selection" },
+      also_shows: ["deposited_text"],
     ),
   ]
   live table = data_table.table(
@@ -95,9 +96,9 @@ view Receipts() {
         </span>
         "sold" => "{words.date(row.sold.day_number())}"
         "progress" => <Progress receipt={books.receipt(row.number)} summary={row.progress}/>
-        "price" => "{money(row.price.units)}"
-        "fee" => "{money(row.fee.units)}"
-        "deposited" => <b>{money(row.deposited.units)}</b>
+        "price" => "{row.price_text}"
+        "fee" => "{row.fee_text}"
+        "deposited" => <b>{row.deposited_text}</b>
         else => "{@table.cell_text(row, field)}"
       }
     }
@@ -133,11 +134,15 @@ view Deposits(on.trace: Int) {
   var query = Query { page_size }
   live rows = deposit_rows(@links, books.today)
   live columns = [
-    column("date", "Date"),
+    column("date", "Date", also_shows: ["date_text"]),
     column("status", "Status"),
     column("sales", "Sales"),
-    column("fees", "Fees"),
-    column("amount", if brush.settled.side is :sales { "From these sales" } else { "Deposit" }),
+    column("fees", "Fees", also_shows: ["fees_text"]),
+    column(
+      "amount",
+      if brush.settled.side is :sales { "From these sales" } else { "Deposit" },
+      also_shows: ["amount_text"],
+    ),
   ]
   live table = data_table.table(
     @rows,
@@ -155,13 +160,12 @@ view Deposits(on.trace: Int) {
 
   <DataTable table={@table} label="Deposits" empty="There are no deposits in this selection.">
     view cell(row, field) {
-      day = row.date.day_number()
       match field {
-        "date" => <button class="link row-link" on.click={on.trace(day)}>
-          {words.long_date(day)}
+        "date" => <button class="link row-link" on.click={on.trace(row.date.day_number())}>
+          {row.date_text}
         </button>
-        "fees" => "{money(row.fees.units)}"
-        "amount" => <b>{money(row.amount.units)}</b>
+        "fees" => "{row.fees_text}"
+        "amount" => <b>{row.amount_text}</b>
         else => "{@table.cell_text(row, field)}"
       }
     }

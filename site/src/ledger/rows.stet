@@ -3,8 +3,10 @@ import fields { Fields }
 import time { Date }
 import ../rules/calendar { Day, date_of }
 import ../rules/receipt { Installment, Receipt, Status }
+import ../words { money }
 
-// The tables sort and search by amounts as they're written, and not by centavos.
+// A table sorts by a row's amounts and dates. It can only search a row's fields, so those that end
+// in `_text` have what the cells show.
 pub type Reais = Decimal(2)
 
 // `deposited` is just the part of the receipt that's in the selection.
@@ -18,6 +20,9 @@ pub data ReceiptRow {
   price: Reais,
   fee: Reais,
   deposited: Reais,
+  price_text: Text,
+  fee_text: Text,
+  deposited_text: Text,
 }
 
 pub ReceiptRow is Fields
@@ -40,6 +45,9 @@ pub fn receipt_rows(receipts: [Receipt], picked: [Installment], today: Day) -> L
       price: Reais.units(sale.price),
       fee: Reais.units(receipt.fee),
       deposited: Reais.units(part),
+      price_text: money(sale.price),
+      fee_text: money(receipt.fee),
+      deposited_text: money(part),
     }
   })
 }
@@ -55,7 +63,16 @@ fn progress(receipt: Receipt, today: Day) -> Text {
   }
 }
 
-pub data DepositRow { date: Date, status: Text, sales: Int, fees: Reais, amount: Reais }
+pub data DepositRow {
+  date: Date,
+  status: Text,
+  sales: Int,
+  fees: Reais,
+  amount: Reais,
+  date_text: Text,
+  fees_text: Text,
+  amount_text: Text,
+}
 
 pub DepositRow is Fields
 
@@ -66,11 +83,17 @@ pub fn deposit_rows(picked: [Installment], today: Day) -> List<DepositRow> {
     if it.deposited() > 0 { by_payday.get_or_insert(it.payday, []).push(it) }
   }
 
-  by_payday.map((payday, installments) => DepositRow {
-    date: date_of(payday),
-    status: if payday > today { Status.upcoming.label } else { Status.paid.label },
-    sales: installments.size,
-    fees: Reais.units(installments.sum(it => it.fee)),
-    amount: Reais.units(installments.sum(it => it.deposited())),
+  by_payday.map((payday, installments) => {
+    (fees, amount) = (installments.sum(it => it.fee), installments.sum(it => it.deposited()))
+    DepositRow {
+      date: date_of(payday),
+      status: if payday > today { Status.upcoming.label } else { Status.paid.label },
+      sales: installments.size,
+      fees: Reais.units(fees),
+      amount: Reais.units(amount),
+      date_text: words.long_date(payday),
+      fees_text: money(fees),
+      amount_text: money(amount),
+    }
   })
 }
