@@ -61,6 +61,17 @@ test "Escape puts back what was selected before the drag" {
   expect lit_days(tab, "sales") == 7
 }
 
+test "Escape cancels a drag that's adding to the selection, while Shift is still held" {
+  tab = open_tab("/")
+  tab.key_down("shift")
+  point_at_day(tab, "sales", "2026-11-16")
+  tab.pointer_down()
+  expect lit_days(tab, "sales") == 14
+  tab.press("escape")
+  tab.pointer_up()
+  expect lit_days(tab, "sales") == 7
+}
+
 test "a second finger doesn't take over a drag, and a scroll cancels it" {
   tab = open_blank_tab()
   tab.add_touch_screen()
