@@ -72,6 +72,24 @@ test "Escape cancels a drag that's adding to the selection, while Shift is still
   expect lit_days(tab, "sales") == 7
 }
 
+test "Escape cancels a drag on any part of the chart, whichever key is held" {
+  set_time_limit(120s)
+  tab = open_tab("/")
+  before = heading(tab)
+  for held in ["shift", "ctrl", "alt", "meta"] {
+    for part in [".sales .days", ".sales .bars", ".deposits .days", ".deposits .bars"] {
+      tab.key_down(held)
+      tab.point_at(css(part), 126.0, 6.0)
+      tab.pointer_down()
+      expect shown(tab, ".caption h2") != ["Nov 23 – Nov 29, 2026"]
+      tab.press("escape")
+      tab.pointer_up()
+      tab.key_up(held)
+      expect heading(tab) == before
+    }
+  }
+}
+
 test "a second finger doesn't take over a drag, and a scroll cancels it" {
   tab = open_blank_tab()
   tab.add_touch_screen()
