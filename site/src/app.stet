@@ -13,7 +13,8 @@ import ./small_print { SmallPrint }
 import ./toolbar { Toolbar }
 
 view Page() {
-  <main class="dashboard" on.keydown.escape={brush.cancel()}>
+  // `on.keydown.escape` wouldn't hear it while Shift is held, as it is to add to a selection.
+  <main class="dashboard" on.keydown={if event.key == "Escape" { brush.cancel() }}>
     <Masthead/>
     <Toolbar/>
     <Stage/>
