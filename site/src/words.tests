@@ -13,3 +13,7 @@ test "spans are written as briefly as they can be" {
   expect dates(Span.between(first, first + 30)) == "December 2026"
   expect dates(Span.between(first, first + 31)) == "Dec 1, 2026 – Jan 1, 2027"
 }
+
+test "a label is rounded once" {
+  expect [1_049_50, 100_499_50].map(short_amount) == ["1.0k", "100k"]
+}
