@@ -17,3 +17,15 @@ test "spans are written as briefly as they can be" {
 test "a label is rounded once" {
   expect [1_049_50, 100_499_50].map(short_amount) == ["1.0k", "100k"]
 }
+
+test "every label is within half of its last digit of the amount, up to R$ 300,000" {
+  // Rounding can only change at a half real, so this tries both sides of each.
+  for reais in 0..300_000 {
+    for centavos in [reais * 100 + 49, reais * 100 + 50] {
+      label = short_amount(centavos)
+      digit = if label.has('.') { 100_00 } else if label.has('k') { 1000_00 } else { 1_00 }
+      digits = label.replace(".", "").replace("k", "").to_int() else panic("that's a number")
+      expect digits < 1000 and -digit < 2 * (digits * digit - centavos) <= digit
+    }
+  }
+}
