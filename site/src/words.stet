@@ -19,8 +19,8 @@ pub fn percent(basis_points: Int) -> Text {
 pub fn short_amount(centavos: Int) -> Text {
   reais = (centavos + 50) / 100
   if reais < 1000 { return "{reais}" }
-  tenths = (reais + 50) / 100
-  if tenths < 1000 { "{tenths / 10}.{tenths % 10}k" } else { "{(reais + 500) / 1000}k" }
+  tenths = (centavos + 50_00) / 100_00
+  if tenths < 1000 { "{tenths / 10}.{tenths % 10}k" } else { "{(centavos + 500_00) / 1000_00}k" }
 }
 
 const weekday_names = ["Mon", "Tue", "Wed", "Thu", "Fri", "Sat", "Sun"]
