@@ -49,6 +49,16 @@ test "a slip quotes at the slider's rate, and leads back to its day's sales" wit
   expect shown(tab, ".ledger h2") == ["Sales of Fri, Nov 27, 2026"]
 }
 
+test "on a phone, a refunded slip's amounts aren't cut off" with test_tabs {
+  tab = open_tab("/")
+  tab.resize(each(360, 320), 740)
+  tab.click("All sales")
+  tab.type(css(".ledger input[type=search]"), "#375300")
+  tab.click(css("tbody .row-link"))
+  expect shown(tab, ".slip .status-word")[1..3] == ["Paid, then returned", "Canceled"]
+  expect not tab.overflows_horizontally(css(".slip"))
+}
+
 fn verdict_on_december_11(receipt: Receipt) -> Text {
   verdict(receipt, day_of(2026, 12, 11), 200).replace("\u{a0}", " ")
 }
