@@ -42,6 +42,23 @@ test "new receipts change the figures, and keep the selection" {
   expect shown(tab, ".caption h2") == ["Mar 2 – Mar 31, 2027"]
 }
 
+test "at any phone's width, the cards and every kind of slip fit, with the largest amounts" {
+  set_time_limit(120s)
+  tab = open_tab("/")
+  tab.click("All sales")
+  for kind in ["pix", "3x", "12x", "refunded pix", "refunded 12x"] {
+    // The table has the largest first.
+    tab.type(css(".ledger input[type=search]"), kind)
+    tab.click(css("tbody tr:first-child .row-link"))
+    for width in [430, 412, 390, 375, 360, 344, 320] {
+      tab.resize(width, 740)
+      expect not tab.overflows_horizontally(css("html, .panel, .slip"))
+    }
+
+    tab.press("escape")
+  }
+}
+
 test "nothing that's clicked or typed at random breaks the page" {
   set_time_limit(120s)
   open_tab("/").run_random_steps(60)
