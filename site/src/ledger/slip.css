@@ -22,7 +22,7 @@ header p { margin: 0 }
 dl, ol, .verdict { padding: 0.9rem 0 0; border-top: 1px dashed var(--input) }
 ol { display: grid; grid-template-columns: auto auto 1fr auto; gap: 0.2rem 0.7rem; list-style: none }
 li { display: grid; grid-column: 1 / -1; grid-template-columns: subgrid; row-gap: 0; align-items: baseline; margin: 0; padding: 0 }
-li .link { justify-self: start; white-space: nowrap }
+li .link { justify-self: start; white-space: normal; text-align: start }
 li small { grid-column: 2 / -1; color: var(--sale) }
 .count, .net { text-align: end }
 .count, .status-word, .is-canceled .net { color: var(--muted-foreground) }
