@@ -106,6 +106,15 @@ pub fn Span.clipped_to(self, bounds: Span) -> Span {
   claim bounds.has(result.first) and bounds.has(result.last)
   claim every day in @first..=@last { result.has(day) == bounds.has(day) }
 
+  // It gains no day, unless it had none within the bounds.
+  claim if @last < bounds.first {
+    result == Span.of_day(bounds.first)
+  } else if bounds.last < @first {
+    result == Span.of_day(bounds.last)
+  } else {
+    @first <= result.first and result.last <= @last
+  }
+
   (low, high) = (bounds.first, bounds.last)
   Span { first: @first.clamp(low, high), last: @last.clamp(low, high) }
 }
@@ -114,6 +123,11 @@ pub fn Span.clipped_to(self, bounds: Span) -> Span {
 pub fn Span.slid(self, days: Int, bounds: Span) -> Span {
   require bounds.has(@first) and bounds.has(@last)
   claim result.length() == @length() and bounds.has(result.first) and bounds.has(result.last)
+
+  // It goes the whole way, unless an edge stops it.
+  claim result.first == @first + days
+    or (result.first > @first + days and result.first == bounds.first)
+    or (result.first < @first + days and result.last == bounds.last)
 
   shift = days.clamp(bounds.first - @first, bounds.last - @last)
   Span { first: @first + shift, last: @last + shift }
