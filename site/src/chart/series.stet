@@ -10,6 +10,9 @@ pub fn Series.new(side: Side, installments: [Installment], span: Span) -> Series
   require installments.all(it => span.has(side.day_of(it)))
   claim result.amounts.sum() == installments.sum(it => side.amount_of(it))
 
+  // The money is on the right squares, too.
+  claim every day in span.first..=span.last { result.on(day) == side.amount_on(installments, day) }
+
   Series { span, amounts: side.daily_amounts(installments, span) }
 }
 

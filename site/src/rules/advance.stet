@@ -75,6 +75,9 @@ pub fn Offer.cost(self, rate: MonthlyRate) -> Centavos {
 pub fn Offer.proceeds(self, rate: MonthlyRate) -> Centavos {
   claim result + @cost(rate) == @installments.sum(it => it.net)
 
+  // The quote's three lines add up.
+  claim result + @cost(rate) == @face_value()
+
   @face_value() - @cost(rate)
 }
 
@@ -102,12 +105,29 @@ pub proof fn cost_rises_with_rate(offer: Offer, lower: MonthlyRate, higher: Mont
 // How much of an offer would have arrived by a day, if the shop waited for it.
 pub data Step { day: Day, total: Int }
 
+spec fn Offer.received_by(self, day: Int) -> Int {
+  @installments.sum(it => if it.payday <= day { it.net } else { 0 })
+}
+
 // Returns a step for each day that brings some money, in order.
 pub fn Offer.steps_if_waiting(self) -> List<Step> {
+  claim every step in result { 0 < step.total == @received_by(step.day) }
+
+  // No money arrives between two steps, or after the last.
+  claim every at, step in result {
+    @received_by(step.day - 1) == if at == 0 { 0 } else { result[at - 1].total }
+  }
+
+  claim (result.last()?.total else 0) == @face_value()
+
   last = @installments.map(it => it.payday).max() else return []
   span = Span { first: @arrives_on, last }
   var steps = List<Step>(), total = 0
   for at, amount in Side.deposits.daily_amounts(@installments, span) {
+    invariant total == @received_by(span.first + at - 1)
+    invariant total == (steps.last()?.total else 0)
+
+    prove @received_by(span.first + at) == @received_by(span.first + at - 1) + amount
     total += amount
     if amount > 0 { steps.push(Step { day: span.first + at, total }) }
   }
@@ -117,6 +137,12 @@ pub fn Offer.steps_if_waiting(self) -> List<Step> {
 
 // Returns the first day on which waiting has brought in as much as the advance would.
 pub fn Offer.break_even(self, rate: MonthlyRate) -> Day? {
+  claim (result is none) == (@face_value() == 0)
+  claim if result is some(day) {
+    @received_by(day) >= @proceeds(rate)
+      and (@received_by(day - 1) < @proceeds(rate) or @proceeds(rate) == 0)
+  }
+
   proceeds = @proceeds(rate)
   @steps_if_waiting().first_where(step => step.total >= proceeds)?.day
 }

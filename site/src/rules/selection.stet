@@ -38,7 +38,7 @@ pub fn Side.daily_amounts(self, installments: [Installment], span: Span) -> List
   amounts
 }
 
-spec fn Side.amount_on(self, installments: [Installment], day: Int) -> Int {
+pub spec fn Side.amount_on(self, installments: [Installment], day: Int) -> Int {
   match self {
     :sales => installments.sum(it => if it.sold_on == day { it.net + it.fee } else { 0 })
     :deposits =>

@@ -25,6 +25,9 @@ pub fn Totals.of(installments: [Installment], today: Day) -> Totals {
   // Every centavo of the price is in exactly one place.
   claim result.gross == result.fees + result.canceled + result.paid + result.upcoming
 
+  // "Reaches the bank" is what the lines above it leave.
+  claim result.deposited() == result.gross - result.fees - result.canceled
+
   // The shop never returns more than it was paid.
   claim 0 <= result.returned <= result.paid
 
@@ -59,6 +62,12 @@ pub fn Totals.deposited(self) -> Int { @paid + @upcoming }
 // Returns how many days the average real takes to get from the till to the bank, to the nearest
 // day. It's none if nothing gets there.
 pub fn average_wait(installments: [Installment]) -> Int? {
+  spec banked = net_of(installments, it => not is_canceled(it))
+  spec waited =
+    installments.sum(it => if is_canceled(it) { 0 } else { it.net * (it.payday - it.sold_on) })
+  claim (result is none) == (banked == 0)
+  claim if result is some(days) { -banked <= 2 * (days * banked - waited) <= banked }
+
   deposited = installments.sum(it => it.deposited())
   if deposited == 0 { return none }
   (installments.sum(it => it.deposited() * (it.payday - it.sold_on)) + deposited / 2) / deposited
