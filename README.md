@@ -6,7 +6,7 @@ two calendars: when things were sold, and when the money lands.
 
 - **Drag across the sales** to light up the cash that they turn into, or **across the deposits** to
   find the sales behind them. You can also click a day, a week's bar or a month, add to the selection
-  with Shift, move it with the arrow keys, type dates, or press "Play the year".
+  with Shift, move it with the arrow keys, type dates, or press "Play the year". Escape cancels a drag.
 - Below the calendars are the selection's fees and refunds, and what it would cost to get the rest
   early, at a rate that you set.
 - The tables list its receipts and deposits. A receipt opens as a slip with all of its installments.
@@ -18,6 +18,19 @@ server, and saves nothing. It needs Node 22.15 or later to build and run.
     stet prove --thorough             # proves the claims
     stet test --thorough --scripts    # runs the tests, some of them in Chromium
     stet release                      # writes the site to site/dist
+
+## Questions for the owner
+
+1. **May past deposits change when the month does?** Each shop opened on the first of this month last
+   year. So at the turn of a month the oldest month's sales leave the books, and their installments
+   leave deposits that were already paid. On April 1, 2027, the furniture shop's deposits of April 2026
+   drop from R$ 61,117.04 to R$ 40,430.44. Nothing that's still to come changes. The alternatives are a
+   fixed opening day, with calendars that grow, or deposits that include sales from off the calendar.
+2. **When is the fee on a canceled installment charged?** It isn't given back, so the caption and the
+   cards count it on the day that the installment would have landed. The table of deposits has only
+   the fees on money that lands. For June 2, 2027, seen on March 1, that's R$ 41.62 against R$ 38.30.
+   The alternative is to leave canceled installments out of a selection of deposits altogether, which
+   would lose its line "Canceled by refunds".
 
 ## The rules that it keeps
 
@@ -39,28 +52,34 @@ code. So a change of tariff has to be made in both places.
    it's paid, or it lands on the next business day anyway.
 5. Early payment arrives on the next business day, and costs what the small print says, with each
    installment rounded to the nearest centavo. It never costs more than the money that it brings
-   forward, and a lower rate never costs more.
-6. A selection has exactly the installments that were sold in its span, or that land in it. A day's
-   sales are the full price of what was sold then. Its deposit is the net amount of what lands then,
-   less what refunds have canceled.
+   forward, and a lower rate never costs more. Waiting catches up on the first day by which it has
+   brought in as much as the advance, if the advance brings anything.
+6. A selection has exactly the installments that were sold in its span, or whose payday is in it,
+   even if a refund has canceled them. But deposits are linked to just the sales that put money into
+   them. A day's sales are the full price of what was sold then. Its deposit is the net amount of what
+   lands then, less what refunds have canceled.
 7. A selection's fees, canceled money, paid money and money to come add up to its amount before fees.
    Each is the sum of just the installments that belong in it, and so is the money returned to
    customers. "Already paid" is exactly what has reached the bank by today, given that no refund is
-   dated later than today, and no invented one is.
+   dated later than today, and no invented one is. The average wait is weighted by what reaches the
+   bank, and is right to the nearest day.
 8. Every invented sale has a day on the sales calendar, and each of its payouts has one on the
-   deposits calendar. A calendar's days add up to all the money that it's given.
+   deposits calendar. A calendar's days add up to all the money that it's given, and each has its own
+   day's amount.
+9. Deposits count as open to a way to pay just when a sale that's made that way after today could land
+   in them. The caption goes by this to say that new sales will add to them.
 
 The proofs stop at the rules' functions. That the page passes them the right receipts, rate and date
 is only tested. One thing is checked at run time: a calendar that's given an installment with no day
 on it panics, and doesn't drop it.
 
-These are only tested too: the average wait and fee, the day on which waiting catches up, the tables'
-rows, what the invented sales are, that the month which leaves the books has nothing left to pay, and
-all that the page draws and does. The page tests compare its figures, tables and drawings with
-examples that were worked by hand, and with a separate plain model in `site/src/by_hand.tests`. Most
-open on one Monday. Those in `site/src/books.tests` open on Fridays, weekends, holidays and late
-evenings in Brazil, and stay open over the end of a month and of a year. A device that sleeps for
-days, or whose date is set back, isn't tested, since a test can't make a tab's clock jump.
+These are only tested too: the average fee, the tables' rows, what the invented sales are, that the
+month which leaves the books has nothing left to pay, and all that the page draws and does. The page
+tests compare its figures, tables and drawings with examples that were worked by hand, and with a
+separate plain model in `site/src/by_hand.tests`. Most open on one Monday. Those in
+`site/src/books.tests` open on Fridays, weekends, holidays and late evenings in Brazil, and stay open
+over the end of a month and of a year, and while the date skips a day or goes back. A device's sleep
+itself isn't tested, since a test can't make a tab's clock jump.
 
 ## What the brief left open
 
@@ -68,13 +87,12 @@ days, or whose date is set back, isn't tested, since a test can't make a tab's c
   the sale, and the odd centavos go to the earliest. Even Pix waits for a business day here.
 - The calendar has today's national bank holidays, with Carnival and Corpus Christi, and no local ones.
 - Deposits arrive in the morning, so today's counts as paid. Today is the device's date, which
-  is read each minute and whenever the page comes back into view. So it can be a minute behind.
+  is read on each minute and whenever the page comes back into view. So it turns at midnight, but can
+  be a minute behind if the device's clock is changed, or if it wakes with the page still in view.
 - A refund is of the whole sale, and cancels the installments that haven't been paid. The shop returns
   the rest from its own account, so past deposits don't change. The fee isn't given back.
 - Early payment is only quoted, and can't be taken. It would arrive on the next business day, at a
   simple discount of amount × monthly rate × days early ÷ 30, rounded for each installment.
-- Each shop opened on the first of this month last year. So when the month changes, the oldest month's
-  sales leave the books, and their installments go with them.
 - Amounts and dates are written the English way, as in R$ 1,234.56.
 
 ## The code
