@@ -1,12 +1,12 @@
-// The rows of the two tables.
+// The rows of the two tables. A table can only search a row's fields, so those that end in `_text`
+// have what the cells show.
 import fields { Fields }
 import time { Date }
 import ../rules/calendar { Day, date_of }
 import ../rules/receipt { Installment, Receipt, Status }
 import ../words { money }
 
-// A table sorts by a row's amounts and dates. It can only search a row's fields, so those that end
-// in `_text` have what the cells show.
+// The tables sort and search by amounts in reais, and not by centavos.
 pub type Reais = Decimal(2)
 
 // `deposited` is just the part of the receipt that's in the selection.
