@@ -1,24 +1,11 @@
 // The page on other days than the usual Monday, and in other time zones than UTC.
 import clock { FakeClock }
-import test_tabs { BrowserTab, css, open_blank_tab, role, wait }
+import test_tabs { BrowserTab, css, role, wait }
 import time
 import ./by_hand { Payout, breakdown_of, cost_of, offered, on, reais, sold_between }
-import ./driving { select_dates, shown }
+import ./driving { brazil, clock_at, open_in, select_dates, shown }
 
 with test_tabs
-
-const brazil = "America/Sao_Paulo"
-
-fn clock_at(moment: Str) -> FakeClock {
-  FakeClock { ms: (time.parse(moment) else panic("that's a moment")).ms() }
-}
-
-fn open_in(zone: Str) -> BrowserTab {
-  tab = open_blank_tab()
-  tab.set_time_zone(zone)
-  tab.visit("/")
-  tab
-}
 
 fn month_and_day(date: Str) -> Text { "{time.month_names[on(date).month - 1][..3]} {on(date).day}" }
 

@@ -1,6 +1,22 @@
 // Steps and questions that the page tests share. The simulated clock starts on March 1, 2027.
-import test_tabs { BrowserTab, css }
+import clock { FakeClock }
+import test_tabs { BrowserTab, css, open_blank_tab }
 import time { Date }
+
+pub const brazil = "America/Sao_Paulo"
+
+pub fn clock_at(moment: Str) -> FakeClock {
+  FakeClock { ms: (time.parse(moment) else panic("that's a moment")).ms() }
+}
+
+pub fn noon_on(date: Str) -> FakeClock { clock_at("{date}T12:00:00-03:00") }
+
+pub fn open_in(zone: Str) -> BrowserTab {
+  tab = open_blank_tab()
+  tab.set_time_zone(zone)
+  tab.visit("/")
+  tab
+}
 
 // Puts the pointer on a day's square. A square is 12 units wide, and both calendars begin in the
 // week of February 23, 2026.

@@ -1,0 +1,51 @@
+// A merchant checks each deposit against the bank's statement, so it has one amount and one fee,
+// and they stay put.
+import test_tabs { BrowserTab, wait }
+import ./driving { brazil, clock_at, noon_on, open_in, select_dates, shown }
+
+with test_tabs
+
+fn expect_deposits(tab: BrowserTab, amount: Str, sales: Int) {
+  story = shown(tab, ".story")[0]
+  expect story.starts_with("R$ {amount} in ") and story.contains(" from {sales} sales ")
+  expect shown(tab, ".breakdown .total dd") == ["R$ {amount}"]
+  expect tab.is_visible("1–10 of {sales}")
+}
+
+test "March 2026's deposits are the same after January 2026 has left the calendar" {
+  with Clock = noon_on(each("2027-01-31", "2027-02-01")) {
+    tab = open_in(brazil)
+    select_dates(tab, "deposits", "2026-03-01", "2026-03-31")
+    expect_deposits(tab, "68,134.61", 195)
+  }
+}
+
+test "March 2026's deposits don't shrink in a page that's left open over that midnight" {
+  with Clock = clock_at("2027-01-31T23:59:00-03:00") {
+    tab = open_in(brazil)
+    select_dates(tab, "deposits", "2026-03-01", "2026-03-31")
+    expect_deposits(tab, "68,134.61", 195)
+    wait(2m)
+    expect shown(tab, ".today") == ["Today, Feb 1"]
+    expect_deposits(tab, "68,134.61", 195)
+  }
+}
+
+test "April 2026's deposits are the same until the last month that shows them" {
+  set_time_limit(120s)
+  with Clock = noon_on(each("2027-01-31", "2027-03-31", "2027-04-01")) {
+    tab = open_in(brazil)
+    select_dates(tab, "deposits", "2026-04-01", "2026-04-30")
+    expect_deposits(tab, "89,351.32", 287)
+  }
+}
+
+test "the boutique's deposits of January 2028 are the same when the year turns" {
+  set_time_limit(120s)
+  with Clock = noon_on(each("2028-12-31", "2029-01-01")) {
+    tab = open_in(brazil)
+    tab.click("Boutique")
+    select_dates(tab, "deposits", "2028-01-01", "2028-01-31")
+    expect_deposits(tab, "67,769.24", 561)
+  }
+}
