@@ -33,6 +33,45 @@ test "a receipt keeps its number into a new month" {
   expect february.first_where(it => it.sale.number == last.sale.number)?.sale.day == last.sale.day
 }
 
+// Returns each part of each deposit in a span: its payday, its sale, its amount and its fee.
+fn statement(receipts: [Receipt], span: Span) -> List<(Day, Int, Int, Int)> {
+  receipts
+    .flat_map(receipt => receipt.installments)
+    .filter(it => span.has(it.payday) and it.deposited() > 0)
+    .map(it => (it.payday, it.receipt, it.net, it.fee))
+}
+
+fn expect_paid_deposits_stay(shop: Shop, seed: Int, today: Day, later: Day) {
+  paid = Span { first: extent(:deposits, later).first, last: today }
+  before = statement(invent_receipts(shop, seed, today), paid)
+  after = statement(invent_receipts(shop, seed, later), paid)
+  expect after.size == before.size and after == before
+}
+
+type DaysOpen = Int where 0 <= it <= 20 * 365
+type DaysLater = Int where 1 <= it <= 365
+
+test "a paid deposit has the same sales, amounts and fees on any later day that shows it" (
+  shop: Shop,
+  seed: u8,
+  days_open: DaysOpen,
+  days_later: DaysLater,
+) {
+  set_time_limit(120s)
+  today = day_of(2026, 1, 1) + days_open
+  expect_paid_deposits_stay(shop, seed, today, today + days_later)
+}
+
+test "no paid deposit changes at the turn of any month of five years" {
+  set_time_limit(120s)
+  for year in 2026..=2030 {
+    for month in 1..=12 {
+      first = day_of(year, month, 1)
+      expect_paid_deposits_stay(:furniture, 1, first - 1, first)
+    }
+  }
+}
+
 test "on any day of a century, the calendars hold the slowest sale, and drop only what was paid" {
   for today in day_of(2000, 1, 1)..day_of(2100, 1, 1) {
     (sales, deposits) = (extent(:sales, today), extent(:deposits, today))
