@@ -21,12 +21,7 @@ server, and saves nothing. It needs Node 22.15 or later to build and run.
 
 ## Questions for the owner
 
-1. **May past deposits change when the month does?** Each shop opened on the first of this month last
-   year. So at the turn of a month the oldest month's sales leave the books, and their installments
-   leave deposits that were already paid. On April 1, 2027, the furniture shop's deposits of April 2026
-   drop from R$ 61,117.04 to R$ 40,430.44. Nothing that's still to come changes. The alternatives are a
-   fixed opening day, with calendars that grow, or deposits that include sales from off the calendar.
-2. **When is the fee on a canceled installment charged?** It isn't given back, so the caption and the
+1. **When is the fee on a canceled installment charged?** It isn't given back, so the caption and the
    cards count it on the day that the installment would have landed. The table of deposits has only
    the fees on money that lands. For June 2, 2027, seen on March 1, that's R$ 41.62 against R$ 38.30.
    The alternative is to leave canceled installments out of a selection of deposits altogether, which
@@ -83,6 +78,11 @@ itself isn't tested, since a test can't make a tab's clock jump.
 
 ## What the brief left open
 
+- Every shop opened on January 1, 2026. The calendars begin on the first of this month last year, and
+  a deposit includes the sales from before then that paid into it. One thread from the chart's left
+  edge stands for those, and ends at the week that gets the most from them. Their slips are whole, but
+  a date that's off the calendars can't be selected. Sales that were paid off before the calendars
+  begin are left out, so the books stop growing in 2028.
 - Fees and waits are examples, in the `Tariff` table. Credit installments are due every 30 days from
   the sale, and the odd centavos go to the earliest. Even Pix waits for a business day here.
 - The calendar has today's national bank holidays, with Carnival and Corpus Christi, and no local ones.

@@ -3,9 +3,10 @@ import locale
 import tab
 import ./rules/advance { MonthlyRate }
 import ./rules/calendar { Day }
-import ./rules/invent { invent_receipts }
+import ./rules/invent { extent, invent_receipts }
 import ./rules/receipt { Receipt }
 import ./rules/sale { Tariff }
+import ./rules/selection { Side }
 import ./rules/shops { Shop }
 
 pub var today = day_at(Clock.now())
@@ -18,7 +19,13 @@ pub var only: Tariff? = none
 
 live invented = invent_receipts(@shop, @seed, @today)
 pub live receipts = @invented.filter(it => @only is none or @only == it.sale.payment.tariff())
-pub live installments = @receipts.flat_map(receipt => receipt.installments)
+
+// An old sale's first installments may have landed before the calendars begin. Only its slip has
+// those.
+pub live installments = Side.deposits.since(
+  extent(:deposits, @today).first,
+  @receipts.flat_map(receipt => receipt.installments),
+)
 
 pub fn receipt(number: Int) -> Receipt? { @receipts.first_where(it => it.sale.number == number) }
 

@@ -13,9 +13,9 @@ fn month_and_day(date: Str) -> Text { "{time.month_names[on(date).month - 1][..3
 fn expect_date(tab: BrowserTab, today: Str, arrival: Str) {
   expect shown(tab, ".today") == ["Today, {month_and_day(today)}"]
   tab.click("All sales")
-  payouts = sold_between("2026-01-01", today, today: today)
-  opening = "{on(today).year - 1}-{today[5..7]}-01"
-  expect (tab.value("From"), tab.value("To")) == (opening, today)
+  first = "{on(today).year - 1}-{today[5..7]}-01"
+  payouts = sold_between(first, today, today: today)
+  expect (tab.value("From"), tab.value("To")) == (first, today)
 
   expect shown(tab, ".breakdown dd") == breakdown_of(payouts, today: today)
   returned = payouts.filter(it => it.is_refunded).sum(it => it.cash())
@@ -115,15 +115,17 @@ test "whenever it was opened or come back to, the page turns the date within a s
   }
 }
 
-test "a selection and a slip of the oldest month leave with it" {
+test "a selection of the oldest month leaves with it, and so does a slip that was paid by then" {
+  (payment, slips_left) = each(("pix", 0), ("12x", 1))
   with Clock = clock_at("2027-03-31T23:58:00-03:00") {
     tab = open_in(brazil)
-    tab.click("Sales of March 2026")
+    select_dates(tab, "sales", "2026-03-01", "2026-03-30")
+    tab.type(css(".ledger input[type=search]"), payment)
     tab.click(css("tbody tr:first-child .row-link"))
-    expect tab.count(role(:dialog)) == 1
+    expect tab.count(role(:dialog)) == 1 and tab.count(css(".slip header .link")) == 1
     wait(3m)
-    expect tab.count(role(:dialog)) == 0
-    expect shown(tab, ".ledger h2") == ["Sales of Wed, Apr 1, 2026"]
+    expect tab.count(role(:dialog)) == slips_left and tab.count(css(".slip header .link")) == 0
+    expect shown(tab, ".ledger > header h2") == ["Sales of Wed, Apr 1, 2026"]
     first_day = sold_between("2026-04-01", "2026-04-01", today: "2027-04-01")
     expect shown(tab, ".breakdown dd")[0] == reais(first_day.sum(it => it.net + it.fee))
   }
@@ -143,7 +145,8 @@ test "a page that's come back to has the new date at once" {
   }
 }
 
-// A tab's clock can't be made to jump, but these zones' dates did.
+// A tab's clock can't be made to jump, but these zones' dates did. That was before any shop
+// opened, so it tries the dates and the calendars, and the books are empty.
 test "after the date skips a day or goes back a month, the page is as if it had just been opened" {
   set_time_limit(120s)
   (moment, zone, before, after) = each(

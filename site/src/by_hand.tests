@@ -1,9 +1,11 @@
-// A slow, plain version of the page's sums, for the page tests to compare with. It takes the
-// invented sales, and shares no other code with the page.
+// A slow, plain version of the page's sums, for the page tests to compare with. It takes each
+// day's invented sales, and shares no other code with the page.
 import time { Date }
-import ./rules/invent { invent_receipts }
-import ./rules/sale { Payment }
+import ./rules/invent { invent_sales }
+import ./rules/sale { Payment, Sale }
 import ./rules/shops { Shop }
+
+const opening = "2026-01-01"
 
 // These are the ones that fall on a weekday, from January 2026 to March 2029.
 const holidays = """
@@ -53,10 +55,14 @@ pub fn sold_between(
   today: Str = "2027-03-01",
 ) -> List<Payout> {
   var payouts = List<Payout>()
-  for receipt in invent_receipts(shop, 1, on(today).day_number()) {
-    sale = receipt.sale
+  var sales = List<Sale>()
+  for day in max(on(first), on(opening)).day_number()..=min(on(last), on(today)).day_number() {
+    sales.append(invent_sales(shop, 1, day))
+  }
+
+  for sale in sales {
     sold = Date.from_day_number(sale.day)
-    if sold < on(first) or sold > on(last) { continue }
+    is_refunded = sale.refunded_on is some(day) and day <= on(today).day_number()
     (whole_fee, count, gap) = terms(sale.price, sale.payment)
     var net_left = sale.price - whole_fee, fee_left = whole_fee
     for done in 0..count {
@@ -72,8 +78,8 @@ pub fn sold_between(
         lands,
         net,
         fee,
-        is_refunded: sale.refunded_on is not none,
-        is_canceled: sale.refunded_on is some(day) and day < lands.day_number(),
+        is_refunded,
+        is_canceled: is_refunded and sale.refunded_on is some(day) and day < lands.day_number(),
       })
     }
   }
@@ -87,7 +93,7 @@ pub fn landing_between(
   shop: Shop = :furniture,
   today: Str = "2027-03-01",
 ) -> List<Payout> {
-  sold_between("2026-01-01", last, shop: shop, today: today)
+  sold_between(opening, last, shop: shop, today: today)
     .filter(it => on(first) <= it.lands <= on(last))
 }
 

@@ -9,7 +9,8 @@ with test_tabs
 
 fn expect_sales(tab: BrowserTab, payouts: [Payout]) {
   count = Set.of(payouts.map(it => it.receipt)).size
-  expect tab.count(css(".sales .lit")) == Set.of(payouts.map(it => it.sold)).size
+  days = Set.of(payouts.map(it => it.sold).filter(day => day >= on("2026-03-01")))
+  expect tab.count(css(".sales .lit")) == days.size
   if count == 0 {
     expect tab.is_visible("There are no receipts in this selection.")
     return
@@ -33,7 +34,7 @@ fn draw_spans(opening: Str, days: Int) -> List<(Date, Date)> {
 test "the sales behind any deposits are just those that put money into them" {
   set_time_limit(120s)
   tab = open_tab("/")
-  payouts = sold_between("2026-03-01", "2027-03-01")
+  payouts = sold_between("2026-01-01", "2027-03-01")
   for (first, last) in draw_spans("2026-03-01", 731) {
     select_dates(tab, "deposits", "{first}", "{last}")
     expect_sales(tab, payouts.filter(it => first <= it.lands <= last and it.cash() > 0))
@@ -43,7 +44,7 @@ test "the sales behind any deposits are just those that put money into them" {
 test "the sales of any days are all that were made then, even if a refund left nothing of one" {
   set_time_limit(120s)
   tab = open_tab("/")
-  payouts = sold_between("2026-03-01", "2027-03-01")
+  payouts = sold_between("2026-01-01", "2027-03-01")
   for (first, last) in draw_spans("2026-03-01", 366) {
     select_dates(tab, "sales", "{first}", "{last}")
     expect_sales(tab, payouts.filter(it => first <= it.sold <= last))

@@ -7,8 +7,8 @@ pub view SmallPrint() {
       <p>
         "Pix is due on the day of the sale, debit a day later and a boleto two days later. "
         "Credit installments are due every 30 days. Whatever is due on a weekend or a national "
-        "bank holiday lands on the next business day. The shop opened a year ago, so its "
-        "first deposits are small."
+        "bank holiday lands on the next business day. The shop opened on January 1, 2026, so its "
+        "first deposits were small. A deposit includes sales from before the calendar begins."
       </p>
     </div>
     <div>

@@ -8,6 +8,7 @@ test "the small print has the terms that the claims quote" with test_tabs {
     "Pix is due on the day of the sale, debit a day later and a boleto two days later.",
     "Credit installments are due every 30 days.",
     "Whatever is due on a weekend or a national bank holiday lands on the next business day.",
+    "The shop opened on January 1, 2026,",
     "A refund cancels the installments that haven't been paid.",
     "Past deposits stay as they were, and the shop returns that part from its own account.",
     "it arrives on the next business day.",

@@ -14,7 +14,7 @@ pub const room_for_bars = 140.0
 
 // `scale` is the length of bar for each centavo. Both lanes get the same, so they can be compared.
 pub view Lane(side: Side, grid: Grid, all: Series, scale: F64, ...div) {
-  live lit = Series(side, brush.links, grid.span)
+  live lit = Series(side, side.since(grid.span.first, brush.links), grid.span)
 
   <div class="lane {side.name}" ...>
     <Months side={side} grid={grid} lit={@lit}/>

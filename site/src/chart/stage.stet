@@ -3,6 +3,7 @@ import page
 import ../books
 import ../brush
 import ../rules/invent { extent }
+import ../rules/selection { Side }
 import ../words
 import ./caption { Caption }
 import ./grid { Grid }
@@ -12,7 +13,10 @@ import ./threads { Threads }
 
 live sales_grid = Grid { span: extent(:sales, books.today) }
 live deposits_grid = Grid { span: extent(:deposits, books.today) }
-live sales = Series(:sales, books.installments, @sales_grid.span)
+
+live sales =
+  Series(:sales, Side.sales.since(@sales_grid.span.first, books.installments), @sales_grid.span)
+
 live deposits = Series(:deposits, books.installments, @deposits_grid.span)
 live best_weeks = @sales.best_of(@sales_grid.weeks()) + @deposits.best_of(@deposits_grid.weeks())
 live scale = room_for_bars / F64(max(@best_weeks, 1))

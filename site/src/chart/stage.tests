@@ -100,6 +100,29 @@ test "a thread runs to each week that the selection pays into, and is as wide as
   }
 }
 
+test "one thread from the left edge stands for the sales from before the calendar" {
+  tab = open_tab("/")
+  tab.click("Deposits of December 2026")
+  landing = landing_between("2026-12-01", "2026-12-31").filter(it => it.cash() > 0)
+  var threads = Map<(Int, Int), Int>(), earlier = Map<Int, Int>()
+  for it in landing {
+    if it.sold < on("2026-03-01") {
+      earlier.get_or_insert(week_of(it.lands), 0) += it.cash()
+    } else {
+      threads.get_or_insert((week_of(it.sold), week_of(it.lands)), 0) += it.cash()
+    }
+  }
+
+  expect earlier.size > 1 and tab.count(css(".threads path")) == threads.size + 1
+  (brought, busiest) = (earlier.values().sum(), earlier.keys().max_by(week => earlier[week]) else 0)
+  width = number_at(tab, ".threads [d^='M0 '][d$=' {12 * busiest + 6} 130']", "stroke-width")
+  largest = max(threads.values().max() else 0, brought)
+  expect (width - 8.0 * F64(brought) / F64(largest)).abs() < 0.001
+
+  tab.click("All sales")
+  expect tab.count(css(".threads [d^='M0 ']")) == 0
+}
+
 test "the caption tells the selection's story" {
   tab = open_tab("/")
   week = black_friday_week()
@@ -131,10 +154,10 @@ test "on a phone the page fits, and the chart scrolls to what's selected" {
 test "today is marked on both calendars, and the bars' scale is labeled" {
   tab = open_tab("/")
   expect tab.count(css(".now[cx='642'][cy='6']")) == 2
-  expect shown(tab, ".bars text") == ["R$ 100k a week", "R$ 20k a week"]
+  expect shown(tab, ".bars text") == ["R$ 100k a week", "R$ 50k a week"]
   sold = black_friday_week().sum(it => it.net + it.fee)
   per_centavo = number_at(tab, `.sales .part[x="469"]`, "height") / F64(sold)
-  expect (number_at(tab, ".deposits .mark", "y1") - 20_000_00.0 * per_centavo).abs() < 0.001
+  expect (number_at(tab, ".deposits .mark", "y1") - 50_000_00.0 * per_centavo).abs() < 0.001
 }
 
 test "the brightest square is the one that gets the most of the selection" {

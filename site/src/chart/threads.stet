@@ -6,19 +6,40 @@ const height = 130
 const widest = 8.0
 const thinnest = 0.5
 
-data Thread { from_column: Int, to_column: Int, amount: Int }
+// `from_column` is none for the one thread that stands for all the sales from before the calendar.
+data Thread { from_column: Int?, to_column: Int, amount: Int }
 
 fn threads_of(installments: [Installment], grid: Grid) -> List<Thread> {
-  var amounts = Map<(Int, Int), Int>()
+  var amounts = Map<(Int, Int), Int>(), earlier = Map<Int, Int>()
   for it in installments {
     if it.deposited() == 0 { continue }
-    amounts.get_or_insert((grid.column(it.sold_on), grid.column(it.payday)), 0) += it.deposited()
+    to_column = grid.column(it.payday)
+    if it.sold_on < grid.span.first {
+      earlier.get_or_insert(to_column, 0) += it.deposited()
+    } else {
+      amounts.get_or_insert((grid.column(it.sold_on), to_column), 0) += it.deposited()
+    }
   }
 
-  amounts.map((ends, amount) => Thread { from_column: ends.0, to_column: ends.1, amount })
+  var threads =
+    amounts.map((ends, amount) => Thread { from_column: ends.0, to_column: ends.1, amount })
+
+  // The earlier sales' thread ends at the week that gets the most from them.
+  if earlier.keys().max_by(column => earlier[column]) is some(to_column) {
+    threads.push(Thread { from_column: none, to_column, amount: earlier.values().sum() })
+  }
+
+  threads
 }
 
 fn middle(column: Int) -> Int { column * cell_size + cell_size / 2 }
+
+fn Thread.curve(self) -> Text {
+  to = middle(@to_column)
+  column = @from_column else return "M0 {height / 5}Q{to} {height / 5} {to} {height}"
+  from = middle(column)
+  "M{from} 0C{from} {height * 2 / 3} {to} {height / 3} {to} {height}"
+}
 
 table opacity_for(thread_count: Int) -> F64 {
   0..=50    => 0.8
@@ -53,9 +74,9 @@ pub view Threads(installments: List<Installment>, grid: Grid) {
       <stop offset="0.85" class="to"/>
     </linearGradient>
     for thread in @threads key (thread.from_column, thread.to_column) {
-      (from, to) = (middle(thread.from_column), middle(thread.to_column))
       <path
-        d="M{from} 0C{from} {height * 2 / 3} {to} {height / 3} {to} {height}"
+        class.earlier={thread.from_column is none}
+        d={thread.curve()}
         stroke-width={max(widest * F64(thread.amount) / F64(@largest), thinnest)}
       />
     }

@@ -4,6 +4,7 @@ import ../books
 import ../brush
 import ../rules/advance { MonthlyRate, Offer }
 import ../rules/calendar { Day, Span, holiday }
+import ../rules/invent { extent }
 import ../rules/receipt { Installment, Receipt }
 import ../rules/selection { Selection, Side }
 import ../words { money }
@@ -21,9 +22,9 @@ pub view Slip(receipt: Receipt, on.close) {
     <header>
       <h2 tabindex="-1" autofocus>{books.shop.title}</h2>
       <p>"Receipt #{@sale.number} · {@sale.payment.label()}"</p>
-      <button class="link" on.click={go_to(:sales, @sale.day)}>
+      <DayLink side={:sales} day={@sale.day} on.pick={go_to(:sales, @sale.day)}>
         "Sold on {words.long_date(@sale.day)}"
-      </button>
+      </DayLink>
     </header>
     <dl class="sums">
       <div><dt>{@sale.item}</dt><dd>{money(@sale.price)}</dd></div>
@@ -45,7 +46,9 @@ view Line(installment: Installment, on.pick) {
 
   <li class="is-{@status.name}">
     <span class="count">"{installment.number}"</span>
-    <button class="link" on.click={on.pick()}>{words.long_date(installment.payday)}</button>
+    <DayLink side={:deposits} day={installment.payday} on.pick={on.pick()}>
+      {words.long_date(installment.payday)}
+    </DayLink>
     <span class="status-word">{@status.label}</span>
     <span class="net">{money(installment.net)}</span>
     if installment.due != installment.payday {
@@ -54,6 +57,15 @@ view Line(installment: Installment, on.pick) {
       </small>
     }
   </li>
+}
+
+// A day that's off its calendar can't be selected, so it's plain text.
+view DayLink(side: Side, day: Day, children: view(), on.pick) {
+  if extent(side, books.today).has(day) {
+    <button class="link" on.click={on.pick()}>children()</button>
+  } else {
+    <span class="off-calendar">children()</span>
+  }
 }
 
 fn verdict(receipt: Receipt, today: Day, rate: MonthlyRate) -> Text {

@@ -49,6 +49,28 @@ test "a slip quotes at the slider's rate, and leads back to its day's sales" wit
   expect shown(tab, ".ledger h2") == ["Sales of Fri, Nov 27, 2026"]
 }
 
+test "a sale from before the calendar has a whole slip, whose early dates are plain text"
+    with test_tabs {
+  tab = open_tab("/")
+  january = sold_between("2026-01-05", "2026-01-20")
+  number =
+    january.first_where(it => it.payment is :credit(10) and not it.is_refunded)?.receipt else 0
+  payouts = january.filter(it => it.receipt == number)
+  dates = payouts.map(it => words.long_date(it.lands.day_number()))
+  tab.click("Deposits of April 2026")
+  tab.type(css(".ledger input[type=search]"), "{number}")
+  expect shown(tab, "tbody b") == [reais(payouts[2].net)]
+  tab.click(css("tbody .row-link"))
+  expect shown(tab, ".slip .net") == payouts.map(it => reais(it.net))
+
+  // The calendars begin on March 1, and the first installment landed in February.
+  expect shown(tab, ".slip .off-calendar")
+    == ["Sold on {words.long_date(payouts[0].sold.day_number())}", dates[0]]
+  expect shown(tab, ".slip .link") == dates[1..]
+  tab.click(dates[1])
+  expect shown(tab, ".ledger h2") == ["Deposits of {dates[1]}"]
+}
+
 test "on a phone, a refunded slip's amounts aren't cut off" with test_tabs {
   tab = open_tab("/")
   tab.resize(each(360, 320), 740)

@@ -1,22 +1,24 @@
-// Invents a year of receipts for a shop.
+// Invents a shop's receipts, as far back as the calendars need them.
 import random { Rng }
-import ./calendar { Day, Span, date_of, day_of, first_business_day }
+import ./calendar { Day, Span, date_of, day_of, first_business_day, is_business_day }
 import ./receipt { Receipt }
 import ./sale { Sale, Tariff, most_installments }
 import ./selection { Side }
 import ./shops { Shop, habits, items }
 
+const opening_day = day_of(2026, 1, 1)
+const longest_wait = most_installments * Tariff.credit_long.wait
 const most_sales_a_day = 100
 const refund_chance = 0.035
 const latest_refund = 75
 
-// Returns the days that a calendar covers. The shop opened at the start of this month last year,
-// and its deposits run on to the end of the month in which today's sales could last be paid.
+// Returns the days that a calendar covers. Both begin at the start of this month last year,
+// and the deposits run on to the end of the month in which today's sales could last be paid.
 pub fn extent(side: Side, today: Day) -> Span {
   date = date_of(today)
   first = day_of(date.year - 1, date.month, 1)
   if side is :sales { return Span { first, last: today } }
-  last_payday = first_business_day(today + most_installments * Tariff.credit_long.wait)
+  last_payday = first_business_day(today + longest_wait)
   Span { first, last: Span.of_month(last_payday).last }
 }
 
@@ -29,40 +31,54 @@ pub proof fn payouts_fit_calendar(receipt: Receipt, today: Day) {
   }
 }
 
-// Each day has its own stream of random numbers, so that tomorrow doesn't rewrite today's sales.
+// Returns the first day whose sales could pay into the deposits calendar. Older sales are never
+// invented, so the books don't grow as the years pass.
+fn first_day_on_books(today: Day) -> Day {
+  // What falls due while the banks are closed can be held over into the calendar.
+  var earliest_due = extent(:deposits, today).first
+  while not is_business_day(earliest_due - 1) { earliest_due -= 1 }
+  max(earliest_due - longest_wait, opening_day)
+}
+
+// Returns the receipts that have a payout on the deposits calendar, as they stand today.
 pub fn invent_receipts(shop: Shop, seed: Int, today: Day) -> List<Receipt> {
-  // Every sale has a day on the sales calendar.
-  claim if extent(:sales, today) returns sales {
-    every it in result { sales.first <= it.sale.day <= sales.last }
-  }
+  // No sale is from before the shop opened, or from the future.
+  claim every it in result { opening_day <= it.sale.day <= today }
 
   // A refund comes after its sale, and isn't on the books until it has happened.
   claim every it in result { is_refund_past(it.sale, today) }
 
   var receipts = List<Receipt>()
-  open_days = extent(:sales, today)
-  for day in open_days.first..=today {
-    // The prover can find these two invariants by itself, but only by a long search.
-    invariant every it in receipts {
-      open_days.has(it.sale.day) and is_refund_past(it.sale, today)
-    }
-
-    var rng = random.stream(seed, day)
-    count = (shop.expected_sales(day) * (0.6 + 0.8 * rng.float())).round()
-      .to_int_clamped(0, most_sales_a_day)
-    for at in 0..count {
-      // Each new receipt keeps it true.
-      invariant every it in receipts {
-        open_days.has(it.sale.day) and is_refund_past(it.sale, today)
-      }
-
-      var sale = invent_sale(edit rng, shop, receipt_number(day, at), day)
-      if sale.refunded_on is some(refund_day) and refund_day > today { sale.refunded_on = none }
-      receipts.push(Receipt(sale))
+  first = extent(:deposits, today).first
+  for day in first_day_on_books(today)..=today {
+    for sale in invent_sales(shop, seed, day) {
+      receipt = Receipt(as_of(sale, today))
+      if receipt.installments.any(it => it.payday >= first) { receipts.push(receipt) }
     }
   }
 
   receipts
+}
+
+// Returns a day's sales, with any refunds that they'll ever have. Each day has its own stream of
+// random numbers, so that tomorrow doesn't rewrite today's sales.
+pub fn invent_sales(shop: Shop, seed: Int, day: Day) -> List<Sale> {
+  var rng = random.stream(seed, day), sales = List<Sale>()
+  count = (shop.expected_sales(day) * (0.6 + 0.8 * rng.float())).round()
+    .to_int_clamped(0, most_sales_a_day)
+  for at in 0..count {
+    sales.push(invent_sale(edit rng, shop, receipt_number(day, at), day))
+  }
+
+  sales
+}
+
+fn as_of(take sale: Sale, today: Day) -> Sale {
+  if sale.refunded_on is some(day) and day > today {
+    Sale { ..sale, refunded_on: none }
+  } else {
+    sale
+  }
 }
 
 spec fn is_refund_past(sale: Sale, today: Day) -> Bool {

@@ -4,15 +4,47 @@ test "Black Friday follows the fourth Thursday, even when November begins on a F
   expect black_friday(2024) == day_of(2024, 11, 29) and black_friday(2029) == day_of(2029, 11, 23)
 }
 
-test "every sale, refund and payout fits on the calendars" {
+test "every receipt pays into the calendar, and only one from before it has a payout that's off it" {
   today = each(day_of(2027, 1, 8), day_of(2028, 2, 29), day_of(2027, 1, 5))
   receipts = invent_receipts(each(Shop.all), 1, today)
   expect receipts.size > 1000 and receipts.any(it => it.sale.refunded_on is not none)
   expect Set.of(receipts.map(it => it.sale.number)).size == receipts.size
   for receipt in receipts {
-    expect extent(:sales, today).has(receipt.sale.day)
-    expect receipt.installments.all(it => extent(:deposits, today).has(it.payday))
+    expect day_of(2026, 1, 1) <= receipt.sale.day <= today
+    shown = receipt.installments.count(it => extent(:deposits, today).has(it.payday))
+    expect shown > 0
+    if extent(:sales, today).has(receipt.sale.day) { expect shown == receipt.installments.size }
     if receipt.sale.refunded_on is some(day) { expect receipt.sale.day < day <= today }
+  }
+}
+
+test "the books have just the sales since the shop opened that pay into the calendar" {
+  set_time_limit(120s)
+
+  // The last three calendars begin just after a weekend, on a holiday and just after Carnival.
+  today = each(
+    day_of(2025, 12, 31),
+    day_of(2026, 1, 1),
+    day_of(2027, 2, 1),
+    day_of(2028, 3, 1),
+    day_of(2029, 1, 1),
+    day_of(2029, 3, 1),
+  )
+  var expected = List<Int>()
+  for day in day_of(2026, 1, 1)..=today {
+    for sale in invent_sales(:furniture, 1, day) {
+      if Receipt(sale).installments.any(it => extent(:deposits, today).has(it.payday)) {
+        expected.push(sale.number)
+      }
+    }
+  }
+
+  expect invent_receipts(:furniture, 1, today).map(it => it.sale.number) == expected
+}
+
+test "the books never go back more than a year and a week before the calendars" {
+  for today in day_of(2026, 1, 1)..day_of(2126, 1, 1) {
+    expect first_day_on_books(today) >= extent(:sales, today).first - 372
   }
 }
 
@@ -72,7 +104,7 @@ test "no paid deposit changes at the turn of any month of five years" {
   }
 }
 
-test "on any day of a century, the calendars hold the slowest sale, and drop only what was paid" {
+test "on any day of a century, the calendars hold the slowest sale, and earlier sales are all paid" {
   for today in day_of(2000, 1, 1)..day_of(2100, 1, 1) {
     (sales, deposits) = (extent(:sales, today), extent(:deposits, today))
     expect deposits.first == sales.first and sales.last == today

@@ -19,6 +19,14 @@ pub fn Side.amount_of(self, installment: Installment) -> Centavos {
   if self is :sales { installment.gross() } else { installment.deposited() }
 }
 
+// Leaves out the installments that are from before a calendar begins.
+pub fn Side.since(self, first: Day, installments: [Installment]) -> List<Installment> {
+  claim result
+    == installments.filter(it => first <= if self is :sales { it.sold_on } else { it.payday })
+
+  installments.filter(it => @day_of(it) >= first)
+}
+
 // Returns what the installments come to on each day of the span.
 pub fn Side.daily_amounts(self, installments: [Installment], span: Span) -> List<Int> {
   claim result.size == span.last - span.first + 1
