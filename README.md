@@ -79,10 +79,10 @@ itself isn't tested, since a test can't make a tab's clock jump.
 ## What the brief left open
 
 - Every shop opened on January 1, 2026. The calendars begin on the first of this month last year, and
-  a deposit includes the sales from before then that paid into it. One thread from the chart's left
-  edge stands for those, and ends at the week that gets the most from them. Their slips are whole, but
-  a date that's off the calendars can't be selected. Sales that were paid off before the calendars
-  begin are left out, so the books stop growing in 2028.
+  a deposit includes the sales from before then that paid into it. The caption counts those. One
+  thread from the chart's left edge stands for them, and ends at the week that gets the most from them.
+  Their slips are whole, but a date that's off the calendars can't be selected. Sales that were paid
+  off before the calendars begin are left out, so the books stop growing in 2028.
 - Fees and waits are examples, in the `Tariff` table. Credit installments are due every 30 days from
   the sale, and the odd centavos go to the earliest. Even Pix waits for a business day here.
 - The calendar has today's national bank holidays, with Carnival and Corpus Christi, and no local ones.

@@ -1,5 +1,6 @@
 // Says in a sentence what a selection comes to.
 import ./rules/calendar { Day, Span, first_business_day, holiday }
+import ./rules/invent { extent }
 import ./rules/outlook { can_new_sale_land }
 import ./rules/receipt { Installment }
 import ./rules/sale { Tariff }
@@ -42,7 +43,18 @@ fn story_of_deposits(span: Span, picked: [Installment], only: Tariff?, today: Da
   outlook = if can_grow { " New sales will add to it." } else { "" }
   "{money(landing.sum(it => it.deposited()))} "
     + "in {paydays.size.with_noun("deposit", "deposits")}, "
-    + "from {sale_count(landing)} made {period(landing.map(it => it.sold_on))}.{outlook}"
+    + "from {sale_count(landing)} made {period(landing.map(it => it.sold_on))}."
+    + earlier_sales(landing, today)
+    + outlook
+}
+
+fn earlier_sales(landing: [Installment], today: Day) -> Text {
+  first = extent(:sales, today).first
+  earlier = landing.filter(it => it.sold_on < first)
+  if earlier.is_empty() { return "" }
+  count = Set.of(earlier.map(it => it.receipt)).size
+  " {count.with_commas()} of the sales, which brought {money(earlier.sum(it => it.deposited()))}, "
+    + "{if count == 1 { "was" } else { "were" }} made before the calendar begins."
 }
 
 // A square's tip names its holiday too, but only a pointer can reach that.

@@ -23,6 +23,20 @@ test "a deposit is traced to its sales, leaving out the one that was refunded" {
     == "R$ 321.70 in 1 deposit, from 1 sale made on Nov 10, 2026."
 }
 
+test "a sale from before the calendar is told apart, if it put money in" {
+  // The desk is from then too, but its refund canceled what it would have brought.
+  selection = Selection { side: :deposits, span: Span.of_month(day_of(2027, 1, 1)) }
+  (today, earlier) = each(
+    (day_of(2027, 11, 30), ""),
+    (
+      day_of(2027, 12, 1),
+      " 1 of the sales, which brought R$ 321.70, was made before the calendar begins.",
+    ),
+  )
+  expect story(selection, selection.pick(all_installments()), none, today).replace("\u{a0}", " ")
+    == "R$ 420.21 in 1 deposit, from 2 sales made between Nov 10, 2026 and Jan 8, 2027.{earlier}"
+}
+
 test "an empty selection says why" {
   expect told(:sales, day_of(2026, 12, 1), day_of(2026, 12, 2)) == "Nothing was sold then."
   expect told(:deposits, day_of(2027, 1, 9), day_of(2027, 1, 10))

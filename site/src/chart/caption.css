@@ -5,7 +5,7 @@ dt { color: #a5bab3; font-size: 0.76rem; white-space: nowrap }
 h2 { margin: 0.15rem 0 0.35rem; font-family: var(--font-heading); font-size: clamp(1.5rem, 2.3vw, 2.2rem); line-height: 1.15 }
 
 /* Room is kept for the longest story, so that nothing jumps during a drag. */
-.story { min-height: 3lh; font-size: clamp(0.95rem, 1.15vw, 1.1rem); line-height: 1.4 }
+.story { min-height: 4lh; font-size: clamp(0.95rem, 1.15vw, 1.1rem); line-height: 1.4 }
 
 dl { display: grid; grid-template-columns: 0.85fr 1fr 1.1fr 1.15fr; gap: 0.6rem; margin-top: 0.3rem }
 dl > div { display: block; padding-top: 0.5rem; border-top: 1px solid #ffffff26 }
@@ -18,7 +18,7 @@ dd { font-size: clamp(0.9rem, 1.2vw, 1.2rem); font-weight: 600; font-variant-num
 @media (max-width: 34rem) {
   /* The figures go below the chart, so that it reaches the first screen. */
   .caption { display: contents }
-  .story { min-height: 4lh }
+  .story { min-height: 6lh }
   dl { order: 1; grid-template-columns: 1fr 1fr; margin-top: 1rem }
   dd { font-size: 1.05rem }
 }

@@ -139,6 +139,19 @@ test "the caption tells the selection's story" {
   ]
 }
 
+test "at any width, the caption has room for its longest story, so a drag doesn't move the chart" {
+  set_time_limit(120s)
+  tab = open_tab("/")
+  for width in [320, 360, 430, 545, 800, 1150, 1300, 1600] {
+    tab.resize(width, 800)
+    select_dates(tab, "deposits", "2026-03-01", "2028-02-29")
+    expect shown(tab, ".story")[0].ends_with("the calendar begins. New sales will add to it.")
+    longest = tab.bounding_box(css(".story")).height
+    select_dates(tab, "deposits", "2028-02-25", "2028-02-25")
+    expect (tab.bounding_box(css(".story")).height - longest).abs() < 1.0
+  }
+}
+
 test "on a phone the page fits, and the chart scrolls to what's selected" {
   tab = open_blank_tab()
   tab.resize(360, 740)
