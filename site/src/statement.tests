@@ -1,6 +1,6 @@
 // A merchant checks each deposit against the bank's statement, so it has one amount and one fee,
 // and they stay put.
-import test_tabs { BrowserTab, wait }
+import test_tabs { BrowserTab, role, wait }
 import ./driving { brazil, clock_at, noon_on, open_in, select_dates, shown }
 
 with test_tabs
@@ -65,5 +65,19 @@ test "the boutique's deposits of January 2028 are the same when the year turns" 
     select_dates(tab, "deposits", "2028-01-01", "2028-01-31")
     expect_deposits(tab, "67,769.24", 561)
     expect_earlier(tab, earlier, brought)
+  }
+}
+
+test "the next deposit has the same fees in the caption, the cards and the table" {
+  with Clock = noon_on("2027-01-08") {
+    tab = open_in(brazil)
+    tab.click("Next deposit")
+    tab.click(role(:tab, "Deposits"))
+    expect shown(tab, "tbody :is(td, th)")[3..] == ["R$ 635.85", "R$ 20,071.93"]
+    expect shown(tab, ".caption dd")[1] == "R$ 635.85"
+    expect shown(tab, ".breakdown dd")[..3] == ["R$ 20,707.78", "−R$ 635.85", "R$ 20,071.93"]
+    expect shown(tab, ".charged").last() == "R$ 387.72 on R$ 9,716.00"
+    expect shown(tab, ".fee-list header p") == ["3.07% on average"]
+    expect shown(tab, ".left-out .badge") == ["1 refunded", "107 due on the next business day"]
   }
 }
