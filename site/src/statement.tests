@@ -1,6 +1,9 @@
 // A merchant checks each deposit against the bank's statement, so it has one amount and one fee,
 // and they stay put.
-import test_tabs { BrowserTab, role, wait }
+import random
+import test_tabs { BrowserTab, open_tab, role, wait }
+import time { Date }
+import ./by_hand { on, reais }
 import ./driving { brazil, clock_at, noon_on, open_in, select_dates, shown }
 
 with test_tabs
@@ -79,5 +82,52 @@ test "the next deposit has the same fees in the caption, the cards and the table
     expect shown(tab, ".charged").last() == "R$ 387.72 on R$ 9,716.00"
     expect shown(tab, ".fee-list header p") == ["3.07% on average"]
     expect shown(tab, ".left-out .badge") == ["1 refunded", "107 due on the next business day"]
+  }
+}
+
+// Reads the first amount in a text.
+fn centavos(text: Str) -> Int {
+  amount = text.cut_text("R$ ").1 else panic("there's no amount in {text}")
+  amount.cut(' ').0.replace(",", "").replace(".", "").to_int() else panic("that's a number")
+}
+
+// Returns the status, the fees and the amount of each row of the table of deposits, on all its
+// pages.
+fn deposit_rows(tab: BrowserTab) -> List<(Text, Int, Int)> {
+  var rows = List<(Text, Int, Int)>()
+  while not tab.is_visible("There are no deposits in this selection.") {
+    for cells in shown(tab, "tbody :is(td, th)").chunks(5) {
+      rows.push((cells[1], centavos(cells[3]), centavos(cells[4])))
+    }
+
+    if not tab.is_visible("Next page") or tab.is_disabled("Next page") { break }
+    tab.click("Next page")
+  }
+
+  rows
+}
+
+test "for any deposits, the caption and the cards have the fees and the money of the table's rows" {
+  set_time_limit(120s)
+  (shop, only) = each(("Furniture", ""), ("Boutique", "credit_short"), ("Bakery", ""))
+  tab = open_tab("/")
+  tab.click(shop)
+  tab.type("Payments", only)
+  tab.click(role(:tab, "Deposits"))
+  var rng = random.new(1)
+  for _ in 0..15 {
+    first = on("2026-03-01").day_number() + rng.below(690)
+    last = first + rng.below(40)
+    select_dates(tab, "deposits", "{Date.from_day_number(first)}", "{Date.from_day_number(last)}")
+    rows = deposit_rows(tab)
+    (fees, amount) = (rows.sum(row => row.1), rows.sum(row => row.2))
+    to_come = rows.filter(row => row.0 == "To come").sum(row => row.2)
+
+    expect shown(tab, ".caption dd")[1..3] == [reais(fees), reais(to_come)]
+    if amount > 0 { expect centavos(shown(tab, ".story")[0]) == amount }
+    expect shown(tab, ".breakdown dd").map(text => centavos(text))
+      == [amount + fees, fees, amount, amount - to_come, to_come]
+    expect shown(tab, ".charged").sum(text => centavos(text)) == fees
+    expect shown(tab, ".charged small").sum(text => centavos(text)) == amount + fees
   }
 }
