@@ -19,14 +19,6 @@ server, and saves nothing. It needs Node 22.15 or later to build and run.
     stet test --thorough --scripts    # runs the tests, some of them in Chromium
     stet release                      # writes the site to site/dist
 
-## Questions for the owner
-
-1. **When is the fee on a canceled installment charged?** It isn't given back, so the caption and the
-   cards count it on the day that the installment would have landed. The table of deposits has only
-   the fees on money that lands. For June 2, 2027, seen on March 1, that's R$ 41.62 against R$ 38.30.
-   The alternative is to leave canceled installments out of a selection of deposits altogether, which
-   would lose its line "Canceled by refunds".
-
 ## The rules that it keeps
 
 These are proved for every input, of calls that return. Those in bold are claims on types, so no
@@ -90,7 +82,9 @@ itself isn't tested, since a test can't make a tab's clock jump.
   is read on each minute and whenever the page comes back into view. So it turns at midnight, but can
   be a minute behind if the device's clock is changed, or if it wakes with the page still in view.
 - A refund is of the whole sale, and cancels the installments that haven't been paid. The shop returns
-  the rest from its own account, so past deposits don't change. The fee isn't given back.
+  the rest from its own account, so past deposits don't change. The fee isn't given back, so a
+  selection of sales counts all of it. A selection of deposits counts only the installments that land,
+  and a note gives what was canceled, with its fees.
 - Early payment is only quoted, and can't be taken. It would arrive on the next business day, at a
   simple discount of amount × monthly rate × days early ÷ 30, rounded for each installment.
 - Amounts and dates are written the English way, as in R$ 1,234.56.

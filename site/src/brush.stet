@@ -21,7 +21,7 @@ pub live selection = on_calendar(@drag?.selection else @chosen)
 pub live is_dragging = @drag is not none
 pub live picked = @selection.pick(books.installments)
 pub live links = @selection.links(books.installments)
-pub live totals = Totals.of(@picked, books.today)
+pub live totals = Totals.of(@links, books.today)
 pub live offer = Offer(@picked, books.today)
 
 // The calendars move on with the date, so what was chosen may since have slid off them.

@@ -8,10 +8,12 @@ import ./driving { brazil, clock_at, noon_on, open_in, select_dates, shown }
 
 with test_tabs
 
-fn expect_deposits(tab: BrowserTab, amount: Str, sales: Int) {
+fn expect_deposits(tab: BrowserTab, amount: Str, sales: Int, fees: Str) {
   story = shown(tab, ".story")[0]
   expect story.starts_with("R$ {amount} in ") and story.contains(" from {sales} sales ")
   expect shown(tab, ".breakdown .total dd") == ["R$ {amount}"]
+  expect shown(tab, ".caption dd")[1] == "R$ {fees}"
+    and shown(tab, ".breakdown dd")[1] == "−R$ {fees}"
   expect tab.is_visible("1–10 of {sales}")
 }
 
@@ -30,7 +32,7 @@ test "March 2026's deposits are the same after January 2026 has left the calenda
   with Clock = noon_on(today) {
     tab = open_in(brazil)
     select_dates(tab, "deposits", "2026-03-01", "2026-03-31")
-    expect_deposits(tab, "68,134.61", 195)
+    expect_deposits(tab, "68,134.61", 195, "1,677.72")
     expect_earlier(tab, earlier, brought)
   }
 }
@@ -39,10 +41,10 @@ test "March 2026's deposits don't shrink in a page that's left open over that mi
   with Clock = clock_at("2027-01-31T23:59:00-03:00") {
     tab = open_in(brazil)
     select_dates(tab, "deposits", "2026-03-01", "2026-03-31")
-    expect_deposits(tab, "68,134.61", 195)
+    expect_deposits(tab, "68,134.61", 195, "1,677.72")
     wait(2m)
     expect shown(tab, ".today") == ["Today, Feb 1"]
-    expect_deposits(tab, "68,134.61", 195)
+    expect_deposits(tab, "68,134.61", 195, "1,677.72")
     expect_earlier(tab, 88, "20,804.21")
   }
 }
@@ -53,7 +55,7 @@ test "April 2026's deposits are the same until the last month that shows them" {
   with Clock = noon_on(today) {
     tab = open_in(brazil)
     select_dates(tab, "deposits", "2026-04-01", "2026-04-30")
-    expect_deposits(tab, "89,351.32", 287)
+    expect_deposits(tab, "89,351.32", 287, "2,239.10")
     if today == "2027-04-01" { expect_earlier(tab, 259, "48,920.88") }
   }
 }
@@ -66,7 +68,7 @@ test "the boutique's deposits of January 2028 are the same when the year turns" 
     tab = open_in(brazil)
     tab.click("Boutique")
     select_dates(tab, "deposits", "2028-01-01", "2028-01-31")
-    expect_deposits(tab, "67,769.24", 561)
+    expect_deposits(tab, "67,769.24", 561, "1,950.82")
     expect_earlier(tab, earlier, brought)
   }
 }
@@ -79,9 +81,21 @@ test "the next deposit has the same fees in the caption, the cards and the table
     expect shown(tab, "tbody :is(td, th)")[3..] == ["R$ 635.85", "R$ 20,071.93"]
     expect shown(tab, ".caption dd")[1] == "R$ 635.85"
     expect shown(tab, ".breakdown dd")[..3] == ["R$ 20,707.78", "−R$ 635.85", "R$ 20,071.93"]
+    expect shown(tab, ".canceled-note") == [
+      "Refunds canceled R$ 108.08 that would have landed then. The fees on it, R$ 4.49, count with their sales.",
+    ]
     expect shown(tab, ".charged").last() == "R$ 387.72 on R$ 9,716.00"
     expect shown(tab, ".fee-list header p") == ["3.07% on average"]
     expect shown(tab, ".left-out .badge") == ["1 refunded", "107 due on the next business day"]
+  }
+}
+
+test "a selection of sales still has the fees on what refunds canceled" {
+  with Clock = noon_on("2027-01-08") {
+    tab = open_in(brazil)
+    tab.click("Black Friday week")
+    expect shown(tab, ".breakdown dd")[..3] == ["R$ 123,420.60", "−R$ 4,075.31", "−R$ 4,736.58"]
+    expect shown(tab, ".caption dd")[1] == "R$ 4,075.31"
   }
 }
 

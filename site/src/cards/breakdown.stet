@@ -7,39 +7,57 @@ import ../words { money, percent }
 
 pub view Breakdown() {
   live totals = brush.totals
+  live is_sales = brush.selection.side is :sales
 
   <section class="panel breakdown">
     <h2>"Where the money goes"</h2>
     <div class="meter" aria-hidden="true">
       <i class="paid" style.flex-grow={@totals.paid}></i>
       <i class="upcoming" style.flex-grow={@totals.upcoming}></i>
-      <i class="canceled" style.flex-grow={@totals.canceled}></i>
+      if @is_sales {
+        <i class="canceled" style.flex-grow={@totals.canceled}></i>
+      }
       <i class="fees" style.flex-grow={@totals.fees}></i>
     </div>
     <dl class="sums">
       <div>
         <dt>
-          if brush.selection.side is :sales { "Sold for" } else { "Installments before fees" }
+          if @is_sales { "Sold for" } else { "Installments before fees" }
         </dt>
         <dd>{money(@totals.gross)}</dd>
       </div>
       <div><dt><i class="swatch fees"></i>"Fees"</dt><dd>{words.deduction(@totals.fees)}</dd></div>
-      <div>
-        <dt><i class="swatch canceled"></i>"Canceled by refunds"</dt>
-        <dd>{words.deduction(@totals.canceled)}</dd>
-      </div>
+      if @is_sales {
+        <div>
+          <dt><i class="swatch canceled"></i>"Canceled by refunds"</dt>
+          <dd>{words.deduction(@totals.canceled)}</dd>
+        </div>
+      }
       <div class="total"><dt>"Reaches the bank"</dt><dd>{money(@totals.deposited())}</dd></div>
       <div><dt><i class="swatch paid"></i>"Already paid"</dt><dd>{money(@totals.paid)}</dd></div>
       <div>
         <dt><i class="swatch upcoming"></i>"Still to come"</dt><dd>{money(@totals.upcoming)}</dd>
       </div>
     </dl>
+    if not @is_sales { <CanceledNote/> }
     if @totals.returned > 0 {
       <p class="aside">
         "The shop has since returned {money(@totals.returned)} of what was paid to refunded customers."
       </p>
     }
   </section>
+}
+
+// What refunds canceled is in no deposit, so it's told apart from the sums.
+view CanceledNote() {
+  live lost = Totals.of(brush.picked.filter(it => it.status(books.today) is :canceled), books.today)
+
+  if @lost.gross > 0 {
+    <p class="aside canceled-note">
+      "Refunds canceled {money(@lost.canceled)} that would have landed then. "
+      "The fees on it, {money(@lost.fees)}, count with their sales."
+    </p>
+  }
 }
 
 pub view Fees() {
@@ -61,7 +79,7 @@ fn basis_points_of(totals: Totals) -> Int {
 }
 
 view TariffRow(tariff: Tariff) {
-  live totals = Totals.of(brush.picked.filter(it => it.tariff == tariff), books.today)
+  live totals = Totals.of(brush.links.filter(it => it.tariff == tariff), books.today)
   live price = if tariff.flat_fee > 0 {
     "{money(tariff.flat_fee)} each"
   } else {

@@ -8,18 +8,32 @@ fn expect_breakdown(tab: BrowserTab, payouts: [Payout]) {
   expect shown(tab, ".breakdown dd") == breakdown_of(payouts)
 }
 
+// Deposits have only what lands, and a note of what was canceled.
+fn expect_deposits(tab: BrowserTab, payouts: [Payout]) {
+  var figures = breakdown_of(payouts.filter(it => not it.is_canceled))
+  _ = figures.remove(2)
+  expect shown(tab, ".breakdown dd") == figures
+  expect not tab.is_visible("Canceled by refunds") and tab.count(css(".meter .canceled")) == 0
+  canceled = payouts.filter(it => it.is_canceled)
+  expect shown(tab, ".canceled-note") == [
+    "Refunds canceled {reais(canceled.sum(it => it.net))} that would have landed then. "
+      + "The fees on it, {reais(canceled.sum(it => it.fee))}, count with their sales.",
+  ]
+}
+
 test "the breakdown follows the selection, on either calendar and in any shop" {
   tab = open_tab("/")
   week = sold_between("2026-11-23", "2026-11-29")
   expect_breakdown(tab, week)
+  expect tab.is_visible("Canceled by refunds") and tab.count(css(".canceled-note")) == 0
   returned = week.filter(it => it.is_refunded).sum(it => it.cash())
   expect shown(tab, ".breakdown .aside")[0].contains("returned {reais(returned)} of")
 
   // March has today's deposit, which is paid, and later ones, which aren't.
   tab.click("Deposits of March 2027")
-  expect_breakdown(tab, landing_between("2027-03-01", "2027-03-31"))
+  expect_deposits(tab, landing_between("2027-03-01", "2027-03-31"))
   tab.click("Boutique")
-  expect_breakdown(tab, landing_between("2027-03-01", "2027-03-31", shop: :boutique))
+  expect_deposits(tab, landing_between("2027-03-01", "2027-03-31", shop: :boutique))
 }
 
 test "the fees are split by the way that people paid" {
@@ -54,7 +68,8 @@ test "a selection with nothing in it comes to zero" {
   tab.click("Bakery")
   tab.click("Deposits of January 2028")
   expect shown(tab, ".story") == ["No money lands then."]
-  expect shown(tab, ".breakdown dd") == List.filled(6, "R$ 0.00")
+  expect shown(tab, ".breakdown dd") == List.filled(5, "R$ 0.00")
+  expect tab.count(css(".canceled-note")) == 0
   expect shown(tab, ".fee-list header p").is_empty()
 }
 
