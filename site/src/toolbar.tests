@@ -35,3 +35,19 @@ test "a date that's blank or off the calendar selects nothing" {
   tab.click("Select")
   expect shown(tab, ".ledger h2") == ["Sales of Nov 23 – Nov 29, 2026"]
 }
+
+test "with Credit 1x only, the next deposit is the one on March 8, and then it stays put" {
+  tab = open_tab("/")
+  tab.type("Payments", "credit_once")
+  tab.click("Next deposit")
+  expect shown(tab, ".ledger h2") == ["Deposits of Mon, Mar 8, 2027"]
+  expect shown(tab, ".story")[0].starts_with("R$ 1,793.62 in 1 deposit, from 1 sale made")
+
+  tab.type("Payments", "pix")
+  expect shown(tab, ".ledger h2") == ["Deposits of Mon, Mar 8, 2027"]
+
+  // No Pix is on its way, so this falls back to the next business day.
+  tab.click("Next deposit")
+  expect shown(tab, ".ledger h2") == ["Deposits of Tue, Mar 2, 2027"]
+  expect shown(tab, ".story") == ["No money lands then."]
+}
