@@ -1,5 +1,7 @@
 import test_tabs { open_tab }
-import ./driving { shown }
+import ./by_hand { on, sold_between }
+import ./driving { brazil, noon_on, open_in, shown }
+import ./rules/shops { Shop }
 
 with test_tabs
 
@@ -50,4 +52,26 @@ test "with Credit 1x only, the next deposit is the one on March 8, and then it s
   tab.click("Next deposit")
   expect shown(tab, ".ledger h2") == ["Deposits of Tue, Mar 2, 2027"]
   expect shown(tab, ".story") == ["No money lands then."]
+}
+
+test "in any shop and for any way to pay, the next deposit is the first that brings money" {
+  set_time_limit(120s)
+  (today, next_business_day) = each(("2027-03-01", "2027-03-02"), ("2027-02-05", "2027-02-10"))
+  with Clock = noon_on(today) {
+    tab = open_in(brazil)
+    for shop in Shop.all {
+      tab.click(shop.trade)
+      coming = sold_between("2026-01-01", today, shop: shop, today: today)
+        .filter(it => it.lands > on(today) and it.cash() > 0)
+      for only in ["", "pix", "debit", "boleto", "credit_once", "credit_short", "credit_long"] {
+        tab.type("Payments", only)
+        tab.click("Next deposit")
+        paydays =
+          coming.filter(it => only == "" or it.payment.tariff().name == only).map(it => it.lands)
+        expected = "{paydays.min() else on(next_business_day)}"
+        expect (tab.value("From"), tab.value("To")) == (expected, expected)
+        expect shown(tab, ".presets [aria-pressed=true]").has("Next deposit")
+      }
+    }
+  }
 }
