@@ -85,6 +85,8 @@ itself isn't tested, since a test can't make a tab's clock jump.
   the rest from its own account, so past deposits don't change. The fee isn't given back, so a
   selection of sales counts all of it. A selection of deposits counts only the installments that land,
   and a note gives what was canceled, with its fees.
+- "Next deposit" is the first day after today on which some of the shown money lands, or else the next
+  business day. Changing the shop or the way to pay afterwards doesn't move the selection.
 - Early payment is only quoted, and can't be taken. It would arrive on the next business day, at a
   simple discount of amount × monthly rate × days early ÷ 30, rounded for each installment.
 - Amounts and dates are written the English way, as in R$ 1,234.56.

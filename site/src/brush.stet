@@ -10,7 +10,7 @@ import ./rules/totals { Totals }
 // A drag covers everything from its anchor, where it began, to what's under the pointer now.
 data Drag { pointer: Int, anchor: Span, selection: Selection }
 
-var chosen = Preset.black_friday_week.selection(books.today)
+var chosen = Preset.black_friday_week.selection(books.installments, books.today)
 var drag: Drag? = none
 pub var is_playing = false
 var last_played: Selection? = none

@@ -1,6 +1,8 @@
 // Selections that are worth a look, whatever the date.
-import ./rules/calendar { Day, Span, date_of, easter, first_business_day }
+import ./rules/calendar { Day, Span, date_of, easter }
 import ./rules/invent { extent }
+import ./rules/outlook { next_deposit }
+import ./rules/receipt { Installment }
 import ./rules/selection { Selection }
 import ./rules/shops { black_friday }
 
@@ -12,14 +14,18 @@ pub table Preset    | label: Str {
   after_carnival    | "After Carnival"
 }
 
-pub fn Preset.selection(self, today: Day) -> Selection {
+// `installments` are the ones that the page shows.
+pub fn Preset.selection(self, installments: [Installment], today: Day) -> Selection {
   match self {
     :black_friday_week => {
       week = Span.of_week(latest_black_friday(today)).clipped_to(extent(:sales, today))
       Selection { side: :sales, span: week }
     }
     :all_sales => Selection { side: :sales, span: extent(:sales, today) }
-    :next_deposit => Selection { side: :deposits, span: Span.of_day(first_business_day(today + 1)) }
+    :next_deposit => Selection {
+      side: :deposits,
+      span: Span.of_day(next_deposit(installments, today)),
+    }
     :next_30_days => Selection {
       side: :deposits,
       span: Span { first: today + 1, last: today + 30 },

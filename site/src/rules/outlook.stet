@@ -1,7 +1,29 @@
-// Which deposits are final, and which can still grow.
+// Which deposit comes next, which are final, and which can still grow.
 import ./calendar { Day, Span, first_business_day, is_business_day }
+import ./receipt { Installment }
 import ./sale { Payment, Tariff }
-import ./terms { promised_due_day }
+import ./terms { is_canceled, promised_due_day }
+
+// Returns the first day after today on which some of this money lands. If none will, it's the next
+// business day.
+pub fn next_deposit(installments: [Installment], today: Day) -> Day {
+  claim result > today and is_business_day(result)
+
+  // No money is passed over, and the day is only empty if all the later ones are.
+  claim every it in installments { if lands_after(it, today) { result <= it.payday } }
+  claim if any it in installments { lands_after(it, today) } {
+    any it in installments { lands_after(it, today) and it.payday == result }
+  } else {
+    every skipped in today + 1..result { not is_business_day(skipped) }
+  }
+
+  coming = installments.filter(it => it.payday > today and it.deposited() > 0)
+  coming.min_by(it => it.payday)?.payday else first_business_day(today + 1)
+}
+
+spec fn lands_after(it: Installment, today: Int) -> Bool {
+  today < it.payday and not is_canceled(it) and it.net > 0
+}
 
 // Returns whether a sale at this tariff, made after today, could put money into these days.
 pub fn can_new_sale_land(span: Span, tariff: Tariff, today: Day) -> Bool {
