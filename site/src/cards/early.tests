@@ -1,6 +1,6 @@
-import test_tabs { css, open_tab, wait }
+import test_tabs { BrowserTab, css, open_tab, wait }
 import ../by_hand { cost_of, landing_between, offered, on, reais, sold_between }
-import ../driving { shown }
+import ../driving { brazil, noon_on, open_in, shown }
 import ../rules/calendar { day_of }
 
 with test_tabs
@@ -79,4 +79,23 @@ test "a page that's left open overnight stops offering what has been paid" {
   expect shown(tab, ".left-out .badge")[0] == "{landed} already paid"
   expect shown(tab, ".today") == ["Today, Mar 2"]
   expect shown(tab, ".early dt").last() == "You'd get on Mar 3"
+}
+
+// Returns the caption's last two figures, with their labels.
+fn caption_quote(tab: BrowserTab) -> List<Text> { shown(tab, ".caption :is(dt, dd)")[4..] }
+
+test "the caption's cost says whether none, part or all of what's to come is offered" {
+  with Clock = noon_on("2027-01-08") {
+    tab = open_in(brazil)
+    tab.click("Next deposit")
+    expect caption_quote(tab)
+      == ["Still to come", "R$ 20,071.93", "Cost to get it early", "Not offered"]
+    tab.click("Black Friday week")
+    expect caption_quote(tab)[2..] == ["Cost to get it early", "R$ 6,146.46"]
+    tab.click("Next 30 days")
+    expect caption_quote(tab)
+      == ["Still to come", "R$ 132,471.22", "Cost to get R$ 112,399.29 early", "R$ 985.45"]
+    tab.type("Monthly rate", "0")
+    expect caption_quote(tab)[2..] == ["Cost to get R$ 112,399.29 early", "R$ 0.00"]
+  }
 }
