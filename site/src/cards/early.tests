@@ -1,6 +1,8 @@
+import random
 import test_tabs { BrowserTab, css, open_tab, wait }
+import time { Date }
 import ../by_hand { cost_of, landing_between, offered, on, reais, sold_between }
-import ../driving { brazil, noon_on, open_in, shown }
+import ../driving { brazil, noon_on, open_in, select_dates, shown }
 import ../rules/calendar { day_of }
 
 with test_tabs
@@ -98,4 +100,36 @@ test "the caption's cost says whether none, part or all of what's to come is off
     tab.type("Monthly rate", "0")
     expect caption_quote(tab)[2..] == ["Cost to get R$ 112,399.29 early", "R$ 0.00"]
   }
+}
+
+test "in any selection, the caption's cost is of just the money that it names" {
+  set_time_limit(120s)
+  (side, days_ahead) = each(("sales", 0), ("deposits", 8))
+  tab = open_tab("/")
+  payouts = sold_between("2026-01-01", "2027-03-01")
+  var rng = random.new(1), kinds = Set<Text>()
+  for _ in 0..40 {
+    // These are short runs of days. The deposits are near today, where the offer begins.
+    end = on("2027-03-01").day_number()
+      + days_ahead
+      - rng.below(if side == "sales" { 363 } else { 12 })
+    (first, last) = (Date.from_day_number(end - rng.below(3)), Date.from_day_number(end))
+    select_dates(tab, side, "{first}", "{last}")
+    picked =
+      payouts.filter(it => first <= (if side == "sales" { it.sold } else { it.lands }) <= last)
+    to_come = picked.filter(it => it.lands > on("2027-03-01")).sum(it => it.cash())
+    (face, cost) = (offered(picked).sum(it => it.net), reais(cost_of(offered(picked), 2.0)))
+    (kind, label, figure) = if face == 0 {
+      ("none", "Cost to get it early", "Not offered")
+    } else if face == to_come {
+      ("all", "Cost to get it early", cost)
+    } else {
+      ("part", "Cost to get {reais(face)} early", cost)
+    }
+
+    kinds.add(kind)
+    expect caption_quote(tab) == ["Still to come", reais(to_come), label, figure]
+  }
+
+  expect kinds.size == 3
 }
