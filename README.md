@@ -89,6 +89,8 @@ itself isn't tested, since a test can't make a tab's clock jump.
   business day. Changing the shop or the way to pay afterwards doesn't move the selection.
 - Early payment is only quoted, and can't be taken. It would arrive on the next business day, at a
   simple discount of amount × monthly rate × days early ÷ 30, rounded for each installment.
+- The caption's cost reads "Not offered" if nothing in the selection is, even if nothing is still to
+  come. If only part of what's to come is offered, its label names that part.
 - Amounts and dates are written the English way, as in R$ 1,234.56.
 
 ## The code

@@ -7,7 +7,8 @@ h2 { margin: 0.15rem 0 0.35rem; font-family: var(--font-heading); font-size: cla
 /* Room is kept for the longest story, so that nothing jumps during a drag. */
 .story { min-height: 4lh; font-size: clamp(0.95rem, 1.15vw, 1.1rem); line-height: 1.4 }
 
-dl { display: grid; grid-template-columns: 0.85fr 1fr 1.1fr 1.15fr; gap: 0.6rem; margin-top: 0.3rem }
+dl { display: grid; grid-template-columns: 0.85fr 1fr 1.1fr 1.85fr; gap: 0.6rem; margin-top: 0.3rem }
+dl > :last-child dt { white-space: normal } /* It may have an amount in it. */
 dl > div { display: block; padding-top: 0.5rem; border-top: 1px solid #ffffff26 }
 dd { font-size: clamp(0.9rem, 1.2vw, 1.2rem); font-weight: 600; font-variant-numeric: tabular-nums }
 

@@ -26,7 +26,21 @@ pub view Caption() {
       </div>
       <div><dt>"Fees"</dt><dd>{words.money(brush.totals.fees)}</dd></div>
       <div><dt>"Still to come"</dt><dd>{words.money(brush.totals.upcoming)}</dd></div>
-      <div><dt>"Cost to get it early"</dt><dd>{words.money(brush.offer.cost(books.rate))}</dd></div>
+      <EarlyCost/>
     </dl>
+  </div>
+}
+
+// What lands on the next business day is still to come, but it isn't offered.
+view EarlyCost() {
+  live offered = brush.offer.face_value()
+
+  <div>
+    <dt>
+      "Cost to get {if 0 < @offered < brush.totals.upcoming { words.money(@offered) } else { "it" }} early"
+    </dt>
+    <dd>
+      if @offered == 0 { "Not offered" } else { {words.money(brush.offer.cost(books.rate))} }
+    </dd>
   </div>
 }

@@ -139,6 +139,10 @@ test "the caption tells the selection's story" {
   ]
 }
 
+fn chart_below_story(tab: BrowserTab) -> F64 {
+  tab.bounding_box(css(".chart")).y - tab.bounding_box(css(".story")).y
+}
+
 test "at any width, the caption has room for its longest story, so a drag doesn't move the chart" {
   set_time_limit(120s)
   tab = open_tab("/")
@@ -146,9 +150,12 @@ test "at any width, the caption has room for its longest story, so a drag doesn'
     tab.resize(width, 800)
     select_dates(tab, "deposits", "2026-03-01", "2028-02-29")
     expect shown(tab, ".story")[0].ends_with("the calendar begins. New sales will add to it.")
-    longest = tab.bounding_box(css(".story")).height
+    expect shown(tab, ".caption dt")[3].starts_with("Cost to get R$")
+    expect not tab.overflows_horizontally(css("html, .caption dl"))
+    (longest, drop) = (tab.bounding_box(css(".story")).height, chart_below_story(tab))
     select_dates(tab, "deposits", "2028-02-25", "2028-02-25")
     expect (tab.bounding_box(css(".story")).height - longest).abs() < 1.0
+    expect (chart_below_story(tab) - drop).abs() < 1.0
   }
 }
 
