@@ -197,3 +197,11 @@ test "a month's name is over its first week" {
   name = tab.bounding_box(css(`[aria-label="Deposits of June 2026"] span`))
   expect (name.x - tab.bounding_box(css(square("deposits", on("2026-06-01")))).x).abs() < 4.0
 }
+
+test "the label for today doesn't hide the threads of the next deposit" {
+  tab = open_tab("/")
+  tab.resize(1440, 900)
+  tab.click("Next deposit")
+  label = tab.bounding_box(css(".today span"))
+  expect not tab.bounding_boxes(css(".threads path")).any(thread => thread.overlaps(label))
+}
