@@ -1,7 +1,7 @@
 import test_tabs { BrowserTab, css, open_blank_tab, open_tab, wait }
 import time { Date }
 import ../by_hand { Payout, landing_between, on, reais, sold_between, week_of }
-import ../driving { select_dates, shown }
+import ../driving { brazil, noon_on, open_in, select_dates, shown }
 import ../rules/calendar { holiday }
 
 with test_tabs
@@ -204,4 +204,24 @@ test "the label for today doesn't hide the threads of the next deposit" {
   tab.click("Next deposit")
   label = tab.bounding_box(css(".today span"))
   expect not tab.bounding_boxes(css(".threads path")).any(thread => thread.overlaps(label))
+}
+
+test "at any width, the label for today is by its line, and covers nothing that's drawn or written" {
+  set_time_limit(120s)
+
+  // The sales calendar is at its narrowest on the first of these, and at its widest on the second.
+  with Clock = noon_on(each("2027-03-01", "2027-05-31")) {
+    tab = open_in(brazil)
+    for shop in ["Furniture", "Bakery"] {
+      tab.click(shop)
+      for width in [360, 1149, 1150, 1250, 1349, 1350, 1600] {
+        tab.resize(width, 900)
+        label = tab.bounding_box(css(".today span"))
+        expect (label.x - tab.bounding_box(css(".today")).x).abs() < label.width
+        others =
+          tab.bounding_boxes(css(".threads, .days, .bars, .bars text, .months, .caption > *"))
+        expect not others.any(other => other.overlaps(label))
+      }
+    }
+  }
 }
