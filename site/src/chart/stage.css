@@ -34,17 +34,23 @@
 .between { position: relative }
 .today { position: absolute; inset-block: 0; border-left: 1px dashed #ffffff80 }
 
+/* Threads can run anywhere between the calendars, so the label stands above them, where sales end. */
 .today span {
   position: absolute;
-  top: 0.2rem;
-  padding: 0.1rem 0.55rem;
-  border-radius: 1rem;
+  bottom: calc(100% + 2px);
+  left: 0.5rem;
+  padding: 0.1rem 0.5rem;
+  border-radius: 0.6rem 0.6rem 0.6rem 0;
   background: #eef5f0;
   color: #0a1a18;
   font-size: 0.7rem;
   font-weight: 600;
   white-space: nowrap;
-  translate: -50% 0;
+}
+
+/* Here the caption is close by, so the label takes two lines. */
+@media (1150px <= width < 1350px) {
+  .today span { width: 3.7rem; line-height: 1.2; white-space: normal }
 }
 
 .legend, .legend ul { display: flex; flex-wrap: wrap; gap: 0.3rem 1.1rem; justify-content: space-between }
