@@ -23,7 +23,7 @@ pub fn short_amount(centavos: Int) -> Text {
   if tenths < 1000 { "{tenths / 10}.{tenths % 10}k" } else { "{(centavos + 500_00) / 1000_00}k" }
 }
 
-const weekday_names = ["Mon", "Tue", "Wed", "Thu", "Fri", "Sat", "Sun"]
+pub const weekday_names = ["Mon", "Tue", "Wed", "Thu", "Fri", "Sat", "Sun"]
 
 pub fn month_name(day: Day) -> Text { time.month_names[date_of(day).month - 1].first_bytes(3) }
 

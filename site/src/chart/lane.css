@@ -6,6 +6,29 @@ svg { display: block; width: 100%; overflow: visible; cursor: crosshair }
 .days { touch-action: pan-y; outline: none }
 .days:focus-visible { outline: 2px solid var(--lit); outline-offset: 2px }
 
+.rows { position: relative }
+
+/* The rail begins in the chart's margin. It's as long as a chart that scrolls, even in the shorter lane. */
+.rail { position: absolute; inset-block: -1px; left: calc(-1 * var(--names-width)); width: var(--scrolled-width); pointer-events: none }
+
+.weekdays {
+  position: sticky;
+  left: 0;
+  display: grid;
+  grid-template-rows: repeat(7, minmax(0, 1fr));
+  align-items: center;
+  width: calc(var(--names-width) - 3px);
+  height: 100%;
+  padding: 1px 0;
+  color: #a5bab3;
+  font-size: clamp(9px, 0.72vw, 11px);
+  line-height: 1;
+  pointer-events: auto;
+}
+
+/* Squares pass under the names. */
+@media (max-width: 1149.98px) { .weekdays { background: #0e221f } }
+
 .months { position: relative; height: 2.3rem }
 
 .months button {

@@ -19,7 +19,10 @@ pub view Lane(side: Side, grid: Grid, all: Series, scale: F64, ...div) {
   <div class="lane {side.name}" ...>
     <Months side={side} grid={grid} lit={@lit}/>
     <Bars side={side} grid={grid} all={all} lit={@lit} scale={scale}/>
-    <Days side={side} grid={grid} all={all} lit={@lit}/>
+    <div class="rows">
+      <Days side={side} grid={grid} all={all} lit={@lit}/>
+      <Weekdays/>
+    </div>
   </div>
 }
 
@@ -41,6 +44,15 @@ view Months(side: Side, grid: Grid, lit: Series) {
         }
       </button>
     }
+  </div>
+}
+
+// The names slide along the rail, so that they stay in view when the chart scrolls.
+view Weekdays() {
+  <div class="rail" aria-hidden="true">
+    <div class="weekdays">
+      for name in words.weekday_names { <span>{name}</span> }
+    </div>
   </div>
 }
 

@@ -8,13 +8,13 @@
   color: #eef5f0;
 }
 
-.frame { position: relative; padding-left: 1.5rem }
-.chart { user-select: none }
+.frame { position: relative; padding-left: 1.2rem }
+.chart { --names-width: 28px; padding-left: var(--names-width); user-select: none }
 
 @media (max-width: 1149.98px) {
   .frame { margin-top: 0.9rem }
   #scroller { overflow-x: auto; scrollbar-color: #56706a transparent }
-  .chart { width: 1100px; padding: 2px 6px }
+  .chart { --scrolled-width: 1122px; width: var(--scrolled-width); padding-block: 2px; padding-right: 6px }
 }
 
 .lane-name {
@@ -39,18 +39,14 @@
   position: absolute;
   bottom: calc(100% + 2px);
   left: 0.5rem;
-  padding: 0.1rem 0.5rem;
+  width: 3.4rem; /* It takes two lines, since the caption may be close by. */
+  padding: 0.15rem 0.4rem;
   border-radius: 0.6rem 0.6rem 0.6rem 0;
   background: #eef5f0;
   color: #0a1a18;
   font-size: 0.7rem;
   font-weight: 600;
-  white-space: nowrap;
-}
-
-/* Here the caption is close by, so the label takes two lines. */
-@media (1150px <= width < 1350px) {
-  .today span { width: 3.7rem; line-height: 1.2; white-space: normal }
+  line-height: 1.2;
 }
 
 .legend, .legend ul { display: flex; flex-wrap: wrap; gap: 0.3rem 1.1rem; justify-content: space-between }

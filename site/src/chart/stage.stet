@@ -47,7 +47,10 @@ fn scroll_to_selection() {
   frame = page.rect("#scroller") else return
   chart = page.rect(".chart") else return
   outline = page.rect(".chart .outline") else return
-  if outline.x < frame.x + frame.width and outline.x + outline.width > frame.x { return }
+  names = page.rect(".chart .weekdays") else return
+  if outline.x < frame.x + frame.width and outline.x + outline.width > names.x + names.width {
+    return
+  }
 
   // Threads run to the right from sales and to the left from deposits, so they get that side.
   margin = frame.width * if brush.settled.side is :sales { 0.15 } else { 0.7 }

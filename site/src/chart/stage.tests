@@ -209,7 +209,7 @@ test "the label for today doesn't hide the threads of the next deposit" {
 test "at any width, the label for today is by its line, and covers nothing that's drawn or written" {
   set_time_limit(120s)
 
-  // The sales calendar is at its narrowest on the first of these, and at its widest on the second.
+  // The sales calendar is short on the first of these, and long on the second.
   with Clock = noon_on(each("2027-03-01", "2027-05-31")) {
     tab = open_in(brazil)
     for shop in ["Furniture", "Bakery"] {
@@ -223,5 +223,42 @@ test "at any width, the label for today is by its line, and covers nothing that'
         expect not others.any(other => other.overlaps(label))
       }
     }
+  }
+}
+
+test "each row of each calendar has its weekday's name, however far the chart has scrolled" {
+  set_time_limit(120s)
+  tab = open_tab("/")
+  for (width, scroll) in [(1440, 0.0), (1150, 0.0), (360, 0.0), (360, 300.0), (360, 2000.0)] {
+    tab.resize(width, 900)
+    tab.scroll_by(css("#scroller"), scroll, 0.0)
+    wait(1s)
+    frame = tab.bounding_box(css("#scroller"))
+    for lane in ["sales", "deposits"] {
+      expect shown(tab, ".{lane} .weekdays span")
+        == ["Mon", "Tue", "Wed", "Thu", "Fri", "Sat", "Sun"]
+      days = tab.bounding_box(css(".{lane} .days"))
+      expect (days.x < frame.x) == (scroll > 0.0)
+      for row, name in tab.bounding_boxes(css(".{lane} .weekdays span")) {
+        middle = days.y + days.height * (F64(row) + 0.5) / 7.0
+        expect (name.y + name.height / 2.0 - middle).abs() < 1.0 and (name.x - frame.x).abs() < 1.0
+        if scroll == 0.0 { expect not name.overlaps(days) }
+      }
+    }
+  }
+}
+
+test "on a phone, a selection isn't left under the weekdays' names" {
+  set_time_limit(120s)
+  tab = open_blank_tab()
+  tab.resize(360, 740)
+  tab.visit("/")
+  select_dates(tab, "sales", "2026-11-23", "2026-11-23")
+  for _ in 0..10 {
+    tab.press_in(css(".sales .days"), "left")
+    wait(1s)
+    (outline, names) =
+      (tab.bounding_box(css(".outline")), tab.bounding_box(css(".sales .weekdays")))
+    expect outline.x + outline.width > names.x + names.width
   }
 }
