@@ -81,6 +81,17 @@ test "on a phone, a refunded slip's amounts aren't cut off" with test_tabs {
   expect not tab.overflows_horizontally(css(".slip"))
 }
 
+test "on a wide screen, \"Paid, then returned\" fits on its line" with test_tabs {
+  tab = open_tab("/")
+  tab.resize(1440, 900)
+  tab.click("All sales")
+  tab.type(css(".ledger input[type=search]"), "#375300")
+  tab.click(css("tbody .row-link"))
+  expect shown(tab, ".slip .status-word")[1..3] == ["Paid, then returned", "Canceled"]
+  boxes = tab.bounding_boxes(css(".slip .status-word"))
+  expect boxes[1].height == boxes[2].height
+}
+
 fn verdict_on_december_11(receipt: Receipt) -> Text {
   verdict(receipt, day_of(2026, 12, 11), 200).replace("\u{a0}", " ")
 }
