@@ -92,6 +92,25 @@ test "on a wide screen, \"Paid, then returned\" fits on its line" with test_tabs
   expect boxes[1].height == boxes[2].height
 }
 
+test "on a wide screen, no line of any kind of slip wraps, with the largest amounts"
+    with test_tabs {
+  set_time_limit(120s)
+  tab = open_tab("/")
+  tab.click("All sales")
+  for kind in ["pix", "3x", "12x", "refunded pix", "refunded 3x", "refunded 12x"] {
+    // The table has the largest first.
+    tab.type(css(".ledger input[type=search]"), kind)
+    tab.click(css("tbody tr:first-child .row-link"))
+    for (width, height) in [(1440, 900), (768, 400)] {
+      tab.resize(width, height)
+      line = tab.bounding_boxes(css(".slip .count"))[0].height
+      expect tab.bounding_boxes(css(".slip li > *")).all(part => part.height < 1.5 * line)
+    }
+
+    tab.press("escape")
+  }
+}
+
 fn verdict_on_december_11(receipt: Receipt) -> Text {
   verdict(receipt, day_of(2026, 12, 11), 200).replace("\u{a0}", " ")
 }
