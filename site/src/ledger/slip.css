@@ -1,6 +1,6 @@
 /* The mask cuts the slip's top and bottom edges into teeth. */
 .slip {
-  width: min(27rem, 100vw - 1rem);
+  width: min(31rem, 100vw - 1rem);
   padding: 1.9rem clamp(0.8rem, 4vw, 1.6rem);
   border: 0;
   border-radius: 0;
