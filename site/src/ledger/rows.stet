@@ -2,8 +2,10 @@
 // have what the cells show.
 import fields { Fields }
 import time { Date }
-import ../rules/calendar { Day, date_of }
+import ../rules/calendar { Day, Span, date_of }
 import ../rules/receipt { Installment, Receipt, Status }
+import ../rules/selection { Selection }
+import ../rules/totals { Totals }
 import ../words { money }
 
 // The tables sort and search by amounts in reais, and not by centavos.
@@ -78,8 +80,18 @@ pub DepositRow is Fields
 
 // Returns a row for each day on which some of the picked money lands.
 pub fn deposit_rows(picked: [Installment], today: Day) -> List<DepositRow> {
+  // The rows add up to the money that lands, and to the fees on just that.
+  claim result.sum(row => row.amount.units) == picked.sum(it => it.deposited())
+  claim result.sum(row => row.fees.units)
+    == picked.sum(it => if it.deposited() > 0 { it.fee } else { 0 })
+
   var by_payday = Map<Day, List<Installment>>()
-  for it in picked {
+  for at, it in picked {
+    invariant by_payday.values().sum(day => day.sum(part => part.deposited()))
+      == picked[..at].sum(part => part.deposited())
+    invariant by_payday.values().sum(day => day.sum(part => part.fee))
+      == picked[..at].sum(part => if part.deposited() > 0 { part.fee } else { 0 })
+
     if it.deposited() > 0 { by_payday.get_or_insert(it.payday, []).push(it) }
   }
 
@@ -96,4 +108,15 @@ pub fn deposit_rows(picked: [Installment], today: Day) -> List<DepositRow> {
       amount_text: money(amount),
     }
   })
+}
+
+// For any deposits, the totals that the caption and the cards show are what the rows add up to.
+pub proof fn totals_match_rows(span: Span, installments: [Installment], today: Day) {
+  claim if Selection { side: :deposits, span }.links(installments) returns links
+      and Totals.of(links, today) returns totals
+      and deposit_rows(links, today) returns rows {
+    totals.fees == rows.sum(row => row.fees.units)
+      and totals.deposited() == rows.sum(row => row.amount.units)
+      and totals.canceled == 0
+  }
 }

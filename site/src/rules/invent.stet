@@ -29,6 +29,11 @@ pub proof fn payouts_fit_calendar(receipt: Receipt, today: Day) {
       every it in receipt.installments { deposits.first <= it.payday <= deposits.last }
     }
   }
+
+  // Nor does an earlier sale pay after that calendar ends.
+  claim if extent(:deposits, today) returns deposits and receipt.sale.day <= today {
+    every it in receipt.installments { it.payday <= deposits.last }
+  }
 }
 
 // Returns the first day whose sales could pay into the deposits calendar. Older sales are never
@@ -40,6 +45,30 @@ fn first_day_on_books(today: Day) -> Day {
   max(earliest_due - longest_wait, opening_day)
 }
 
+// A sale that's too old for the books would add nothing to any deposit on the calendar.
+pub proof fn older_sales_are_paid_off(receipt: Receipt, today: Day) {
+  claim if first_day_on_books(today) returns first and extent(:deposits, today) returns deposits {
+    if opening_day <= receipt.sale.day < first {
+      every it in receipt.installments { it.payday < deposits.first }
+    }
+  }
+}
+
+// Once an installment's payday has come, no later day changes what it brought, or its fee.
+pub proof fn paid_installments_stay(sale: Sale, today: Day, later: Day) {
+  require today <= later
+  claim if Receipt(as_of(sale, today)) returns before
+      and Receipt(as_of(sale, later)) returns after {
+    before.installments.size == after.installments.size and every at, it in before.installments {
+      if it.payday <= today {
+        after.installments[at].payday == it.payday
+          and after.installments[at].deposited() == it.deposited()
+          and after.installments[at].fee == it.fee
+      }
+    }
+  }
+}
+
 // Returns the receipts that have a payout on the deposits calendar, as they stand today.
 pub fn invent_receipts(shop: Shop, seed: Int, today: Day) -> List<Receipt> {
   // No sale is from before the shop opened, or from the future.
@@ -48,10 +77,30 @@ pub fn invent_receipts(shop: Shop, seed: Int, today: Day) -> List<Receipt> {
   // A refund comes after its sale, and isn't on the books until it has happened.
   claim every it in result { is_refund_past(it.sale, today) }
 
+  // No sale that pays into the calendar is left out.
+  claim if first_day_on_books(today) returns oldest and extent(:deposits, today) returns deposits {
+    every day in oldest..=today {
+      every sale in invent_sales(shop, seed, day) { is_booked(sale, result, deposits.first, today) }
+    }
+  }
+
   var receipts = List<Receipt>()
-  first = extent(:deposits, today).first
-  for day in first_day_on_books(today)..=today {
-    for sale in invent_sales(shop, seed, day) {
+  (oldest, first) = (first_day_on_books(today), extent(:deposits, today).first)
+  for day in oldest..=today {
+    invariant every done in oldest..day {
+      every sale in invent_sales(shop, seed, done) { is_booked(sale, receipts, first, today) }
+    }
+
+    sales = invent_sales(shop, seed, day)
+    for at, sale in sales {
+      invariant every done in oldest..day {
+        every earlier in invent_sales(shop, seed, done) {
+          is_booked(earlier, receipts, first, today)
+        }
+      }
+
+      invariant every done in 0..at { is_booked(sales[done], receipts, first, today) }
+
       receipt = Receipt(as_of(sale, today))
       if receipt.installments.any(it => it.payday >= first) { receipts.push(receipt) }
     }
@@ -60,9 +109,19 @@ pub fn invent_receipts(shop: Shop, seed: Int, today: Day) -> List<Receipt> {
   receipts
 }
 
+// A sale has to have its receipt, unless it was paid off before the calendar's first day.
+spec fn is_booked(sale: Sale, receipts: [Receipt], first: Day, today: Day) -> Bool {
+  if Receipt(as_of(sale, today)) returns receipt {
+    (any it in receipts { it.sale == receipt.sale })
+      or every it in receipt.installments { it.payday < first }
+  }
+}
+
 // Returns a day's sales, with any refunds that they'll ever have. Each day has its own stream of
 // random numbers, so that tomorrow doesn't rewrite today's sales.
 pub fn invent_sales(shop: Shop, seed: Int, day: Day) -> List<Sale> {
+  claim every it in result { it.day == day and (it.refunded_on else day + 1) > day }
+
   var rng = random.stream(seed, day), sales = List<Sale>()
   count = (shop.expected_sales(day) * (0.6 + 0.8 * rng.float())).round()
     .to_int_clamped(0, most_sales_a_day)

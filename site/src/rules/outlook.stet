@@ -10,7 +10,10 @@ pub fn next_deposit(installments: [Installment], today: Day) -> Day {
   claim result > today and is_business_day(result)
 
   // No money is passed over, and the day is only empty if all the later ones are.
-  claim every it in installments { if lands_after(it, today) { result <= it.payday } }
+  claim every it in installments {
+    if lands_after(it, today) { result <= it.payday }
+  }
+
   claim if any it in installments { lands_after(it, today) } {
     any it in installments { lands_after(it, today) and it.payday == result }
   } else {

@@ -3,7 +3,7 @@ import ./calendar { Day, first_business_day, is_business_day }
 import ./sale { Centavos, InstallmentCount, Sale, Tariff }
 import ./terms {
   is_canceled, is_paid, is_returned, is_to_come, promised_due_day, promised_fee,
-  promised_installments,
+  promised_installments, promised_share,
 }
 
 // One payout of one sale. `net` is what the shop gets, and `fee` is its share of the sale's fee.
@@ -62,6 +62,12 @@ pub fn Receipt.new(take sale: Sale) -> Receipt {
       and result.installments[at - 1].fee >= result.installments[at].fee
   }
 
+  // So the price and the way to pay settle each share, and a refund doesn't change it.
+  claim every at, it in result.installments {
+    it.net == promised_share(sale.price - result.fee, result.installments.size, at + 1)
+      and it.fee == promised_share(result.fee, result.installments.size, at + 1)
+  }
+
   (fee, count, tariff) = (sale.fee(), sale.payment.installment_count(), sale.payment.tariff())
   nets = split(sale.price - fee, count)
   fees = split(fee, count)
@@ -95,6 +101,7 @@ fn split(amount: Centavos, count: InstallmentCount) -> List<Centavos> {
   claim result.size == count and result.sum() == amount
   claim every share in result { amount / count <= share <= amount / count + 1 }
   claim every at in 1..result.size { result[at - 1] >= result[at] }
+  claim every at, share in result { share == promised_share(amount, count, at + 1) }
 
   var shares = List<Centavos>()
   for at in 0..count {

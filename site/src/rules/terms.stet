@@ -34,6 +34,13 @@ pub spec fn promised_fee(price: Int, payment: Payment) -> Int {
   }
 }
 
+// An amount is shared evenly, and the odd centavos go one each to the earliest installments.
+pub spec fn promised_share(amount: Int, count: Int, number: Int) -> Int {
+  require count > 0
+
+  amount / count + if number <= amount % count { 1 } else { 0 }
+}
+
 // "Each installment costs its amount × the monthly rate × the days it comes early ÷ 30." The rate
 // is in basis points.
 pub spec fn promised_cost(amount: Int, rate: Int, days_early: Int) -> Int {
