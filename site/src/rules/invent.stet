@@ -87,10 +87,6 @@ pub fn invent_receipts(shop: Shop, seed: Int, today: Day) -> List<Receipt> {
   var receipts = List<Receipt>()
   (oldest, first) = (first_day_on_books(today), extent(:deposits, today).first)
   for day in oldest..=today {
-    invariant every done in oldest..day {
-      every sale in invent_sales(shop, seed, done) { is_booked(sale, receipts, first, today) }
-    }
-
     sales = invent_sales(shop, seed, day)
     for at, sale in sales {
       invariant every done in oldest..day {
