@@ -1,7 +1,7 @@
 # Sold Today, Paid Later
 
 Brazilians pay by card in monthly installments, so a shop's sales and its deposits look nothing
-alike. This page invents a year of receipts for a furniture shop, a boutique or a bakery, and links
+alike. This page invents the receipts of a furniture shop, a boutique or a bakery, and links
 two calendars: when things were sold, and when the money lands.
 
 - **Drag across the sales** to light up the cash that they turn into, or **across the deposits** to
@@ -50,22 +50,32 @@ code. So a change of tariff has to be made in both places.
    customers. "Already paid" is exactly what has reached the bank by today, given that no refund is
    dated later than today, and no invented one is. The average wait is weighted by what reaches the
    bank, and is right to the nearest day.
-8. Every invented sale has a day on the sales calendar, and each of its payouts has one on the
-   deposits calendar. A calendar's days add up to all the money that it's given, and each has its own
-   day's amount.
+8. Every invented sale is from between January 1, 2026, and today. None pays after the deposits
+   calendar ends, and one that's on the sales calendar has a day on the other for each payout. A
+   calendar's days add up to all the money that it's given, and each has its own day's amount.
 9. Deposits count as open to a way to pay just when a sale that's made that way after today could land
    in them. The caption goes by this to say that new sales will add to them.
+10. A paid deposit stays put. Every sale since the opening that pays into the calendar is on the books,
+    however old it is, and no later day changes the date, the amount or the fee of an installment whose
+    payday has come. That the books have each sale just once, and no others, is only tested.
+11. For any selection of deposits, its fees and the money that reaches the bank are what the rows of
+    the table of deposits add up to.
+12. The next deposit is the first day after today on which some of the money lands, not counting what's
+    canceled. If there's none, it's the next business day.
 
 The proofs stop at the rules' functions. That the page passes them the right receipts, rate and date
 is only tested. One thing is checked at run time: a calendar that's given an installment with no day
 on it panics, and doesn't drop it.
 
-These are only tested too: the average fee, the tables' rows, what the invented sales are, that the
-month which leaves the books has nothing left to pay, and all that the page draws and does. The page
-tests compare its figures, tables and drawings with examples that were worked by hand, and with a
-separate plain model in `site/src/by_hand.tests`. Most open on one Monday. Those in
-`site/src/books.tests` open on Fridays, weekends, holidays and late evenings in Brazil, and stay open
-over the end of a month and of a year, and while the date skips a day or goes back. A device's sleep
+These are only tested too: the average fee, the tables' rows apart from those two sums, what the
+invented sales are, that sales from before the calendar have nothing left to pay, that the books stop
+growing, and all that the page draws and does. That includes the caption's count of earlier sales, its
+wording of the cost, and the note on what was canceled. The page tests compare its figures, tables and
+drawings with examples that were worked by hand, and with a separate plain model in
+`site/src/by_hand.tests`. Most open on one Monday. Those in `site/src/statement.tests` compare deposits
+across days, and the cards with the table. Those in `site/src/books.tests` open on Fridays, weekends,
+holidays and late evenings in Brazil, and stay open over the end of a month and of a year. A date that
+skips a day or goes back is only tried before the shops opened, with empty books. A device's sleep
 itself isn't tested, since a test can't make a tab's clock jump.
 
 ## What the brief left open
