@@ -97,11 +97,36 @@ itself isn't tested, since a test can't make a tab's clock jump.
   and a note gives what was canceled, with its fees.
 - "Next deposit" is the first day after today on which some of the shown money lands, or else the next
   business day. Changing the shop or the way to pay afterwards doesn't move the selection.
-- Early payment is only quoted, and can't be taken. It would arrive on the next business day, at a
-  simple discount of amount × monthly rate × days early ÷ 30, rounded for each installment.
+- Early payment arrives on the next business day, at a simple discount of amount × monthly rate ×
+  days early ÷ 30, rounded for each installment.
 - The caption's cost reads "Not offered" if nothing in the selection is, even if nothing is still to
   come. If only part of what's to come is offered, its label names that part.
 - Amounts and dates are written the English way, as in R$ 1,234.56.
+
+## Advances
+
+These must always hold:
+
+- No installment is in two advances, or is paid both early and on its old payday.
+- For any sales, the fees, the cost of advances, what's canceled and what reaches the bank add up to
+  the price, to the centavo.
+- Taking or undoing an advance never changes a deposit that has been paid.
+
+And this is how they work:
+
+- "I need cash" takes an amount, and a date from the next business day until the calendar ends. It
+  counts what lands anyway from tomorrow through that date, and quotes whole installments from after
+  it until they cover the rest: earliest payday first, then smallest net amount, then lowest receipt
+  number. It follows the shop, the way to pay and the rate, and ignores the selection.
+- That quote, or the one in "Get it early", can be taken after a confirmation. If the quote changes
+  first, nothing is taken.
+- Each installment taken lands on the next business day, less its cost at that moment's rate, and the
+  whole page goes by the new day and amount. It's never offered again.
+- If a sale is refunded before the day an advance arrives, its installments leave the advance, cost
+  nothing, and are canceled on their old paydays. From that day they've been paid, so the shop returns
+  their whole net amount, and the cost isn't given back.
+- An advance can be undone before the day it arrives. Advances are saved in the browser, each with its
+  shop and set of receipts, and other tabs follow.
 
 ## The code
 
