@@ -3,14 +3,14 @@ import ./calendar { Day, Span, first_business_day, is_business_day }
 import ./receipt { Installment }
 import ./sale { Centavos }
 import ./selection { Side }
-import ./terms { is_paid, promised_cost }
+import ./terms { is_left_to_wait, is_paid, is_to_come, promised_cost }
 
 // A rate is in basis points for each 30 days, so 200 is 2% a month.
 pub type MonthlyRate = Int where 0 <= it <= 500
 
 // How many installments weren't offered, for each reason. The `imminent` ones land on the day that
 // an advance would.
-pub data LeftOut { refunded: Int, paid: Int, imminent: Int }
+pub data LeftOut { refunded: Int, paid: Int, advanced: Int, imminent: Int }
 
 // What could be paid early, if the shop asked today.
 pub type Offer {
@@ -21,6 +21,8 @@ pub type Offer {
 }
   // A refunded installment is never offered, and nor is one that's already paid.
   claim every it in @installments { it.refunded_on is none and it.payday > @today }
+  // Nor is one offered twice.
+  claim every it in @installments { it.payday == it.scheduled }
   // Early money lands on a business day too, and always sooner than it would have.
   claim is_business_day(@arrives_on) and @arrives_on > @today
   claim every it in @installments { it.payday > @arrives_on }
@@ -31,32 +33,40 @@ pub fn Offer.new(candidates: [Installment], today: Day) -> Offer {
 
   // Everything else is offered, and only once.
   claim result.installments
-    == candidates.filter(it => it.refunded_on is none and it.payday > result.arrives_on)
+    == candidates.filter(it => is_left_to_wait(it) and it.payday > result.arrives_on)
 
   // Each reason counts just the installments that it's true of.
   claim result.left_out.refunded == candidates.count(it => it.refunded_on is not none)
   claim result.left_out.paid == candidates.count(it => is_paid(it, today))
+  claim result.left_out.advanced
+    == candidates.count(it => is_to_come(it, today) and it.payday < it.scheduled)
   claim result.left_out.imminent
-    == candidates.count(it => it.refunded_on is none and it.payday == result.arrives_on)
+    == candidates.count(it => is_left_to_wait(it) and it.payday == result.arrives_on)
 
   // No installment goes unexplained, or is counted twice.
   claim candidates.size
     == result.installments.size
       + result.left_out.refunded
       + result.left_out.paid
+      + result.left_out.advanced
       + result.left_out.imminent
 
   arrives_on = first_business_day(today + 1)
-  installments = candidates.filter(it => it.status(today) is :upcoming and it.payday > arrives_on)
+  installments = candidates.filter(it => is_waiting(it, today) and it.payday > arrives_on)
   left_out = LeftOut {
     refunded: candidates.count(it => it.refunded_on is not none),
     paid: candidates.count(it => it.status(today) is :paid),
-    imminent: candidates.count(it => it.status(today) is :upcoming and it.payday <= arrives_on),
+    advanced: candidates.count(it => it.status(today) is :upcoming and it.is_advanced()),
+    imminent: candidates.count(it => is_waiting(it, today) and it.payday <= arrives_on),
   }
 
   // No payday falls on the closed days between today and the advance.
   prove every it in candidates { it.payday <= today or arrives_on <= it.payday }
   Offer { today, arrives_on, installments, left_out }
+}
+
+fn is_waiting(it: Installment, today: Day) -> Bool {
+  it.status(today) is :upcoming and not it.is_advanced()
 }
 
 // This is what the shop gets by waiting.
@@ -82,7 +92,7 @@ pub fn Offer.proceeds(self, rate: MonthlyRate) -> Centavos {
 }
 
 // This is a simple discount with no compounding, to the nearest centavo.
-fn discount(net: Centavos, days_early: Int, rate: MonthlyRate) -> Int {
+pub fn discount(net: Centavos, days_early: Int, rate: MonthlyRate) -> Int {
   require days_early > 0
   claim result == promised_cost(net, rate, days_early)
   claim 0 <= result <= net

@@ -1,5 +1,5 @@
 import ./calendar { day_of }
-import ./examples { all_installments, refunded_desk, sofa }
+import ./examples { advanced_sofa, all_installments, refunded_desk, sofa }
 
 fn offered_on(today: Day) -> Text {
   Offer(all_installments(), today).installments.map(it => "{it.receipt}/{it.number}").join(" ")
@@ -16,7 +16,23 @@ test "a refunded installment counts as refunded alone, even if it was paid or is
   // On this Friday, each sale has a payday on Monday, and the sofa and the desk have each had one.
   offer = Offer(all_installments(), day_of(2027, 1, 8))
   expect offer.installments.size == 1
-  expect offer.left_out == LeftOut { refunded: 3, paid: 1, imminent: 2 }
+  expect offer.left_out == LeftOut { refunded: 3, paid: 1, advanced: 0, imminent: 2 }
+}
+
+test "an advanced installment counts as that until it's paid or refunded, and isn't offered again" {
+  (today, refunded_on, left_out) = each<(Day, Day?, LeftOut)>(
+    (day_of(2026, 12, 13), none, LeftOut { refunded: 0, paid: 1, advanced: 2, imminent: 0 }),
+    (day_of(2026, 12, 14), none, LeftOut { refunded: 0, paid: 3, advanced: 0, imminent: 0 }),
+    (
+      day_of(2026, 12, 13),
+      day_of(2026, 12, 13),
+      LeftOut { refunded: 3, paid: 0, advanced: 0, imminent: 0 },
+    ),
+    // The date has gone back, so a new advance would arrive sooner than this one.
+    (day_of(2026, 12, 10), none, LeftOut { refunded: 0, paid: 1, advanced: 2, imminent: 0 }),
+  )
+  offer = Offer(advanced_sofa(refunded_on: refunded_on).installments, today)
+  expect offer.installments.is_empty() and offer.left_out == left_out
 }
 
 test "nothing of a refunded sale is offered" {

@@ -2,7 +2,7 @@
 import ./calendar { Day, Span, first_business_day, is_business_day }
 import ./receipt { Installment }
 import ./sale { Payment, Tariff }
-import ./terms { is_canceled, promised_due_day }
+import ./terms { brought, promised_due_day }
 
 // Returns the first day after today on which some of this money lands. If none will, it's the next
 // business day.
@@ -24,9 +24,7 @@ pub fn next_deposit(installments: [Installment], today: Day) -> Day {
   coming.min_by(it => it.payday)?.payday else first_business_day(today + 1)
 }
 
-spec fn lands_after(it: Installment, today: Int) -> Bool {
-  today < it.payday and not is_canceled(it) and it.net > 0
-}
+spec fn lands_after(it: Installment, today: Int) -> Bool { today < it.payday and brought(it) > 0 }
 
 // Returns whether a sale at this tariff, made after today, could put money into these days.
 pub fn can_new_sale_land(span: Span, tariff: Tariff, today: Day) -> Bool {

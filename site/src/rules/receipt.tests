@@ -1,5 +1,5 @@
 import ./calendar { date_of, day_of }
-import ./examples { lamp, refunded_desk, sofa }
+import ./examples { advanced_sofa, lamp, refunded_desk, sofa }
 import ./sale { Payment }
 
 fn receipt_for(price: Centavos, payment: Payment) -> Receipt {
@@ -45,4 +45,23 @@ test "a refund cancels what's unpaid, and leaves that morning's deposit as it wa
   installments = refunded_desk().installments
   expect installments.map(it => it.status(day_of(2027, 1, 8))) == [:returned, :canceled, :canceled]
   expect installments.map(it => it.deposited()) == [193_02, 0, 0]
+}
+
+fn payouts(receipt: Receipt) -> List<Text> {
+  receipt.installments.map(it => {
+    "{date_of(it.payday)} {it.deposited()} {it.cost} {it.status(day_of(2026, 12, 14)).name}"
+  })
+}
+
+test "an advanced installment lands when its advance arrives, less its cost" {
+  expect payouts(advanced_sofa())
+    == ["2026-12-10 32170 0 paid", "2026-12-14 31569 601 paid", "2026-12-14 30926 1244 paid"]
+  expect advanced_sofa().under(Advances()) == sofa()
+}
+
+test "a refund takes an installment out of its advance until the day that arrives" {
+  expect payouts(advanced_sofa(refunded_on: day_of(2026, 12, 13)))[1..]
+    == ["2027-01-11 0 0 canceled", "2027-02-10 0 0 canceled"]
+  expect payouts(advanced_sofa(refunded_on: day_of(2026, 12, 14)))[1..]
+    == ["2026-12-14 31569 601 returned", "2026-12-14 30926 1244 returned"]
 }

@@ -3,7 +3,7 @@
 import ./calendar { Day, Span }
 import ./receipt { Installment }
 import ./sale { Centavos }
-import ./terms { is_canceled }
+import ./terms { brought }
 
 pub table Side | label: Str {
   sales        | "Sales"
@@ -49,8 +49,7 @@ pub fn Side.daily_amounts(self, installments: [Installment], span: Span) -> List
 pub spec fn Side.amount_on(self, installments: [Installment], day: Int) -> Int {
   match self {
     :sales => installments.sum(it => if it.sold_on == day { it.net + it.fee } else { 0 })
-    :deposits =>
-      installments.sum(it => if it.payday == day and not is_canceled(it) { it.net } else { 0 })
+    :deposits => installments.sum(it => if it.payday == day { brought(it) } else { 0 })
   }
 }
 
@@ -72,9 +71,7 @@ pub fn Selection.pick(self, installments: [Installment]) -> List<Installment> {
 // part of what was sold, but it puts nothing into a deposit.
 pub fn Selection.links(self, installments: [Installment]) -> List<Installment> {
   claim if @side is :sales { result == @pick(installments) }
-  claim if @side is :deposits {
-    result == @pick(installments).filter(it => not is_canceled(it) and it.net > 0)
-  }
+  claim if @side is :deposits { result == @pick(installments).filter(it => brought(it) > 0) }
 
   picked = @pick(installments)
   if @side is :sales { picked } else { picked.filter(it => it.deposited() > 0) }

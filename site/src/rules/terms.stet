@@ -77,3 +77,13 @@ pub spec fn is_paid(it: Installment, today: Int) -> Bool {
 pub spec fn is_to_come(it: Installment, today: Int) -> Bool {
   it.refunded_on is none and today < it.payday
 }
+
+// Neither a refund nor an advance has touched this one.
+pub spec fn is_left_to_wait(it: Installment) -> Bool {
+  it.refunded_on is none and it.payday == it.scheduled
+}
+
+// "Each installment taken lands on the next business day, less its cost."
+pub spec fn brought(it: Installment) -> Int {
+  if is_canceled(it) { 0 } else { it.net - it.cost }
+}
