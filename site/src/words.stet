@@ -7,6 +7,25 @@ pub fn money(centavos: Int) -> Text {
   "R$\u{a0}{(centavos / 100).with_commas()}.{(centavos % 100).zero_pad(2)}"
 }
 
+pub type AmountFault = malformed | zero | too_large
+
+// Reads an amount that's above zero, in centavos. Brazilians swap the comma and the point, so
+// "1.500" and "1,50" are refused, and not guessed at.
+pub fn read_amount(text: Str) -> Int {
+  (whole, fraction) = text.trim().cut('.')
+  (groups, decimals) = (whole.split(',').list(), fraction else "")
+  is_grouped = groups.size == 1
+    or (1 <= groups[0].size <= 3 and groups[0][0] != '0' and groups[1..].all(it => it.size == 3))
+  digits = groups.join("") + decimals.pad_end(2, fill: '0')
+  if not is_grouped or decimals.size > 2 or not digits.bytes.all(it => it.is_digit()) {
+    fail AmountFault.malformed
+  }
+
+  centavos = digits.to_int() else fail AmountFault.too_large
+  if centavos == 0 { fail AmountFault.zero }
+  centavos
+}
+
 pub fn deduction(centavos: Int) -> Text {
   if centavos == 0 { money(0) } else { "−{money(centavos)}" }
 }

@@ -6,6 +6,30 @@ test "amounts" {
     == ["999", "1.0k", "12.3k", "100k"]
 }
 
+test read_amount {
+  "100,000"    => 100_000_00
+  "100000"     => 100_000_00
+  " 59,756.7 " => 59_756_70
+  "0.01"       => 1
+  ".5"         => 50
+}
+
+test "an amount is refused unless it's above zero, in whole centavos, with any commas in place" {
+  for text in [
+    "-5", "+5", "1.500", "1,50", "0,500", ",500", "1234,567", "1,000,", "1.2.3", "1.,5", "1e3",
+    "1 000", "R$ 5", "٥",
+  ] {
+    expect read_amount(text) fails AmountFault.malformed
+  }
+
+  for text in ["0", "0.00", "."] { expect read_amount(text) fails AmountFault.zero }
+  expect read_amount("9".repeat(30)) fails AmountFault.too_large
+}
+
+test "any amount reads back as the page writes it" (centavos: Size) {
+  expect read_amount(money(centavos + 1).replace("R$\u{a0}", "")) == centavos + 1
+}
+
 test "spans are written as briefly as they can be" {
   first = day_of(2026, 12, 1)
   expect dates(Span.of_day(first)) == "Tue, Dec 1, 2026"

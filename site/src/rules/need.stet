@@ -1,0 +1,68 @@
+// Which installments to advance, to have some cash by some day.
+import ./advance { MonthlyRate, Offer, discount }
+import ./calendar { Day, first_business_day }
+import ./receipt { Installment }
+import ./sale { Centavos }
+import ./terms { brought, promised_cost }
+
+pub data Need { amount: Centavos, by: Day }
+
+// `anyway` lands in time with no advance, and `missing` is what's still short after the offer.
+pub data Plan { anyway: Centavos, offer: Offer, missing: Centavos }
+
+pub fn Need.plan(self, installments: [Installment], today: Day, rate: MonthlyRate) -> Plan {
+  claim result.anyway
+    == installments.sum(it => if today < it.payday <= @by { brought(it) } else { 0 })
+  claim result.offer.today == today
+
+  // It quotes from the front of the queue, and only falls short when it has quoted all of it.
+  claim if @queue(installments, today) returns queue {
+    result.offer.installments.size <= queue.size
+      and result.offer.installments == queue[..result.offer.installments.size]
+      and (result.missing == 0 or result.offer.installments.size == queue.size)
+  }
+
+  spec shortfall = @amount - result.anyway
+  spec quoted = result.offer.installments
+  claim result.missing == max(shortfall - raised(quoted, result.offer.arrives_on, rate), 0)
+
+  // The shop never pays for money that would have come in time, or for an installment too many.
+  claim every it in quoted { it.payday > @by }
+  claim if quoted.size > 0 {
+    raised(quoted[..quoted.size - 1], result.offer.arrives_on, rate) < shortfall
+  }
+
+  anyway = installments.sum(it => if today < it.payday <= @by { it.deposited() } else { 0 })
+  (queue, arrives_on) = (@queue(installments, today), first_business_day(today + 1))
+  var count = 0, short = @amount - anyway
+  while short > 0 and count < queue.size {
+    next = queue[count]
+    short -= next.net - discount(next.net, next.payday - arrives_on, rate)
+    count += 1
+  }
+
+  Plan { anyway, offer: Offer(queue[..count], today), missing: max(short, 0) }
+}
+
+// Returns the offered installments that would land too late, in the order that they're quoted.
+fn Need.queue(self, installments: [Installment], today: Day) -> List<Installment> {
+  claim if Offer(installments, today) returns offer {
+    is_permutation(result, offer.installments.filter(it => it.payday > @by))
+  }
+
+  claim every at in 1..result.size { not goes_before(result[at], result[at - 1]) }
+
+  Offer(installments, today).installments
+    .filter(it => it.payday > @by)
+    .sorted_by(it => (it.payday, it.net, it.receipt))
+}
+
+// "Earliest payday first, then smallest net amount, then lowest receipt number."
+spec fn goes_before(a: Installment, b: Installment) -> Bool {
+  a.payday < b.payday
+    or (a.payday == b.payday and (a.net < b.net or (a.net == b.net and a.receipt < b.receipt)))
+}
+
+spec fn raised(installments: [Installment], arrives_on: Int, rate: Int) -> Int {
+  installments.sum(it => it.net - promised_cost(it.net, rate, it.payday - arrives_on))
+}

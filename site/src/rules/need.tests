@@ -1,0 +1,44 @@
+import ./calendar { day_of }
+import ./examples { advanced_sofa, all_installments, sofa }
+import ./receipt { Receipt }
+import ./sale { Sale }
+
+const friday = day_of(2026, 12, 11)
+
+// Returns what lands anyway, the quoted installments and what's missing.
+fn planned(installments: [Installment], amount: Centavos, by: Day) -> (Int, Text, Int) {
+  plan = Need { amount, by }.plan(installments, friday, 200)
+  (
+    plan.anyway,
+    plan.offer.installments.map(it => "{it.receipt}/{it.number}").join(" "),
+    plan.missing,
+  )
+}
+
+test "what lands anyway is from tomorrow through the date, and leaves out what's canceled" {
+  expect planned(all_installments(), 420_21, day_of(2027, 1, 11)) == (420_21, "", 0)
+  expect planned(all_installments(), 420_22, day_of(2027, 1, 11)) == (420_21, "1/3", 0)
+  expect planned(advanced_sofa().installments, 700_00, friday + 3) == (624_95, "", 75_05)
+  expect planned([], 1, friday + 3) == (0, "", 1)
+}
+
+test "installments are quoted until they cover the shortfall after their cost" {
+  // The sofa's second installment brings 315.69, and its third 309.26.
+  expect planned(sofa().installments, 315_69, friday + 3) == (0, "1/2", 0)
+  expect planned(sofa().installments, 315_70, friday + 3) == (0, "1/2 1/3", 0)
+  expect planned(sofa().installments, 624_96, friday + 3) == (0, "1/2 1/3", 1)
+}
+
+test "the earliest payday goes first, then the smallest amount, then the lowest receipt number" {
+  sales = [
+    (1, friday, 10_00),
+    (4, friday - 1, 50_00),
+    (3, friday - 1, 50_00),
+    (5, friday - 1, 40_00),
+  ]
+  installments = sales.flat_map(((number, day, price)) => {
+    Receipt(Sale { number, day: day - 3, item: "Rug", price, payment: :credit(1) }).installments
+  })
+
+  expect planned(installments, 1000_00, friday + 3).1 == "5/1 3/1 4/1 1/1"
+}
