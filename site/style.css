@@ -34,7 +34,7 @@ html, body { background: light-dark(#f7f3ea, #131412) }
 .banked { color: var(--deposit) }
 .swatch { display: inline-block; width: 0.7rem; height: 0.7rem; margin-right: 0.4rem; border-radius: 3px }
 
-.panels { display: grid; grid-template-columns: minmax(0, 1fr); gap: 1rem }
+.panels, .advancing { display: grid; grid-template-columns: minmax(0, 1fr); gap: 1rem }
 
 @media (min-width: 42rem) { .panels { grid-template-columns: 1fr 1fr } .panels > :last-child { grid-column: 1 / -1 } }
 @media (min-width: 72rem) { .panels { grid-template-columns: 1fr 1.1fr 1.45fr } .panels > :last-child { grid-column: auto } }

@@ -5,6 +5,7 @@ import ./books
 import ./brush
 import ./cards/breakdown { Breakdown, Fees }
 import ./cards/early { EarlyPayment }
+import ./cards/need { NeedCash }
 import ./chart/stage { Stage }
 import ./ledger/ledger { Ledger }
 import ./rules/sale { Tariff }
@@ -19,6 +20,7 @@ view Page() {
     <Toolbar/>
     <Stage/>
     <div class="panels"><Breakdown/><Fees/><EarlyPayment/></div>
+    <div class="advancing"><NeedCash/></div>
     <Ledger/>
     <SmallPrint/>
     <tooltips.Tooltips

@@ -120,6 +120,30 @@ pub fn cost_of(payouts: [Payout], percent_a_month: F64, arrival: Str = "2027-03-
   })
 }
 
+// Returns what lands anyway by a date, and the payouts to advance for the rest of an amount.
+pub fn needed(
+  payouts: [Payout],
+  amount: Int,
+  by: Str,
+  percent_a_month: F64,
+  today: Str,
+  arrival: Str,
+) -> (Int, List<Payout>) {
+  anyway = payouts.filter(it => on(today) < it.lands <= on(by)).sum(it => it.cash())
+  var late = offered(payouts, arrival: arrival).filter(it => it.lands > on(by))
+  late.sort_by(it => it.receipt)
+  late.sort_by(it => it.net)
+  late.sort_by(it => it.lands)
+  var quoted = List<Payout>(), in_hand = anyway
+  for it in late {
+    if in_hand >= amount { break }
+    quoted.push(it)
+    in_hand += it.net - cost_of([it], percent_a_month, arrival: arrival)
+  }
+
+  (anyway, quoted)
+}
+
 pub fn reais(centavos: Int) -> Text {
   "R$ {(centavos / 100).with_commas()}.{(centavos % 100).zero_pad(2)}"
 }

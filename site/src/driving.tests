@@ -36,6 +36,11 @@ pub fn select_dates(tab: BrowserTab, lane: Str, first: Str, last: Str) {
   tab.press_in("Select", "enter")
 }
 
+pub fn ask_for(tab: BrowserTab, amount: Str, date: Str) {
+  tab.type("Amount in reais", amount)
+  tab.type("Needed by", date)
+}
+
 // Returns the text of each element that matches, with plain spaces.
 pub fn shown(tab: BrowserTab, selector: Str) -> List<Text> {
   tab.texts(css(selector)).map(text => text.replace("\u{a0}", " "))

@@ -1,5 +1,6 @@
 import ./calendar { day_of }
 import ./examples { advanced_sofa, all_installments, sofa }
+import ./invent { invent_receipts }
 import ./receipt { Receipt }
 import ./sale { Sale }
 
@@ -41,4 +42,11 @@ test "the earliest payday goes first, then the smallest amount, then the lowest 
   })
 
   expect planned(installments, 1000_00, friday + 3).1 == "5/1 3/1 4/1 1/1"
+}
+
+test "a centavo more than the furniture shop has by January 20 takes its smallest next installment" {
+  (today, by) = (day_of(2027, 1, 8), day_of(2027, 1, 20))
+  installments = invent_receipts(:furniture, 1, today).flat_map(it => it.installments)
+  offer = Need { amount: 59_756_71, by }.plan(installments, today, 200).offer
+  expect offer.installments.map(it => (it.receipt, it.net)) == [(374900, 13_12)]
 }

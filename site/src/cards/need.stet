@@ -1,0 +1,96 @@
+// How to have an amount by a date. It goes by all the money that's shown, and not by the selection.
+import time { Date }
+import ../books
+import ../rules/calendar { Day, Span, date_of, first_business_day }
+import ../rules/invent { extent }
+import ../rules/need { Need, Plan }
+import ../words { AmountFault, money }
+import ./quote { Figures, Quote }
+
+type Request = blank | bad_amount(AmountFault) | bad_date | valid(Need)
+
+fn request_of(amount: Str, date: Date?, allowed: Span) -> Request {
+  by = date?.day_number() else return :bad_date
+  if not allowed.has(by) { return :bad_date }
+  if amount.is_blank() { return :blank }
+  :valid(Need { amount: words.read_amount(amount) catch fault { return :bad_amount(fault) }, by })
+}
+
+table advice(fault: AmountFault) -> Str {
+  :malformed => "Write the amount like 100,000 or 1,500.50, with two decimals at most."
+  :zero      => "The amount has to be above zero."
+  :too_large => "That amount is too large to count."
+}
+
+live allowed = Span {
+  first: first_business_day(books.today + 1),
+  last: extent(:deposits, books.today).last,
+}
+
+pub view NeedCash() {
+  var amount = ""
+  var date: Date? = date_of(@allowed.first)
+  var is_date_chosen = false
+  live request = request_of(@amount, @date, @allowed)
+  live plan = if @request is :valid(need) {
+    some(need.plan(books.installments, books.today, books.rate))
+  } else {
+    none
+  }
+
+  task follow_the_date {
+    restart on @allowed.first
+    if not @is_date_chosen { @date = date_of(@allowed.first) }
+  }
+
+  <section class="panel need">
+    <h2>"I need cash"</h2>
+    <div class="fields">
+      <label>
+        "Amount in reais"
+        <input
+          inputmode="decimal"
+          autocomplete="off"
+          aria-invalid={@request is :bad_amount(_)}
+          aria-describedby="need-message"
+          value={edit @amount}
+        />
+      </label>
+      <label>
+        "Needed by"
+        <input
+          type="date"
+          min="{date_of(@allowed.first)}"
+          max="{date_of(@allowed.last)}"
+          aria-invalid={@request is :bad_date}
+          aria-describedby="need-message"
+          value={edit @date}
+          on.input={@is_date_chosen = true}
+        />
+      </label>
+    </div>
+    <div class="answer" role="status">
+      match @request {
+        :blank => <p id="need-message" class="muted">"Enter an amount, such as 100,000."</p>
+        :bad_amount(fault) => <p id="need-message" class="danger">{advice(fault)}</p>
+        :bad_date => <p id="need-message" class="danger">
+          "Choose a date from {words.date(@allowed.first)} to {words.date(@allowed.last)}."
+        </p>
+        :valid(need) => if @plan is some(plan) { <Answer by={need.by} plan={plan}/> }
+      }
+    </div>
+  </section>
+}
+
+view Answer(by: Day, plan: Plan) {
+  <p>
+    <b>{money(plan.anyway)}</b> " lands anyway by {words.date(by)}, from sales already made."
+  </p>
+  if not plan.offer.installments.is_empty() {
+    <Figures quote={Quote { offer: plan.offer, rate: books.rate, missing: plan.missing }}/>
+  } else if plan.missing > 0 {
+    <p>"Nothing later can be paid early, so " <b>{money(plan.missing)}</b> " is still missing."</p>
+  } else {
+    <p class="banked">"That's enough, so no advance is needed."</p>
+  }
+}

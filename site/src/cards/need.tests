@@ -1,0 +1,111 @@
+import test_tabs { BrowserTab, css, wait }
+import ../by_hand { cost_of, needed, reais, sold_between }
+import ../driving { ask_for, brazil, clock_at, noon_on, open_in, shown }
+
+with test_tabs
+with Clock = noon_on("2027-01-08")
+
+// Returns what lands anyway, the number of installments and then the quote's figures.
+fn answer(tab: BrowserTab) -> List<Text> {
+  shown(tab, ".need p b, .need dl > :first-child dt, .need dd")
+}
+
+test "a request is quoted from the earliest installments after its date, whatever is selected" {
+  tab = open_in(brazil)
+  expect tab.value("Needed by") == "2027-01-11"
+  expect shown(tab, ".need p") == ["Enter an amount, such as 100,000."]
+  ask_for(tab, "100,000", "2027-01-20")
+  for preset in ["Black Friday week", "Next deposit"] {
+    tab.click(preset)
+    expect shown(tab, ".need :is(p, dt, dd)") == [
+      "R$ 59,756.70 lands anyway by Jan 20, 2027, from sales already made.",
+      "306 installments, if you wait",
+      "R$ 40,678.27",
+      "The last would land on",
+      "Jan 29, 2027",
+      "Cost, at 2.00% a month",
+      "−R$ 376.45",
+      "You'd get on Jan 11",
+      "R$ 40,301.82",
+    ]
+  }
+}
+
+test "the quote follows the rate and the way to pay" {
+  tab = open_in(brazil)
+  ask_for(tab, "100,000", "2027-01-20")
+  tab.type("Monthly rate", "500")
+  expect answer(tab)[1] == "311 installments, if you wait"
+  expect answer(tab)[4..] == ["−R$ 957.99", "R$ 40,275.06"]
+  tab.type("Monthly rate", "200")
+  tab.type("Payments", "credit_short")
+  ask_for(tab, "30,000", "2027-01-20")
+  expect answer(tab)[..2] == ["R$ 19,845.96", "44 installments, if you wait"]
+  expect answer(tab)[4..] == ["−R$ 88.22", "R$ 10,361.91"]
+}
+
+test "a request may need no advance, just one installment, or more than there is" {
+  tab = open_in(brazil)
+  ask_for(tab, "59,756.70", "2027-01-20")
+  expect answer(tab) == ["R$ 59,756.70"]
+    and tab.is_visible("That's enough, so no advance is needed.")
+  ask_for(tab, "59,756.71", "2027-01-20")
+  expect answer(tab)[1..]
+    == ["1 installment, if you wait", "R$ 13.12", "Jan 21, 2027", "−R$ 0.09", "R$ 13.03"]
+  ask_for(tab, "1,000,000", "2027-01-20")
+  expect answer(tab)[1] == "5,064 installments, if you wait"
+  expect answer(tab)[4..] == ["−R$ 45,438.27", "R$ 572,160.65", "R$ 368,082.65"]
+  expect shown(tab, ".need dt").last() == "Still missing"
+
+  // Nothing lands after the calendar's last day.
+  ask_for(tab, "1,000,000", "2028-01-31")
+  expect shown(tab, ".need p")[1]
+    == "Nothing later can be paid early, so R$ 322,644.38 is still missing."
+}
+
+test "a bad amount or date gets a message, and no quote" {
+  tab = open_in(brazil)
+  format = "Write the amount like 100,000 or 1,500.50, with two decimals at most."
+  dates = "Choose a date from Jan 11, 2027 to Jan 31, 2028."
+  for (amount, date, message) in [
+    ("0", "2027-01-20", "The amount has to be above zero."),
+    ("-5", "2027-01-20", format),
+    ("1.500", "2027-01-20", format),
+    ("1,50", "2027-01-20", format),
+    ("99999999999999999999", "2027-01-20", "That amount is too large to count."),
+    ("100,000", "2027-01-10", dates),
+    ("100,000", "2028-02-01", dates),
+    ("100,000", "", dates),
+  ] {
+    ask_for(tab, "92,233,720,368,547,758.07", "2027-01-11")
+    expect tab.count(css(".need dl")) == 1
+    ask_for(tab, amount, date)
+    expect shown(tab, ".need .answer") == [message]
+  }
+}
+
+test "the date moves on with the next business day, until one has been chosen" {
+  with Clock = clock_at("2027-01-10T23:59:00-03:00") {
+    (untouched, chosen) = (open_in(brazil), open_in(brazil))
+    ask_for(chosen, "100,000", "2027-01-20")
+    wait(2m)
+    expect untouched.value("Needed by") == "2027-01-12"
+      and chosen.value("Needed by") == "2027-01-20"
+  }
+}
+
+test "in another shop, the quotes agree with the plain model" {
+  tab = open_in(brazil)
+  tab.click("Boutique")
+  payouts = sold_between("2026-01-01", "2027-01-08", shop: :boutique, today: "2027-01-08")
+  for (amount, by) in [
+    (9_000_00, "2027-01-11"), (40_000_01, "2027-01-23"), (90_000_00, "2027-02-08"),
+  ] {
+    ask_for(tab, reais(amount)[3..], by)
+    (anyway, quoted) = needed(payouts, amount, by, 2.0, "2027-01-08", "2027-01-11")
+    (face, cost) = (quoted.sum(it => it.net), cost_of(quoted, 2.0, arrival: "2027-01-11"))
+    expect answer(tab)[..3]
+      == [reais(anyway), "{quoted.size} installments, if you wait", reais(face)]
+    expect answer(tab)[4..] == ["−{reais(cost)}", reais(face - cost)]
+  }
+}

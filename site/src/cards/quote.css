@@ -1,0 +1,1 @@
+.cost { color: var(--fee); font-weight: 600 }

@@ -1,0 +1,32 @@
+// An advance's figures, before it's taken.
+import ../rules/advance { MonthlyRate, Offer }
+import ../rules/sale { Centavos }
+import ../words { money }
+
+// `missing` is how far it falls short of what was asked for.
+pub data Quote { offer: Offer, rate: MonthlyRate, missing: Centavos = 0 }
+
+pub view Figures(quote: Quote) {
+  live offer = quote.offer
+
+  <dl class="sums">
+    <div>
+      <dt>"{@offer.installments.size.with_noun("installment", "installments")}, if you wait"</dt>
+      <dd>{money(@offer.face_value())}</dd>
+    </div>
+    if @offer.installments.map(it => it.payday).max() is some(last) {
+      <div><dt>"The last would land on"</dt><dd>{words.date(last)}</dd></div>
+    }
+    <div>
+      <dt>"Cost, at {words.percent(quote.rate)} a month"</dt>
+      <dd class="cost">{words.deduction(@offer.cost(quote.rate))}</dd>
+    </div>
+    <div class="total">
+      <dt>"You'd get on {words.month_and_day(@offer.arrives_on)}"</dt>
+      <dd>{money(@offer.proceeds(quote.rate))}</dd>
+    </div>
+    if quote.missing > 0 {
+      <div><dt>"Still missing"</dt><dd class="cost">{money(quote.missing)}</dd></div>
+    }
+  </dl>
+}
