@@ -1,5 +1,6 @@
 import icons { Icon }
 import widgets/floating
+import widgets/toasts
 import widgets/tooltips
 import ./books
 import ./brush
@@ -23,6 +24,7 @@ view Page() {
     <div class="advancing"><NeedCash/></div>
     <Ledger/>
     <SmallPrint/>
+    <toasts.ToastList/>
     <tooltips.Tooltips
       placement={floating.Placement { side: :top, align: :center, gap: 10 }}
       popup_class="day-tip"

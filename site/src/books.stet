@@ -1,13 +1,16 @@
-// Whose books are open, and on what day.
+// Whose books are open, on what day, and with which advances taken.
+import json { Json }
 import locale
+import storage
 import tab
-import ./rules/advance { MonthlyRate }
+import ./rules/advance { MonthlyRate, Offer }
 import ./rules/calendar { Day }
 import ./rules/invent { extent, invent_receipts }
 import ./rules/receipt { Receipt }
 import ./rules/sale { Tariff }
 import ./rules/selection { Side }
 import ./rules/shops { Shop }
+import ./rules/taken { Advances }
 
 pub var today = day_at(Clock.now())
 pub var shop = Shop.furniture
@@ -17,8 +20,16 @@ var seed = 1
 // If this is set, the whole page is about just one way to pay.
 pub var only: Tariff? = none
 
+// Each shop and seed, which together make a set of receipts, has its own advances.
+data Saved { advances: Map<(Shop, Int), Advances> = Map() }
+Saved is Json
+
+live saved = storage.slot("advances", Saved {})
+pub live advances = @saved.value.advances.get((@shop, @seed)) else Advances()
+
 live invented = invent_receipts(@shop, @seed, @today)
-pub live receipts = @invented.filter(it => @only is none or @only == it.sale.payment.tariff())
+live all_receipts = @invented.map(receipt => receipt.under(@advances))
+pub live receipts = @all_receipts.filter(it => @only is none or @only == it.sale.payment.tariff())
 
 // An old sale's first installments may have landed before the calendars begin. Only its slip has
 // those.
@@ -37,6 +48,24 @@ pub fn set_rate(chosen: MonthlyRate) { @rate = chosen }
 
 pub fn invent_another_year() { @seed += 1 }
 
+// Returns false, and takes nothing, if the offer is out of date. The page may not have noticed yet
+// that the date has turned, or that another tab has saved.
+pub fn take_advance(offer: Offer, at_rate: MonthlyRate) -> Bool {
+  read_the_date()
+  if offer.today != @today { return false }
+  whose = (@shop, @seed)
+  seen = @advances
+  @saved.change(it => {
+    edit newest = it.advances.get_or_insert(whose, Advances())
+    newest == seen and newest.add(offer, at_rate)
+  })
+}
+
+fn read_the_date() {
+  day = day_at(Clock.now())
+  if day != @today { @today = day }
+}
+
 fn day_at(moment: Moment) -> Day {
   date = locale.local_date(moment) else panic("the clock is outside the calendar")
   date.day_number()
@@ -49,7 +78,7 @@ task follow_the_date {
 
   loop {
     now = Clock.now()
-    if day_at(now) != @today { @today = day_at(now) }
+    read_the_date()
 
     // Midnight is on the minute in every time zone.
     await sleep(1m - Duration.from_ms(now.ms().floor_mod(1m.ms())))

@@ -80,6 +80,8 @@ pub fn nudge(side: Side, days: Int, is_stretching: Bool) {
 
 pub fn play_or_pause() { @is_playing = not @is_playing }
 
+pub fn pause() { @is_playing = false }
+
 // This walks through the sales a week at a time. It goes on from where it was paused, unless
 // something else has been selected since.
 task play {

@@ -41,6 +41,12 @@ pub fn ask_for(tab: BrowserTab, amount: Str, date: Str) {
   tab.type("Needed by", date)
 }
 
+// Takes the advance that a card quotes, which is "need" or "early".
+pub fn take_from(tab: BrowserTab, card: Str) {
+  tab.click(css(".{card} .take"))
+  tab.click("Confirm")
+}
+
 // Returns the text of each element that matches, with plain spaces.
 pub fn shown(tab: BrowserTab, selector: Str) -> List<Text> {
   tab.texts(css(selector)).map(text => text.replace("\u{a0}", " "))

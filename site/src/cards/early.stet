@@ -4,6 +4,8 @@ import ../brush
 import ../rules/advance { MonthlyRate, Offer, Step }
 import ../rules/calendar { Day }
 import ../words { money, percent }
+import ./quote { Quote }
+import ./take { TakeAdvance }
 
 pub view EarlyPayment() {
   live offer = brush.offer
@@ -30,17 +32,19 @@ pub view EarlyPayment() {
     if @offer.installments.is_empty() {
       <p class="nothing">"Nothing in this selection can be paid early."</p>
     } else {
-      <Quote offer={@offer} rate={books.rate}/>
+      <Sums offer={@offer} rate={books.rate}/>
       <Race offer={@offer} rate={books.rate}/>
     }
-    if @left_out.paid + @left_out.refunded + @left_out.imminent > 0 {
+    if @left_out.paid + @left_out.refunded + @left_out.advanced + @left_out.imminent > 0 {
       <p class="aside left-out">
         <span>"Not offered:"</span>
         <Reason count={@left_out.paid} why="already paid"/>
         <Reason count={@left_out.refunded} why="refunded"/>
+        <Reason count={@left_out.advanced} why="already advanced"/>
         <Reason count={@left_out.imminent} why="due on the next business day"/>
       </p>
     }
+    <TakeAdvance quote={Quote { offer: @offer, rate: books.rate }}/>
   </section>
 }
 
@@ -48,7 +52,7 @@ view Reason(count: Int, why: Str) {
   if count > 0 { <span class="badge">"{count.with_commas()} {why}"</span> }
 }
 
-view Quote(offer: Offer, rate: MonthlyRate) {
+view Sums(offer: Offer, rate: MonthlyRate) {
   <dl class="sums">
     <div>
       <dt>"{offer.installments.size.with_noun("installment", "installments")}, if you wait"</dt>

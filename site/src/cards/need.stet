@@ -1,11 +1,13 @@
 // How to have an amount by a date. It goes by all the money that's shown, and not by the selection.
 import time { Date }
 import ../books
+import ../rules/advance { Offer }
 import ../rules/calendar { Day, Span, date_of, first_business_day }
 import ../rules/invent { extent }
-import ../rules/need { Need, Plan }
+import ../rules/need { Need }
 import ../words { AmountFault, money }
 import ./quote { Figures, Quote }
+import ./take { TakeAdvance }
 
 type Request = blank | bad_amount(AmountFault) | bad_date | valid(Need)
 
@@ -36,6 +38,12 @@ pub view NeedCash() {
     some(need.plan(books.installments, books.today, books.rate))
   } else {
     none
+  }
+
+  live quote = Quote {
+    offer: @plan?.offer else Offer([], books.today),
+    rate: books.rate,
+    missing: @plan?.missing else 0,
   }
 
   task follow_the_date {
@@ -76,20 +84,21 @@ pub view NeedCash() {
         :bad_date => <p id="need-message" class="danger">
           "Choose a date from {words.date(@allowed.first)} to {words.date(@allowed.last)}."
         </p>
-        :valid(need) => if @plan is some(plan) { <Answer by={need.by} plan={plan}/> }
+        :valid(need) => if @plan is some(plan) { <Answer by={need.by} anyway={plan.anyway} quote={@quote}/> }
       }
     </div>
+    <TakeAdvance quote={@quote}/>
   </section>
 }
 
-view Answer(by: Day, plan: Plan) {
+view Answer(by: Day, anyway: Int, quote: Quote) {
   <p>
-    <b>{money(plan.anyway)}</b> " lands anyway by {words.date(by)}, from sales already made."
+    <b>{money(anyway)}</b> " lands anyway by {words.date(by)}, from sales already made."
   </p>
-  if not plan.offer.installments.is_empty() {
-    <Figures quote={Quote { offer: plan.offer, rate: books.rate, missing: plan.missing }}/>
-  } else if plan.missing > 0 {
-    <p>"Nothing later can be paid early, so " <b>{money(plan.missing)}</b> " is still missing."</p>
+  if not quote.offer.installments.is_empty() {
+    <Figures quote={quote}/>
+  } else if quote.missing > 0 {
+    <p>"Nothing later can be paid early, so " <b>{money(quote.missing)}</b> " is still missing."</p>
   } else {
     <p class="banked">"That's enough, so no advance is needed."</p>
   }

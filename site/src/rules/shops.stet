@@ -1,4 +1,5 @@
 // The three invented shops, and how their customers behave.
+import json { Json }
 import ./calendar { Day, date_of, day_of, weekday }
 import ./sale { Payment }
 
@@ -7,6 +8,8 @@ pub table Shop | title: Str      | trade: Str  | sales_a_day: F64 | festiveness:
   boutique     | "Ateliê Maré"   | "Boutique"  | 7.0              | 0.8
   bakery       | "Padaria Sabiá" | "Bakery"    | 10.0             | 0.15
 }
+
+pub Shop is Json
 
 // This is an item's name and its usual price, in reais.
 pub type Item = (Str, Int)

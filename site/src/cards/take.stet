@@ -1,0 +1,62 @@
+// The button that takes an advance, and the confirmation that comes first.
+import widgets/dialog
+import widgets/toasts
+import ../books
+import ../brush
+import ../words
+import ./quote { Figures, Quote }
+
+// Draw this even when `quote` is empty, so that an open confirmation can say what became of it.
+pub view TakeAdvance(quote: Quote) {
+  var shown: Quote? = none
+  var was_refused = false
+  live has_changed = @was_refused or (@shown is some(before) and not before.is_same_as(quote))
+
+  fn ask() {
+    brush.pause()
+    @shown = quote
+    @was_refused = false
+  }
+
+  fn confirm() {
+    if @has_changed or not books.take_advance(quote.offer, quote.rate) {
+      @was_refused = true
+      return
+    }
+
+    @shown = none
+    toasts.show(
+      "Advance taken. It arrives on {words.date(quote.offer.arrives_on)}.",
+      kind: :success,
+    )
+  }
+
+  if not quote.offer.installments.is_empty() {
+    <button class="take primary" on.click={ask()}>"Take this advance"</button>
+  }
+  if @shown is some(before) {
+    <dialog.Dialog class="confirmation" aria-label="Take this advance?" on.close={@shown = none}>
+      <h2 tabindex="-1" autofocus>"Take this advance?"</h2>
+      <Figures quote={before}/>
+      <p class="aside">"This is only an example, and no real money moves."</p>
+      if @has_changed {
+        <p class="alert warning" role="alert">
+          "Nothing was taken. The quote changed, because "
+          if before.offer.today != books.today {
+            "the date is now {words.date(books.today)}."
+          } else {
+            "an advance was taken or undone in another tab."
+          }
+        </p>
+      }
+      <footer>
+        <button autofocus={@has_changed} on.click={@shown = none}>
+          if @has_changed { "Close" } else { "Cancel" }
+        </button>
+        if not @has_changed {
+          <button class="primary" on.click={confirm()}>"Confirm"</button>
+        }
+      </footer>
+    </dialog.Dialog>
+  }
+}

@@ -1,0 +1,69 @@
+import test_tabs { css, role, wait }
+import ../driving { ask_for, brazil, clock_at, noon_on, open_in, shown, take_from }
+
+with test_tabs
+with Clock = noon_on("2027-01-08")
+
+const first_quote: List<Text> = ["R$ 40,678.27", "Jan 29, 2027", "−R$ 376.45", "R$ 40,301.82"]
+
+test "a confirmation repeats the quote, and nothing is taken if it's canceled" {
+  tab = open_in(brazil)
+  expect tab.count(css(".need .take")) == 0
+  ask_for(tab, "100,000", "2027-01-20")
+  tab.click(css(".need .take"))
+  expect shown(tab, "dialog dt")[0] == "306 installments, if you wait"
+  expect shown(tab, "dialog dd") == first_quote
+  expect tab.is_visible("This is only an example, and no real money moves.")
+  tab.click("Cancel")
+  expect tab.count(role(:dialog)) == 0 and shown(tab, ".need dd") == first_quote
+}
+
+test "what's taken lands on the next business day, and is never offered again" {
+  tab = open_in(brazil)
+  ask_for(tab, "100,000", "2027-01-20")
+  take_from(tab, "need")
+  expect tab.is_visible("Advance taken. It arrives on Jan 11, 2027.")
+  expect shown(tab, ".need p") == [
+    "R$ 100,058.52 lands anyway by Jan 20, 2027, from sales already made.",
+    "That's enough, so no advance is needed.",
+  ]
+  ask_for(tab, "110,000", "2027-01-20")
+  expect shown(tab, ".need dt")[0] == "90 installments, if you wait"
+  expect shown(tab, ".need dd")[2..] == ["−R$ 133.54", "R$ 10,092.32"]
+
+  expect shown(tab, ".early dt")[0] == "567 installments, if you wait"
+  expect shown(tab, ".early dd")[1] == "−R$ 6,031.98"
+  expect shown(tab, ".left-out .badge").last() == "81 already advanced"
+  tab.click("Next deposit")
+  expect shown(tab, ".left-out .badge")
+    == ["1 refunded", "306 already advanced", "107 due on the next business day"]
+}
+
+test "a quote that changes at midnight can't be confirmed, and the page says why" {
+  // Receipt 375300 is refunded on the 9th, and from the 11th an advance arrives a day later.
+  (today, tomorrow) = each(("2027-01-08", "Jan 9"), ("2027-01-10", "Jan 11"))
+  with Clock = clock_at("{today}T23:59:00-03:00") {
+    tab = open_in(brazil)
+    ask_for(tab, "100,000", "2027-01-20")
+    tab.click(css(".need .take"))
+    expect tab.is_visible("Confirm")
+    wait(2m)
+    expect shown(tab, "dialog .alert")
+      == ["Nothing was taken. The quote changed, because the date is now {tomorrow}, 2027."]
+    expect not tab.is_visible("Confirm") and tab.is_focused("Close")
+    tab.click("Close")
+    expect not shown(tab, ".left-out")[0].contains("already advanced")
+    take_from(tab, "need")
+    expect shown(tab, ".left-out")[0].contains("already advanced")
+  }
+}
+
+test "playing the year pauses for a confirmation, so that its quote holds still" {
+  tab = open_in(brazil)
+  tab.click("Play the year")
+  wait(6s)
+  tab.click(css(".early .take"))
+  wait(2s)
+  tab.click("Confirm")
+  expect tab.is_visible("Nothing in this selection can be paid early.")
+}
