@@ -2,13 +2,14 @@
 
 @palette { color: #0b7a5b; gray: warm }
 
-/* Orange is always a sale, and green is always money in the bank. */
+/* Orange is always a sale, and green is always money in the bank. Violet is for advances. */
 :root {
   --sale: light-dark(#bd5400, #ffac4d);
   --deposit: light-dark(#087554, #4fe3ae);
   --upcoming: light-dark(#8fd9bd, #24795c);
   --canceled: light-dark(#aaa59a, #77736a);
   --fee: light-dark(#c23b66, #f487ab);
+  --advance: light-dark(#6a4fc9, #b9a5ff);
   --font-heading: "Iowan Old Style", "Palatino Linotype", Charter, Georgia, "Liberation Serif", serif;
   --radius: 10px;
   --background: var(--card); /* The tables take this color, and they sit on cards. */

@@ -2,6 +2,7 @@
 .paid { background: var(--deposit) }
 .upcoming { background: var(--upcoming) }
 .canceled { background: var(--canceled) }
+.advance-cost { background: var(--advance) }
 .fees { background: var(--fee) }
 
 ul { display: grid; gap: 0.55rem; margin: 0; padding: 0; list-style: none }

@@ -17,6 +17,9 @@ pub view Breakdown() {
       if @is_sales {
         <i class="canceled" style.flex-grow={@totals.canceled}></i>
       }
+      if @totals.cost > 0 {
+        <i class="advance-cost" style.flex-grow={@totals.cost}></i>
+      }
       <i class="fees" style.flex-grow={@totals.fees}></i>
     </div>
     <dl class="sums">
@@ -31,6 +34,12 @@ pub view Breakdown() {
         <div>
           <dt><i class="swatch canceled"></i>"Canceled by refunds"</dt>
           <dd>{words.deduction(@totals.canceled)}</dd>
+        </div>
+      }
+      if @totals.cost > 0 {
+        <div>
+          <dt><i class="swatch advance-cost"></i>"Cost of advances"</dt>
+          <dd>{words.deduction(@totals.cost)}</dd>
         </div>
       }
       <div class="total"><dt>"Reaches the bank"</dt><dd>{money(@totals.deposited())}</dd></div>

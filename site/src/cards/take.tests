@@ -1,5 +1,5 @@
 import test_tabs { css, role, wait }
-import ../driving { ask_for, brazil, clock_at, noon_on, open_in, shown, take_from }
+import ../driving { ask_for, brazil, clock_at, noon_on, open_in, shown, take_from, take_payroll }
 
 with test_tabs
 with Clock = noon_on("2027-01-08")
@@ -20,8 +20,7 @@ test "a confirmation repeats the quote, and nothing is taken if it's canceled" {
 
 test "what's taken lands on the next business day, and is never offered again" {
   tab = open_in(brazil)
-  ask_for(tab, "100,000", "2027-01-20")
-  take_from(tab, "need")
+  take_payroll(tab)
   expect tab.is_visible("Advance taken. It arrives on Jan 11, 2027.")
   expect shown(tab, ".need p") == [
     "R$ 100,058.52 lands anyway by Jan 20, 2027, from sales already made.",

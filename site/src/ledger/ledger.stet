@@ -133,17 +133,20 @@ view Progress(receipt: Receipt?, summary: Str) {
 view Deposits(on.trace: Int) {
   var query = Query { page_size }
   live rows = deposit_rows(@links, books.today)
-  live columns = [
+  live has_cost = @rows.any(row => row.cost > 0)
+  live all_columns = [
     column("date", "Date", also_shows: ["date_text"]),
     column("status", "Status"),
     column("sales", "Sales"),
     column("fees", "Fees", also_shows: ["fees_text"]),
+    column("cost", "Cost of advances", also_shows: ["cost_text"]),
     column(
       "amount",
       if brush.settled.side is :sales { "From these sales" } else { "Deposit" },
       also_shows: ["amount_text"],
     ),
   ]
+  live columns = @all_columns.filter(it => it.field != "cost" or @has_cost)
   live table = data_table.table(
     @rows,
     row => "{row.date}",
@@ -165,6 +168,7 @@ view Deposits(on.trace: Int) {
           {row.date_text}
         </button>
         "fees" => "{row.fees_text}"
+        "cost" => "{row.cost_text}"
         "amount" => <b>{row.amount_text}</b>
         else => "{@table.cell_text(row, field)}"
       }

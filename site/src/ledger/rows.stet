@@ -70,9 +70,11 @@ pub data DepositRow {
   status: Text,
   sales: Int,
   fees: Reais,
+  cost: Reais,
   amount: Reais,
   date_text: Text,
   fees_text: Text,
+  cost_text: Text,
   amount_text: Text,
 }
 
@@ -80,10 +82,12 @@ pub DepositRow is Fields
 
 // Returns a row for each day on which some of the picked money lands.
 pub fn deposit_rows(picked: [Installment], today: Day) -> List<DepositRow> {
-  // The rows add up to the money that lands, and to the fees on just that.
+  // The rows add up to the money that lands, and to the fees and the cost of just that.
   claim result.sum(row => row.amount.units) == picked.sum(it => it.deposited())
   claim result.sum(row => row.fees.units)
     == picked.sum(it => if it.deposited() > 0 { it.fee } else { 0 })
+  claim result.sum(row => row.cost.units)
+    == picked.sum(it => if it.deposited() > 0 { it.cost } else { 0 })
 
   var by_payday = Map<Day, List<Installment>>()
   for at, it in picked {
@@ -91,20 +95,26 @@ pub fn deposit_rows(picked: [Installment], today: Day) -> List<DepositRow> {
       == picked[..at].sum(part => part.deposited())
     invariant by_payday.values().sum(day => day.sum(part => part.fee))
       == picked[..at].sum(part => if part.deposited() > 0 { part.fee } else { 0 })
+    invariant by_payday.values().sum(day => day.sum(part => part.cost))
+      == picked[..at].sum(part => if part.deposited() > 0 { part.cost } else { 0 })
 
     if it.deposited() > 0 { by_payday.get_or_insert(it.payday, []).push(it) }
   }
 
   by_payday.map((payday, installments) => {
     (fees, amount) = (installments.sum(it => it.fee), installments.sum(it => it.deposited()))
+    cost = installments.sum(it => it.cost)
     DepositRow {
       date: date_of(payday),
       status: if payday > today { Status.upcoming.label } else { Status.paid.label },
-      sales: installments.size,
+      // An advance can bring several of a sale's installments on one day.
+      sales: Set.of(installments.map(it => it.receipt)).size,
       fees: Reais.units(fees),
+      cost: Reais.units(cost),
       amount: Reais.units(amount),
       date_text: words.long_date(payday),
       fees_text: money(fees),
+      cost_text: money(cost),
       amount_text: money(amount),
     }
   })
@@ -116,6 +126,7 @@ pub proof fn totals_match_rows(span: Span, installments: [Installment], today: D
       and Totals.of(links, today) returns totals
       and deposit_rows(links, today) returns rows {
     totals.fees == rows.sum(row => row.fees.units)
+      and totals.cost == rows.sum(row => row.cost.units)
       and totals.deposited() == rows.sum(row => row.amount.units)
       and totals.canceled == 0
   }

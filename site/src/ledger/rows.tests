@@ -1,5 +1,5 @@
 import ../rules/calendar { day_of }
-import ../rules/examples { all_installments, lamp, refunded_desk, sofa }
+import ../rules/examples { advanced_sofa, all_installments, lamp, refunded_desk, sofa }
 
 test "a receipt's row has its whole price and fee, and its part of the selection" {
   picked = all_installments().filter(it => it.payday == day_of(2027, 1, 11) and it.receipt != 3)
@@ -19,4 +19,10 @@ test "a deposit's row leaves out what was canceled" {
     "2027-01-11 Paid 2 13.12 420.21",
     "2027-02-10 To come 1 11.63 321.70",
   ]
+}
+
+test "a deposit's row has the cost of its advances, and counts a sale once" {
+  rows = deposit_rows(advanced_sofa().installments, day_of(2026, 12, 11)).sorted_by(it => it.date)
+  expect rows.map(it => "{it.date} {it.status} {it.sales} {it.fees} {it.cost} {it.amount}")
+    == ["2026-12-10 Paid 1 11.64 0.00 321.70", "2026-12-14 To come 1 23.26 18.45 624.95"]
 }

@@ -24,6 +24,7 @@ ol { display: grid; grid-template-columns: auto auto 1fr auto; gap: 0.2rem 0.7re
 li { display: grid; grid-column: 1 / -1; grid-template-columns: subgrid; row-gap: 0; align-items: baseline; margin: 0; padding: 0 }
 li .link { justify-self: start; white-space: normal; text-align: start }
 li small { grid-column: 2 / -1; color: var(--sale) }
+li small.advanced { color: var(--advance) }
 .count, .net { text-align: end }
 .count, .status-word, .is-canceled .net { color: var(--muted-foreground) }
 .is-paid .status-word { color: var(--deposit) }

@@ -50,8 +50,13 @@ view Line(installment: Installment, on.pick) {
       {words.long_date(installment.payday)}
     </DayLink>
     <span class="status-word">{@status.label}</span>
-    <span class="net">{money(installment.net)}</span>
-    if installment.due != installment.payday {
+    <span class="net">{money(installment.net - installment.cost)}</span>
+    if installment.is_advanced() {
+      <small class="advanced">
+        "{money(installment.net)} advanced from {words.date(installment.scheduled)}, "
+        "at a cost of {money(installment.cost)}"
+      </small>
+    } else if installment.due != installment.payday {
       <small>
         "Moved from {words.month_and_day(installment.due)}, {holiday(installment.due) else "a weekend"}"
       </small>

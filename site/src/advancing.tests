@@ -1,0 +1,69 @@
+// What the rest of the page shows once an advance is taken. Each test starts on January 8, 2027.
+import test_tabs { BrowserTab, css, role }
+import ./driving { brazil, noon_on, open_in, select_dates, shown, take_from, take_payroll }
+
+with test_tabs
+with Clock = noon_on("2027-01-08")
+
+fn breakdown(tab: BrowserTab) -> List<Text> {
+  shown(tab, ".breakdown :is(dt, dd)").chunks(2).map(line => line.join(" "))
+}
+
+// Returns the parts of one line of a receipt's slip. The receipt has to be in the selection.
+fn slip_line(tab: BrowserTab, receipt: Int, number: Int) -> List<Text> {
+  tab.type(css(".ledger input[type=search]"), "{receipt}")
+  tab.click(css(".ledger .row-link"))
+  line = shown(tab, ".slip li:nth-child({number}) > :not(.count)")
+  tab.press("escape")
+  tab.type(css(".ledger input[type=search]"), "")
+  line
+}
+
+test "an advance's deposit has its cost apart from the fees, in the card and in the table" {
+  tab = open_in(brazil)
+  take_payroll(tab)
+  tab.click("Next deposit")
+  expect breakdown(tab)[..4] == [
+    "Installments before fees R$ 62,995.00",
+    "Fees −R$ 2,244.80",
+    "Cost of advances −R$ 376.45",
+    "Reaches the bank R$ 60,373.75",
+  ]
+  expect shown(tab, ".story")[0].starts_with("R$ 60,373.75 in 1 deposit, from 413 sales")
+  tab.click(role(:tab, "Deposits"))
+  expect shown(tab, ".ledger thead th")[3..] == ["Fees", "Cost of advances", "Deposit"]
+  expect shown(tab, ".ledger tbody :is(td, th)")
+    == ["Mon, Jan 11, 2027", "To come", "413", "R$ 2,244.80", "R$ 376.45", "R$ 60,373.75"]
+
+  // Where there's no cost, its line and its column go, even if the table was sorted by it.
+  tab.click(css(".ledger thead button", text: "Cost of advances"))
+  select_dates(tab, "deposits", "2027-02-01", "2027-02-28")
+  expect breakdown(tab)[2] == "Reaches the bank R$ 112,006.43"
+  expect shown(tab, ".ledger thead th")[3..] == ["Fees", "Deposit"]
+  expect tab.count(css(".ledger tbody tr")) == 10
+}
+
+test "advanced sales go by their new day and amount, whatever the rate is later" {
+  tab = open_in(brazil)
+  take_from(tab, "early")
+  tab.type("Monthly rate", "500")
+  expect breakdown(tab) == [
+    "Sold for R$ 123,420.60",
+    "Fees −R$ 4,075.31",
+    "Canceled by refunds −R$ 4,736.58",
+    "Cost of advances −R$ 6,146.46",
+    "Reaches the bank R$ 108,462.25",
+    "Already paid R$ 38,302.94",
+    "Still to come R$ 70,159.31",
+  ]
+  expect shown(tab, ".caption dd") == ["34 days", "R$ 4,075.31", "R$ 70,159.31", "Not offered"]
+  expect shown(tab, ".story")[0].ends_with("between Nov 24, 2026 and Jan 11, 2027.")
+  expect shown(tab, ".left-out .badge")
+    == ["111 already paid", "27 refunded", "648 already advanced"]
+  expect slip_line(tab, 378405, 5) == [
+    "Mon, Jan 11, 2027",
+    "To come",
+    "R$ 735.43",
+    "R$ 790.78 advanced from Apr 26, 2027, at a cost of R$ 55.35",
+  ]
+}
