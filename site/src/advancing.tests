@@ -67,3 +67,34 @@ test "advanced sales go by their new day and amount, whatever the rate is later"
     "R$ 790.78 advanced from Apr 26, 2027, at a cost of R$ 55.35",
   ]
 }
+
+test "the deposits that were advanced from shrink, and a note says by how much" {
+  tab = open_in(brazil)
+  select_dates(tab, "deposits", "2027-01-21", "2027-01-31")
+  expect shown(tab, ".breakdown .total dd") == ["R$ 45,505.43"]
+  expect tab.count(css(".advanced-note")) == 0
+  take_payroll(tab)
+  expect shown(tab, ".breakdown .total dd") == ["R$ 4,827.16"]
+  expect shown(tab, ".advanced-note")
+    == ["R$ 40,678.27 was advanced from these days, before its cost."]
+  tab.type("Payments", "pix")
+  expect tab.count(css(".advanced-note, .hole")) == 0
+  tab.type("Payments", "")
+  tab.click("Deposits of February 2027")
+  expect tab.count(css(".advanced-note")) == 0
+}
+
+test "a hole is still shown after the day that its advance arrived has left the calendar" {
+  first = open_in(brazil)
+  first.click("Deposits of March 2027")
+  face = shown(first, ".early dd")[0]
+  take_from(first, "early")
+  saved = first.stored(:local, "advances") else panic("the advance was saved")
+  with Clock = noon_on("2028-02-01") {
+    tab = open_in(brazil)
+    tab.store(:local, "advances", saved)
+    tab.click("Deposits of March 2027")
+    expect tab.count(css(".deposits .hole")) == 5
+    expect shown(tab, ".advanced-note")[0].starts_with(face)
+  }
+}

@@ -38,6 +38,11 @@ pub live installments = Side.deposits.since(
   @receipts.flat_map(receipt => receipt.installments),
 )
 
+// These include any whose advance arrived before the calendars begin, since they still leave a
+// hole.
+pub live advanced =
+  @receipts.flat_map(receipt => receipt.installments.filter(it => it.is_advanced()))
+
 pub fn receipt(number: Int) -> Receipt? { @receipts.first_where(it => it.sale.number == number) }
 
 pub fn open(chosen: Shop) { @shop = chosen }

@@ -2,6 +2,7 @@
 import ../books
 import ../brush
 import ../rules/sale { Tariff }
+import ../rules/selection { advanced_from }
 import ../rules/totals { Totals }
 import ../words { money, percent }
 
@@ -48,7 +49,7 @@ pub view Breakdown() {
         <dt><i class="swatch upcoming"></i>"Still to come"</dt><dd>{money(@totals.upcoming)}</dd>
       </div>
     </dl>
-    if not @is_sales { <CanceledNote/> }
+    if not @is_sales { <CanceledNote/><AdvancedNote/> }
     if @totals.returned > 0 {
       <p class="aside">
         "The shop has since returned {money(@totals.returned)} of what was paid to refunded customers."
@@ -65,6 +66,16 @@ view CanceledNote() {
     <p class="aside canceled-note">
       "Refunds canceled {money(@lost.canceled)} that would have landed then. "
       "The fees on it, {money(@lost.fees)}, count with their sales."
+    </p>
+  }
+}
+
+view AdvancedNote() {
+  live amount = advanced_from(brush.selection.span, books.advanced)
+
+  if @amount > 0 {
+    <p class="aside advanced-note">
+      "{money(@amount)} was advanced from these days, before its cost."
     </p>
   }
 }

@@ -84,7 +84,9 @@ pub view NeedCash() {
         :bad_date => <p id="need-message" class="danger">
           "Choose a date from {words.date(@allowed.first)} to {words.date(@allowed.last)}."
         </p>
-        :valid(need) => if @plan is some(plan) { <Answer by={need.by} anyway={plan.anyway} quote={@quote}/> }
+        :valid(need) => if @plan is some(plan) {
+          <Answer by={need.by} anyway={plan.anyway} quote={@quote}/>
+        }
       }
     </div>
     <TakeAdvance quote={@quote}/>

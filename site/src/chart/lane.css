@@ -54,6 +54,7 @@ svg { display: block; width: 100%; overflow: visible; cursor: crosshair }
 
 .whole { fill: var(--unlit); fill-opacity: 0.5 }
 .part { fill: var(--lit) }
+.hole { fill: none; stroke: var(--advance); stroke-width: 0.8 }
 .bars text { fill: #8fa69f; font-size: 10px; pointer-events: none }
 .sales .bars text { translate: 5px 3px }
 .deposits .bars text { text-anchor: end; translate: 0 -4px }

@@ -13,12 +13,12 @@ const days_height = 7 * cell_size
 pub const room_for_bars = 140.0
 
 // `scale` is the length of bar for each centavo. Both lanes get the same, so they can be compared.
-pub view Lane(side: Side, grid: Grid, all: Series, scale: F64, ...div) {
+pub view Lane(side: Side, grid: Grid, all: Series, holes: Map<Day, Int>, scale: F64, ...div) {
   live lit = Series(side, side.since(grid.span.first, brush.links), grid.span)
 
   <div class="lane {side.name}" ...>
     <Months side={side} grid={grid} lit={@lit}/>
-    <Bars side={side} grid={grid} all={all} lit={@lit} scale={scale}/>
+    <Bars side={side} grid={grid} all={all} lit={@lit} holes={holes} scale={scale}/>
     <div class="rows">
       <Days side={side} grid={grid} all={all} lit={@lit}/>
       <Weekdays/>
@@ -75,9 +75,10 @@ view Brushable(side: Side, grid: Grid, height: F64, is_by_week: Bool, children: 
   </svg>
 }
 
-// Sales rise from their calendar, and deposits hang from theirs.
-view Bars(side: Side, grid: Grid, all: Series, lit: Series, scale: F64) {
-  live best = all.best_of(grid.weeks())
+// Sales rise from their calendar, and deposits hang from theirs. A hole goes on from its week's
+// bar.
+view Bars(side: Side, grid: Grid, all: Series, lit: Series, holes: Map<Day, Int>, scale: F64) {
+  live best = all.tallest_bar(grid.weeks(), holes)
   live height = if @best > 0 { F64(@best) * scale } else { room_for_bars / 2.0 }
   live mark = round_amount_below(@best)
   live mark_y = if side is :sales { @height - F64(@mark) * scale } else { F64(@mark) * scale }
@@ -95,6 +96,15 @@ view Bars(side: Side, grid: Grid, all: Series, lit: Series, scale: F64) {
         x = grid.left(week.first) + 1
         <rect class="whole" x={x} width={cell_size - 2} height={F64(all.over(week)) * scale}/>
         <rect class="part" x={x} width={cell_size - 2} height={F64(lit.over(week)) * scale}/>
+        if holes.get(week.first) is some(hole) {
+          <rect
+            class="hole"
+            x={x}
+            y={F64(all.over(week)) * scale}
+            width={cell_size - 2}
+            height={F64(hole) * scale}
+          />
+        }
       }
     </g>
     if @best > 0 {

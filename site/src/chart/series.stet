@@ -24,7 +24,10 @@ pub fn Series.over(self, days: Span) -> Int {
 
 pub fn Series.peak(self) -> Int { @amounts.max() else 0 }
 
-pub fn Series.best_of(self, spans: [Span]) -> Int { spans.map(days => @over(days)).max() else 0 }
+// `holes` has what was advanced from some of the weeks, by their first days.
+pub fn Series.tallest_bar(self, weeks: [Span], holes: Map<Day, Int>) -> Int {
+  weeks.map(week => @over(week) + (holes.get(week.first) else 0)).max() else 0
+}
 
 // Returns a round amount, in centavos, that's no more than `most` and over a third of it.
 pub fn round_amount_below(most: Int) -> Int {

@@ -55,6 +55,7 @@
 .legend p, .legend ul, .legend li { margin: 0; padding: 0; list-style: none }
 .swatch.sale { background: var(--sale) }
 .swatch.deposit { background: var(--deposit) }
+.swatch.hole { border: 1px solid var(--advance); border-radius: 0 }
 .swatch.weekend { border: 1px solid #ffffff30 }
 .swatch.bank-holiday { border: 1px solid #f4a3c0 }
 .swatch.dot { border-radius: 50%; background: #fff; scale: 0.55 }

@@ -2,8 +2,10 @@
 import page
 import ../books
 import ../brush
+import ../rules/calendar { Day }
 import ../rules/invent { extent }
-import ../rules/selection { Side }
+import ../rules/receipt { Installment }
+import ../rules/selection { Side, advanced_from }
 import ../words
 import ./caption { Caption }
 import ./grid { Grid }
@@ -18,8 +20,19 @@ live sales =
   Series(:sales, Side.sales.since(@sales_grid.span.first, books.installments), @sales_grid.span)
 
 live deposits = Series(:deposits, books.installments, @deposits_grid.span)
-live best_weeks = @sales.best_of(@sales_grid.weeks()) + @deposits.best_of(@deposits_grid.weeks())
+live holes = holes_in(@deposits_grid, books.advanced)
+
+live best_weeks = @sales.tallest_bar(@sales_grid.weeks(), Map())
+  + @deposits.tallest_bar(@deposits_grid.weeks(), @holes)
+
 live scale = room_for_bars / F64(max(@best_weeks, 1))
+
+// Returns what was advanced from each week that lost some, by the week's first day.
+fn holes_in(grid: Grid, advanced: [Installment]) -> Map<Day, Int> {
+  var found = Map.of(grid.weeks(), week => (week.first, Int(advanced_from(week, advanced))))
+  found.retain((_, amount) => amount > 0)
+  found
+}
 
 // In a window that's narrower than this, the chart scrolls sideways. stage.css has the same width.
 const wide_window = 1150
@@ -66,6 +79,7 @@ view Chart() {
       side={:sales}
       grid={@sales_grid}
       all={@sales}
+      holes={Map()}
       scale={@scale}
       style.width="{@sales_width}%"
     />
@@ -75,7 +89,7 @@ view Chart() {
         <span>"Today, {words.month_and_day(books.today)}"</span>
       </div>
     </div>
-    <Lane side={:deposits} grid={@deposits_grid} all={@deposits} scale={@scale}/>
+    <Lane side={:deposits} grid={@deposits_grid} all={@deposits} holes={@holes} scale={@scale}/>
   </div>
 }
 
@@ -89,6 +103,9 @@ view Legend() {
     <ul>
       <li><i class="swatch sale"></i>"Sold"</li>
       <li><i class="swatch deposit"></i>"Deposited"</li>
+      if not @holes.is_empty() {
+        <li><i class="swatch hole"></i>"Advanced from this week"</li>
+      }
       <li><i class="swatch dot"></i>"Today"</li>
       <li><i class="swatch weekend"></i>"Weekend"</li>
       <li><i class="swatch bank-holiday"></i>"Bank holiday"</li>

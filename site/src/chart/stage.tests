@@ -1,7 +1,7 @@
 import test_tabs { BrowserTab, css, open_blank_tab, open_tab, wait }
 import time { Date }
-import ../by_hand { Payout, landing_between, on, reais, sold_between, week_of }
-import ../driving { brazil, noon_on, open_in, select_dates, shown }
+import ../by_hand { Payout, landing_between, offered, on, reais, sold_between, week_of }
+import ../driving { brazil, noon_on, open_in, select_dates, shown, take_from }
 import ../rules/calendar { holiday }
 
 with test_tabs
@@ -260,5 +260,45 @@ test "on a phone, a selection isn't left under the weekdays' names" {
     (outline, names) =
       (tab.bounding_box(css(".outline")), tab.bounding_box(css(".sales .weekdays")))
     expect outline.x + outline.width > names.x + names.width
+  }
+}
+
+test "an advance leaves an outline that goes on from each week's bar, to the bars' scale" {
+  tab = open_tab("/")
+  expect tab.count(css(".hole")) == 0
+  take_from(tab, "early")
+  expect tab.is_visible("Advanced from this week")
+  var lost = Map<Int, Int>()
+  for it in offered(black_friday_week()) { lost.get_or_insert(week_of(it.lands), 0) += it.net }
+
+  expect tab.count(css(".bars .hole")) == lost.size
+  sold = black_friday_week().sum(it => it.net + it.fee)
+  per_centavo = number_at(tab, `.sales .part[x="469"]`, "height") / F64(sold)
+  for week, amount in lost {
+    (hole, bar) = (".deposits .hole[x='{12 * week + 1}']", ".deposits .whole[x='{12 * week + 1}']")
+    expect (number_at(tab, hole, "height") - F64(amount) * per_centavo).abs() < 0.001
+    expect number_at(tab, hole, "y") == number_at(tab, bar, "height")
+  }
+
+  // The threads end where the money now lands, which is in today's week at the latest.
+  paid = black_friday_week().filter(it => it.cash() > 0 and it.lands <= on("2027-03-02"))
+  weeks = Set.of(paid.map(it => week_of(it.lands)) + [week_of(on("2027-03-02"))])
+  expect tab.count(css(".threads path")) == weeks.size
+}
+
+test "with everything advanced, the caption stays clear of the deposits, and the holes fit" {
+  set_time_limit(120s)
+  tab = open_tab("/")
+  tab.click("Deposits of March 2026")
+  tab.key_down("shift")
+  tab.click("Deposits of February 2028")
+  tab.key_up("shift")
+  take_from(tab, "early")
+  for width in [1150, 1300, 1600] {
+    tab.resize(width, 900)
+    expect not tab.bounding_box(css(".caption")).overlaps(tab.bounding_box(css(".deposits .days")))
+    bars = tab.bounding_box(css(".deposits .bars"))
+    expect tab.bounding_boxes(css(".bars .hole"))
+      .all(hole => hole.y + hole.height < bars.y + bars.height + 1.0)
   }
 }

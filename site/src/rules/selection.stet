@@ -53,6 +53,15 @@ pub spec fn Side.amount_on(self, installments: [Installment], day: Int) -> Int {
   }
 }
 
+// Returns the net amount that advances have taken from these days' deposits.
+pub fn advanced_from(span: Span, installments: [Installment]) -> Centavos {
+  claim result == installments.sum(it => {
+    if it.payday != it.scheduled and span.first <= it.scheduled <= span.last { it.net } else { 0 }
+  })
+
+  installments.sum(it => if it.is_advanced() and span.has(it.scheduled) { it.net } else { 0 })
+}
+
 pub data Selection { side: Side, span: Span }
 
 pub fn Selection.pick(self, installments: [Installment]) -> List<Installment> {
