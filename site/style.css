@@ -39,6 +39,7 @@ html, body { background: light-dark(#f7f3ea, #131412) }
 
 @media (min-width: 42rem) { .panels { grid-template-columns: 1fr 1fr } .panels > :last-child { grid-column: 1 / -1 } }
 @media (min-width: 72rem) { .panels { grid-template-columns: 1fr 1.1fr 1.45fr } .panels > :last-child { grid-column: auto } }
+@media (min-width: 72rem) { .advancing { grid-template-columns: minmax(0, 1fr) minmax(0, 2fr) } }
 
 .panel {
   display: flex;

@@ -4,6 +4,7 @@ import widgets/toasts
 import widgets/tooltips
 import ./books
 import ./brush
+import ./cards/advances { Advances }
 import ./cards/breakdown { Breakdown, Fees }
 import ./cards/early { EarlyPayment }
 import ./cards/need { NeedCash }
@@ -21,7 +22,7 @@ view Page() {
     <Toolbar/>
     <Stage/>
     <div class="panels"><Breakdown/><Fees/><EarlyPayment/></div>
-    <div class="advancing"><NeedCash/></div>
+    <div class="advancing"><NeedCash/><Advances/></div>
     <Ledger/>
     <SmallPrint/>
     <toasts.ToastList/>

@@ -28,7 +28,7 @@ live saved = storage.slot("advances", Saved {})
 pub live advances = @saved.value.advances.get((@shop, @seed)) else Advances()
 
 live invented = invent_receipts(@shop, @seed, @today)
-live all_receipts = @invented.map(receipt => receipt.under(@advances))
+pub live all_receipts = @invented.map(receipt => receipt.under(@advances))
 pub live receipts = @all_receipts.filter(it => @only is none or @only == it.sale.payment.tariff())
 
 // An old sale's first installments may have landed before the calendars begin. Only its slip has
@@ -64,6 +64,14 @@ pub fn take_advance(offer: Offer, at_rate: MonthlyRate) -> Bool {
     edit newest = it.advances.get_or_insert(whose, Advances())
     newest == seen and newest.add(offer, at_rate)
   })
+}
+
+// Returns false if the advance has arrived, or another tab has undone it.
+pub fn undo_advance(number: Int) -> Bool {
+  read_the_date()
+  whose = (@shop, @seed)
+  day = @today
+  @saved.change(it => it.advances.get_or_insert(whose, Advances()).undo(number, day))
 }
 
 fn read_the_date() {

@@ -57,3 +57,8 @@ pub fn take_payroll(tab: BrowserTab) {
 pub fn shown(tab: BrowserTab, selector: Str) -> List<Text> {
   tab.texts(css(selector)).map(text => text.replace("\u{a0}", " "))
 }
+
+// Returns the rows of the list of advances.
+pub fn listed(tab: BrowserTab) -> List<Text> {
+  shown(tab, ".advances tbody :is(td, th)").chunks(7).map(cells => cells.join(" | "))
+}

@@ -25,6 +25,7 @@ pub view TakeAdvance(quote: Quote) {
     }
 
     @shown = none
+    Window.focus("advances")
     toasts.show(
       "Advance taken. It arrives on {words.date(quote.offer.arrives_on)}.",
       kind: :success,

@@ -1,8 +1,8 @@
 // The advances that a shop has taken, and the installments that are in each.
 import json { Json }
 import ./advance { MonthlyRate, Offer }
-import ./calendar { Day, is_business_day }
-import ./receipt { Installment }
+import ./calendar { Day, Span, is_business_day }
+import ./receipt { Installment, Receipt }
 
 // These never change once it's taken, so nor does an installment's cost.
 pub data Advance { taken_on: Day, arrives_on: Day, rate: MonthlyRate }
@@ -86,4 +86,25 @@ pub fn Advances.undo(edit self, number: Int, today: Day) -> Bool {
   @holders.retain((_, holder) => holder != number)
   _ = @by_number.swap_remove(number)
   true
+}
+
+// What an advance comes to, without any installments that a refund has taken out of it.
+pub data Standing { number: Int, advance: Advance, installments: Int = 0, cost: Int = 0, proceeds: Int = 0 }
+
+// Returns the advances that arrive within the span, newest first. The receipts are under them all.
+pub fn Advances.standings(self, receipts: [Receipt], span: Span) -> List<Standing> {
+  var found = Map<Int, Standing>()
+  for number, advance in @by_number { found[number] = Standing { number, advance } }
+
+  for receipt in receipts {
+    for it in receipt.installments {
+      if not it.is_advanced() { continue }
+      edit standing = found[@holders[id_of(it)]]
+      standing.installments += 1
+      standing.cost += it.cost
+      standing.proceeds += it.deposited()
+    }
+  }
+
+  found.values().filter(it => span.has(it.advance.arrives_on)).sorted_by(it => -it.number)
 }

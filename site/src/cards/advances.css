@@ -1,0 +1,1 @@
+.nothing { margin: auto; padding: 1.5rem 0; color: var(--muted-foreground) }

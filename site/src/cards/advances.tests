@@ -1,0 +1,71 @@
+import test_tabs { BrowserTab, css, wait }
+import time
+import ../driving {
+  ask_for, brazil, clock_at, listed, noon_on, open_in, shown, take_from, take_payroll,
+}
+
+with test_tabs
+with Clock = noon_on("2027-01-08")
+
+const payroll = "Jan 8, 2027 | Jan 11, 2027 | 2.00% | 306 | R$ 376.45 | R$ 40,301.82 | Undo"
+
+test "advances are listed newest first, and whole, whichever way to pay is shown" {
+  tab = open_in(brazil)
+  expect tab.is_visible("Casa Jatobá has no advances on the calendar.")
+  take_payroll(tab)
+  expect tab.is_focused(css("#advances"))
+  ask_for(tab, "110,000", "2027-01-20")
+  take_from(tab, "need")
+  tab.type("Monthly rate", "500")
+  tab.type("Payments", "pix")
+  expect listed(tab)
+    == ["Jan 8, 2027 | Jan 11, 2027 | 2.00% | 90 | R$ 133.54 | R$ 10,092.32 | Undo", payroll]
+
+  tab.click(css(".advances tbody tr:first-child .link"))
+  expect shown(tab, ".ledger > header h2") == ["Deposits of Mon, Jan 11, 2027"]
+  tab.double_click(css(".advances tbody tr:first-child button", text: "Undo"))
+  expect listed(tab) == [payroll] and tab.is_focused(css("#advances"))
+}
+
+fn everything(tab: BrowserTab) -> List<Text> { shown(tab, ".stage, .panel") }
+
+test "after an undo, every figure is as it was" {
+  tab = open_in(brazil)
+  before = everything(tab)
+  take_from(tab, "early")
+  expect everything(tab) != before
+  tab.type("Monthly rate", "500")
+  tab.click("Undo")
+  tab.type("Monthly rate", "200")
+  expect everything(tab) == before
+}
+
+test "a refund shrinks an advance until it arrives, and from that day it's final" {
+  set_time_limit(120s)
+  with Clock = clock_at("2027-01-08T23:59:00-03:00") {
+    tab = open_in(brazil)
+    take_payroll(tab)
+    shrunk = "Jan 8, 2027 | Jan 11, 2027 | 2.00% | 305 | R$ 374.99 | R$ 40,146.95"
+    for (passing, action) in [(2m, "Undo"), (47h + 58m, "Undo"), (2m, "Final")] {
+      wait(passing)
+      expect listed(tab) == ["{shrunk} | {action}"]
+    }
+
+    expect shown(tab, ".today") == ["Today, Jan 11"]
+  }
+}
+
+test "older advances are on a second page, and a new one turns back to the first" {
+  set_time_limit(120s)
+  tab = open_in(brazil)
+  for month in time.month_names[1..] {
+    tab.click("Deposits of {month} 2027")
+    take_from(tab, "early")
+  }
+
+  tab.click(css(`.advances [aria-label="Next page"]`))
+  expect listed(tab).size == 1
+  tab.click("Next 30 days")
+  take_from(tab, "early")
+  expect listed(tab).size == 10
+}
