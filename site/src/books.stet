@@ -24,7 +24,9 @@ pub var only: Tariff? = none
 data Saved { advances: Map<(Shop, Int), Advances> = Map() }
 Saved is Json
 
-live saved = storage.slot("advances", Saved {})
+live saved = storage.slot("advances", Saved {}, shows_notice: false)
+pub live has_save_failed = @saved.has_failed
+pub live is_save_unreadable = @saved.is_unreadable
 pub live advances = @saved.value.advances.get((@shop, @seed)) else Advances()
 
 live invented = invent_receipts(@shop, @seed, @today)

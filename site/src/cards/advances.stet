@@ -82,6 +82,13 @@ pub view Advances() {
   // It takes the focus when an advance is taken or undone, since that button is then gone.
   <section id="advances" class="panel advances" tabindex="-1" aria-label="Advances">
     <h2>"Advances"</h2>
+    if books.has_save_failed {
+      <p class="alert danger" role="alert">
+        "Your last change couldn't be saved in this browser, so it will be lost when this page closes."
+      </p>
+    } else if books.is_save_unreadable {
+      <p class="alert warning" role="alert">"The advances that were saved here couldn't be read."</p>
+    }
     if @rows.is_empty() {
       <p class="nothing">"{books.shop.title} has no advances on the calendar."</p>
     } else {

@@ -1,0 +1,111 @@
+// Advances are kept in the browser, and shared by its tabs. Each test starts on January 8, 2027.
+import test_tabs { BrowserTab, css, role }
+import ./driving { ask_for, brazil, listed, noon_on, open_in, shown, take_from, take_payroll }
+
+with test_tabs
+with Clock = noon_on("2027-01-08")
+
+const payroll = "Jan 8, 2027 | Jan 11, 2027 | 2.00% | 306 | R$ 376.45 | R$ 40,301.82 | Undo"
+
+const other_tab =
+  "Nothing was taken. The quote changed, because an advance was taken or undone in another tab."
+
+fn open_confirmation(amount: Str) -> BrowserTab {
+  tab = open_in(brazil)
+  ask_for(tab, amount, "2027-01-20")
+  tab.click(css(".need .take"))
+  tab
+}
+
+test "a quote that two tabs are confirming is taken once, for just its shop and set of receipts" {
+  set_time_limit(120s)
+  (first, second) = (open_confirmation("100,000"), open_confirmation("100,000"))
+  expect second.is_visible("Confirm")
+  first.click("Confirm")
+  expect shown(second, "dialog .alert") == [other_tab] and not second.is_visible("Confirm")
+  second.click("Close")
+  expect listed(first) == [payroll] and listed(second) == [payroll]
+  first.reload()
+  expect listed(first) == [payroll]
+
+  first.click("Boutique")
+  expect listed(first).is_empty() and first.count(css(".hole")) == 0
+  second.click("New receipts")
+  expect listed(second).is_empty() and second.count(css(".hole")) == 0
+
+  // Their advances don't disturb the first one.
+  take_from(first, "early")
+  take_from(second, "early")
+  first.click("Undo")
+  second.reload()
+  expect listed(second) == [payroll]
+}
+
+test "another tab's undo is followed, and stops a confirmation whose quote it changes" {
+  first = open_in(brazil)
+  take_payroll(first)
+  second = open_confirmation("110,000")
+  first.click("Undo")
+  expect shown(second, "dialog .alert") == [other_tab]
+  second.press("escape")
+  expect listed(second).is_empty()
+}
+
+test "a confirmation goes ahead if another tab's advance leaves its quote as it was" {
+  (first, second) = (open_in(brazil), open_in(brazil))
+  second.click("Deposits of June 2027")
+  take_from(second, "early")
+  first.click("Deposits of July 2027")
+  first.click(css(".early .take"))
+  second.click("Undo")
+  first.click("Confirm")
+  expect listed(first).size == 1 and listed(second) == listed(first)
+}
+
+test "a tab that missed another's save doesn't take its old quote, or undo the wrong advance" {
+  first = open_in(brazil)
+  take_payroll(first)
+  saved = first.stored(:local, "advances") else panic("the advance was saved")
+  first.click("Undo")
+  take_from(first, "early")
+  replaced = first.stored(:local, "advances") else panic("the advance was saved")
+
+  behind = open_in(brazil)
+  behind.store(:local, "advances", none)
+  behind.click(css(".early .take"))
+  behind.store(:local, "advances", saved, is_heard: false)
+  behind.click("Confirm")
+  expect shown(behind, "dialog .alert") == [other_tab] and listed(behind) == [payroll]
+  behind.click("Close")
+
+  behind.store(:local, "advances", replaced, is_heard: false)
+  behind.click("Undo")
+  expect behind.is_visible("That advance has arrived, or was undone in another tab.")
+  expect shown(behind, ".advances tbody b") == ["R$ 70,159.31"]
+}
+
+test "if saving fails, the page says so until a save works" {
+  tab = open_in(brazil)
+  tab.set_storage_full(true)
+  take_payroll(tab)
+  expect shown(tab, ".advances .alert") == [
+    "Your last change couldn't be saved in this browser, so it will be lost when this page closes.",
+  ]
+  expect listed(tab) == [payroll]
+  tab.set_storage_full(false)
+  take_from(tab, "early")
+  expect tab.count(role(:alert)) == 0
+  tab.reload()
+  expect listed(tab).size == 2
+}
+
+test "saved advances that can't be read are reported, and the page goes on without them" {
+  tab = open_in(brazil)
+  take_payroll(tab)
+  saved = tab.stored(:local, "advances") else panic("the advance was saved")
+  tab.store(:local, "advances", each(saved[..100], saved.replace(`"rate":200`, `"rate":-1`)))
+  tab.reload()
+  expect shown(tab, ".advances .alert") == ["The advances that were saved here couldn't be read."]
+  take_payroll(tab)
+  expect listed(tab) == [payroll] and tab.count(role(:alert)) == 0
+}
