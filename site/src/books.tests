@@ -146,7 +146,7 @@ test "a page that's come back to has the new date at once" {
 }
 
 // A tab's clock can't be made to jump, but these zones' dates did. That was before any shop
-// opened, so it tries the dates and the calendars, and the books are empty.
+// opened, so the books are empty. jumping.tests has such dates with sales and advances.
 test "after the date skips a day or goes back a month, the page is as if it had just been opened" {
   set_time_limit(120s)
   (moment, zone, before, after) = each(

@@ -18,6 +18,7 @@ const holidays = """
 
 pub data Payout {
   receipt: Int,
+  number: Int,
   payment: Payment,
   sold: Date,
   lands: Date,
@@ -25,15 +26,24 @@ pub data Payout {
   fee: Int,
   is_refunded: Bool,
   is_canceled: Bool,
+  refunded: Date?,
+  is_advanced: Bool = false,
+  cost: Int = 0,
 }
 
 pub fn Payout.cash(self) -> Int {
-  if @is_canceled { 0 } else { @net }
+  if @is_canceled { 0 } else { @net - @cost }
 }
 
 pub fn on(text: Str) -> Date { Date.parse(text) else panic("that's a date") }
 
 fn plus(date: Date, days: Int) -> Date { date.plus_days(days) else panic("that's a date") }
+
+pub fn next_open_day(after: Date) -> Date {
+  var day = plus(after, 1)
+  while day.weekday() > 5 or holidays.contains("{day}") { day = plus(day, 1) }
+  day
+}
 
 // Returns the fee, the number of installments and the days between them.
 fn terms(price: Int, payment: Payment) -> (Int, Int, Int) {
@@ -66,13 +76,13 @@ pub fn sold_between(
     (whole_fee, count, gap) = terms(sale.price, sale.payment)
     var net_left = sale.price - whole_fee, fee_left = whole_fee
     for done in 0..count {
-      var lands = plus(sold, gap * (done + 1))
-      while lands.weekday() > 5 or holidays.contains("{lands}") { lands = plus(lands, 1) }
+      lands = next_open_day(plus(sold, gap * (done + 1) - 1))
       (net, fee) = (net_left.ceil_div(count - done), fee_left.ceil_div(count - done))
       net_left -= net
       fee_left -= fee
       payouts.push(Payout {
         receipt: sale.number,
+        number: done + 1,
         payment: sale.payment,
         sold,
         lands,
@@ -80,6 +90,7 @@ pub fn sold_between(
         fee,
         is_refunded,
         is_canceled: is_refunded and sale.refunded_on is some(day) and day < lands.day_number(),
+        refunded: if is_refunded { sale.refunded_on.map(day => Date.from_day_number(day)) } else { none },
       })
     }
   }
@@ -110,13 +121,28 @@ pub fn breakdown_of(payouts: [Payout], today: Str = "2027-03-01") -> List<Text> 
 }
 
 pub fn offered(payouts: [Payout], arrival: Str = "2027-03-02") -> List<Payout> {
-  payouts.filter(it => not it.is_refunded and it.lands > on(arrival))
+  payouts.filter(it => not it.is_refunded and not it.is_advanced and it.lands > on(arrival))
 }
 
 pub fn cost_of(payouts: [Payout], percent_a_month: F64, arrival: Str = "2027-03-02") -> Int {
   payouts.sum(it => {
     days = F64(time.days_between(on(arrival), it.lands))
-    (F64(it.net) * percent_a_month * days / 3000.0).round().to_int() else panic("that's a number")
+    basis_points = (percent_a_month * 100.0).round()  // This keeps half a centavo exact.
+    (F64(it.net) * basis_points * days / 300_000.0).round().to_int() else panic("that's a number")
+  })
+}
+
+// `payouts` has the receipt and the number of each that was taken.
+pub data Taken { arrival: Date, basis_points: Int, payouts: Set<(Int, Int)> }
+
+pub fn with_advances(payouts: [Payout], advances: [Taken]) -> List<Payout> {
+  payouts.map(it => {
+    holders = advances.filter(taken => taken.payouts.has((it.receipt, it.number)))
+    expect holders.size <= 1
+    taken = holders.first() else return it
+    if it.refunded is some(day) and day < taken.arrival { return it }
+    cost = cost_of([it], F64(taken.basis_points) / 100.0, arrival: "{taken.arrival}")
+    Payout { ..it, lands: taken.arrival, is_advanced: true, is_canceled: false, cost }
   })
 }
 
