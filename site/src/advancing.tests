@@ -1,6 +1,11 @@
 // What the rest of the page shows once an advance is taken. Each test starts on January 8, 2027.
-import test_tabs { BrowserTab, css, role }
-import ./driving { brazil, noon_on, open_in, select_dates, shown, take_from, take_payroll }
+import json
+import test_tabs { BrowserTab, css, role, wait }
+import ./driving { brazil, listed, noon_on, open_in, select_dates, shown, take_from, take_payroll }
+import ./rules/calendar { day_of }
+import ./rules/invent { invent_receipts }
+import ./rules/need { Need }
+import ./rules/taken { Advances }
 
 with test_tabs
 with Clock = noon_on("2027-01-08")
@@ -84,17 +89,78 @@ test "the deposits that were advanced from shrink, and a note says by how much" 
   expect tab.count(css(".advanced-note")) == 0
 }
 
+// Opens the page with the payroll's advance already saved. All of a test's tabs have one clock, so
+// the advance can't be taken in another.
+fn open_after_payroll() -> BrowserTab {
+  taken_on = day_of(2027, 1, 8)
+  installments = invent_receipts(:furniture, 1, taken_on).flat_map(it => it.installments)
+  plan = Need { amount: 100_000_00, by: day_of(2027, 1, 20) }.plan(installments, taken_on, 200)
+  var advances = Advances()
+  expect advances.add(plan.offer, 200)
+  open_with(json.encode(advances))
+}
+
+fn open_with(advances: Str) -> BrowserTab {
+  tab = open_in(brazil)
+  tab.store(:local, "advances", `{"advances":[[["furniture",1],` + advances + "]]}")
+  tab
+}
+
 test "a hole is still shown after the day that its advance arrived has left the calendar" {
-  first = open_in(brazil)
-  first.click("Deposits of March 2027")
-  face = shown(first, ".early dd")[0]
-  take_from(first, "early")
-  saved = first.stored(:local, "advances") else panic("the advance was saved")
-  with Clock = noon_on("2028-02-01") {
-    tab = open_in(brazil)
-    tab.store(:local, "advances", saved)
-    tab.click("Deposits of March 2027")
-    expect tab.count(css(".deposits .hole")) == 5
-    expect shown(tab, ".advanced-note")[0].starts_with(face)
+  (today, count) = each(("2028-01-31", 1), ("2028-02-01", 0))
+  with Clock = noon_on(today) {
+    // Receipt 378405 was sold on November 27, and its last installment was taken on January 8.
+    tab = open_with(
+      `{"by_number":[[1,{"taken_on":20826,"arrives_on":20829,"rate":200}]],`
+        + `"holders":[[[378405,5,20784],1]],"last_number":1}`
+    )
+    expect listed(tab).size == count
+    tab.click("Deposits of April 2027")
+    expect tab.count(css(".deposits .hole")) == 1
+    expect shown(tab, ".advanced-note")[0].starts_with("R$ 790.78 was advanced")
+    tab.click("Deposits of February 2027")
+    expect slip_line(tab, 378405, 5)[..3] == ["Mon, Jan 11, 2027", "Paid", "R$ 735.43"]
+  }
+}
+
+test "a refund before an advance arrives cancels its installment on the old payday, at no cost" {
+  tab = open_in(brazil)
+  take_payroll(tab)
+  tab.click("All sales")
+  expect slip_line(tab, 375300, 3)[..3] == ["Mon, Jan 11, 2027", "To come", "R$ 154.87"]
+  wait(24h)
+  expect slip_line(tab, 375300, 3) == ["Mon, Jan 25, 2027", "Canceled", "R$ 156.33"]
+}
+
+test "once an advance has arrived, its deposit stays put, and a refund returns the whole net amount" {
+  set_time_limit(120s)
+  today = each("2027-01-11", "2027-01-22", "2027-03-01")
+  with Clock = noon_on(today) {
+    tab = open_after_payroll()
+    if today == "2027-01-22" {
+      expect breakdown(tab)[2..5] == [
+        "Canceled by refunds −R$ 5,882.14",
+        "Cost of advances −R$ 114.48",
+        "Reaches the bank R$ 113,348.67",
+      ]
+      expect shown(tab, ".breakdown .aside")[0].contains("returned R$ 1,247.82 of")
+      expect slip_line(tab, 378413, 2)[..3]
+        == ["Mon, Jan 11, 2027", "Paid, then returned", "R$ 189.02"]
+    }
+
+    tab.click(css(".advances .link"))
+    expect shown(tab, ".story")[0].starts_with("R$ 60,387.10 in 1 deposit")
+    expect listed(tab)[0].ends_with("305 | R$ 374.99 | R$ 40,146.95 | Final")
+  }
+}
+
+test "an advance stays taken in a page that's opened on an earlier date" {
+  with Clock = noon_on("2027-01-04") {
+    tab = open_after_payroll()
+    expect shown(tab, ".today") == ["Today, Jan 4"]
+    expect listed(tab)
+      == ["Jan 8, 2027 | Jan 11, 2027 | 2.00% | 306 | R$ 376.45 | R$ 40,301.82 | Undo"]
+    tab.click(css(".advances .link"))
+    expect shown(tab, ".left-out .badge").has("306 already advanced")
   }
 }
