@@ -1,7 +1,7 @@
 // The simulated clock starts on Monday, March 1, 2027.
-import test_tabs { css, open_tab }
+import test_tabs { BrowserTab, css, open_tab }
 import ./by_hand { reais, sold_between }
-import ./driving { shown }
+import ./driving { ask_for, listed, shown }
 
 with test_tabs
 
@@ -57,6 +57,46 @@ test "at any phone's width, the cards and every kind of slip fit, with the large
 
     tab.press("escape")
   }
+}
+
+test "at any width, a quote, its confirmation and the list of advances fit, with the largest amounts" {
+  set_time_limit(120s)
+  tab = open_tab("/")
+  ask_for(tab, "92,233,720,368,547,758.07", "2027-03-02")
+  for button in [".need .take", "dialog .primary"] {
+    tab.click(css(button))
+    for width in [1440, 1152, 800, 430, 360, 320] {
+      tab.resize(width, 740)
+      expect not tab.overflows_horizontally(css("html, .panel, dialog, .advances div:has(> table)"))
+    }
+  }
+
+  expect listed(tab).size == 1
+}
+
+test "an advance can be asked for, taken, traced and undone with just the keyboard" {
+  tab = open_tab("/")
+  ask_for(tab, "100,000", "2027-03-10")
+  tab.press_in(css(".need .take"), "enter")
+  tab.press("escape")
+  expect tab.is_focused(css(".need .take"))
+  for key in ["enter", "tab", "tab", "enter"] { tab.press(key) }
+  expect listed(tab).size == 1 and tab.is_focused(css("#advances"))
+
+  tab_to(tab, ".advances .link")
+  tab.press("enter")
+  expect shown(tab, ".caption h2") == ["Tue, Mar 2, 2027"]
+  tab_to(tab, ".advances .small")
+  tab.press("enter")
+  expect listed(tab).is_empty() and tab.is_focused(css("#advances"))
+}
+
+fn tab_to(tab: BrowserTab, selector: Str) {
+  for _ in 0..3 {
+    if not tab.is_focused(css(selector)) { tab.press("tab") }
+  }
+
+  expect tab.is_focused(css(selector))
 }
 
 test "nothing that's clicked or typed at random breaks the page" {

@@ -15,7 +15,10 @@ pub view SmallPrint() {
       <h2>"Refunds"</h2>
       <p>
         "A refund cancels the installments that haven't been paid. Past deposits stay as they "
-        "were, and the shop returns that part from its own account. The fee isn't given back."
+        "were, and the shop returns that part from its own account. The fee isn't given back. "
+        "If a sale is refunded before the day an advance arrives, its installments leave that "
+        "advance and cost nothing. From that day they've been paid, so the shop returns their "
+        "whole net amount, and the cost isn't given back either."
       </p>
     </div>
     <div>
@@ -23,6 +26,9 @@ pub view SmallPrint() {
       <p>
         "Known as " <i lang="pt-BR">"antecipação"</i> ", it arrives on the next business day. "
         "Each installment costs its amount × the monthly rate × the days it comes early ÷ 30. "
+        "Each installment taken lands on the next business day, less its cost, which a later "
+        "change of rate doesn't alter. An advance can be undone before the day it arrives. "
+        "Advances are saved only in this browser, and no real money moves. "
         "The shops, receipts and rates here are all invented."
       </p>
     </div>

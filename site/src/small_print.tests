@@ -13,6 +13,9 @@ test "the small print has the terms that the claims quote" with test_tabs {
     "Past deposits stay as they were, and the shop returns that part from its own account.",
     "it arrives on the next business day.",
     "Each installment costs its amount × the monthly rate × the days it comes early ÷ 30.",
+    "Each installment taken lands on the next business day, less its cost,",
+    "If a sale is refunded before the day an advance arrives, its installments leave that advance",
+    "An advance can be undone before the day it arrives.",
   ] {
     expect print.contains(sentence)
   }
