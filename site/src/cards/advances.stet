@@ -87,14 +87,18 @@ pub view Advances() {
         "Your last change couldn't be saved in this browser, so it will be lost when this page closes."
       </p>
     } else if books.is_save_unreadable {
-      <p class="alert warning" role="alert">"The advances that were saved here couldn't be read."</p>
+      <p class="alert warning" role="alert">
+        "The advances that were saved here couldn't be read."
+      </p>
     }
     if @rows.is_empty() {
       <p class="nothing">"{books.shop.title} has no advances on the calendar."</p>
     } else {
-      <data_table.Table table={@table} label="Advances" class="in-pane">
+      <data_table.Table table={@table} label="Advances">
         view cell(row, field) {
           match field {
+            // On a phone this cell is its card's title, which gets no label.
+            "taken" => <span><span class="narrow-only">"Taken on "</span>{row.taken}</span>
             "arrival" => <button class="link" on.click={select_deposit(row.arrives_on)}>
               {row.arrival}
             </button>

@@ -79,7 +79,10 @@ view Brushable(side: Side, grid: Grid, height: F64, is_by_week: Bool, children: 
 // bar.
 view Bars(side: Side, grid: Grid, all: Series, lit: Series, holes: Map<Day, Int>, scale: F64) {
   live best = all.tallest_bar(grid.weeks(), holes)
-  live height = if @best > 0 { F64(@best) * scale } else { room_for_bars / 2.0 }
+
+  // A large advance dwarfs the sales' bars, which still need room to be dragged across.
+  live least = if side is :sales { room_for_bars / 3.0 } else { 0.0 }
+  live height = if @best > 0 { max(F64(@best) * scale, @least) } else { room_for_bars / 2.0 }
   live mark = round_amount_below(@best)
   live mark_y = if side is :sales { @height - F64(@mark) * scale } else { F64(@mark) * scale }
 
