@@ -90,7 +90,11 @@ pub fn sold_between(
         fee,
         is_refunded,
         is_canceled: is_refunded and sale.refunded_on is some(day) and day < lands.day_number(),
-        refunded: if is_refunded { sale.refunded_on.map(day => Date.from_day_number(day)) } else { none },
+        refunded: if is_refunded {
+          sale.refunded_on.map(day => Date.from_day_number(day))
+        } else {
+          none
+        },
       })
     }
   }

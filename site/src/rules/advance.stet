@@ -137,6 +137,7 @@ pub fn Offer.steps_if_waiting(self) -> List<Step> {
     invariant total == @received_by(span.first + at - 1)
     invariant total == (steps.last()?.total else 0)
 
+    prove amount == @installments.sum(it => if it.payday == span.first + at { it.net } else { 0 })
     prove @received_by(span.first + at) == @received_by(span.first + at - 1) + amount
     total += amount
     if amount > 0 { steps.push(Step { day: span.first + at, total }) }

@@ -5,6 +5,7 @@ import ./receipt { Receipt }
 import ./sale { Sale, Tariff, most_installments }
 import ./selection { Side }
 import ./shops { Shop, habits, items }
+import ./taken { Advances }
 
 const opening_day = day_of(2026, 1, 1)
 const longest_wait = most_installments * Tariff.credit_long.wait
@@ -64,6 +65,21 @@ pub proof fn paid_installments_stay(sale: Sale, today: Day, later: Day) {
         after.installments[at].payday == it.payday
           and after.installments[at].deposited() == it.deposited()
           and after.installments[at].fee == it.fee
+      }
+    }
+  }
+}
+
+// That's so with any advances too, and no later day moves an installment into a paid deposit.
+pub proof fn paid_advances_stay(sale: Sale, advances: Advances, today: Day, later: Day) {
+  require today <= later
+  claim if Receipt(as_of(sale, today)) returns before
+      and Receipt(as_of(sale, later)) returns after {
+    before.installments.size == after.installments.size and every at, it in before.installments {
+      if it.under(advances) returns was and after.installments[at].under(advances) returns now {
+        if was.payday <= today or now.payday <= today {
+          now.payday == was.payday and now.deposited() == was.deposited() and now.cost == was.cost
+        }
       }
     }
   }

@@ -3,7 +3,7 @@ import ./advance { MonthlyRate, Offer, discount }
 import ./calendar { Day, first_business_day }
 import ./receipt { Installment }
 import ./sale { Centavos }
-import ./terms { brought, promised_cost }
+import ./terms { brought, is_left_to_wait, promised_cost }
 
 pub data Need { amount: Centavos, by: Day }
 
@@ -36,18 +36,31 @@ pub fn Need.plan(self, installments: [Installment], today: Day, rate: MonthlyRat
   (queue, arrives_on) = (@queue(installments, today), first_business_day(today + 1))
   var count = 0, short = @amount - anyway
   while short > 0 and count < queue.size {
+    invariant 0 <= count <= queue.size
+    invariant short == @amount - anyway - raised(queue[..count], arrives_on, rate)
+    invariant count == 0 or raised(queue[..count - 1], arrives_on, rate) < @amount - anyway
+
     next = queue[count]
     short -= next.net - discount(next.net, next.payday - arrives_on, rate)
     count += 1
   }
 
-  Plan { anyway, offer: Offer(queue[..count], today), missing: max(short, 0) }
+  offer = Offer(queue[..count], today)
+  prove offer.arrives_on == arrives_on
+  prove offer.installments == queue[..count]
+  Plan { anyway, offer, missing: max(short, 0) }
 }
 
 // Returns the offered installments that would land too late, in the order that they're quoted.
 fn Need.queue(self, installments: [Installment], today: Day) -> List<Installment> {
   claim if Offer(installments, today) returns offer {
     is_permutation(result, offer.installments.filter(it => it.payday > @by))
+  }
+
+  claim if first_business_day(today + 1) returns arrives_on {
+    every it in result {
+      is_left_to_wait(it) and it.payday > arrives_on and it.payday > @by
+    }
   }
 
   claim every at in 1..result.size { not goes_before(result[at], result[at - 1]) }

@@ -3,6 +3,7 @@ import json { Json }
 import ./advance { MonthlyRate, Offer }
 import ./calendar { Day, Span, is_business_day }
 import ./receipt { Installment, Receipt }
+import ./terms { promised_cost }
 
 // These never change once it's taken, so nor does an installment's cost.
 pub data Advance { taken_on: Day, arrives_on: Day, rate: MonthlyRate }
@@ -55,6 +56,18 @@ pub fn Advances.add(edit self, offer: Offer, rate: MonthlyRate) -> Bool {
       or (result and any taken in offer.installments { id_of(taken) == id_of(it) })
   }
 
+  // The shop gets just what it was quoted, and nothing that's been paid changes.
+  claim if result {
+    every it in offer.installments {
+      if it.sold_on <= offer.today {
+        it.under(self).payday == offer.arrives_on
+          and it.under(self).cost == promised_cost(it.net, rate, it.payday - offer.arrives_on)
+      }
+    }
+  }
+
+  claim every it: Installment { is_untouched_if_paid(it, old self, self, offer.today) }
+
   if offer.installments.is_empty() or offer.installments.any(it => @holders.has(id_of(it))) {
     return false
   }
@@ -81,6 +94,8 @@ pub fn Advances.undo(edit self, number: Int, today: Day) -> Bool {
     }
   }
 
+  claim every it: Installment { is_untouched_if_paid(it, old self, self, today) }
+
   advance = @by_number.get(number) else return false
   if not advance.can_be_undone(today) { return false }
   @holders.retain((_, holder) => holder != number)
@@ -88,8 +103,27 @@ pub fn Advances.undo(edit self, number: Int, today: Day) -> Bool {
   true
 }
 
+// Nothing leaves a deposit that has been paid, or joins one, or changes in it.
+spec fn is_untouched_if_paid(
+  it: Installment,
+  before: Advances,
+  after: Advances,
+  today: Int,
+) -> Bool {
+  if it.under(before).payday <= today or it.under(after).payday <= today {
+    it.under(after).payday == it.under(before).payday
+      and it.under(after).cost == it.under(before).cost
+  }
+}
+
 // What an advance comes to, without any installments that a refund has taken out of it.
-pub data Standing { number: Int, advance: Advance, installments: Int = 0, cost: Int = 0, proceeds: Int = 0 }
+pub data Standing {
+  number: Int,
+  advance: Advance,
+  installments: Int = 0,
+  cost: Int = 0,
+  proceeds: Int = 0,
+}
 
 // Returns the advances that arrive within the span, newest first. The receipts are under them all.
 pub fn Advances.standings(self, receipts: [Receipt], span: Span) -> List<Standing> {

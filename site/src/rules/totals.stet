@@ -1,6 +1,6 @@
 // Where the money in a list of installments goes.
 import ./calendar { Day }
-import ./receipt { Installment }
+import ./receipt { Installment, Receipt }
 import ./terms { brought, is_canceled, is_paid, is_returned, is_to_come }
 
 // `cost` is that of advances. `returned` is the net amount of the paid installments that have since
@@ -69,6 +69,27 @@ spec fn brought_by(installments: [Installment], counts: fn(Installment) -> Bool)
 }
 
 pub fn Totals.deposited(self) -> Int { @paid + @upcoming }
+
+// For any sales, with any advances and refunds, every centavo of their price is in just one place.
+pub proof fn sales_add_up(receipts: [Receipt], installments: [Installment], today: Day) {
+  require installments == receipts.flat_map(receipt => receipt.installments)
+  claim if Totals.of(installments, today) returns totals {
+    totals.fees + totals.cost + totals.canceled + totals.deposited()
+      == receipts.sum(receipt => receipt.sale.price)
+  }
+
+  shares_make_prices(receipts)
+}
+
+proof fn shares_make_prices(receipts: [Receipt]) {
+  claim receipts.flat_map(receipt => receipt.installments).sum(it => it.net + it.fee)
+    == receipts.sum(receipt => receipt.sale.price)
+
+  if receipts.size > 0 {
+    shares_make_prices(receipts[1..])
+    prove receipts[0].installments.sum(it => it.net + it.fee) == receipts[0].sale.price
+  }
+}
 
 // Returns how many days the average real takes to get from the till to the bank, to the nearest
 // day. It's none if nothing gets there.
