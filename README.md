@@ -9,10 +9,12 @@ two calendars: when things were sold, and when the money lands.
   with Shift, move it with the arrow keys, type dates, or press "Play the year". Escape cancels a drag.
 - Below the calendars are the selection's fees and refunds, and what it would cost to get the rest
   early, at a rate that you set.
+- **"I need cash"** finds the installments to advance for an amount by a date. Take that quote, or the
+  selection's, and the page shows what it does to later deposits. No real money moves.
 - The tables list its receipts and deposits. A receipt opens as a slip with all of its installments.
 
 It's written in Stet, whose pages are experimental, and it has only been tried in Chromium. It has no
-server, and saves nothing. It needs Node 22.15 or later to build and run.
+server, and saves only its advances, in the browser. It needs Node 22.15 or later to build and run.
 
     stet run --watch                  # serves it at http://127.0.0.1:8080
     stet prove --thorough             # proves the claims
@@ -22,7 +24,7 @@ server, and saves nothing. It needs Node 22.15 or later to build and run.
 ## The rules that it keeps
 
 These are proved for every input, of calls that return. Those in bold are claims on types, so no
-code can make a receipt, an installment or an offer that breaks them. The claims take the prices, the
+code can make a receipt, an installment, an offer or an advance that breaks them. The claims take the prices, the
 waits and the refund rules from `rules/terms.stet`, which states them a second time, apart from the
 code. So a change of tariff has to be made in both places.
 
@@ -31,12 +33,12 @@ code. So a change of tariff has to be made in both places.
 2. **A sale's fee is the listed one for its way to pay,** to the nearest centavo, and never more than
    the price.
 3. **Each installment is due on the day that the small print gives, and lands on the first business
-   day from then.** So a payout never lands on a nonbusiness day, and nor does an early payment. A
+   day from then, unless it's advanced. No payout lands on a nonbusiness day, early or not.** A
    business day is any Monday to Friday that isn't a holiday. Which days are holidays is only tested:
    against lists for 2026 to 2028, and for those that follow Easter, in every Gregorian year.
-4. **A refunded or already paid installment is never offered for early payment.** Each installment in
-   a selection is either offered or counted under just one reason, which is true of it: it's refunded,
-   it's paid, or it lands on the next business day anyway.
+4. **A refunded, already paid or already advanced installment is never offered for early payment.**
+   Each installment in a selection is either offered or counted under just one reason, which is true
+   of it: it's refunded, it's paid, it's advanced, or it lands on the next business day anyway.
 5. Early payment arrives on the next business day, and costs what the small print says, with each
    installment rounded to the nearest centavo. It never costs more than the money that it brings
    forward, and a lower rate never costs more. Waiting catches up on the first day by which it has
@@ -44,12 +46,12 @@ code. So a change of tariff has to be made in both places.
 6. A selection has exactly the installments that were sold in its span, or whose payday is in it,
    even if a refund has canceled them. But deposits are linked to just the sales that put money into
    them. A day's sales are the full price of what was sold then. Its deposit is the net amount of what
-   lands then, less what refunds have canceled.
-7. A selection's fees, canceled money, paid money and money to come add up to its amount before fees.
-   Each is the sum of just the installments that belong in it, and so is the money returned to
-   customers. "Already paid" is exactly what has reached the bank by today, given that no refund is
-   dated later than today, and no invented one is. The average wait is weighted by what reaches the
-   bank, and is right to the nearest day.
+   lands then, less what refunds have canceled and what advances cost.
+7. A selection's fees, cost of advances, canceled money, paid money and money to come add up to its
+   amount before fees. Each is the sum of just the installments that belong in it, and so is the money
+   returned to customers. "Already paid" is exactly what has reached the bank by today, given that no
+   refund is dated later than today, and no invented one is. The average wait is weighted by what
+   reaches the bank, and is right to the nearest day.
 8. Every invented sale is from between January 1, 2026, and today. None pays after the deposits
    calendar ends, and one that's on the sales calendar has a day on the other for each payout. A
    calendar's days add up to all the money that it's given, and each has its own day's amount.
@@ -58,25 +60,40 @@ code. So a change of tariff has to be made in both places.
 10. A paid deposit stays put. Every sale since the opening that pays into the calendar is on the books,
     however old it is, and no later day changes the date, the amount or the fee of an installment whose
     payday has come. That the books have each sale just once, and no others, is only tested.
-11. For any selection of deposits, its fees and the money that reaches the bank are what the rows of
-    the table of deposits add up to.
+11. For any selection of deposits, its fees, its cost of advances and the money that reaches the bank
+    are what the rows of the table of deposits add up to.
 12. The next deposit is the first day after today on which some of the money lands, not counting what's
     canceled. If there's none, it's the next business day.
+13. **No installment is in two advances, or is paid both early and on its old payday.** The saved
+    advances have one entry for an installment, and it has one payday. An offer is taken whole, and
+    is refused just when it's empty or some of it is already taken. Nothing else moves.
+14. For any sales, the fees, the cost of advances, what's canceled and what reaches the bank add up to
+    the price, to the centavo.
+15. Taking or undoing an advance never changes a deposit that has been paid, and nor does a later day.
+    An advance can be undone just until the day it arrives, and that frees just its own installments.
+16. A taken installment lands when its advance arrives, at the cost that was quoted. If its sale is
+    refunded before that day, it's canceled on its old payday and costs nothing. The hole in some days'
+    deposits is the net amount of just the advanced installments whose old paydays they are.
+17. A request for cash counts just what lands from tomorrow through its date. It's quoted offered
+    installments from after that date, in the order given below, and stops as soon as they cover the
+    shortfall after their cost. It only falls short if it has quoted them all, and says by how much.
 
-The proofs stop at the rules' functions. That the page passes them the right receipts, rate and date
-is only tested. One thing is checked at run time: a calendar that's given an installment with no day
+The proofs stop at the rules' functions. That the page passes them the right receipts, advances, rate
+and date is only tested. One thing is checked at run time: a calendar that's given an installment with no day
 on it panics, and doesn't drop it.
 
-These are only tested too: the average fee, the tables' rows apart from those two sums, what the
+These are only tested too: reading a typed amount, the confirmation, saving, what other tabs do, the
+figures in the list of advances, the average fee, the tables' rows apart from those sums, what the
 invented sales are, that sales from before the calendar have nothing left to pay, that the books stop
 growing, and all that the page draws and does. That includes the caption's count of earlier sales, its
 wording of the cost, and the note on what was canceled. The page tests compare its figures, tables and
 drawings with examples that were worked by hand, and with a separate plain model in
 `site/src/by_hand.tests`. Most open on one Monday. Those in `site/src/statement.tests` compare deposits
 across days, and the cards with the table. Those in `site/src/books.tests` open on Fridays, weekends,
-holidays and late evenings in Brazil, and stay open over the end of a month and of a year. A date that
-skips a day or goes back is only tried before the shops opened, with empty books. A device's sleep
-itself isn't tested, since a test can't make a tab's clock jump.
+holidays and late evenings in Brazil, and stay open over the end of a month and of a year. A test can't
+make a tab's clock jump, so a device's sleep itself isn't tested, and in a browser a date that skips a
+day or goes back is only tried with empty books. `site/src/jumping.tests` tries such dates on the
+rules, with sales, advances and undos in any order, against the plain model.
 
 ## What the brief left open
 
@@ -105,14 +122,7 @@ itself isn't tested, since a test can't make a tab's clock jump.
 
 ## Advances
 
-These must always hold:
-
-- No installment is in two advances, or is paid both early and on its old payday.
-- For any sales, the fees, the cost of advances, what's canceled and what reaches the bank add up to
-  the price, to the centavo.
-- Taking or undoing an advance never changes a deposit that has been paid.
-
-And this is how they work:
+Rules 13 to 15 above must always hold.
 
 - "I need cash" takes an amount, and a date from the next business day until the calendar ends. It
   counts what lands anyway from tomorrow through that date, and quotes whole installments from after
@@ -128,13 +138,30 @@ And this is how they work:
 - An advance can be undone before the day it arrives. Advances are saved in the browser, each with its
   shop and set of receipts, and other tabs follow.
 
+The ticket left these open:
+
+- The date of "I need cash" moves on with the next business day until one is chosen. A weekend or a
+  holiday within the range is allowed. An amount over R$ 92 quadrillion can't be counted, and says so.
+- A confirmation outlasts midnight, or another tab's change, if its quote is the same. Opening one
+  pauses "Play the year".
+- A hole stays if its sale is refunded after the advance arrived, or if the arrival has left the
+  calendar. A week's hole includes what was advanced to an earlier day of that same week.
+- If the device's date goes back, advances stay taken and keep their arrival. All else goes by the
+  date that's shown, so later sales and refunds are left out, and an advance whose arrival is ahead
+  again can be undone.
+- If a save fails, the change holds in that tab, and is saved with the next one that works. Advances
+  are never cleared away. One of everything takes about 120 KB, of the 5 MB that a browser allows.
+- A browser has no lock on its storage, so if two tabs save within a few milliseconds, one tab's
+  change can be lost. No installment ends up in two advances even then.
+
 ## The code
 
-In `site/src`, `rules/` has the calendar, receipts, selections and early payment, with no vars or
+In `site/src`, `rules/` has the calendar, receipts, selections and advances, with no vars or
 views. `books.stet` and `brush.stet` have the shared state. `chart/`, `cards/` and `ledger/` draw the
-page, from top to bottom.
+page, from top to bottom. `saved/` records the layout of the saved advances. They have to arrive on
+business days, so a change of holidays is a change to that layout too.
 
-It uses Stet's look, data table, dialog, tabs, tooltips and icons. These parts were left out:
+It uses Stet's look, data table, dialog, tabs, toasts, tooltips and icons. These parts were left out:
 
 - `widgets/range_slider` has two thumbs on one line, and a calendar is brushed over weeks and weekdays.
 - `widgets/shortcuts` is for commands across the page, and the arrow keys belong to one calendar.
