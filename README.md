@@ -114,31 +114,41 @@ rules, with sales, advances and undos in any order, against the plain model.
   and a note gives what was canceled, with its fees.
 - "Next deposit" is the first day after today on which some of the shown money lands, or else the next
   business day. Changing the shop or the way to pay afterwards doesn't move the selection.
-- Early payment arrives on the next business day, at a simple discount of amount × monthly rate ×
-  days early ÷ 30, rounded for each installment.
+- Early payment arrives on the next business day, unless it's asked for a later one, at a simple
+  discount of amount × monthly rate × days early ÷ 30, rounded for each installment.
 - The caption's cost reads "Not offered" if nothing in the selection is, even if nothing is still to
   come. If only part of what's to come is offered, its label names that part.
 - Amounts and dates are written the English way, as in R$ 1,234.56.
 
 ## Advances
 
-Rules 13 to 15 above must always hold.
+Rules 13 to 15 above must always hold, and so must these two:
+
+- An advance never arrives later than the date by which it's needed.
+- For the same request, turning on "Pay it on the day I need it" never raises the cost.
+
+This is how they work:
 
 - "I need cash" takes an amount, and a date from the next business day until the calendar ends. It
   counts what lands anyway from tomorrow through that date, and quotes whole installments from after
   it until they cover the rest: earliest payday first, then smallest net amount, then lowest receipt
   number. It follows the shop, the way to pay and the rate, and ignores the selection.
-- That quote, or the one in "Get it early", can be taken after a confirmation. If the quote changes
-  first, nothing is taken.
-- Each installment taken lands on the next business day, less its cost at that moment's rate, and the
-  whole page goes by the new day and amount. It's never offered again.
+- An advance arrives on the next business day. With "Pay it on the day I need it", which starts off,
+  that card's advance arrives on its date instead, and each cost counts its days early from the
+  arrival. **If the banks are closed on that date, it arrives on the last business day before it.** The
+  ticket says "on the date", but no payout may land on a closed day, and a later one would be too late.
+  The checkbox has no effect on "Get it early", the caption's quote or the slips' quotes.
+- The quote in either card can be taken after a confirmation. If the quote changes first, nothing is
+  taken.
+- Each installment taken lands when its advance arrives, less its cost at the rate when it was taken,
+  and the whole page goes by the new day and amount at once. It's never offered again.
 - If a sale is refunded before the day an advance arrives, its installments leave the advance, cost
   nothing, and are canceled on their old paydays. From that day they've been paid, so the shop returns
   their whole net amount, and the cost isn't given back.
 - An advance can be undone before the day it arrives. Advances are saved in the browser, each with its
   shop and set of receipts, and other tabs follow.
 
-The ticket left these open:
+The tickets left these open:
 
 - The date of "I need cash" moves on with the next business day until one is chosen. A weekend or a
   holiday within the range is allowed. An amount over R$ 92 quadrillion can't be counted, and says so.
