@@ -45,6 +45,14 @@ pub fn next_open_day(after: Date) -> Date {
   day
 }
 
+// Returns the day that a request's advance arrives. If it's paid on the day, it waits for as long
+// as the next open day would still be in time.
+pub fn arrival_for(today: Date, by: Date, is_paid_on_the_day: Bool) -> Date {
+  var day = next_open_day(today)
+  while is_paid_on_the_day and next_open_day(day) <= by { day = next_open_day(day) }
+  day
+}
+
 // Returns the fee, the number of installments and the days between them.
 fn terms(price: Int, payment: Payment) -> (Int, Int, Int) {
   match payment {

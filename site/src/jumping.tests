@@ -1,7 +1,9 @@
 // The books and their advances while the date skips ahead and goes back. A tab's clock can't be
 // made to jump, so this calls the rules as the page does, and compares them with the plain model.
 import time { Date }
-import ./by_hand { Payout, Taken, needed, next_open_day, offered, on, sold_between, with_advances }
+import ./by_hand {
+  Payout, Taken, arrival_for, needed, next_open_day, offered, on, sold_between, with_advances,
+}
 import ./chart/series { Series }
 import ./rules/advance { MonthlyRate, Offer }
 import ./rules/calendar { Day, Span, date_of, day_of }
@@ -19,7 +21,7 @@ type Step =
   | skip(Days)
   | go_back(Days)
   | take_sales(days_ago: Days, rate: MonthlyRate)
-  | ask(amount: Amount, days_ahead: Days, rate: MonthlyRate)
+  | ask(amount: Amount, days_ahead: Days, rate: MonthlyRate, is_paid_on_the_day: Bool)
   | undo(back: Days)
 
 type Steps = List<Step> where it.size <= 8
@@ -45,13 +47,13 @@ fn Books.payouts(self) -> List<Payout> {
 
 fn Books.arrival(self) -> Text { "{next_open_day(date_of(@today))}" }
 
-fn Books.add(edit self, offer: Offer, quoted: [Payout], rate: MonthlyRate) {
+fn Books.add(edit self, offer: Offer, quoted: [Payout], rate: MonthlyRate, arrival: Date) {
   ids = quoted.map(it => (it.receipt, it.number))
   expect offer.installments.map(it => (it.receipt, it.number)) == ids
   expect @advances.add(offer, rate) == (ids.size > 0)
   if ids.is_empty() { return }
   @count += 1
-  @taken[@count] = Taken { arrival: on(@arrival()), basis_points: rate, payouts: Set.of(ids) }
+  @taken[@count] = Taken { arrival, basis_points: rate, payouts: Set.of(ids) }
 }
 
 fn Books.step(edit self, step: Step) {
@@ -62,21 +64,22 @@ fn Books.step(edit self, step: Step) {
       span = Span { first: @today - days_ago - 6, last: @today - days_ago }
       offer = Offer(Selection { side: :sales, span }.pick(@installments()), @today)
       sold = @payouts().filter(it => date_of(span.first) <= it.sold <= date_of(span.last))
-      @add(offer, offered(sold, arrival: @arrival()), rate)
+      @add(offer, offered(sold, arrival: @arrival()), rate, on(@arrival()))
     }
-    :ask(amount, days_ahead, rate) => {
+    :ask(amount, days_ahead, rate, is_paid_on_the_day) => {
       by = on(@arrival()).day_number() + days_ahead
-      plan = Need { amount, by }.plan(@installments(), @today, rate)
+      arrival = arrival_for(date_of(@today), date_of(by), is_paid_on_the_day)
+      plan = Need { amount, by, is_paid_on_the_day }.plan(@installments(), @today, rate)
       (anyway, quoted) = needed(
         @payouts(),
         amount,
         "{date_of(by)}",
         F64(rate) / 100.0,
         "{date_of(@today)}",
-        @arrival(),
+        "{arrival}",
       )
       expect plan.anyway == anyway
-      @add(plan.offer, quoted, rate)
+      @add(plan.offer, quoted, rate, arrival)
     }
     :undo(back) => {
       number = @count - back % 3
@@ -131,7 +134,7 @@ fn run(steps: [Step]) -> Books {
   books
 }
 
-const payroll = Step.ask(100_000_00, 9, 200)
+const payroll = Step.ask(100_000_00, 9, 200, false)
 
 test "an advance stays taken when the date skips its arrival, or goes back before it was taken" {
   set_time_limit(120s)
@@ -152,9 +155,26 @@ test "an advance stays taken when the date skips its arrival, or goes back befor
 test "what's taken after the date has gone back is none of what was taken before" {
   set_time_limit(120s)
   books = run([
-    :take_sales(40, 200), :go_back(10), :take_sales(30, 350), :ask(200_000_00, 0, 500), :skip(11),
+    :take_sales(40, 200), :go_back(10), :take_sales(30, 350), :ask(200_000_00, 0, 500, false),
+    :skip(11),
   ])
   expect books.advances.by_number.size == 3
+}
+
+test "advances that are paid on the day can arrive out of order, and be undone until each does" {
+  set_time_limit(120s)
+
+  // They're for Carnival's Tuesday and for January 20, and the date then goes to January 20.
+  books = run([
+    :ask(200_000_00, 29, 200, true),
+    :ask(100_000_00, 9, 500, true),
+    :take_sales(40, 200),
+    :skip(12),
+    :undo(1),
+    :undo(2),
+    :skip(30),
+  ])
+  expect books.count == 3 and books.advances.by_number.keys().sorted() == [2, 3]
 }
 
 test "through any jumps of the date, advances and undos, the books agree with the plain model" (

@@ -69,6 +69,14 @@ fn is_waiting(it: Installment, today: Day) -> Bool {
   it.status(today) is :upcoming and not it.is_advanced()
 }
 
+// Returns the same offer, for a day that's no sooner but is still early for all of it.
+pub fn Offer.put_off_until(self, day: Day) -> Offer {
+  require day >= @arrives_on and is_business_day(day)
+  require @installments.all(it => it.payday > day)
+
+  Offer { ..self, arrives_on: day }
+}
+
 // This is what the shop gets by waiting.
 pub fn Offer.face_value(self) -> Centavos { @installments.sum(it => it.net) }
 

@@ -72,6 +72,16 @@ pub fn first_business_day(from: Day) -> Day {
   day
 }
 
+// Returns the day itself if the banks are open, and otherwise the day that they were last open.
+pub fn last_business_day(by: Day) -> Day {
+  claim result <= by and is_business_day(result)
+  claim every skipped in result + 1..=by { not is_business_day(skipped) }
+
+  var day = by
+  while not is_business_day(day) { day -= 1 }
+  day
+}
+
 // A run of days, with both of its ends included.
 pub data Span { first: Day, last: Day } where first <= last
 

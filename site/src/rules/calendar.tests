@@ -49,6 +49,11 @@ test "money that's due on the Saturday of Carnival waits for Ash Wednesday" {
   expect first_business_day(day_of(2027, 2, 6)) == day_of(2027, 2, 10)
 }
 
+test "the last business day by the end of Carnival is the Friday before it" {
+  expect last_business_day(day_of(2027, 2, 9)) == day_of(2027, 2, 5)
+  expect last_business_day(day_of(2027, 2, 10)) == day_of(2027, 2, 10)
+}
+
 test "for a century, weekdays agree with the library's and no wait is over four days" {
   for day in day_of(2000, 1, 1)..day_of(2100, 1, 1) {
     expect weekday(day) + 1 == date_of(day).weekday()

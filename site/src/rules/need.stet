@@ -1,19 +1,32 @@
 // Which installments to advance, to have some cash by some day.
 import ./advance { MonthlyRate, Offer, discount }
-import ./calendar { Day, first_business_day }
+import ./calendar { Day, first_business_day, is_business_day, last_business_day }
 import ./receipt { Installment }
 import ./sale { Centavos }
 import ./terms { brought, is_left_to_wait, promised_cost }
 
-pub data Need { amount: Centavos, by: Day }
+pub data Need { amount: Centavos, by: Day, is_paid_on_the_day: Bool = false }
 
 // `anyway` lands in time with no advance, and `missing` is what's still short after the offer.
 pub data Plan { anyway: Centavos, offer: Offer, missing: Centavos }
 
 pub fn Need.plan(self, installments: [Installment], today: Day, rate: MonthlyRate) -> Plan {
+  // No advance could be in time for an earlier date, so the page refuses one.
+  require first_business_day(today + 1) <= @by
+
   claim result.anyway
     == installments.sum(it => if today < it.payday <= @by { brought(it) } else { 0 })
   claim result.offer.today == today
+
+  // The money is never late.
+  claim result.offer.arrives_on <= @by
+
+  // It arrives on the last business day that's in time, or else on the first.
+  claim if @is_paid_on_the_day {
+    every day in result.offer.arrives_on + 1..=@by { not is_business_day(day) }
+  } else {
+    every day in today + 1..result.offer.arrives_on { not is_business_day(day) }
+  }
 
   // It quotes from the front of the queue, and only falls short when it has quoted all of it.
   claim if @queue(installments, today) returns queue {
@@ -33,7 +46,13 @@ pub fn Need.plan(self, installments: [Installment], today: Day, rate: MonthlyRat
   }
 
   anyway = installments.sum(it => if today < it.payday <= @by { it.deposited() } else { 0 })
-  (queue, arrives_on) = (@queue(installments, today), first_business_day(today + 1))
+  queue = @queue(installments, today)
+  arrives_on = if @is_paid_on_the_day {
+    last_business_day(@by)
+  } else {
+    first_business_day(today + 1)
+  }
+
   var count = 0, short = @amount - anyway
   while short > 0 and count < queue.size {
     invariant 0 <= count <= queue.size
@@ -45,8 +64,7 @@ pub fn Need.plan(self, installments: [Installment], today: Day, rate: MonthlyRat
     count += 1
   }
 
-  offer = Offer(queue[..count], today)
-  prove offer.arrives_on == arrives_on
+  offer = Offer(queue[..count], today).put_off_until(arrives_on)
   prove offer.installments == queue[..count]
   Plan { anyway, offer, missing: max(short, 0) }
 }

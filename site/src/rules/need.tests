@@ -30,6 +30,32 @@ test "installments are quoted until they cover the shortfall after their cost" {
   expect planned(sofa().installments, 624_96, friday + 3) == (0, "1/2 1/3", 1)
 }
 
+fn sofa_offer_on_the_day(amount: Centavos, by: Day) -> Offer {
+  Need { amount, by, is_paid_on_the_day: true }.plan(sofa().installments, friday, 200).offer
+}
+
+test "paid on the day, an installment costs only its days from then, so fewer may be enough" {
+  // 321.70 at 2% a month is 0.643 for the 3 days to January 11, and 7.077 for the 33 to
+  // February 10.
+  by = day_of(2027, 1, 8)
+  (one, both) = (sofa_offer_on_the_day(321_06, by), sofa_offer_on_the_day(321_07, by))
+  expect (one.arrives_on, one.installments.size, one.cost(200)) == (by, 1, 64)
+  expect (both.arrives_on, both.installments.size, both.cost(200)) == (by, 2, 64 + 7_08)
+}
+
+test "if the banks are closed on the day, it arrives on the last business day before" {
+  for (by, arrival) in [
+    (friday + 3, friday + 3),
+    (day_of(2026, 12, 25), day_of(2026, 12, 24)),
+    (day_of(2027, 1, 3), day_of(2026, 12, 31)),
+    (day_of(2027, 1, 9), day_of(2027, 1, 8)),
+    (day_of(2027, 2, 9), day_of(2027, 2, 5)),
+  ] {
+    offer = sofa_offer_on_the_day(1000_00, by)
+    expect offer.arrives_on == arrival and not offer.installments.is_empty()
+  }
+}
+
 test "the earliest payday goes first, then the smallest amount, then the lowest receipt number" {
   sales = [
     (1, friday, 10_00),
