@@ -36,6 +36,8 @@ pub fn select_dates(tab: BrowserTab, lane: Str, first: Str, last: Str) {
   tab.press_in("Select", "enter")
 }
 
+pub const on_the_day = "Pay it on the day I need it"
+
 pub fn ask_for(tab: BrowserTab, amount: Str, date: Str) {
   tab.type("Amount in reais", amount)
   tab.type("Needed by", date)

@@ -25,8 +25,11 @@ pub view SmallPrint() {
       <h2>"Early payment"</h2>
       <p>
         "Known as " <i lang="pt-BR">"antecipação"</i> ", it arrives on the next business day. "
+        "With “Pay it on the day I need it”, it arrives on the “Needed by” date instead, or on "
+        "the last business day before if the banks are closed then. "
         "Each installment costs its amount × the monthly rate × the days it comes early ÷ 30. "
-        "Each installment taken lands on the next business day, less its cost, which a later "
+        "Those days are counted from the arrival. "
+        "Each installment taken lands when its advance arrives, less its cost, which a later "
         "change of rate doesn't alter. An advance can be undone before the day it arrives. "
         "Advances are saved only in this browser, and no real money moves. "
         "The shops, receipts and rates here are all invented."

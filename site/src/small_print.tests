@@ -12,8 +12,11 @@ test "the small print has the terms that the claims quote" with test_tabs {
     "A refund cancels the installments that haven't been paid.",
     "Past deposits stay as they were, and the shop returns that part from its own account.",
     "it arrives on the next business day.",
+    "With “Pay it on the day I need it”, it arrives on the “Needed by” date instead,",
+    "or on the last business day before if the banks are closed then.",
     "Each installment costs its amount × the monthly rate × the days it comes early ÷ 30.",
-    "Each installment taken lands on the next business day, less its cost,",
+    "Those days are counted from the arrival.",
+    "Each installment taken lands when its advance arrives, less its cost,",
     "If a sale is refunded before the day an advance arrives, its installments leave that advance",
     "An advance can be undone before the day it arrives.",
   ] {

@@ -2,7 +2,7 @@
 import time { Date }
 import ../books
 import ../rules/advance { Offer }
-import ../rules/calendar { Day, Span, date_of, first_business_day }
+import ../rules/calendar { Span, date_of, first_business_day }
 import ../rules/invent { extent }
 import ../rules/need { Need }
 import ../words { AmountFault, money }
@@ -11,11 +11,12 @@ import ./take { TakeAdvance }
 
 type Request = blank | bad_amount(AmountFault) | bad_date | valid(Need)
 
-fn request_of(amount: Str, date: Date?, allowed: Span) -> Request {
+fn request_of(amount: Str, date: Date?, is_paid_on_the_day: Bool, allowed: Span) -> Request {
   by = date?.day_number() else return :bad_date
   if not allowed.has(by) { return :bad_date }
   if amount.is_blank() { return :blank }
-  :valid(Need { amount: words.read_amount(amount) catch fault { return :bad_amount(fault) }, by })
+  centavos = words.read_amount(amount) catch fault { return :bad_amount(fault) }
+  :valid(Need { amount: centavos, by, is_paid_on_the_day })
 }
 
 table advice(fault: AmountFault) -> Str {
@@ -33,7 +34,8 @@ pub view NeedCash() {
   var amount = ""
   var date: Date? = date_of(@allowed.first)
   var is_date_chosen = false
-  live request = request_of(@amount, @date, @allowed)
+  var is_paid_on_the_day = false
+  live request = request_of(@amount, @date, @is_paid_on_the_day, @allowed)
   live plan = if @request is :valid(need) {
     some(need.plan(books.installments, books.today, books.rate))
   } else {
@@ -77,6 +79,10 @@ pub view NeedCash() {
         />
       </label>
     </div>
+    <label class="on-the-day">
+      <input type="checkbox" checked={edit @is_paid_on_the_day}/>
+      "Pay it on the day I need it"
+    </label>
     <div class="answer" role="status">
       match @request {
         :blank => <p id="need-message" class="muted">"Enter an amount, such as 100,000."</p>
@@ -85,7 +91,7 @@ pub view NeedCash() {
           "Choose a date from {words.date(@allowed.first)} to {words.date(@allowed.last)}."
         </p>
         :valid(need) => if @plan is some(plan) {
-          <Answer by={need.by} anyway={plan.anyway} quote={@quote}/>
+          <Answer need={need} anyway={plan.anyway} quote={@quote}/>
         }
       }
     </div>
@@ -93,12 +99,18 @@ pub view NeedCash() {
   </section>
 }
 
-view Answer(by: Day, anyway: Int, quote: Quote) {
+view Answer(need: Need, anyway: Int, quote: Quote) {
   <p>
-    <b>{money(anyway)}</b> " lands anyway by {words.date(by)}, from sales already made."
+    <b>{money(anyway)}</b> " lands anyway by {words.date(need.by)}, from sales already made."
   </p>
   if not quote.offer.installments.is_empty() {
     <Figures quote={quote}/>
+    if need.is_paid_on_the_day and quote.offer.arrives_on != need.by {
+      <p class="aside">
+        "The banks are closed on {words.long_date(need.by)}, "
+        "so it arrives on the last business day before."
+      </p>
+    }
   } else if quote.missing > 0 {
     <p>"Nothing later can be paid early, so " <b>{money(quote.missing)}</b> " is still missing."</p>
   } else {

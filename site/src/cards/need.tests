@@ -1,6 +1,6 @@
 import test_tabs { BrowserTab, css, wait }
-import ../by_hand { cost_of, needed, reais, sold_between }
-import ../driving { ask_for, brazil, clock_at, noon_on, open_in, shown }
+import ../by_hand { arrival_for, cost_of, needed, on, reais, sold_between }
+import ../driving { ask_for, brazil, clock_at, noon_on, on_the_day, open_in, shown }
 
 with test_tabs
 with Clock = noon_on("2027-01-08")
@@ -98,14 +98,125 @@ test "in another shop, the quotes agree with the plain model" {
   tab = open_in(brazil)
   tab.click("Boutique")
   payouts = sold_between("2026-01-01", "2027-01-08", shop: :boutique, today: "2027-01-08")
+  is_paid_on_the_day = each(false, true)
+  if is_paid_on_the_day { tab.click(on_the_day) }
   for (amount, by) in [
     (9_000_00, "2027-01-11"), (40_000_01, "2027-01-23"), (90_000_00, "2027-02-08"),
   ] {
+    arrival = "{arrival_for(on("2027-01-08"), on(by), is_paid_on_the_day)}"
     ask_for(tab, reais(amount)[3..], by)
-    (anyway, quoted) = needed(payouts, amount, by, 2.0, "2027-01-08", "2027-01-11")
-    (face, cost) = (quoted.sum(it => it.net), cost_of(quoted, 2.0, arrival: "2027-01-11"))
+    (anyway, quoted) = needed(payouts, amount, by, 2.0, "2027-01-08", arrival)
+    (face, cost) = (quoted.sum(it => it.net), cost_of(quoted, 2.0, arrival: arrival))
     expect answer(tab)[..3]
       == [reais(anyway), "{quoted.size} installments, if you wait", reais(face)]
     expect answer(tab)[4..] == ["−{reais(cost)}", reais(face - cost)]
+  }
+}
+
+// Returns the number of installments, their cost, the arrival and what they bring.
+fn outcome(tab: BrowserTab) -> Text {
+  (labels, figures) = (shown(tab, ".need dt"), shown(tab, ".need dd"))
+  "{labels[0].cut(' ').0} | {figures[2]} | {labels[3]} | {figures[3]}"
+}
+
+test "the checkbox starts off, and with it on the quote arrives on the day and costs less" {
+  tab = open_in(brazil)
+  expect not tab.is_checked(on_the_day)
+  ask_for(tab, "100,000", "2027-01-20")
+  tab.click(on_the_day)
+  expect shown(tab, ".need :is(p, dt, dd)") == [
+    "R$ 59,756.70 lands anyway by Jan 20, 2027, from sales already made.",
+    "301 installments, if you wait",
+    "R$ 40,384.45",
+    "The last would land on",
+    "Jan 29, 2027",
+    "Cost, at 2.00% a month",
+    "−R$ 130.79",
+    "You'd get on Jan 20",
+    "R$ 40,253.66",
+  ]
+  tab.type("Monthly rate", "500")
+  expect outcome(tab).starts_with("305 | −R$ 330.06 | You'd get on Jan 20")
+  tab.type("Monthly rate", "200")
+  tab.click(on_the_day)
+  expect outcome(tab) == "306 | −R$ 376.45 | You'd get on Jan 11 | R$ 40,301.82"
+}
+
+// Returns the quotes in "Get it early", the caption and a slip.
+fn other_quotes(tab: BrowserTab) -> List<Text> {
+  tab.click(css(".ledger .row-link"))
+  quotes = shown(tab, ".early :is(dt, dd), .caption dd, .slip .verdict")
+  tab.press("escape")
+  quotes
+}
+
+test "the checkbox has no effect on the page's other quotes" {
+  tab = open_in(brazil)
+  tab.type(css(".ledger input[type=search]"), "378405")
+  ask_for(tab, "100,000", "2027-01-20")
+  before = other_quotes(tab)
+  expect ["−R$ 6,146.46", "You'd get on Jan 11", "R$ 6,146.46"].all(it => before.has(it))
+  expect before.any(it => it.starts_with("Getting R$"))
+  tab.click(on_the_day)
+  expect other_quotes(tab) == before
+}
+
+test "paying on the day saves more for a later date, and nothing for the next business day" {
+  tab = open_in(brazil)
+  soonest = "570 | −R$ 516.93 | You'd get on Jan 11 | R$ 79,936.06"
+  ask_for(tab, "300,000", "2027-03-05")
+  expect outcome(tab).contains("−R$ 2,661.12 | You'd get on Jan 11")
+  tab.click(on_the_day)
+  expect outcome(tab) == "469 | −R$ 402.01 | You'd get on Mar 5 | R$ 60,303.88"
+  ask_for(tab, "100,000", "2027-01-11")
+  expect outcome(tab) == soonest
+  tab.click(on_the_day)
+  expect outcome(tab) == soonest
+}
+
+test "paid on the day, a request may need no advance, one installment, or more than there is" {
+  tab = open_in(brazil)
+  tab.click(on_the_day)
+  ask_for(tab, "59,756.70", "2027-01-20")
+  expect answer(tab) == ["R$ 59,756.70"]
+    and tab.is_visible("That's enough, so no advance is needed.")
+  ask_for(tab, "59,756.71", "2027-01-20")
+  expect answer(tab)[1..]
+    == ["1 installment, if you wait", "R$ 13.12", "Jan 21, 2027", "−R$ 0.01", "R$ 13.11"]
+  ask_for(tab, "1,000,000", "2027-01-20")
+  expect outcome(tab) == "5,064 | −R$ 41,732.87 | You'd get on Jan 20 | R$ 575,866.05"
+  expect answer(tab).last() == "R$ 364,377.25"
+  ask_for(tab, "1,000,000", "2028-01-31")
+  expect shown(tab, ".need p")[1]
+    == "Nothing later can be paid early, so R$ 322,644.38 is still missing."
+}
+
+test "if the banks are closed on the day, the quote arrives before it, and says why" {
+  tab = open_in(brazil)
+  ask_for(tab, "300,000", "2027-02-09")
+  expect tab.count(css(".need .aside")) == 0
+  tab.click(on_the_day)
+  for (by, named, arrival) in [
+    ("2027-02-09", "Tue, Feb 9, 2027", "Feb 5"),
+    ("2027-01-23", "Sat, Jan 23, 2027", "Jan 22"),
+  ] {
+    tab.type("Needed by", by)
+    expect shown(tab, ".need .total dt") == ["You'd get on {arrival}"]
+    expect shown(tab, ".need .aside")
+      == ["The banks are closed on {named}, so it arrives on the last business day before."]
+  }
+}
+
+test "an arrival that's put off until another year says which" {
+  (today, by, soonest, arrival) = each(
+    ("2027-03-01", "2028-01-20", "Mar 2", "Jan 20, 2028"),
+    ("2026-12-31", "2027-01-20", "Jan 4", "Jan 20"),
+  )
+  with Clock = noon_on(today) {
+    tab = open_in(brazil)
+    ask_for(tab, "1,000,000", by)
+    expect shown(tab, ".need .total dt") == ["You'd get on {soonest}"]
+    tab.click(on_the_day)
+    expect shown(tab, ".need .total dt") == ["You'd get on {arrival}"]
   }
 }

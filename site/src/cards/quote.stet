@@ -1,5 +1,6 @@
 // An advance's figures, before it's taken.
 import ../rules/advance { MonthlyRate, Offer }
+import ../rules/calendar { date_of, first_business_day }
 import ../rules/sale { Centavos }
 import ../words { money }
 
@@ -12,6 +13,16 @@ pub fn Quote.is_same_as(self, other: Quote) -> Bool {
     and @offer.arrives_on == other.offer.arrives_on
     and @rate == other.rate
     and @missing == other.missing
+}
+
+// An advance can be put off for a year, and then its month and day alone would mislead.
+fn arrival(offer: Offer) -> Text {
+  (soonest, day) = (first_business_day(offer.today + 1), offer.arrives_on)
+  if date_of(day).year == date_of(soonest).year {
+    words.month_and_day(day)
+  } else {
+    words.date(day)
+  }
 }
 
 pub view Figures(quote: Quote) {
@@ -30,7 +41,7 @@ pub view Figures(quote: Quote) {
       <dd class="cost">{words.deduction(@offer.cost(quote.rate))}</dd>
     </div>
     <div class="total">
-      <dt>"You'd get on {words.month_and_day(@offer.arrives_on)}"</dt>
+      <dt>"You'd get on {arrival(@offer)}"</dt>
       <dd>{money(@offer.proceeds(quote.rate))}</dd>
     </div>
     if quote.missing > 0 {

@@ -83,7 +83,7 @@ pub spec fn is_left_to_wait(it: Installment) -> Bool {
   it.refunded_on is none and it.payday == it.scheduled
 }
 
-// "Each installment taken lands on the next business day, less its cost."
+// "Each installment taken lands when its advance arrives, less its cost."
 pub spec fn brought(it: Installment) -> Int {
   if is_canceled(it) { 0 } else { it.net - it.cost }
 }
