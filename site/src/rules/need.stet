@@ -29,7 +29,7 @@ pub fn Need.plan(self, installments: [Installment], today: Day, rate: MonthlyRat
   }
 
   // It quotes from the front of the queue, and only falls short when it has quoted all of it.
-  claim if @queue(installments, today) returns queue {
+  claim if queue_after(@by, installments, today) returns queue {
     result.offer.installments.size <= queue.size
       and result.offer.installments == queue[..result.offer.installments.size]
       and (result.missing == 0 or result.offer.installments.size == queue.size)
@@ -46,7 +46,7 @@ pub fn Need.plan(self, installments: [Installment], today: Day, rate: MonthlyRat
   }
 
   anyway = installments.sum(it => if today < it.payday <= @by { it.deposited() } else { 0 })
-  queue = @queue(installments, today)
+  queue = queue_after(@by, installments, today)
   arrives_on = if @is_paid_on_the_day {
     last_business_day(@by)
   } else {
@@ -69,22 +69,75 @@ pub fn Need.plan(self, installments: [Installment], today: Day, rate: MonthlyRat
   Plan { anyway, offer, missing: max(short, 0) }
 }
 
+// For the same request, being paid on the day never costs more, or leaves more missing.
+pub proof fn on_the_day_costs_no_more(
+  amount: Centavos,
+  by: Day,
+  installments: [Installment],
+  today: Day,
+  rate: MonthlyRate,
+) {
+  require first_business_day(today + 1) <= by
+
+  spec soonest = Need { amount, by, is_paid_on_the_day: false }
+  spec on_the_day = Need { amount, by, is_paid_on_the_day: true }
+  claim if soonest.plan(installments, today, rate) returns off
+      and on_the_day.plan(installments, today, rate) returns on {
+    on.offer.cost(rate) <= off.offer.cost(rate) and on.missing <= off.missing
+  }
+
+  // Both quote from one queue. Each installment brings more on the later day, so no more of them
+  // are needed, and each of those costs less.
+  if soonest.plan(installments, today, rate) returns off
+      and on_the_day.plan(installments, today, rate) returns on
+      and queue_after(by, installments, today) returns queue {
+    (early, late) = (off.offer.arrives_on, on.offer.arrives_on)
+    (off_count, on_count) = (off.offer.installments.size, on.offer.installments.size)
+    prove early <= late
+    later_costs_no_more(queue[..off_count], early, late, rate)
+    if off_count < on_count {
+      front_is_no_more(queue[..on_count - 1], off_count, late, rate)
+    }
+
+    prove on_count <= off_count
+    front_is_no_more(queue[..off_count], on_count, late, rate)
+  }
+}
+
+proof fn later_costs_no_more(quoted: [Installment], early: Day, late: Day, rate: MonthlyRate) {
+  require early <= late and every it in quoted { it.payday > late }
+  claim charged(quoted, late, rate) <= charged(quoted, early, rate)
+  claim raised(quoted, late, rate) >= raised(quoted, early, rate)
+
+  prove every it in quoted {
+    promised_cost(it.net, rate, it.payday - late) <= promised_cost(it.net, rate, it.payday - early)
+  }
+}
+
+proof fn front_is_no_more(quoted: [Installment], count: Int, day: Day, rate: MonthlyRate) {
+  require 0 <= count <= quoted.size and every it in quoted { it.payday > day }
+  claim charged(quoted[..count], day, rate) <= charged(quoted, day, rate)
+  claim raised(quoted[..count], day, rate) <= raised(quoted, day, rate)
+
+  prove every it in quoted { 0 <= promised_cost(it.net, rate, it.payday - day) <= it.net }
+}
+
 // Returns the offered installments that would land too late, in the order that they're quoted.
-fn Need.queue(self, installments: [Installment], today: Day) -> List<Installment> {
+fn queue_after(by: Day, installments: [Installment], today: Day) -> List<Installment> {
   claim if Offer(installments, today) returns offer {
-    is_permutation(result, offer.installments.filter(it => it.payday > @by))
+    is_permutation(result, offer.installments.filter(it => it.payday > by))
   }
 
   claim if first_business_day(today + 1) returns arrives_on {
     every it in result {
-      is_left_to_wait(it) and it.payday > arrives_on and it.payday > @by
+      is_left_to_wait(it) and it.payday > arrives_on and it.payday > by
     }
   }
 
   claim every at in 1..result.size { not goes_before(result[at], result[at - 1]) }
 
   Offer(installments, today).installments
-    .filter(it => it.payday > @by)
+    .filter(it => it.payday > by)
     .sorted_by(it => (it.payday, it.net, it.receipt))
 }
 
@@ -96,4 +149,8 @@ spec fn goes_before(a: Installment, b: Installment) -> Bool {
 
 spec fn raised(installments: [Installment], arrives_on: Int, rate: Int) -> Int {
   installments.sum(it => it.net - promised_cost(it.net, rate, it.payday - arrives_on))
+}
+
+spec fn charged(installments: [Installment], arrives_on: Int, rate: Int) -> Int {
+  installments.sum(it => promised_cost(it.net, rate, it.payday - arrives_on))
 }
