@@ -108,18 +108,12 @@ proof fn later_costs_no_more(quoted: [Installment], early: Day, late: Day, rate:
   require early <= late and every it in quoted { it.payday > late }
   claim charged(quoted, late, rate) <= charged(quoted, early, rate)
   claim raised(quoted, late, rate) >= raised(quoted, early, rate)
-
-  prove every it in quoted {
-    promised_cost(it.net, rate, it.payday - late) <= promised_cost(it.net, rate, it.payday - early)
-  }
 }
 
 proof fn front_is_no_more(quoted: [Installment], count: Int, day: Day, rate: MonthlyRate) {
   require 0 <= count <= quoted.size and every it in quoted { it.payday > day }
   claim charged(quoted[..count], day, rate) <= charged(quoted, day, rate)
   claim raised(quoted[..count], day, rate) <= raised(quoted, day, rate)
-
-  prove every it in quoted { 0 <= promised_cost(it.net, rate, it.payday - day) <= it.net }
 }
 
 // Returns the offered installments that would land too late, in the order that they're quoted.
