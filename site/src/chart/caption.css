@@ -1,19 +1,27 @@
 p, h2, dl, dd { margin: 0 }
 
-dt { color: #a5bab3; font-size: 0.76rem; white-space: nowrap }
+dt { align-self: end; color: #a5bab3; font-size: 0.76rem; white-space: nowrap }
 .eyebrow { color: #a5bab3; font-size: 0.72rem; letter-spacing: 0.07em; text-transform: uppercase }
 h2 { margin: 0.15rem 0 0.35rem; font-family: var(--font-heading); font-size: clamp(1.5rem, 2.3vw, 2.2rem); line-height: 1.15 }
 
 /* Room is kept for the longest story, so that nothing jumps during a drag. */
 .story { min-height: 4lh; font-size: clamp(0.95rem, 1.15vw, 1.1rem); line-height: 1.4 }
 
-dl { display: grid; grid-template-columns: 0.85fr 1fr 1.1fr 1.85fr; gap: 0.6rem; margin-top: 0.3rem }
+dl { display: grid; grid-template-columns: 0.75fr 1fr 1.05fr 2.1fr; gap: 0.6rem 1.25rem; margin-top: 0.3rem }
 dl > :last-child dt { white-space: normal } /* It may have an amount in it. */
-dl > div { display: block; padding-top: 0.5rem; border-top: 1px solid #ffffff26 }
-dd { font-size: clamp(0.9rem, 1.2vw, 1.2rem); font-weight: 600; font-variant-numeric: tabular-nums }
+
+/* The labels share one row and the figures another, so the figures stay level if a label wraps. */
+dl > div { display: grid; grid-row: span 2; grid-template-rows: subgrid; gap: 0; padding-top: 0.5rem; border-top: 1px solid #ffffff26 }
+dd { font-size: clamp(0.9rem, 1.2vw, 1.2rem); font-weight: 600; white-space: nowrap; font-variant-numeric: tabular-nums }
 
 @media (min-width: 1150px) {
-  .caption { position: absolute; z-index: 1; top: 1.3rem; right: 2rem; left: 61%; pointer-events: none }
+  .caption { position: absolute; z-index: 1; top: 1.3rem; right: 1.25rem; left: 61%; pointer-events: none }
+  dd { font-size: min(1.15vw, 1.2rem) }
+
+  /* Room is kept for a label's second line too. */
+  dl { grid-template-rows: minmax(2.2rem, auto) auto }
+  dl > div { padding-top: 0.3rem }
+  dt { font-size: 0.74rem; line-height: 1.2 }
 }
 
 @media (max-width: 34rem) {

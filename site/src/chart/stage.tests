@@ -302,3 +302,60 @@ test "with everything advanced, the caption stays clear of the deposits, and the
       .all(hole => hole.y + hole.height < bars.y + bars.height + 1.0)
   }
 }
+
+fn expect_figures_apart_and_level(tab: BrowserTab) {
+  for width in [320, 430, 545, 800, 1150, 1280, 1440, 1920] {
+    tab.resize(width, 900)
+    expect not tab.overflows_horizontally(css("html, .caption :is(dl, dt, dd)"))
+    figures = tab.bounding_boxes(css(".caption dd"))
+    expect figures.size == 4
+
+    // On a phone they're two to a row.
+    for at in if width < 545 { [1, 3][..] } else { [1, 2, 3][..] } {
+      (left, right) = (figures[at - 1], figures[at])
+      expect right.x - (left.x + left.width) > 19.0 and (right.y - left.y).abs() < 0.5
+    }
+  }
+}
+
+test "at any width, the caption's figures are clearly apart and level, even if a label wraps" {
+  set_time_limit(120s)
+  with Clock = noon_on("2027-01-08") {
+    tab = open_in(brazil)
+    tab.click("All sales")
+    expect shown(tab, ".caption dt")[3] == "Cost to get R$ 657,283.69 early"
+    expect_figures_apart_and_level(tab)
+    take_from(tab, "early")
+    expect shown(tab, ".caption dd")[1..] == ["R$ 70,578.92", "R$ 631,777.95", "Not offered"]
+    expect_figures_apart_and_level(tab)
+  }
+}
+
+test "the caption's figures are apart and level when the books are full, and each is six digits" {
+  set_time_limit(120s)
+  with Clock = noon_on("2028-12-29") {
+    tab = open_in(brazil)
+    tab.type("Monthly rate", "500")
+    select_dates(tab, "deposits", "2027-12-01", "2029-12-31")
+    expect shown(tab, ".caption dd")[1..].all(it => it.size == "R$ 100,000.00".size)
+    expect_figures_apart_and_level(tab)
+  }
+}
+
+test "on a wide page, the caption's figures don't jump when a label wraps" {
+  set_time_limit(120s)
+  tab = open_tab("/")
+  for width in [1150, 1280] {
+    tab.resize(width, 900)
+    (wrapped, plain) = (cost_in_caption(tab, "All sales"), cost_in_caption(tab, "Next deposit"))
+    expect wrapped.0 > plain.0 + 10.0 and (wrapped.1 - plain.1).abs() < 0.5
+  }
+}
+
+// Returns the height of the cost's label, and how far its figure is below the caption's top.
+fn cost_in_caption(tab: BrowserTab, preset: Str) -> (F64, F64) {
+  tab.click(preset)
+  label = tab.bounding_box(css(".caption dl > :last-child dt"))
+  figure = tab.bounding_box(css(".caption dl > :last-child dd"))
+  (label.height, figure.y - tab.bounding_box(css(".caption")).y)
+}
