@@ -9,8 +9,9 @@ two calendars: when things were sold, and when the money lands.
   with Shift, move it with the arrow keys, type dates, or press "Play the year". Escape cancels a drag.
 - Below the calendars are the selection's fees and refunds, and what it would cost to get the rest
   early, at a rate that you set.
-- **"I need cash"** finds the installments to advance for an amount by a date. Take that quote, or the
-  selection's, and the page shows what it does to later deposits. No real money moves.
+- **"I need cash"** finds the installments to advance for an amount by a date, paid at once or, for
+  less, on the day that it's needed. Take that quote, or the selection's, and the page shows what it
+  does to later deposits. No real money moves.
 - The tables list its receipts and deposits. A receipt opens as a slip with all of its installments.
 
 It's written in Stet, whose pages are experimental, and it has only been tried in Chromium. It has no
@@ -39,10 +40,11 @@ code. So a change of tariff has to be made in both places.
 4. **A refunded, already paid or already advanced installment is never offered for early payment.**
    Each installment in a selection is either offered or counted under just one reason, which is true
    of it: it's refunded, it's paid, it's advanced, or it lands on the next business day anyway.
-5. Early payment arrives on the next business day, and costs what the small print says, with each
-   installment rounded to the nearest centavo. It never costs more than the money that it brings
-   forward, and a lower rate never costs more. Waiting catches up on the first day by which it has
-   brought in as much as the advance, if the advance brings anything.
+5. Early payment for a selection or a receipt arrives on the next business day. Any early payment costs
+   what the small print says, counted from its arrival, with each installment rounded to the nearest
+   centavo. It never costs more than the money that it brings forward, and for the same installments a
+   lower rate never costs more. Waiting catches up on the first day by which it has brought in as much
+   as the advance, if the advance brings anything.
 6. A selection has exactly the installments that were sold in its span, or whose payday is in it,
    even if a refund has canceled them. But deposits are linked to just the sales that put money into
    them. A day's sales are the full price of what was sold then. Its deposit is the net amount of what
@@ -77,10 +79,15 @@ code. So a change of tariff has to be made in both places.
 17. A request for cash counts just what lands from tomorrow through its date. It's quoted offered
     installments from after that date, in the order given below, and stops as soon as they cover the
     shortfall after their cost. It only falls short if it has quoted them all, and says by how much.
+18. A request's advance never arrives later than its date. It arrives on the next business day, or if
+    it's paid on the day, on the last business day that's in time. Rules 17 to 19 are of dates from the
+    next business day on. That the page refuses an earlier one is only tested, and the rule would panic
+    on one.
+19. For the same request, being paid on the day never raises the cost, or leaves more missing.
 
-The proofs stop at the rules' functions. That the page passes them the right receipts, advances, rate
-and date is only tested. One thing is checked at run time: a calendar that's given an installment with no day
-on it panics, and doesn't drop it.
+The proofs stop at the rules' functions. That the page passes them the right receipts, advances, rate,
+date and checkbox is only tested. One more thing is checked at run time: a calendar that's given an
+installment with no day on it panics, and doesn't drop it.
 
 These are only tested too: reading a typed amount, the confirmation, saving, what other tabs do, the
 figures in the list of advances, the average fee, the tables' rows apart from those sums, what the
@@ -122,12 +129,7 @@ rules, with sales, advances and undos in any order, against the plain model.
 
 ## Advances
 
-Rules 13 to 15 above must always hold, and so must these two:
-
-- An advance never arrives later than the date by which it's needed.
-- For the same request, turning on "Pay it on the day I need it" never raises the cost.
-
-This is how they work:
+Rules 13 to 15, 18 and 19 above must always hold.
 
 - "I need cash" takes an amount, and a date from the next business day until the calendar ends. It
   counts what lands anyway from tomorrow through that date, and quotes whole installments from after
@@ -152,13 +154,16 @@ The tickets left these open:
 
 - The date of "I need cash" moves on with the next business day until one is chosen. A weekend or a
   holiday within the range is allowed. An amount over R$ 92 quadrillion can't be counted, and says so.
+- The checkbox isn't saved, so it's off after a reload. A quote gives its arrival's year only if that
+  isn't the next business day's year.
 - A confirmation outlasts midnight, or another tab's change, if its quote is the same. Opening one
   pauses "Play the year".
 - A hole stays if its sale is refunded after the advance arrived, or if the arrival has left the
   calendar. A week's hole includes what was advanced to an earlier day of that same week.
 - If the device's date goes back, advances stay taken and keep their arrival. All else goes by the
   date that's shown, so later sales and refunds are left out, and an advance whose arrival is ahead
-  again can be undone.
+  again can be undone. One that arrives after that date's calendar ends isn't listed until the
+  calendar reaches it, and none of its sales is on the books then.
 - If a save fails, the change holds in that tab, and is saved with the next one that works. Advances
   are never cleared away. One of everything takes about 120 KB, of the 5 MB that a browser allows.
 - A browser has no lock on its storage, so if two tabs save within a few milliseconds, one tab's

@@ -1,7 +1,7 @@
 // The simulated clock starts on Monday, March 1, 2027.
 import test_tabs { BrowserTab, css, open_tab }
 import ./by_hand { reais, sold_between }
-import ./driving { ask_for, listed, shown }
+import ./driving { ask_for, listed, on_the_day, shown }
 
 with test_tabs
 
@@ -62,7 +62,11 @@ test "at any phone's width, the cards and every kind of slip fit, with the large
 test "at any width, a quote, its confirmation and the list of advances fit, with the largest amounts" {
   set_time_limit(120s)
   tab = open_tab("/")
-  ask_for(tab, "92,233,720,368,547,758.07", "2027-03-02")
+
+  // The later two are Saturdays, and the last one's arrival is written with its year.
+  (by, is_paid_on_the_day) = each(("2027-03-02", false), ("2027-03-06", true), ("2028-01-22", true))
+  ask_for(tab, "92,233,720,368,547,758.07", by)
+  if is_paid_on_the_day { tab.click(on_the_day) }
   for button in [".need .take", "dialog .primary"] {
     tab.click(css(button))
     for width in [1440, 1152, 800, 430, 360, 320] {
