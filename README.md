@@ -24,83 +24,101 @@ server, and saves only its advances, in the browser. It needs Node 22.15 or late
 
 ## The rules that it keeps
 
-These are proved for every input, of calls that return. Those in bold are claims on types, so no
-code can make a receipt, an installment, an offer or an advance that breaks them. The claims take the prices, the
-waits and the refund rules from `rules/terms.stet`, which states them a second time, apart from the
-code. So a change of tariff has to be made in both places.
+These rules are proved for every input, apart from the gaps under "What's only tested". Those in bold
+are built into the types, so no code can make a receipt, an installment, an offer or an advance that
+breaks them. An installment's *payday* is the day that it lands, and its *net amount* is what's left
+after its fee. An *offer* is the installments that can be paid early, and taking one makes an *advance*.
 
-1. **A receipt's installments add up to its net amount,** to the centavo, and their fees add up to
-   its fee. No two of them differ by more than a centavo, in either, and the earliest are the larger.
+1. **A receipt's installments add up to its net amount,** to the centavo, before any advance's cost.
+   Their fees add up to its fee. Their amounts differ by a centavo at most, and so do their fees, with
+   the odd centavos going to the earliest.
 2. **A sale's fee is the listed one for its way to pay,** to the nearest centavo, and never more than
    the price.
 3. **Each installment is due on the day that the small print gives, and lands on the first business
    day from then, unless it's advanced. No payout lands on a nonbusiness day, early or not.** A
-   business day is any Monday to Friday that isn't a holiday. Which days are holidays is only tested:
-   against lists for 2026 to 2028, and for those that follow Easter, in every Gregorian year.
+   business day is any Monday to Friday that isn't a holiday.
 4. **A refunded, already paid or already advanced installment is never offered for early payment.**
    Each installment in a selection is either offered or counted under just one reason, which is true
    of it: it's refunded, it's paid, it's advanced, or it lands on the next business day anyway.
 5. Early payment for a selection or a receipt arrives on the next business day. Any early payment costs
    what the small print says, counted from its arrival, with each installment rounded to the nearest
    centavo. It never costs more than the money that it brings forward, and for the same installments a
-   lower rate never costs more. Waiting catches up on the first day by which it has brought in as much
-   as the advance, if the advance brings anything.
-6. A selection has exactly the installments that were sold in its span, or whose payday is in it,
+   lower rate never costs more. The day that "waiting catches up" is the first by which waiting has
+   brought in as much as the advance, if the advance brings anything.
+6. A selection has exactly the installments that were sold on its days, or whose payday is one of them,
    even if a refund has canceled them. But deposits are linked to just the sales that put money into
    them. A day's sales are the full price of what was sold then. Its deposit is the net amount of what
    lands then, less what refunds have canceled and what advances cost.
 7. A selection's fees, cost of advances, canceled money, paid money and money to come add up to its
    amount before fees. Each is the sum of just the installments that belong in it, and so is the money
-   returned to customers. "Already paid" is exactly what has reached the bank by today, given that no
-   refund is dated later than today, and no invented one is. The average wait is weighted by what
-   reaches the bank, and is right to the nearest day.
-8. Every invented sale is from between January 1, 2026, and today. None pays after the deposits
-   calendar ends, and one that's on the sales calendar has a day on the other for each payout. A
-   calendar's days add up to all the money that it's given, and each has its own day's amount.
-9. Deposits count as open to a way to pay just when a sale that's made that way after today could land
-   in them. The caption goes by this to say that new sales will add to them.
-10. A paid deposit stays put. Every sale since the opening that pays into the calendar is on the books,
-    however old it is, and no later day changes the date, the amount or the fee of an installment whose
-    payday has come. That the books have each sale just once, and no others, is only tested.
+   returned to customers. "Already paid" is exactly what has reached the bank by today. The average
+   wait is weighted by what reaches the bank, and is right to the nearest day.
+8. Every invented sale is from between January 1, 2026, and today, and no refund is from after today.
+   No sale pays after the deposits calendar ends, and one that's on the sales calendar has all of its
+   payouts on the other. Each day of a calendar has its own amount, and no money is dropped.
+9. A deposit counts as able to grow just when a sale made after today could land in it. The caption
+   goes by this to say "New sales will add to it", but leaves that out for days with no money yet.
+10. A paid deposit stays put: no later day changes the date, the amount or the fee of an installment
+    whose payday has come. Every sale that pays into the calendar is counted, however old it is.
 11. For any selection of deposits, its fees, its cost of advances and the money that reaches the bank
     are what the rows of the table of deposits add up to.
 12. The next deposit is the first day after today on which some of the money lands, not counting what's
     canceled. If there's none, it's the next business day.
-13. **No installment is in two advances, or is paid both early and on its old payday.** The saved
-    advances have one entry for an installment, and it has one payday. An offer is taken whole, and
-    is refused just when it's empty or some of it is already taken. Nothing else moves.
+13. **No installment is in two advances, or is paid both early and on its old payday.** An offer is
+    taken whole, and no other installment moves. It's refused just when it's empty or some of it is
+    already taken.
 14. For any sales, the fees, the cost of advances, what's canceled and what reaches the bank add up to
     the price, to the centavo.
 15. Taking or undoing an advance never changes a deposit that has been paid, and nor does a later day.
-    An advance can be undone just until the day it arrives, and that frees just its own installments.
+    An advance can be undone only before the day it arrives, and that frees just its own installments.
 16. A taken installment lands when its advance arrives, at the cost that was quoted. If its sale is
-    refunded before that day, it's canceled on its old payday and costs nothing. The hole in some days'
-    deposits is the net amount of just the advanced installments whose old paydays they are.
-17. A request for cash counts just what lands from tomorrow through its date. It's quoted offered
-    installments from after that date, in the order given below, and stops as soon as they cover the
-    shortfall after their cost. It only falls short if it has quoted them all, and says by how much.
-18. A request's advance never arrives later than its date. It arrives on the next business day, or if
-    it's paid on the day, on the last business day that's in time. Rules 17 to 19 are of dates from the
-    next business day on. That the page refuses an earlier one is only tested, and the rule would panic
-    on one.
+    refunded before that day, it's canceled on its old payday and costs nothing. The hole that advances
+    leave in some days' deposits is the net amount that they took from those days.
+17. "I need cash" counts just what lands from tomorrow through its date. For the rest, it quotes
+    installments from after that date, in the order given under "Advances", and stops as soon as they
+    cover it after their cost. It only falls short if it has quoted every one that it can, and says by
+    how much. That's as of the quote: a later refund, or another advance's cost, can still leave you short.
+18. An advance for "I need cash" never arrives later than the date that it's needed by. It arrives on
+    the next business day or, if it's paid on the day, on the last business day that's in time.
 19. For the same request, being paid on the day never raises the cost, or leaves more missing.
 
-The proofs stop at the rules' functions. That the page passes them the right receipts, advances, rate,
-date and checkbox is only tested. One more thing is checked at run time: a calendar that's given an
-installment with no day on it panics, and doesn't drop it.
+"Today" is the device's date. If that's set back, a deposit that was paid is to come again, so its
+advance can be undone and the deposit can change, despite rules 10 and 15.
 
-These are only tested too: reading a typed amount, the confirmation, saving, what other tabs do, the
-figures in the list of advances, the average fee, the tables' rows apart from those sums, what the
-invented sales are, that sales from before the calendar have nothing left to pay, that the books stop
-growing, and all that the page draws and does. That includes the caption's count of earlier sales, its
-wording of the cost, and the note on what was canceled. The page tests compare its figures, tables and
-drawings with examples that were worked by hand, and with a separate plain model in
-`site/src/by_hand.tests`. Most open on one Monday. Those in `site/src/statement.tests` compare deposits
-across days, and the cards with the table. Those in `site/src/books.tests` open on Fridays, weekends,
-holidays and late evenings in Brazil, and stay open over the end of a month and of a year. A test can't
-make a tab's clock jump, so a device's sleep itself isn't tested, and in a browser a date that skips a
-day or goes back is only tried with empty books. `site/src/jumping.tests` tries such dates on the
-rules, with sales, advances and undos in any order, against the plain model.
+The proofs take the prices, the waits and the refund rules from `rules/terms.stet`, which states them a
+second time, apart from the code. So a change of tariff has to be made in both places.
+
+### What's only tested
+
+The proofs say that an answer is right, and not that one always comes. They rely on these:
+
+- Which days are holidays. That's tested against lists for 2026 to 2028, and for the holidays that
+  follow Easter, in every Gregorian year.
+- That each sale is counted just once, and that no two installments are mistaken for each other. Rules
+  10, 13, 15 and 16 need this, since an advance knows its installments by their receipts' numbers.
+- That the page gives the rules the right receipts, advances, rate, date and checkbox.
+- That "I need cash" refuses a date before the next business day. Rules 17 to 19 don't cover one.
+
+These have no proof either:
+
+- Reading a typed amount, the confirmation, saving, and what other tabs do.
+- The figures in the list of advances, the average fee, and the tables' rows apart from rule 11's sums.
+- What the invented sales are, that those from before the calendar have nothing left to pay, and that
+  the books stop growing.
+- All that the page draws and says, such as the caption's count of earlier sales, its wording of the
+  cost, and the note on what was canceled.
+
+One thing is checked as the page runs: a calendar that's given an installment with no day on it stops
+with an error, and doesn't drop it.
+
+The page tests compare its figures, tables and drawings with examples that were worked by hand, and with
+a separate plain model in `site/src/by_hand.tests`. Most open on one Monday. Those in
+`site/src/statement.tests` compare deposits across days, and the cards with the table. Those in
+`site/src/books.tests` open on Fridays, weekends, holidays and late evenings in Brazil, and stay open
+over the end of a month and of a year. A test can't make a tab's clock jump, so a device's sleep itself
+isn't tested, and in a browser a date that skips a day or goes back is only tried with empty books.
+`site/src/jumping.tests` tries such dates on the rules, with sales, advances and undos in any order,
+against the plain model.
 
 ## What the brief left open
 
