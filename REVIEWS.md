@@ -60,3 +60,53 @@ Each of these follows a rule or a gap that README.md gives, but could hurt a use
    2027, also isn't listed while the date is November 1, 2026, though it comes back afterwards.
 6. **Two tabs that confirm at the same instant lose one advance, with no warning.** That happened 6
    times in 6 with timed clicks. A person is unlikely to manage it.
+
+## January 9, 2027, of 63c2ab1
+
+No new bug was found. There are three questions for the owner, and three blemishes. The code hasn't
+changed since the review above, so its bug is still open.
+
+This looked where that review didn't, on the released page in Chromium. Cases start as they do above.
+
+### What was tried
+
+- 228 slips from the three shops, on four dates up to February 29, 2028, with 50 refunded sales and 65
+  advanced installments. Their paydays, statuses, costs and quotes agreed with a separate calculation,
+  and their lines added up to the net amount.
+- 48 selections, in which the lit squares' tips, the fees by way to pay, the caption and the breakdown
+  agreed. The sales' squares fell short only where the caption names sales from before the calendar.
+- Back and Forward, with and without the browser's cache of pages, while another tab took an advance.
+  Storage that's blocked or cleared, and a browser that's quit or killed.
+- Advances saved by the version before the last ticket, with both versions open at once.
+- 112 clicks and taps on squares at four widths, swipes, two fingers, a double tap on Undo, a double
+  click or a held Enter on "Take this advance", a right click or Escape in a drag, and a slip that's
+  open while the year plays or turns. 900 random clicks, drags and keys raised no error.
+- Browsers set to Portuguese, German, Thai, Persian and Arabic, clocks from 1970 to 2100, larger
+  fonts, and high contrast.
+
+### For the owner to decide
+
+1. **"Still missing" can be money that an undo would free.** With the checkbox on, take what's quoted
+   for R$ 1,000,000 by March 5. Then ask for R$ 300,000 by January 20. The card says that R$ 62,898.33
+   is still missing. Undo the first advance, which hasn't arrived, and the request is covered in full.
+   That follows the rules, but a shop could conclude that it can't raise the cash. Should the card say
+   when an advance that can still be undone holds the rest?
+2. **A crash can lose an advance that the page said was taken, with no warning.** Take "Get it early",
+   kill the browser 3 seconds later, and open it again: the list is empty. After 8 seconds the advance
+   was kept, but a second one was lost even 30 seconds after it was taken. Quitting normally lost nothing.
+   Stet's guide to storage says that a killed browser can undo a minute of saves, and README.md doesn't
+   mention it. Is that acceptable, since no real money moves?
+3. **The shop can be said to have returned more "of what was paid" than was paid.** Take "Get it early"
+   for "All sales". On April 1, choose "Credit 7–12x only" and the sales of December 8, 2026. "Already
+   paid" is R$ 998.93, and the note says "The shop has since returned R$ 1,095.38 of what was paid". The
+   amount is right by the small print, as it includes the advance's cost of R$ 96.45, but it reads like
+   a wrong sum. Should the note name that cost?
+
+### Blemishes
+
+- In high contrast, the chosen preset's name can't be read. "Black Friday week" is white on white, and
+  in a dark theme the name is black on nearly black.
+- At a width of 1280, take R$ 400,000 by January 11 and choose "All sales". The threads run behind the
+  caption's average wait and fees, which can still be read.
+- With the browser's font at 24 pixels, at 1280 and with "All sales", the threads all but hide "Average
+  wait", "R$ 657,283.69" runs off the panel, and months' amounts run together, as in "51.5k68.1k89.4k".
