@@ -10,6 +10,13 @@ const payroll = "Jan 8, 2027 | Jan 11, 2027 | 2.00% | 306 | R$ 376.45 | R$ 40,30
 const other_tab =
   "Nothing was taken. The quote changed, because an advance was taken or undone in another tab."
 
+const unsaved =
+  "Some changes couldn't be saved in this browser, so they will be lost when this page closes."
+
+const dropped = "Changes that couldn't be saved were dropped, because another tab saved."
+
+fn alerts(tab: BrowserTab) -> List<Text> { shown(tab, ".advances .alert") }
+
 fn open_confirmation(amount: Str) -> BrowserTab {
   tab = open_in(brazil)
   ask_for(tab, amount, "2027-01-20")
@@ -97,6 +104,53 @@ test "if saving fails, the page says so until a save works" {
   expect tab.count(role(:alert)) == 0
   tab.reload()
   expect listed(tab).size == 2
+}
+
+// The first tab takes two advances, and only the older one is saved. There's room again afterwards.
+fn tabs_after_a_failed_save() -> (BrowserTab, BrowserTab) {
+  (first, second) = (open_in(brazil), open_in(brazil))
+  take_payroll(first)
+  first.set_storage_full(true)
+  take_from(first, "early")
+  expect shown(first, ".advances tbody :is(td, th):nth-child(4)") == ["567", "306"]
+  expect listed(second) == [payroll]
+  first.set_storage_full(false)
+  (first, second)
+}
+
+test "another tab's save wins over unsaved changes, and the tab says so and goes on saving" {
+  set_time_limit(120s)
+  (first, second) = tabs_after_a_failed_save()
+  second.click("Undo")
+  expect listed(first).is_empty() and listed(second).is_empty()
+  expect alerts(first) == [dropped] and alerts(second).is_empty()
+
+  ask_for(first, "65,000", "2027-01-20")
+  take_from(first, "need")
+  expect alerts(first).is_empty()
+  for tab in [first, second] {
+    taken = "Jan 8, 2027 | Jan 11, 2027 | 2.00% | 54 | R$ 36.05 | R$ 5,276.35 | Undo"
+    expect listed(tab) == [taken]
+    tab.reload()
+    expect listed(tab) == [taken]
+  }
+}
+
+test "unsaved changes are saved with the next save that works, even if it's for another shop" {
+  set_time_limit(120s)
+  (first, second) = tabs_after_a_failed_save()
+  both = listed(first)
+  first.click("Boutique")
+  expect alerts(first) == [unsaved]
+  ask_for(first, "30,000", "2027-01-20")
+  take_from(first, "need")
+  expect alerts(first).is_empty()
+  for tab in [first, second] {
+    tab.reload()
+    expect listed(tab) == both
+    tab.click("Boutique")
+    expect shown(tab, ".advances tbody :is(:nth-child(4), :nth-child(5))") == ["89", "R$ 68.88"]
+  }
 }
 
 test "saved advances that can't be read are reported, and the page goes on without them" {
