@@ -64,3 +64,12 @@ pub fn shown(tab: BrowserTab, selector: Str) -> List<Text> {
 pub fn listed(tab: BrowserTab) -> List<Text> {
   shown(tab, ".advances tbody :is(td, th)").chunks(7).map(cells => cells.join(" | "))
 }
+
+pub const unsaved =
+  "Some changes couldn't be saved in this browser, so they will be lost when this page closes."
+
+pub const dropped = "Changes that couldn't be saved were dropped, because another tab saved."
+pub const erased = "The advances that were saved here have been erased from this browser."
+
+// Returns what the Advances card says about saving.
+pub fn alerts(tab: BrowserTab) -> List<Text> { shown(tab, ".advances .alert") }

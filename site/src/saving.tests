@@ -1,6 +1,6 @@
 // Advances are kept in the browser, and shared by its tabs. Each test starts on January 8, 2027.
 import test_tabs { BrowserTab, css, role }
-import ./driving { ask_for, brazil, listed, noon_on, open_in, shown, take_from, take_payroll }
+import ./driving { alerts, ask_for, brazil, dropped, listed, noon_on, open_in, shown, take_from, take_payroll, unsaved }
 
 with test_tabs
 with Clock = noon_on("2027-01-08")
@@ -9,13 +9,6 @@ const payroll = "Jan 8, 2027 | Jan 11, 2027 | 2.00% | 306 | R$ 376.45 | R$ 40,30
 
 const other_tab =
   "Nothing was taken. The quote changed, because an advance was taken or undone in another tab."
-
-const unsaved =
-  "Some changes couldn't be saved in this browser, so they will be lost when this page closes."
-
-const dropped = "Changes that couldn't be saved were dropped, because another tab saved."
-
-fn alerts(tab: BrowserTab) -> List<Text> { shown(tab, ".advances .alert") }
 
 fn open_confirmation(amount: Str) -> BrowserTab {
   tab = open_in(brazil)
