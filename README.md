@@ -118,7 +118,8 @@ a separate plain model in `site/src/by_hand.tests`. Most open on one Monday. Tho
 over the end of a month and of a year. A test can't make a tab's clock jump, so a device's sleep itself
 isn't tested, and in a browser a date that skips a day or goes back is only tried with empty books.
 `site/src/jumping.tests` tries such dates on the rules, with sales, advances and undos in any order,
-against the plain model.
+against the plain model. `site/src/tabs.tests` compares two tabs with a model of saving, while the
+storage fills, frees or is erased, and while either tab misses the other's saves.
 
 ## What the brief left open
 
@@ -147,7 +148,13 @@ against the plain model.
 
 ## Advances
 
-Rules 13 to 15, 18 and 19 above must always hold.
+Rules 13 to 15, 18 and 19 above must always hold. So must these two, which are only tested:
+
+- While a tab is open, it never drops an advance that was taken there without saying so, unless another
+  tab undoes it or saves at the same instant.
+- Every advance that an earlier version saved still opens, with the same amounts, cost and paydays.
+
+This is how they work:
 
 - "I need cash" takes an amount, and a date from the next business day until the calendar ends. It
   counts what lands anyway from tomorrow through that date, and quotes whole installments from after
@@ -167,6 +174,9 @@ Rules 13 to 15, 18 and 19 above must always hold.
   their whole net amount, and the cost isn't given back.
 - An advance can be undone before the day it arrives. Advances are saved in the browser, each with its
   shop and set of receipts, and other tabs follow.
+- If a save fails, the change holds in that tab, which warns of it until a later save works and takes
+  it along. If another tab saves first, what's saved wins: this tab drops its unsaved changes, and says
+  so until its next change or reload.
 
 The tickets left these open:
 
@@ -182,17 +192,23 @@ The tickets left these open:
   date that's shown, so later sales and refunds are left out, and an advance whose arrival is ahead
   again can be undone. One that arrives after that date's calendar ends isn't listed until the
   calendar reaches it, and none of its sales is on the books then.
-- If a save fails, the change holds in that tab, and is saved with the next one that works. Advances
-  are never cleared away. One of everything takes about 120 KB, of the 5 MB that a browser allows.
+- The page never clears advances away. One of everything takes about 120 KB, of the 5 MB that a
+  browser allows.
+- If something else erases the storage, a tab that has unsaved changes keeps all that it lists, and
+  saves it with its next change. Any other tab that had advances drops them, and says so. If what's
+  saved can't be read, an open tab keeps its advances, and says that too.
+- A press that's refused isn't a change, so it saves nothing and clears no notice. If a tab missed
+  another's save, and only finds out as it makes a change, its notice stays until the change after.
+- A browser that's killed or crashes can lose about the last minute's changes, with no warning.
 - A browser has no lock on its storage, so if two tabs save within a few milliseconds, one tab's
   change can be lost. No installment ends up in two advances even then.
 
 ## The code
 
 In `site/src`, `rules/` has the calendar, receipts, selections and advances, with no vars or
-views. `books.stet` and `brush.stet` have the shared state. `chart/`, `cards/` and `ledger/` draw the
-page, from top to bottom. `saved/` records the layout of the saved advances. They have to arrive on
-business days, so a change of holidays is a change to that layout too.
+views. `books.stet`, `brush.stet` and `saving.stet` have the shared state. `chart/`, `cards/` and
+`ledger/` draw the page, from top to bottom. `saved/` records the layout of the saved advances. They
+have to arrive on business days, so a change of holidays is a change to that layout too.
 
 It uses Stet's look, data table, dialog, tabs, toasts, tooltips and icons. These parts were left out:
 

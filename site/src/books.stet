@@ -1,7 +1,5 @@
 // Whose books are open, on what day, and with which advances taken.
-import json { Json }
 import locale
-import storage
 import tab
 import ./rules/advance { MonthlyRate, Offer }
 import ./rules/calendar { Day }
@@ -10,7 +8,7 @@ import ./rules/receipt { Receipt }
 import ./rules/sale { Tariff }
 import ./rules/selection { Side }
 import ./rules/shops { Shop }
-import ./rules/taken { Advances }
+import ./saving
 
 pub var today = day_at(Clock.now())
 pub var shop = Shop.furniture
@@ -20,14 +18,7 @@ var seed = 1
 // If this is set, the whole page is about just one way to pay.
 pub var only: Tariff? = none
 
-// Each shop and seed, which together make a set of receipts, has its own advances.
-data Saved { advances: Map<(Shop, Int), Advances> = Map() }
-Saved is Json
-
-live saved = storage.slot("advances", Saved {}, shows_notice: false)
-pub live has_save_failed = @saved.has_failed
-pub live is_save_unreadable = @saved.is_unreadable
-pub live advances = @saved.value.advances.get((@shop, @seed)) else Advances()
+pub live advances = saving.advances_of(@shop, @seed)
 
 live invented = invent_receipts(@shop, @seed, @today)
 pub live all_receipts = @invented.map(receipt => receipt.under(@advances))
@@ -60,20 +51,15 @@ pub fn invent_another_year() { @seed += 1 }
 pub fn take_advance(offer: Offer, at_rate: MonthlyRate) -> Bool {
   read_the_date()
   if offer.today != @today { return false }
-  whose = (@shop, @seed)
   seen = @advances
-  @saved.change(it => {
-    edit newest = it.advances.get_or_insert(whose, Advances())
-    newest == seen and newest.add(offer, at_rate)
-  })
+  saving.change(@shop, @seed, newest => newest == seen and newest.add(offer, at_rate))
 }
 
-// Returns false if the advance has arrived, or another tab has undone it.
+// Returns false if the advance has arrived, or another tab's save has done away with it.
 pub fn undo_advance(number: Int) -> Bool {
   read_the_date()
-  whose = (@shop, @seed)
-  day = @today
-  @saved.change(it => it.advances.get_or_insert(whose, Advances()).undo(number, day))
+  (seen, day) = (@advances, @today)
+  saving.change(@shop, @seed, newest => newest.agrees_on(number, seen) and newest.undo(number, day))
 }
 
 fn read_the_date() {

@@ -1,6 +1,9 @@
 // Advances are kept in the browser, and shared by its tabs. Each test starts on January 8, 2027.
 import test_tabs { BrowserTab, css, role }
-import ./driving { alerts, ask_for, brazil, dropped, listed, noon_on, open_in, shown, take_from, take_payroll, unsaved }
+import ./driving {
+  alerts, ask_for, brazil, dropped, erased, listed, noon_on, open_in, shown, take_from,
+  take_payroll, unsaved,
+}
 
 with test_tabs
 with Clock = noon_on("2027-01-08")
@@ -88,9 +91,7 @@ test "if saving fails, the page says so until a save works" {
   tab = open_in(brazil)
   tab.set_storage_full(true)
   take_payroll(tab)
-  expect shown(tab, ".advances .alert") == [
-    "Your last change couldn't be saved in this browser, so it will be lost when this page closes.",
-  ]
+  expect alerts(tab) == [unsaved]
   expect listed(tab) == [payroll]
   tab.set_storage_full(false)
   take_from(tab, "early")
@@ -146,13 +147,53 @@ test "unsaved changes are saved with the next save that works, even if it's for 
   }
 }
 
+test "a loss that a change brings to light is told, until the change after that" {
+  set_time_limit(120s)
+  (first, second) = tabs_after_a_failed_save()
+  second.close()
+  first.store(:local, "advances", `{"advances":[]}`, is_heard: false)
+  first.click("Boutique")
+  take_from(first, "early")
+  expect alerts(first) == [dropped] and listed(first).size == 1
+  first.click("Furniture")
+  expect alerts(first) == [dropped] and listed(first).is_empty()
+  take_payroll(first)
+  expect alerts(first).is_empty()
+}
+
 test "saved advances that can't be read are reported, and the page goes on without them" {
   tab = open_in(brazil)
   take_payroll(tab)
   saved = tab.stored(:local, "advances") else panic("the advance was saved")
-  tab.store(:local, "advances", each(saved[..100], saved.replace(`"rate":200`, `"rate":-1`)))
+  damaged = each(saved[..100], saved.replace(`"rate":200`, `"rate":-1`))
+  tab.store(:local, "advances", damaged)
   tab.reload()
   expect shown(tab, ".advances .alert") == ["The advances that were saved here couldn't be read."]
   take_payroll(tab)
   expect listed(tab) == [payroll] and tab.count(role(:alert)) == 0
+  expect tab.stored(:local, "advances.unread") == damaged
+}
+
+test "a tab that's open when the saved advances are damaged keeps its own, and saves them again" {
+  tab = open_in(brazil)
+  take_payroll(tab)
+  tab.store(:local, "advances", "damaged")
+  expect alerts(tab) == ["The advances that were saved here couldn't be read."]
+  take_from(tab, "early")
+  expect alerts(tab).is_empty() and tab.stored(:local, "advances.unread") == "damaged"
+  tab.reload()
+  expect listed(tab).size == 2
+}
+
+test "a tab tells when its advances have been erased, and can save the same one again" {
+  tab = open_in(brazil)
+  take_payroll(tab)
+  is_heard = each(true, false)
+  tab.store(:local, "advances", none, is_heard: is_heard)
+  if not is_heard { tab.click("Undo") }
+  expect alerts(tab) == [erased] and listed(tab).is_empty()
+  take_payroll(tab)
+  expect alerts(tab).is_empty()
+  tab.reload()
+  expect listed(tab) == [payroll]
 }

@@ -8,6 +8,7 @@ import ../rules/calendar { Day, Span }
 import ../rules/invent { extent }
 import ../rules/selection { Selection }
 import ../rules/taken { Standing }
+import ../saving { Loss }
 import ../words { money }
 
 data Row {
@@ -82,15 +83,7 @@ pub view Advances() {
   // It takes the focus when an advance is taken or undone, since that button is then gone.
   <section id="advances" class="panel advances" tabindex="-1" aria-label="Advances">
     <h2>"Advances"</h2>
-    if books.has_save_failed {
-      <p class="alert danger" role="alert">
-        "Your last change couldn't be saved in this browser, so it will be lost when this page closes."
-      </p>
-    } else if books.is_save_unreadable {
-      <p class="alert warning" role="alert">
-        "The advances that were saved here couldn't be read."
-      </p>
-    }
+    <SavingAlerts/>
     if @rows.is_empty() {
       <p class="nothing">"{books.shop.title} has no advances on the calendar."</p>
     } else {
@@ -117,4 +110,22 @@ pub view Advances() {
       }
     }
   </section>
+}
+
+table notice_of(loss: Loss) -> Str {
+  :unsaved_changes => "Changes that couldn't be saved were dropped, because another tab saved."
+  :erased          => "The advances that were saved here have been erased from this browser."
+}
+
+view SavingAlerts() {
+  if saving.loss is some(loss) {
+    <p class="alert warning" role="alert">{notice_of(loss)}</p>
+  }
+  if saving.has_unsaved_changes {
+    <p class="alert danger" role="alert">
+      "Some changes couldn't be saved in this browser, so they will be lost when this page closes."
+    </p>
+  } else if saving.is_unreadable {
+    <p class="alert warning" role="alert">"The advances that were saved here couldn't be read."</p>
+  }
 }

@@ -103,6 +103,17 @@ pub fn Advances.undo(edit self, number: Int, today: Day) -> Bool {
   true
 }
 
+// Returns whether a number means the same advance in both. It may not if one tab couldn't save its
+// advance, and so another gave out that number too.
+pub fn Advances.agrees_on(self, number: Int, other: Advances) -> Bool {
+  @by_number.get(number) == other.by_number.get(number)
+    and @held_by(number) == other.held_by(number)
+}
+
+fn Advances.held_by(self, number: Int) -> Set<InstallmentId> {
+  Set.of(@holders.keys().filter(id => @holders[id] == number))
+}
+
 // Nothing leaves a deposit that has been paid, or joins one, or changes in it.
 spec fn is_untouched_if_paid(
   it: Installment,
