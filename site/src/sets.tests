@@ -1,6 +1,8 @@
 // "New receipts" moves on to another set, and the advances of the others can still be found.
 import test_tabs { BrowserTab, css, role }
-import ./driving { brazil, listed, noon_on, open_in, shown, take_payroll }
+import time
+import ./rules/shops { Shop }
+import ./driving { brazil, listed, noon_on, open_in, shown, take_from, take_payroll }
 
 with test_tabs
 with Clock = noon_on("2027-01-08")
@@ -34,4 +36,86 @@ test "an advance in another set is linked to, even after a reload, until it's un
   tab.click("Undo")
   tab.reload()
   expect listed(tab).size == 1 and tab.count(css(".other-sets")) == 0
+}
+
+type Step = take_one | undo_newest | new_receipts | follow_first | follow_last | other_shop | reload
+type Steps = List<Step> where it.size <= 12
+
+test "wherever the page is, each of the shop's advances is listed or one link away" (steps: Steps) {
+  set_time_limit(120s)
+
+  // The shop has only just opened, so its books are small and each step is quick.
+  with Clock = noon_on("2026-01-14") {
+    tab = open_in(brazil)
+    var shop = Shop.furniture, set = 1, counts = Map<(Shop, Int), Int>(), linked = List<Int>()
+    for at, step in steps {
+      match step {
+        :take_one => {
+          tab.click("Deposits of {time.month_names[at % 12]} 2026")
+          if tab.count(css(".early .take")) == 0 { continue }
+          take_from(tab, "early")
+          counts.get_or_insert((shop, set), 0) += 1
+        }
+        :undo_newest => if listed(tab).size > 0 {
+          tab.click(css(".advances tbody tr:first-child button", text: "Undo"))
+          counts[(shop, set)] -= 1
+        }
+        :new_receipts => {
+          tab.click("New receipts")
+          set += 1
+        }
+        :follow_first | :follow_last => {
+          set = (if step is :follow_first { linked.first() } else { linked.last() }) else continue
+          tab.click(role(:link, "Set {set}"))
+        }
+        :other_shop => {
+          shop = if shop is :furniture { :boutique } else { :furniture }
+          tab.click(shop.trade)
+        }
+        :reload => {
+          tab.reload()
+          shop = :furniture
+          set = 1
+        }
+      }
+
+      linked = List
+        .filled_by(steps.size + 1, index => index + 1)
+        .filter(it => it != set and (counts.get((shop, it)) else 0) > 0)
+      expect links(tab) == linked.map(it => "Set {it}")
+      expect tab.count(css(".other-sets")) == min(linked.size, 1)
+      expect listed(tab).size == (counts.get((shop, set)) else 0)
+      expect shown(tab, ".masthead .set") == ["Set {set}"]
+    }
+  }
+}
+
+test "links are in the order of their numbers, whichever set's advance was taken first" {
+  set_time_limit(120s)
+  with Clock = noon_on("2026-01-14") {
+    tab = open_in(brazil)
+    for presses in [9, 1] {
+      for _ in 0..presses { tab.click("New receipts") }
+      tab.click("All sales")
+      take_from(tab, "early")
+      tab.reload()
+    }
+
+    expect links(tab) == ["Set 2", "Set 10"]
+  }
+}
+
+test "a set is linked to just while it has an advance to list" {
+  // This one arrives on January 11, 2027, and the calendars begin with this month last year.
+  advance = `[1,{"taken_on":20826,"arrives_on":20829,"rate":200}]`
+  saved =
+    `{"advances":[[["furniture",2],{"by_number":[` + advance + `],"holders":[],"last_number":1}]]}`
+  (today, count) = each(("2028-01-31", 1), ("2028-02-01", 0))
+  with Clock = noon_on(today) {
+    tab = open_in(brazil)
+    tab.store(:local, "advances", saved)
+    expect links(tab).size == count
+    tab.click("New receipts")
+    expect listed(tab).size == count
+  }
 }
