@@ -102,7 +102,8 @@ The proofs say that an answer is right, and not that one always comes. They rely
 These have no proof either:
 
 - Reading a typed amount, the confirmation, saving, and what other tabs do.
-- The figures in the list of advances, the average fee, and the tables' rows apart from rule 11's sums.
+- The figures in the list of advances, the links to other sets, the average fee, and the tables' rows
+  apart from rule 11's sums.
 - What the invented sales are, that those from before the calendar have nothing left to pay, and that
   the books stop growing.
 - All that the page draws and says, such as the caption's count of earlier sales, its wording of the
@@ -174,6 +175,8 @@ This is how they work:
   their whole net amount, and the cost isn't given back.
 - An advance can be undone before the day it arrives. Advances are saved in the browser, each with its
   shop and set of receipts, and other tabs follow.
+- The page opens on set 1, and "New receipts" goes to the number after the one that's shown. The
+  Advances card links to each other set in which the shop has an advance to list, lowest first.
 - If a save fails, the change holds in that tab, which warns of it until a later save works and takes
   it along. If another tab saves first, what's saved wins: this tab drops its unsaved changes, and says
   so until its next change or reload.
@@ -182,6 +185,7 @@ The tickets left these open:
 
 - The date of "I need cash" moves on with the next business day until one is chosen. A weekend or a
   holiday within the range is allowed. An amount over R$ 92 quadrillion can't be counted, and says so.
+- A set has no address, so a link to one only works within its tab.
 - The checkbox isn't saved, so it's off after a reload. A quote gives its arrival's year only if that
   isn't the next business day's year.
 - A confirmation outlasts midnight, or another tab's change, if its quote is the same. Opening one

@@ -31,6 +31,7 @@ html, body { background: light-dark(#f7f3ea, #131412) }
 .masthead hgroup { flex: 1 1 24rem }
 .masthead p { margin: 0.15rem 0 0; color: var(--muted-foreground) }
 .masthead select { width: auto }
+.receipts { display: flex; gap: 0.25rem; align-items: center; white-space: nowrap; font-variant-numeric: tabular-nums }
 .sold { color: var(--sale) }
 .banked { color: var(--deposit) }
 .swatch { display: inline-block; width: 0.7rem; height: 0.7rem; margin-right: 0.4rem; border-radius: 3px }

@@ -54,9 +54,12 @@ view Masthead() {
         <option value="">"All payments"</option>
         for tariff in Tariff.all { <option value={tariff.name}>"{tariff.label} only"</option> }
       </select>
-      <button class="ghost" on.click={books.invent_another_year()}>
-        <Icon name={icons.dices}/>"New receipts"
-      </button>
+      <div class="receipts">
+        <button class="ghost" on.click={books.invent_another_year()}>
+          <Icon name={icons.dices}/>"New receipts"
+        </button>
+        <span class="set muted" aria-live="polite">"Set {books.seed}"</span>
+      </div>
     </div>
   </header>
 }

@@ -13,7 +13,9 @@ import ./saving
 pub var today = day_at(Clock.now())
 pub var shop = Shop.furniture
 pub var rate: MonthlyRate = 200
-var seed = 1
+
+// The page shows this as the number of the set of receipts.
+pub var seed = 1
 
 // If this is set, the whole page is about just one way to pay.
 pub var only: Tariff? = none
@@ -45,6 +47,8 @@ pub fn show_only(tariff: Tariff?) { @only = tariff }
 pub fn set_rate(chosen: MonthlyRate) { @rate = chosen }
 
 pub fn invent_another_year() { @seed += 1 }
+
+pub fn open_set(chosen: Int) { @seed = chosen }
 
 // Returns false, and takes nothing, if the offer is out of date. The page may not have noticed yet
 // that the date has turned, or that another tab has saved.

@@ -2,6 +2,7 @@
 import json { Json }
 import page { Storage }
 import storage
+import ./rules/calendar { Span }
 import ./rules/shops { Shop }
 import ./rules/taken { Advances }
 
@@ -27,6 +28,14 @@ pub var loss: Loss? = none
 
 pub fn advances_of(shop: Shop, seed: Int) -> Advances {
   @held.advances.get((shop, seed)) else Advances()
+}
+
+// Returns the seeds for which the shop has an advance that arrives within the span, lowest first.
+pub fn seeds_with_advances(shop: Shop, span: Span) -> List<Int> {
+  @held.advances
+    .filter((whose, it) => whose.0 == shop and it.has_any_arriving_in(span))
+    .map((whose, _) => whose.1)
+    .sorted()
 }
 
 // Edits the newest advances, which may be newer than those on the screen. If `make_change` returns

@@ -109,7 +109,29 @@ pub view Advances() {
         <data_table.Footer table={@table} label="Pages of advances"/>
       }
     }
+    <OtherSets/>
   </section>
+}
+
+// A set has no address of its own, since the page always opens on the first.
+fn open_set(seed: Int, event: PointerEvent) {
+  event.prevent_default()
+  books.open_set(seed)
+  Window.focus("advances")
+}
+
+view OtherSets() {
+  live seeds = saving.seeds_with_advances(books.shop, extent(:deposits, books.today))
+    .filter(seed => seed != books.seed)
+
+  if not @seeds.is_empty() {
+    <p class="other-sets">
+      "Advances in other sets:"
+      for seed in @seeds {
+        " " <a href="#advances" on.click={open_set(seed, event)}>"Set {seed}"</a>
+      }
+    </p>
+  }
 }
 
 table notice_of(loss: Loss) -> Str {

@@ -136,6 +136,10 @@ pub data Standing {
   proceeds: Int = 0,
 }
 
+pub fn Advances.has_any_arriving_in(self, span: Span) -> Bool {
+  @by_number.any((_, advance) => span.has(advance.arrives_on))
+}
+
 // Returns the advances that arrive within the span, newest first. The receipts are under them all.
 pub fn Advances.standings(self, receipts: [Receipt], span: Span) -> List<Standing> {
   var found = Map<Int, Standing>()
