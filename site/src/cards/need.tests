@@ -1,6 +1,6 @@
 import test_tabs { BrowserTab, css, wait }
 import ../by_hand { arrival_for, cost_of, needed, on, reais, sold_between }
-import ../driving { ask_for, brazil, clock_at, noon_on, on_the_day, open_in, shown }
+import ../driving { ask_for, brazil, clock_at, noon_on, on_the_day, open_in, shown, take_from }
 
 with test_tabs
 with Clock = noon_on("2027-01-08")
@@ -219,4 +219,26 @@ test "an arrival that's put off until another year says which" {
     tab.click(on_the_day)
     expect shown(tab, ".need .total dt") == ["You'd get on {arrival}"]
   }
+}
+
+test "a quote for one way to pay says so, and what lands with all payments" {
+  tab = open_in(brazil)
+  tab.type("Payments", "credit_long")
+  ask_for(tab, "50,000", "2027-01-20")
+  expect outcome(tab) == "166 | −R$ 156.94 | You'd get on Jan 11 | R$ 17,855.21"
+  expect shown(tab, ".need p") == [
+    "R$ 32,318.53 lands anyway by Jan 20, 2027, from sales already made.",
+    "This counts Credit 7–12x only. With all payments, R$ 59,756.70 lands anyway by then.",
+  ]
+  take_from(tab, "need")
+  expect shown(tab, ".need p") == [
+    "R$ 50,173.74 lands anyway by Jan 20, 2027, from sales already made.",
+    "That's enough, so no advance is needed.",
+    "This counts Credit 7–12x only. With all payments, R$ 77,611.91 lands anyway by then.",
+  ]
+  tab.type("Payments", "")
+  expect shown(tab, ".need p") == [
+    "R$ 77,611.91 lands anyway by Jan 20, 2027, from sales already made.",
+    "That's enough, so no advance is needed.",
+  ]
 }
