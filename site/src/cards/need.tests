@@ -1,6 +1,8 @@
 import test_tabs { BrowserTab, css, wait }
 import ../by_hand { arrival_for, cost_of, needed, on, reais, sold_between }
 import ../driving { ask_for, brazil, clock_at, noon_on, on_the_day, open_in, shown, take_from }
+import ../rules/sale { Tariff }
+import ../rules/shops { Shop }
 
 with test_tabs
 with Clock = noon_on("2027-01-08")
@@ -241,4 +243,29 @@ test "a quote for one way to pay says so, and what lands with all payments" {
     "R$ 77,611.91 lands anyway by Jan 20, 2027, from sales already made.",
     "That's enough, so no advance is needed.",
   ]
+}
+
+test "whatever the way to pay and the answer, a valid request is told all that lands by its date" {
+  set_time_limit(120s)
+  shop = each(Shop.furniture, Shop.boutique, Shop.bakery)
+  payouts = sold_between("2026-01-01", "2027-01-08", shop: shop, today: "2027-01-08")
+  tab = open_in(brazil)
+  tab.click(shop.trade)
+  for tariff in Tariff.all {
+    tab.type("Payments", tariff.name)
+
+    // These get no advance, some, all that there is, and none because nothing lands later.
+    for (amount, by) in [
+      ("0.01", "2027-01-11"), ("40,000", "2027-01-23"), ("9,000,000", "2027-02-10"),
+      ("9,000,000", "2028-01-31"),
+    ] {
+      ask_for(tab, amount, by)
+      all = payouts.filter(it => on("2027-01-08") < it.lands <= on(by)).sum(it => it.cash())
+      expect shown(tab, ".need .answer p").last()
+        == "This counts {tariff.label} only. With all payments, {reais(all)} lands anyway by then."
+    }
+
+    ask_for(tab, "0", "2027-01-20")
+    expect shown(tab, ".need .answer") == ["The amount has to be above zero."]
+  }
 }
