@@ -160,7 +160,8 @@ This is how they work:
 - "I need cash" takes an amount, and a date from the next business day until the calendar ends. It
   counts what lands anyway from tomorrow through that date, and quotes whole installments from after
   it until they cover the rest: earliest payday first, then smallest net amount, then lowest receipt
-  number. It follows the shop, the way to pay and the rate, and ignores the selection.
+  number. It follows the shop, the way to pay and the rate, and ignores the selection. With one way
+  to pay chosen, its answer says so, and gives what lands anyway with all payments.
 - An advance arrives on the next business day. With "Pay it on the day I need it", which starts off,
   that card's advance arrives on its date instead, and each cost counts its days early from the
   arrival. **If the banks are closed on that date, it arrives on the last business day before it.** The

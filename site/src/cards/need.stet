@@ -5,6 +5,7 @@ import ../rules/advance { Offer }
 import ../rules/calendar { Span, date_of, first_business_day }
 import ../rules/invent { extent }
 import ../rules/need { Need }
+import ../rules/sale { Tariff }
 import ../words { AmountFault, money }
 import ./quote { Figures, Quote }
 import ./take { TakeAdvance }
@@ -92,6 +93,7 @@ pub view NeedCash() {
         </p>
         :valid(need) => if @plan is some(plan) {
           <Answer need={need} anyway={plan.anyway} quote={@quote}/>
+          if books.only is some(tariff) { <AllPayments need={need} only={tariff}/> }
         }
       }
     </div>
@@ -116,4 +118,14 @@ view Answer(need: Need, anyway: Int, quote: Quote) {
   } else {
     <p class="banked">"That's enough, so no advance is needed."</p>
   }
+}
+
+// The way to pay is chosen a screen above, so it's easily forgotten.
+view AllPayments(need: Need, only: Tariff) {
+  live installments = books.all_receipts.flat_map(receipt => receipt.installments)
+
+  <p class="alert">
+    "This counts {only.label} only. "
+    "With all payments, {money(need.anyway(@installments, books.today))} lands anyway by then."
+  </p>
 }

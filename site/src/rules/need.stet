@@ -10,6 +10,13 @@ pub data Need { amount: Centavos, by: Day, is_paid_on_the_day: Bool = false }
 // `anyway` lands in time with no advance, and `missing` is what's still short after the offer.
 pub data Plan { anyway: Centavos, offer: Offer, missing: Centavos }
 
+// Returns what lands in time with no advance. Today's deposit has already been paid.
+pub fn Need.anyway(self, installments: [Installment], today: Day) -> Centavos {
+  claim result == installments.sum(it => if today < it.payday <= @by { brought(it) } else { 0 })
+
+  installments.sum(it => if today < it.payday <= @by { it.deposited() } else { 0 })
+}
+
 pub fn Need.plan(self, installments: [Installment], today: Day, rate: MonthlyRate) -> Plan {
   // No advance could be in time for an earlier date, so the page refuses one.
   require first_business_day(today + 1) <= @by
@@ -45,7 +52,7 @@ pub fn Need.plan(self, installments: [Installment], today: Day, rate: MonthlyRat
     raised(quoted[..quoted.size - 1], result.offer.arrives_on, rate) < shortfall
   }
 
-  anyway = installments.sum(it => if today < it.payday <= @by { it.deposited() } else { 0 })
+  anyway = @anyway(installments, today)
   queue = queue_after(@by, installments, today)
   arrives_on = if @is_paid_on_the_day {
     last_business_day(@by)
