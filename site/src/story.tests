@@ -1,6 +1,10 @@
+import test_tabs { BrowserTab }
+import ./driving { brazil, noon_on, open_in, select_dates, shown, take_from }
 import ./rules/calendar { day_of }
 import ./rules/examples { all_installments, refunded_desk }
 import ./rules/selection { Side }
+
+const none_yet = "No money lands then from the sales made so far, but new sales can add some."
 
 fn told(side: Side, first: Day, last: Day) -> Text {
   selection = Selection { side, span: Span { first, last } }
@@ -50,4 +54,33 @@ test "each holiday that closes the banks is named once" {
     == "The banks are closed for Carnival, so whatever falls due waits until Wed, Feb 10, 2027."
   expect told(:deposits, day_of(2025, 4, 18), day_of(2025, 4, 21))
     .starts_with("The banks are closed for Good Friday and Tiradentes, so")
+}
+
+fn caption_of(tab: BrowserTab, first: Str, last: Str) -> Text {
+  select_dates(tab, "deposits", first, last)
+  shown(tab, ".story")[0]
+}
+
+test "empty days say that new sales can add to them, unless they're past or closed" with test_tabs {
+  with Clock = noon_on("2027-01-08") {
+    tab = open_in(brazil)
+    tab.type("Payments", "pix")
+    tab.click("Next 30 days")
+    expect shown(tab, ".story") == [none_yet]
+    expect caption_of(tab, "2027-01-11", "2027-01-11") == none_yet
+    expect caption_of(tab, "2027-01-04", "2027-01-07") == "No money lands then."
+    expect caption_of(tab, "2027-01-09", "2027-01-10").starts_with("The banks are closed")
+  }
+}
+
+test "days that an advance has emptied can only grow once a new sale could land" with test_tabs {
+  set_time_limit(120s)
+  with Clock = noon_on("2027-01-08") {
+    tab = open_in(brazil)
+    tab.click("All sales")
+    take_from(tab, "early")
+    tab.type("Payments", "credit_long")
+    expect caption_of(tab, "2027-01-12", "2027-02-05") == "No money lands then."
+    expect caption_of(tab, "2027-02-10", "2027-02-10") == none_yet
+  }
 }
