@@ -1,4 +1,6 @@
 import test_tabs { BrowserTab }
+import time { Date }
+import ./by_hand { next_open_day }
 import ./driving { brazil, noon_on, open_in, select_dates, shown, take_from }
 import ./rules/calendar { day_of }
 import ./rules/examples { all_installments, refunded_desk }
@@ -83,4 +85,40 @@ test "days that an advance has emptied can only grow once a new sale could land"
     expect caption_of(tab, "2027-01-12", "2027-02-05") == "No money lands then."
     expect caption_of(tab, "2027-02-10", "2027-02-10") == none_yet
   }
+}
+
+type DaysIn = Int where 0 <= it < 500
+type DaysAhead = Int where -5 <= it <= 40
+type Length = Int where 1 <= it <= 6
+
+// Returns the days on which the first payouts of sales after today would land, by the small print.
+fn new_paydays(only: Tariff?, today: Day) -> List<Day> {
+  waits = match only {
+    none => [0, 1, 2, 30][..]
+    some(:pix) => [0][..]
+    some(:debit) => [1][..]
+    some(:boleto) => [2][..]
+    else => [30][..]
+  }
+
+  waits.flat_map(
+    wait => List.filled_by(
+      50,
+      later => next_open_day(Date.from_day_number(today + later + wait)).day_number(),
+    )
+  )
+}
+
+test "the caption never rules out money that a new sale could bring, or holds out hope of any other" (
+  days_in: DaysIn,
+  ahead: DaysAhead,
+  length: Length,
+  only: Tariff?,
+) {
+  today = day_of(2026, 10, 1) + days_in
+  span = Span { first: today + ahead, last: today + ahead + length - 1 }
+  selection = Selection { side: :deposits, span }
+  said = story(selection, selection.pick(all_installments()), only, today)
+  is_hopeful = said == none_yet or said.ends_with("New sales will add to it.")
+  expect is_hopeful == new_paydays(only, today).any(day => span.has(day))
 }
