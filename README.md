@@ -57,7 +57,8 @@ after its fee. An *offer* is the installments that can be paid early, and taking
    No sale pays after the deposits calendar ends, and one that's on the sales calendar has all of its
    payouts on the other. Each day of a calendar has its own amount, and no money is dropped.
 9. A deposit counts as able to grow just when a sale made after today could land in it. The caption
-   goes by this to say "New sales will add to it", but leaves that out for days with no money yet.
+   goes by this to say "New sales will add to it" or, of days with no money yet, that new sales can add
+   some. Its choice of words is only tested.
 10. A paid deposit stays put: no later day changes the date, the amount or the fee of an installment
     whose payday has come. Every sale that pays into the calendar is counted, however old it is.
 11. For any selection of deposits, its fees, its cost of advances and the money that reaches the bank

@@ -73,3 +73,5 @@ pub const erased = "The advances that were saved here have been erased from this
 
 // Returns what the Advances card says about saving.
 pub fn alerts(tab: BrowserTab) -> List<Text> { shown(tab, ".advances .alert") }
+
+pub const none_yet = "No money lands then from the sales made so far, but new sales can add some."

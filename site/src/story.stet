@@ -36,10 +36,14 @@ fn story_of_deposits(span: Span, picked: [Installment], only: Tariff?, today: Da
   }
 
   landing = picked.filter(it => it.deposited() > 0)
-  if landing.is_empty() { return "No money lands then." }
-  paydays = Set.of(landing.map(it => it.payday))
   can_grow =
     Tariff.all.any(it => (only is none or only == it) and can_new_sale_land(span, it, today))
+  if landing.is_empty() {
+    if not can_grow { return "No money lands then." }
+    return "No money lands then from the sales made so far, but new sales can add some."
+  }
+
+  paydays = Set.of(landing.map(it => it.payday))
   outlook = if can_grow { " New sales will add to it." } else { "" }
   "{money(landing.sum(it => it.deposited()))} "
     + "in {paydays.size.with_noun("deposit", "deposits")}, "

@@ -1,12 +1,10 @@
 import test_tabs { BrowserTab }
 import time { Date }
 import ./by_hand { next_open_day }
-import ./driving { brazil, noon_on, open_in, select_dates, shown, take_from }
+import ./driving { brazil, none_yet, noon_on, open_in, select_dates, shown, take_from }
 import ./rules/calendar { day_of }
 import ./rules/examples { all_installments, refunded_desk }
 import ./rules/selection { Side }
-
-const none_yet = "No money lands then from the sales made so far, but new sales can add some."
 
 fn told(side: Side, first: Day, last: Day) -> Text {
   selection = Selection { side, span: Span { first, last } }
@@ -47,7 +45,8 @@ test "an empty selection says why" {
   expect told(:sales, day_of(2026, 12, 1), day_of(2026, 12, 2)) == "Nothing was sold then."
   expect told(:deposits, day_of(2027, 1, 9), day_of(2027, 1, 10))
     == "The banks are closed, so whatever falls due waits until Mon, Jan 11, 2027."
-  expect told(:deposits, day_of(2027, 1, 12), day_of(2027, 1, 12)) == "No money lands then."
+  expect told(:deposits, day_of(2027, 1, 12), day_of(2027, 1, 12)) == none_yet
+  expect told(:deposits, day_of(2027, 1, 7), day_of(2027, 1, 8)) == "No money lands then."
   expect story_of_sales(refunded_desk().installments[1..]).ends_with("reached the bank.")
 }
 

@@ -1,6 +1,6 @@
 import test_tabs { open_tab }
 import ./by_hand { on, sold_between }
-import ./driving { brazil, noon_on, open_in, shown }
+import ./driving { brazil, none_yet, noon_on, open_in, shown }
 import ./rules/shops { Shop }
 
 with test_tabs
@@ -51,7 +51,7 @@ test "with Credit 1x only, the next deposit is the one on March 8, and then it s
   // No Pix is on its way, so this falls back to the next business day.
   tab.click("Next deposit")
   expect shown(tab, ".ledger h2") == ["Deposits of Tue, Mar 2, 2027"]
-  expect shown(tab, ".story") == ["No money lands then."]
+  expect shown(tab, ".story") == [none_yet]
 }
 
 test "in any shop and for any way to pay, the next deposit is the first that brings money" {

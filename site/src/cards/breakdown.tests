@@ -1,6 +1,6 @@
 import test_tabs { BrowserTab, css, open_tab }
 import ../by_hand { Payout, breakdown_of, landing_between, on, reais, sold_between }
-import ../driving { shown }
+import ../driving { none_yet, shown }
 
 with test_tabs
 
@@ -67,7 +67,7 @@ test "a selection with nothing in it comes to zero" {
   tab = open_tab("/")
   tab.click("Bakery")
   tab.click("Deposits of January 2028")
-  expect shown(tab, ".story") == ["No money lands then."]
+  expect shown(tab, ".story") == [none_yet]
   expect shown(tab, ".breakdown dd") == List.filled(5, "R$ 0.00")
   expect tab.count(css(".canceled-note")) == 0
   expect shown(tab, ".fee-list header p").is_empty()

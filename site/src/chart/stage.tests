@@ -1,7 +1,7 @@
 import test_tabs { BrowserTab, css, open_blank_tab, open_tab, wait }
 import time { Date }
 import ../by_hand { Payout, landing_between, offered, on, reais, sold_between, week_of }
-import ../driving { brazil, noon_on, open_in, select_dates, shown, take_from }
+import ../driving { brazil, none_yet, noon_on, open_in, select_dates, shown, take_from }
 import ../rules/calendar { holiday }
 
 with test_tabs
@@ -58,7 +58,7 @@ test "whatever a deposit's tip says, the caption says too when its day is select
     said = tip(tab, "deposits", "{date}").cut_text(" · ").1 else panic("a tip has two parts")
     expected = match said {
       "Weekend, so no deposit" => "The banks are closed"
-      "R$ 0.00" => "No money lands then."
+      "R$ 0.00" => if date > on("2027-03-01") { none_yet } else { "No money lands then." }
       else => said.replace(", so no deposit", "")
     }
 
