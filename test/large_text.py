@@ -109,6 +109,11 @@ class Browser:
           for (const name of ['input', 'change']) field.dispatchEvent(new Event(name, {{ bubbles: true }}));
         """)
 
+    def select(self, calendar, first, last):
+        for label, text in [("Calendar", calendar), ("From", first), ("To", last)]:
+            self.type(f"[aria-label={label}]", text)
+        self.click("Select")
+
     def take(self, amount, date):
         self.type(".need input", amount)
         self.type(".need [type=date]", date)
@@ -129,12 +134,33 @@ class Browser:
         return found
 
 
+# Each font gets different widths, so that between them they come close to every change of layout.
+EVERY_SIZE = [
+    (font, round(390 * 1.15 ** (step + shift)))
+    for font in range(16, 25)
+    for step, shift in [(0, 0)] + [(step, (font * 4 % 9 + 1) / 9) for step in range(13)]
+]
+
+
 def find_faults(browser):
     browser.open_on("2027-01-08")
     browser.click("All sales")
-    yield from browser.faults("All sales", [(24, 390), (24, 800), (24, 1280), (24, 1920)])
+    yield from browser.faults("All sales", [(24, 390), (24, 800), (24, 1280), (24, 1920)] + EVERY_SIZE)
     browser.take("400,000", "2027-01-11")
-    yield from browser.faults("After a large advance", [(16, 1280)])
+    yield from browser.faults("After a large advance", [(16, 1280)] + EVERY_SIZE)
+
+    # The books are full, so these are the longest figures, under the longest story.
+    browser.open_on("2028-12-29")
+    browser.type(".early [type=range]", "500")
+    browser.select("deposits", "2027-12-01", "2029-12-31")
+    yield from browser.faults("Every deposit", EVERY_SIZE)
+
+    # The sales calendar is at its longest, and a way to pay lengthens the caption's first line.
+    browser.open_on("2027-05-31")
+    browser.type(".masthead select", "credit_long")
+    browser.take("1,000,000", "2027-06-01")
+    browser.click("All sales")
+    yield from browser.faults("Everything advanced", EVERY_SIZE)
 
 
 class QuietHandler(http.server.SimpleHTTPRequestHandler):
