@@ -122,6 +122,7 @@ isn't tested, and in a browser a date that skips a day or goes back is only trie
 `site/src/jumping.tests` tries such dates on the rules, with sales, advances and undos in any order,
 against the plain model. `site/src/tabs.tests` compares two tabs with a model of saving, while the
 storage fills, frees or is erased, and while either tab misses the other's saves.
+`test/large_text.py`, which needs Python 3, measures the chart's text at fonts from 16 to 24 pixels.
 
 ## What the brief left open
 
@@ -146,6 +147,9 @@ storage fills, frees or is erased, and while either tab misses the other's saves
   discount of amount × monthly rate × days early ÷ 30, rounded for each installment.
 - The caption's cost reads "Not offered" if nothing in the selection is, even if nothing is still to
   come. If only part of what's to come is offered, its label names that part.
+- The chart grows with the browser's font, and scrolls sideways if it then doesn't fit, as on a phone.
+  With a font of 16 to 24 pixels and a width from 390, the caption stays inside its panel and clear of
+  the threads, and the months' labels stay apart.
 - Amounts and dates are written the English way, as in R$ 1,234.56.
 
 ## Advances

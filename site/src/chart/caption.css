@@ -14,9 +14,9 @@ dl > :last-child dt { white-space: normal } /* It may have an amount in it. */
 dl > div { display: grid; grid-row: span 2; grid-template-rows: subgrid; gap: 0; padding-top: 0.5rem; border-top: 1px solid #ffffff26 }
 dd { font-size: clamp(0.9rem, 1.2vw, 1.2rem); font-weight: 600; white-space: nowrap; font-variant-numeric: tabular-nums }
 
-@media (min-width: 1150px) {
-  .caption { position: absolute; z-index: 1; top: 1.3rem; right: 1.25rem; left: 61%; pointer-events: none }
-  dd { font-size: min(1.15vw, 1.2rem) }
+@container (width >= 66.4rem) {
+  .caption { z-index: 1; grid-area: 1 / 1; margin: 0.2rem 0 0 61.4%; pointer-events: none }
+  dd { font-size: min(1.24cqw, 1.2rem) }
 
   /* Room is kept for a label's second line too. */
   dl { grid-template-rows: minmax(2.2rem, auto) auto }
@@ -24,10 +24,16 @@ dd { font-size: clamp(0.9rem, 1.2vw, 1.2rem); font-weight: 600; white-space: now
   dt { font-size: 0.74rem; line-height: 1.2 }
 }
 
-@media (max-width: 34rem) {
+@container (width < 31rem) {
   /* The figures go below the chart, so that it reaches the first screen. */
   .caption { display: contents }
   .story { min-height: 6lh }
   dl { order: 1; grid-template-columns: 1fr 1fr; margin-top: 1rem }
   dd { font-size: 1.05rem }
+}
+
+/* On a phone with large text, there's only room for one figure to a row. */
+@container (width < 17rem) {
+  .story { min-height: 8lh }
+  dl { grid-template-columns: 1fr }
 }

@@ -1,4 +1,5 @@
-// The selection in words. It sits over the future, where the sales calendar has nothing to show.
+// The selection in words. On a wide page, it sits over the future, where the sales calendar has
+// nothing to show.
 import ../books
 import ../brush
 import ../rules/totals { average_wait }

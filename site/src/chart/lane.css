@@ -1,5 +1,5 @@
 .lane { position: relative; display: flex; flex-direction: column; gap: 3px; --unlit: #56706a }
-.lane.sales { --lit: var(--sale) }
+.lane.sales { --lit: var(--sale); align-self: end }
 .lane.deposits { --lit: var(--deposit); flex-direction: column-reverse }
 
 svg { display: block; width: 100%; overflow: visible; cursor: crosshair }
@@ -27,7 +27,7 @@ svg { display: block; width: 100%; overflow: visible; cursor: crosshair }
 }
 
 /* Squares pass under the names. */
-@media (max-width: 1149.98px) { .weekdays { background: #0e221f } }
+@container (width < 66.4rem) { .weekdays { background: #0e221f } }
 
 .months { position: relative; height: 2.3rem }
 
@@ -41,8 +41,8 @@ svg { display: block; width: 100%; overflow: visible; cursor: crosshair }
   width: auto;
   min-height: 0;
   height: 100%;
-  margin-left: -0.3rem;
-  padding: 0.1rem 0.3rem;
+  margin-left: -0.15rem;
+  padding: 0.1rem 0.15rem;
   border-radius: 6px;
   color: #a5bab3;
   font-size: 0.75rem;

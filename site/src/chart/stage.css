@@ -1,20 +1,26 @@
+/* The layout goes by the panel's width in rem, so larger text is laid out as a narrower window is. */
 .stage {
-  position: relative;
-  display: flex;
-  flex-direction: column;
+  container-type: inline-size;
   padding: 1.1rem clamp(0.8rem, 2vw, 1.25rem);
   border-radius: 18px;
   background: radial-gradient(110% 120% at 40% 45%, #12302a, #0a1a18);
   color: #eef5f0;
 }
 
+.layout { display: flex; flex-direction: column }
 .frame { position: relative; padding-left: 1.2rem }
 .chart { --names-width: 28px; padding-left: var(--names-width); user-select: none }
 
-@media (max-width: 1149.98px) {
+/* The caption shares the sales lane's row, so the threads begin below both, whichever is taller. */
+@container (width >= 66.4rem) {
+  .layout { display: grid; grid-template-columns: minmax(0, 1fr) }
+  .frame, #scroller, .chart { display: grid; grid-area: 1 / 1 / span 3; grid-template: subgrid / minmax(0, 1fr) }
+}
+
+@container (width < 66.4rem) {
   .frame { margin-top: 0.9rem }
   #scroller { overflow-x: auto; scrollbar-color: #56706a transparent }
-  .chart { --scrolled-width: 1122px; width: var(--scrolled-width); padding-block: 2px; padding-right: 6px }
+  .chart { --scrolled-width: 70rem; width: var(--scrolled-width); padding-block: 2px; padding-right: 6px }
 }
 
 .lane-name {

@@ -34,25 +34,24 @@ fn holes_in(grid: Grid, advanced: [Installment]) -> Map<Day, Int> {
   found
 }
 
-// In a window that's narrower than this, the chart scrolls sideways. stage.css has the same width.
-const wide_window = 1150
-
 pub view Stage() {
   task keep_selection_in_sight {
     restart on brush.settled
 
     await next_draw()
-    if Window.size().0 < wide_window { scroll_to_selection() }
+    scroll_to_selection()
   }
 
   <section id="calendars" class="stage dark" aria-label="Calendars">
-    <Caption/>
-    <div class="frame">
-      <h2 class="lane-name sold">"Sales"</h2>
-      <h2 class="lane-name lower banked">"Deposits"</h2>
-      <div id="scroller"><Chart/></div>
+    <div class="layout">
+      <Caption/>
+      <div class="frame">
+        <h2 class="lane-name sold">"Sales"</h2>
+        <h2 class="lane-name lower banked">"Deposits"</h2>
+        <div id="scroller"><Chart/></div>
+      </div>
+      <Legend/>
     </div>
-    <Legend/>
   </section>
 }
 
@@ -67,7 +66,8 @@ fn scroll_to_selection() {
 
   // Threads run to the right from sales and to the left from deposits, so they get that side.
   margin = frame.width * if brush.settled.side is :sales { 0.15 } else { 0.7 }
-  Window.scroll("scroller", (outline.x - chart.x - margin).to_int_clamped(0, wide_window), 0)
+  left = max(outline.x - chart.x - margin, 0.0).to_int() else panic("that's a number")
+  Window.scroll("scroller", left, 0)
 }
 
 view Chart() {

@@ -140,7 +140,7 @@ test "the caption tells the selection's story" {
 }
 
 fn chart_below_story(tab: BrowserTab) -> F64 {
-  tab.bounding_box(css(".chart")).y - tab.bounding_box(css(".story")).y
+  tab.bounding_box(css(".sales .days")).y - tab.bounding_box(css(".story")).y
 }
 
 test "at any width, the caption has room for its longest story, so a drag doesn't move the chart" {
