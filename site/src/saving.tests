@@ -1,5 +1,5 @@
 // Advances are kept in the browser, and shared by its tabs. Each test starts on January 8, 2027.
-import test_tabs { BrowserTab, css, role }
+import test_tabs { BrowserTab, css, open_tab, role }
 import ./driving {
   alerts, ask_for, brazil, dropped, erased, listed, noon_on, open_in, shown, take_from,
   take_payroll, unsaved,
@@ -196,4 +196,17 @@ test "a tab tells when its advances have been erased, and can save the same one 
   expect alerts(tab).is_empty()
   tab.reload()
   expect listed(tab) == [payroll]
+}
+
+test "a tab tells when its advance is gone because another tab started afresh and saved" {
+  set_time_limit(120s)
+  (tab, afresh) = (open_in(brazil), open_tab("/", browser: "afresh"))
+  take_payroll(tab)
+  afresh.click(each("Furniture", "Boutique"))
+  take_from(afresh, "early")
+
+  // Either the tab missed the erasing, or it kept its advance when the saved text was damaged.
+  if each(false, true) { tab.store(:local, "advances", "damaged") }
+  tab.store(:local, "advances", afresh.stored(:local, "advances"))
+  expect not listed(tab).has(payroll) and alerts(tab) == [erased]
 }

@@ -13,7 +13,13 @@ data Step { is_first_tab: Bool, act: Act, is_full: Bool, is_heard: Bool }
 type Steps = List<Step> where it.size <= 10
 
 // Each advance is taken at a rate of its own, which tells it apart in the list.
-data Books { rates: List<Text> = [], ever_taken: Int = 0 }
+// `ever_taken` has the undone ones too, oldest first.
+data Books { rates: List<Text> = [], ever_taken: List<Text> = [] }
+
+// After an erasing, no tab could tell an advance from another that took its place and was undone.
+fn Books.looks_undone(self, place: Int) -> Bool {
+  @ever_taken.get(place) is some(rate) and not @rates.has(rate)
+}
 
 // `seen` is what was saved when the tab last looked.
 data Model {
@@ -30,12 +36,17 @@ fn Model.follow(edit self, saved: Books?) -> Bool {
 
   // Erasing the storage isn't a save, so unsaved changes outlast it.
   if saved is none and @is_unsaved { return false }
-  has_lost = @is_unsaved or (saved is none and not @books.rates.is_empty())
+  now = saved else Books {}
+  has_lost = @is_unsaved
+    or @books.rates.any(
+      rate => not now.rates.has(rate)
+        and not now.looks_undone(@books.ever_taken.find(rate) else panic("it was taken"))
+    )
   if has_lost {
     @notice = if @is_unsaved { dropped } else { erased }
   }
 
-  @books = saved else Books {}
+  @books = now
   @is_unsaved = false
   has_lost
 }
@@ -46,7 +57,7 @@ fn Model.change(edit self, rate: Text, is_taken: Bool, is_full: Bool, edit saved
   has_lost = @follow(saved)
   if is_taken {
     if @books != before { return }
-    @books = Books { rates: [rate] + @books.rates, ever_taken: @books.ever_taken + 1 }
+    @books = Books { rates: [rate] + @books.rates, ever_taken: @books.ever_taken + [rate] }
   } else {
     if not @books.rates.has(rate) { return }
     @books.rates.retain(it => it != rate)
@@ -152,5 +163,16 @@ test "whatever the other tab does after a failed save, and whatever this one doe
     step(false, each(:take_one, :undo_oldest, :erase), is_heard: each(true, false)),
     step(true, each(:take_one, :undo_newest, :undo_oldest), is_full: each(false, true)),
     step(true, :take_one),
+  ])
+}
+
+test "whatever the other tab saves after an erasing that this one missed" {
+  set_time_limit(120s)
+  expect_tabs_to_match_model([
+    step(true, :take_one),
+    step(true, :take_one),
+    step(false, :erase, is_heard: false),
+    step(false, :take_one, is_heard: each(true, false)),
+    step(true, each(:take_one, :undo_newest, :undo_oldest)),
   ])
 }
