@@ -205,8 +205,9 @@ The tickets left these open:
 - The page never clears advances away. One of everything takes about 120 KB, of the 5 MB that a
   browser allows.
 - If something else erases the storage, a tab that has unsaved changes keeps all that it lists, and
-  saves it with its next change. Any other tab that had advances drops them, and says so. If what's
-  saved can't be read, an open tab keeps its advances, and says that too.
+  saves it with its next change. Any other tab that had advances drops them, and says so. It says so
+  even if it missed the erasing, unless another tab has since taken and undone advances in their places.
+- If what's saved can't be read, an open tab says so, and keeps its advances until another tab saves.
 - A press that's refused isn't a change, so it saves nothing and clears no notice. If a tab missed
   another's save, and only finds out as it makes a change, its notice stays until the change after.
 - A browser that's killed or crashes can lose about the last minute's changes, with no warning.

@@ -69,7 +69,7 @@ pub const unsaved =
   "Some changes couldn't be saved in this browser, so they will be lost when this page closes."
 
 pub const dropped = "Changes that couldn't be saved were dropped, because another tab saved."
-pub const erased = "The advances that were saved here have been erased from this browser."
+pub const erased = "Advances that were saved here have been erased from this browser."
 
 // Returns what the Advances card says about saving.
 pub fn alerts(tab: BrowserTab) -> List<Text> { shown(tab, ".advances .alert") }

@@ -10,6 +10,10 @@ import ./rules/taken { Advances }
 data Saved { advances: Map<(Shop, Int), Advances> = Map() }
 Saved is Json
 
+fn Saved.could_lead_to(self, later: Saved) -> Bool {
+  @advances.all((whose, it) => it.could_lead_to(later.advances.get(whose) else Advances()))
+}
+
 pub type Loss = unsaved_changes | erased
 
 const key = "advances"
@@ -69,16 +73,13 @@ fn catch_up() -> Bool {
   // Damaged text isn't a save, and nor is erasing the storage, which may be how room was made.
   if @is_unreadable or (stored is none and @has_unsaved_changes) { return false }
 
-  lost: Loss? = if @has_unsaved_changes {
-    :unsaved_changes
-  } else if stored is none and @held.advances.any((_, it) => not it.by_number.is_empty()) {
-    :erased
-  } else {
-    none
+  newest = found else Saved {}
+  has_lost = @has_unsaved_changes or not @held.could_lead_to(newest)
+  if has_lost {
+    @loss = if @has_unsaved_changes { :unsaved_changes } else { :erased }
   }
 
-  @held = found else Saved {}
+  @held = newest
   @has_unsaved_changes = false
-  if lost is not none { @loss = lost }
-  lost is not none
+  has_lost
 }

@@ -136,7 +136,7 @@ view OtherSets() {
 
 table notice_of(loss: Loss) -> Str {
   :unsaved_changes => "Changes that couldn't be saved were dropped, because another tab saved."
-  :erased          => "The advances that were saved here have been erased from this browser."
+  :erased          => "Advances that were saved here have been erased from this browser."
 }
 
 view SavingAlerts() {

@@ -110,6 +110,18 @@ pub fn Advances.agrees_on(self, number: Int, other: Advances) -> Bool {
     and @held_by(number) == other.held_by(number)
 }
 
+// Returns whether each of these advances is still in `later`, or looks to have been undone there.
+pub fn Advances.could_lead_to(self, later: Advances) -> Bool {
+  if self == later { return true }
+  @by_number.all((number, _) => {
+    if later.by_number.has(number) {
+      @agrees_on(number, later)
+    } else {
+      number <= later.last_number
+    }
+  })
+}
+
 fn Advances.held_by(self, number: Int) -> Set<InstallmentId> {
   Set.of(@holders.keys().filter(id => @holders[id] == number))
 }
