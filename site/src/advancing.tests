@@ -1,7 +1,9 @@
 // What the rest of the page shows once an advance is taken. Each test starts on January 8, 2027.
 import json
 import test_tabs { BrowserTab, css, role, wait }
-import ./driving { brazil, listed, noon_on, open_in, select_dates, shown, take_from, take_payroll }
+import ./driving {
+  brazil, listed, noon_on, open_in, open_slip, search, select_dates, shown, take_from, take_payroll,
+}
 import ./rules/calendar { day_of }
 import ./rules/invent { invent_receipts }
 import ./rules/need { Need }
@@ -16,11 +18,10 @@ fn breakdown(tab: BrowserTab) -> List<Text> {
 
 // Returns the parts of one line of a receipt's slip. The receipt has to be in the selection.
 fn slip_line(tab: BrowserTab, receipt: Int, number: Int) -> List<Text> {
-  tab.type(css(".ledger input[type=search]"), "{receipt}")
-  tab.click(css(".ledger .row-link"))
+  open_slip(tab, receipt)
   line = shown(tab, ".slip li:nth-child({number}) > :not(.count)")
   tab.press("escape")
-  tab.type(css(".ledger input[type=search]"), "")
+  search(tab, "")
   line
 }
 

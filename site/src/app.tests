@@ -1,7 +1,7 @@
 // The simulated clock starts on Monday, March 1, 2027.
 import test_tabs { BrowserTab, css, open_tab }
 import ./by_hand { reais, sold_between }
-import ./driving { ask_for, listed, on_the_day, shown }
+import ./driving { ask_for, listed, on_the_day, open_largest_slip, shown }
 
 with test_tabs
 
@@ -47,9 +47,7 @@ test "at any phone's width, the cards and every kind of slip fit, with the large
   tab = open_tab("/")
   tab.click("All sales")
   for kind in ["pix", "3x", "12x", "refunded pix", "refunded 12x"] {
-    // The table has the largest first.
-    tab.type(css(".ledger input[type=search]"), kind)
-    tab.click(css("tbody tr:first-child .row-link"))
+    open_largest_slip(tab, kind)
     for width in [430, 412, 390, 375, 360, 344, 320] {
       tab.resize(width, 740)
       expect not tab.overflows_horizontally(css("html, .panel, .slip"))

@@ -3,7 +3,7 @@ import clock { FakeClock }
 import test_tabs { BrowserTab, css, role, wait }
 import time
 import ./by_hand { Payout, breakdown_of, cost_of, offered, on, reais, sold_between }
-import ./driving { brazil, clock_at, open_in, select_dates, shown }
+import ./driving { brazil, clock_at, open_in, open_largest_slip, open_slip, select_dates, shown }
 
 with test_tabs
 
@@ -120,8 +120,7 @@ test "a selection of the oldest month leaves with it, and so does a slip that wa
   with Clock = clock_at("2027-03-31T23:58:00-03:00") {
     tab = open_in(brazil)
     select_dates(tab, "sales", "2026-03-01", "2026-03-30")
-    tab.type(css(".ledger input[type=search]"), payment)
-    tab.click(css("tbody tr:first-child .row-link"))
+    open_largest_slip(tab, payment)
     expect tab.count(role(:dialog)) == 1 and tab.count(css(".slip header .link")) == 1
     wait(3m)
     expect tab.count(role(:dialog)) == slips_left and tab.count(css(".slip header .link")) == 0
@@ -166,8 +165,8 @@ test "after the date skips a day or goes back a month, the page is as if it had 
   }
 }
 
-// Opens the slip of a sale that has an installment on each side of one that lands on this date.
-fn open_slip(tab: BrowserTab, payouts: [Payout], date: Str) -> List<Payout> {
+// Returns the payouts of a sale that has one on each side of one that lands on this date.
+fn sale_around(payouts: [Payout], date: Str) -> List<Payout> {
   middle = payouts.first_where(it => {
     it.lands == on(date)
       and not it.is_refunded
@@ -175,9 +174,6 @@ fn open_slip(tab: BrowserTab, payouts: [Payout], date: Str) -> List<Payout> {
       and 40 < time.days_between(it.sold, it.lands) < 280
   }) else panic("the furniture shop has such a sale for most days")
 
-  tab.click("All sales")
-  tab.type(css(".ledger input[type=search]"), "{middle.receipt}")
-  tab.click(css("tbody .row-link"))
   payouts.filter(it => it.receipt == middle.receipt)
 }
 
@@ -187,7 +183,9 @@ test "on a Friday night, a slip has Friday's installment as paid, and doesn't of
   with Clock = clock_at("{friday}T23:30:00-03:00") {
     tab = open_in(brazil)
     all = sold_between("2026-03-01", friday, today: friday)
-    payouts = open_slip(tab, all, each(friday, monday, tuesday))
+    payouts = sale_around(all, each(friday, monday, tuesday))
+    tab.click("All sales")
+    open_slip(tab, payouts[0].receipt)
     paid = payouts.count(it => it.lands <= on(friday))
     expect shown(tab, ".slip .status-word")
       == List<Text>.filled(paid, "Paid") + List<Text>.filled(10 - paid, "To come")

@@ -36,6 +36,21 @@ pub fn select_dates(tab: BrowserTab, lane: Str, first: Str, last: Str) {
   tab.press_in("Select", "enter")
 }
 
+// Searches whichever table is showing, of receipts or of deposits.
+pub fn search(tab: BrowserTab, words: Str) { tab.type(css(".ledger input[type=search]"), words) }
+
+// The receipt has to be in the selection.
+pub fn open_slip(tab: BrowserTab, receipt: Int) {
+  search(tab, "#{receipt}")
+  tab.click(css(".ledger .row-link"))
+}
+
+// Of the receipts that a search finds, this opens the one that brings the most.
+pub fn open_largest_slip(tab: BrowserTab, words: Str) {
+  search(tab, words)
+  tab.click(css(".ledger tbody tr:first-child .row-link"))
+}
+
 pub const on_the_day = "Pay it on the day I need it"
 
 pub fn ask_for(tab: BrowserTab, amount: Str, date: Str) {

@@ -1,6 +1,8 @@
 import test_tabs { BrowserTab, css, wait }
 import ../by_hand { arrival_for, cost_of, needed, on, reais, sold_between }
-import ../driving { ask_for, brazil, clock_at, noon_on, on_the_day, open_in, shown, take_from }
+import ../driving {
+  ask_for, brazil, clock_at, noon_on, on_the_day, open_in, open_slip, shown, take_from,
+}
 import ../rules/sale { Tariff }
 import ../rules/shops { Shop }
 
@@ -146,7 +148,7 @@ test "the checkbox starts off, and with it on the quote arrives on the day and c
 
 // Returns the quotes in "Get it early", the caption and a slip.
 fn other_quotes(tab: BrowserTab) -> List<Text> {
-  tab.click(css(".ledger .row-link"))
+  open_slip(tab, 378405)
   quotes = shown(tab, ".early :is(dt, dd), .caption dd, .slip .verdict")
   tab.press("escape")
   quotes
@@ -154,7 +156,6 @@ fn other_quotes(tab: BrowserTab) -> List<Text> {
 
 test "the checkbox has no effect on the page's other quotes" {
   tab = open_in(brazil)
-  tab.type(css(".ledger input[type=search]"), "378405")
   ask_for(tab, "100,000", "2027-01-20")
   before = other_quotes(tab)
   expect ["−R$ 6,146.46", "You'd get on Jan 11", "R$ 6,146.46"].all(it => before.has(it))

@@ -1,6 +1,6 @@
 import test_tabs { css, open_tab, role }
 import ../by_hand { landing_between, on, reais, sold_between }
-import ../driving { select_dates, shown }
+import ../driving { search, select_dates, shown }
 
 with test_tabs
 
@@ -26,7 +26,7 @@ test "a deposit can be traced to the receipts that make it up" {
 
 test "a search finds the refunds" {
   tab = open_tab("/")
-  tab.type(css(".ledger input[type=search]"), "refunded")
+  search(tab, "refunded")
   refunded = Set.of(
     sold_between("2026-11-23", "2026-11-29").filter(it => it.is_refunded).map(it => it.receipt)
   )
@@ -35,10 +35,10 @@ test "a search finds the refunds" {
 
 test "a search finds an amount or a date that's typed as the table shows it" {
   tab = open_tab("/")
-  tab.type(css(".ledger input[type=search]"), "R$ 4,096.90")
+  search(tab, "R$ 4,096.90")
   expect shown(tab, "tbody small") == ["#378405"]
   tab.click(role(:tab, "Deposits"))
-  tab.type(css(".ledger input[type=search]"), "Mon, Dec 28, 2026")
+  search(tab, "Mon, Dec 28, 2026")
   expect shown(tab, "tbody .row-link") == ["Mon, Dec 28, 2026"]
 }
 
@@ -50,7 +50,7 @@ test "in either table, every cell's text finds its row, whether it's typed or pa
   for cell in shown(tab, "tbody tr:first-child :is(td, th)") {
     // A copied amount has a space that doesn't break.
     for text in [cell, cell.replace("R$ ", "R$\u{a0}")] {
-      tab.type(css(".ledger input[type=search]"), text)
+      search(tab, text)
       expect shown(tab, "tbody tr").first() == row
     }
   }
@@ -72,7 +72,7 @@ test "a receipt's row shows its figures, and a mark for each installment" {
   number = day.first_where(it => it.payment is :credit(10) and not it.is_refunded)?.receipt else 0
   payouts = day.filter(it => it.receipt == number)
   (net, fee) = (payouts.sum(it => it.net), payouts.sum(it => it.fee))
-  tab.type(css(".ledger input[type=search]"), "{number}")
+  search(tab, "{number}")
   expect shown(tab, "tbody :is(td, th):not(:first-child)")
     == ["Nov 27, 2026", "Credit 10x", "3 of 10 paid", reais(net + fee), reais(fee), reais(net)]
   expect tab.count(css(".marks .is-paid")) == 3 and tab.count(css(".marks .is-upcoming")) == 7

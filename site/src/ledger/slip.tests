@@ -1,21 +1,20 @@
-import test_tabs { BrowserTab, css, open_tab, role }
+import test_tabs { css, open_tab, role }
 import ../by_hand { Payout, reais, sold_between }
-import ../driving { shown }
+import ../driving { open_largest_slip, open_slip, shown }
 import ../rules/calendar { day_of }
 import ../rules/examples { lamp, refunded_desk, sofa }
 
-// Opens the first Black Friday receipt that fits, and returns its payouts.
-fn open_receipt(tab: BrowserTab, fits: fn(Payout) -> Bool) -> List<Payout> {
+// Returns the payouts of the first sale on Black Friday that fits.
+fn black_friday_sale(fits: fn(Payout) -> Bool) -> List<Payout> {
   day = sold_between("2026-11-27", "2026-11-27")
   number = day.first_where(fits)?.receipt else panic("Black Friday has every kind of sale")
-  tab.type(css(".ledger input[type=search]"), "{number}")
-  tab.click(css("tbody .row-link"))
   day.filter(it => it.receipt == number)
 }
 
 test "a slip lists installments that add up to its net, and says which were moved" with test_tabs {
   tab = open_tab("/")
-  payouts = open_receipt(tab, it => it.payment is :credit(12) and not it.is_refunded)
+  payouts = black_friday_sale(it => it.payment is :credit(12) and not it.is_refunded)
+  open_slip(tab, payouts[0].receipt)
   (net, fee) = (payouts.sum(it => it.net), payouts.sum(it => it.fee))
   expect shown(tab, ".slip dd") == [reais(net + fee), "−{reais(fee)}", reais(net)]
   expect shown(tab, ".slip .net") == payouts.map(it => reais(it.net))
@@ -34,7 +33,7 @@ test "a slip lists installments that add up to its net, and says which were move
 
 test "an installment's date selects its deposit" with test_tabs {
   tab = open_tab("/")
-  _ = open_receipt(tab, it => it.payment is :credit(10))
+  open_slip(tab, black_friday_sale(it => it.payment is :credit(10))[0].receipt)
   tab.click("Mon, Dec 28, 2026")
   expect tab.count(role(:dialog)) == 0
   expect shown(tab, ".ledger h2") == ["Deposits of Mon, Dec 28, 2026"]
@@ -43,7 +42,10 @@ test "an installment's date selects its deposit" with test_tabs {
 test "a slip quotes at the slider's rate, and leads back to its day's sales" with test_tabs {
   tab = open_tab("/")
   tab.type("Monthly rate", "350")
-  _ = open_receipt(tab, it => it.payment is :credit(10) and not it.is_refunded)
+  open_slip(
+    tab,
+    black_friday_sale(it => it.payment is :credit(10) and not it.is_refunded)[0].receipt,
+  )
   expect shown(tab, ".verdict")[0].ends_with("at 3.50% a month.")
   tab.click("Sold on Fri, Nov 27, 2026")
   expect shown(tab, ".ledger h2") == ["Sales of Fri, Nov 27, 2026"]
@@ -58,9 +60,8 @@ test "a sale from before the calendar has a whole slip, whose early dates are pl
   payouts = january.filter(it => it.receipt == number)
   dates = payouts.map(it => words.long_date(it.lands.day_number()))
   tab.click("Deposits of April 2026")
-  tab.type(css(".ledger input[type=search]"), "{number}")
+  open_slip(tab, number)
   expect shown(tab, "tbody b") == [reais(payouts[2].net)]
-  tab.click(css("tbody .row-link"))
   expect shown(tab, ".slip .net") == payouts.map(it => reais(it.net))
 
   // The calendars begin on March 1, and the first installment landed in February.
@@ -75,8 +76,7 @@ test "on a phone, a refunded slip's amounts aren't cut off" with test_tabs {
   tab = open_tab("/")
   tab.resize(each(360, 320), 740)
   tab.click("All sales")
-  tab.type(css(".ledger input[type=search]"), "#375300")
-  tab.click(css("tbody .row-link"))
+  open_slip(tab, 375300)
   expect shown(tab, ".slip .status-word")[1..3] == ["Paid, then returned", "Canceled"]
   expect not tab.overflows_horizontally(css(".slip"))
 }
@@ -85,8 +85,7 @@ test "on a wide screen, \"Paid, then returned\" fits on its line" with test_tabs
   tab = open_tab("/")
   tab.resize(1440, 900)
   tab.click("All sales")
-  tab.type(css(".ledger input[type=search]"), "#375300")
-  tab.click(css("tbody .row-link"))
+  open_slip(tab, 375300)
   expect shown(tab, ".slip .status-word")[1..3] == ["Paid, then returned", "Canceled"]
   boxes = tab.bounding_boxes(css(".slip .status-word"))
   expect boxes[1].height == boxes[2].height
@@ -98,9 +97,7 @@ test "on a wide screen, no line of any kind of slip wraps, with the largest amou
   tab = open_tab("/")
   tab.click("All sales")
   for kind in ["pix", "3x", "12x", "refunded pix", "refunded 3x", "refunded 12x"] {
-    // The table has the largest first.
-    tab.type(css(".ledger input[type=search]"), kind)
-    tab.click(css("tbody tr:first-child .row-link"))
+    open_largest_slip(tab, kind)
     for (width, height) in [(1440, 900), (768, 400)] {
       tab.resize(width, height)
       line = tab.bounding_boxes(css(".slip .count"))[0].height
