@@ -2,7 +2,8 @@
 import json
 import test_tabs { BrowserTab, css, role, wait }
 import ./driving {
-  brazil, listed, noon_on, open_in, open_slip, search, select_dates, shown, take_from, take_payroll,
+  brazil, lines, listed, noon_on, open_in, open_slip, search, select_dates, shown, take_from,
+  take_payroll,
 }
 import ./rules/calendar { day_of }
 import ./rules/invent { invent_receipts }
@@ -11,10 +12,6 @@ import ./rules/taken { Advances }
 
 with test_tabs
 with Clock = noon_on("2027-01-08")
-
-fn breakdown(tab: BrowserTab) -> List<Text> {
-  shown(tab, ".breakdown :is(dt, dd)").chunks(2).map(line => line.join(" "))
-}
 
 // Returns the parts of one line of a receipt's slip. The receipt has to be in the selection.
 fn slip_line(tab: BrowserTab, receipt: Int, number: Int) -> List<Text> {
@@ -29,11 +26,11 @@ test "an advance's deposit has its cost apart from the fees, in the card and in 
   tab = open_in(brazil)
   take_payroll(tab)
   tab.click("Next deposit")
-  expect breakdown(tab)[..4] == [
-    "Installments before fees R$ 62,995.00",
-    "Fees −R$ 2,244.80",
-    "Cost of advances −R$ 376.45",
-    "Reaches the bank R$ 60,373.75",
+  expect lines(tab, ".breakdown")[..4] == [
+    "Installments before fees | R$ 62,995.00",
+    "Fees | −R$ 2,244.80",
+    "Cost of advances | −R$ 376.45",
+    "Reaches the bank | R$ 60,373.75",
   ]
   expect shown(tab, ".story")[0].starts_with("R$ 60,373.75 in 1 deposit, from 413 sales")
   tab.click(role(:tab, "Deposits"))
@@ -44,23 +41,37 @@ test "an advance's deposit has its cost apart from the fees, in the card and in 
   // Where there's no cost, its line and its column go, even if the table was sorted by it.
   tab.click(css(".ledger thead button", text: "Cost of advances"))
   select_dates(tab, "deposits", "2027-02-01", "2027-02-28")
-  expect breakdown(tab)[2] == "Reaches the bank R$ 112,006.43"
+  expect lines(tab, ".breakdown")[2] == "Reaches the bank | R$ 112,006.43"
   expect shown(tab, ".ledger thead th")[3..] == ["Fees", "Deposit"]
   expect tab.count(css(".ledger tbody tr")) == 10
+}
+
+test "an advance at no rate costs nothing, and no line or column is given to its cost" {
+  tab = open_in(brazil)
+  tab.type("Monthly rate", "0")
+  take_from(tab, "early")
+  expect listed(tab) == ["Jan 8, 2027 | Jan 11, 2027 | 0.00% | 648 | R$ 0.00 | R$ 76,305.77 | Undo"]
+  tab.click("Next deposit")
+  expect shown(tab, ".breakdown .total dd") == ["R$ 96,377.70"]
+  expect shown(tab, ".left-out .badge").has("648 already advanced")
+  expect shown(tab, ".breakdown dt")
+    == ["Installments before fees", "Fees", "Reaches the bank", "Already paid", "Still to come"]
+  tab.click(role(:tab, "Deposits"))
+  expect shown(tab, ".ledger thead th") == ["Date", "Status", "Sales", "Fees", "Deposit"]
 }
 
 test "advanced sales go by their new day and amount, whatever the rate is later" {
   tab = open_in(brazil)
   take_from(tab, "early")
   tab.type("Monthly rate", "500")
-  expect breakdown(tab) == [
-    "Sold for R$ 123,420.60",
-    "Fees −R$ 4,075.31",
-    "Canceled by refunds −R$ 4,736.58",
-    "Cost of advances −R$ 6,146.46",
-    "Reaches the bank R$ 108,462.25",
-    "Already paid R$ 38,302.94",
-    "Still to come R$ 70,159.31",
+  expect lines(tab, ".breakdown") == [
+    "Sold for | R$ 123,420.60",
+    "Fees | −R$ 4,075.31",
+    "Canceled by refunds | −R$ 4,736.58",
+    "Cost of advances | −R$ 6,146.46",
+    "Reaches the bank | R$ 108,462.25",
+    "Already paid | R$ 38,302.94",
+    "Still to come | R$ 70,159.31",
   ]
   expect shown(tab, ".caption dd") == ["34 days", "R$ 4,075.31", "R$ 70,159.31", "Not offered"]
   expect shown(tab, ".story")[0].ends_with("between Nov 24, 2026 and Jan 11, 2027.")
@@ -139,10 +150,10 @@ test "once an advance has arrived, its deposit stays put, and a refund returns t
   with Clock = noon_on(today) {
     tab = open_after_payroll()
     if today == "2027-01-22" {
-      expect breakdown(tab)[2..5] == [
-        "Canceled by refunds −R$ 5,882.14",
-        "Cost of advances −R$ 114.48",
-        "Reaches the bank R$ 113,348.67",
+      expect lines(tab, ".breakdown")[2..5] == [
+        "Canceled by refunds | −R$ 5,882.14",
+        "Cost of advances | −R$ 114.48",
+        "Reaches the bank | R$ 113,348.67",
       ]
       expect shown(tab, ".breakdown .aside")[0].contains("returned R$ 1,247.82 of")
       expect slip_line(tab, 378413, 2)[..3]

@@ -1,5 +1,5 @@
-import test_tabs { BrowserTab, css, open_blank_tab, open_tab, wait }
-import ./driving { point_at_day, shown }
+import test_tabs { BrowserTab, css, open_blank_tab, open_tab, role, wait }
+import ./driving { brazil, noon_on, open_in, open_slip, point_at_day, shown, take_from }
 
 with test_tabs
 
@@ -163,4 +163,35 @@ test "the keyboard can find out which holiday has closed the banks" {
   tab.press_in(css(".deposits .days"), "up")
   expect shown(tab, ".story")
     == ["The banks are closed for Carnival, so whatever falls due waits until Wed, Feb 10, 2027."]
+}
+
+fn are_calendars_in_view(tab: BrowserTab) -> Bool {
+  wait(1s)
+  tab.bounding_box(css("#calendars")).y > -1.0
+}
+
+test "a date in a slip or in the list of advances scrolls to the calendars, but one in the table doesn't" {
+  set_time_limit(120s)
+  with Clock = noon_on("2027-01-08") {
+    tab = open_in(brazil)
+    open_slip(tab, 378301)
+    expect shown(tab, ".slip li:nth-child(4) > *")
+      == ["4", "Mon, Mar 29, 2027", "To come", "R$ 250.75", "Moved from Mar 26, Good Friday"]
+    expect not are_calendars_in_view(tab)
+    tab.click("Mon, Mar 29, 2027")
+    expect tab.count(role(:dialog)) == 0 and heading(tab) == "Deposits of Mon, Mar 29, 2027"
+    expect are_calendars_in_view(tab)
+
+    tab.click("Black Friday week")
+    take_from(tab, "early")
+    expect not are_calendars_in_view(tab)
+    tab.click(css(".advances .link"))
+    expect heading(tab) == "Deposits of Mon, Jan 11, 2027" and are_calendars_in_view(tab)
+
+    tab.click("Black Friday week")
+    tab.click(role(:tab, "Deposits"))
+    tab.click("Tue, Nov 24, 2026")
+    expect heading(tab) == "Deposits of Tue, Nov 24, 2026" and not are_calendars_in_view(tab)
+    expect shown(tab, "[role=tab][aria-selected=true]") == ["Receipts"]
+  }
 }

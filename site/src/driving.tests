@@ -75,6 +75,11 @@ pub fn shown(tab: BrowserTab, selector: Str) -> List<Text> {
   tab.texts(css(selector)).map(text => text.replace("\u{a0}", " "))
 }
 
+// Returns the label and the figure of each line of a card's sums.
+pub fn lines(tab: BrowserTab, card: Str) -> List<Text> {
+  shown(tab, "{card} :is(dt, dd)").chunks(2).map(line => line.join(" | "))
+}
+
 // Returns the rows of the list of advances.
 pub fn listed(tab: BrowserTab) -> List<Text> {
   shown(tab, ".advances tbody :is(td, th)").chunks(7).map(cells => cells.join(" | "))
@@ -84,6 +89,7 @@ pub const unsaved =
   "Some changes couldn't be saved in this browser, so they will be lost when this page closes."
 
 pub const dropped = "Changes that couldn't be saved were dropped, because another tab saved."
+pub const unreadable = "The advances that were saved here couldn't be read."
 pub const erased = "Advances that were saved here have been erased from this browser."
 
 // Returns what the Advances card says about saving.

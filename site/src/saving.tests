@@ -2,7 +2,7 @@
 import test_tabs { BrowserTab, css, open_tab, role }
 import ./driving {
   alerts, ask_for, brazil, dropped, erased, listed, noon_on, open_in, shown, take_from,
-  take_payroll, unsaved,
+  take_payroll, unreadable, unsaved,
 }
 
 with test_tabs
@@ -168,17 +168,33 @@ test "saved advances that can't be read are reported, and the page goes on witho
   damaged = each(saved[..100], saved.replace(`"rate":200`, `"rate":-1`))
   tab.store(:local, "advances", damaged)
   tab.reload()
-  expect shown(tab, ".advances .alert") == ["The advances that were saved here couldn't be read."]
+  expect alerts(tab) == [unreadable]
   take_payroll(tab)
   expect listed(tab) == [payroll] and tab.count(role(:alert)) == 0
   expect tab.stored(:local, "advances.unread") == damaged
+}
+
+test "a failed save's warning replaces that of unreadable advances, and a save clears both" {
+  set_time_limit(120s)
+  tab = open_in(brazil)
+  tab.store(:local, "advances", "damaged")
+  tab.reload()
+  expect alerts(tab) == [unreadable]
+  tab.set_storage_full(true)
+  take_payroll(tab)
+  expect alerts(tab) == [unsaved]
+  tab.set_storage_full(false)
+  take_from(tab, "early")
+  expect alerts(tab).is_empty()
+  tab.reload()
+  expect shown(tab, ".advances tbody :is(td, th):nth-child(4)") == ["567", "306"]
 }
 
 test "a tab that's open when the saved advances are damaged keeps its own, and saves them again" {
   tab = open_in(brazil)
   take_payroll(tab)
   tab.store(:local, "advances", "damaged")
-  expect alerts(tab) == ["The advances that were saved here couldn't be read."]
+  expect alerts(tab) == [unreadable]
   take_from(tab, "early")
   expect alerts(tab).is_empty() and tab.stored(:local, "advances.unread") == "damaged"
   tab.reload()

@@ -1,7 +1,7 @@
 import test_tabs { BrowserTab, css, wait }
 import time
 import ../driving {
-  ask_for, brazil, clock_at, listed, noon_on, open_in, shown, take_from, take_payroll,
+  ask_for, brazil, clock_at, listed, noon_on, open_in, select_dates, shown, take_from, take_payroll,
 }
 
 with test_tabs
@@ -52,6 +52,25 @@ test "a refund shrinks an advance until it arrives, and from that day it's final
     }
 
     expect shown(tab, ".today") == ["Today, Jan 11"]
+  }
+}
+
+test "an advance that a refund has emptied is still listed, and leaves no hole" {
+  set_time_limit(120s)
+  tab = open_in(brazil)
+  tab.type("Payments", "credit_long")
+  select_dates(tab, "sales", "2026-10-27", "2026-10-27")
+  take_from(tab, "early")
+  terms = "Jan 8, 2027 | Jan 11, 2027 | 2.00%"
+  expect listed(tab) == ["{terms} | 10 | R$ 155.92 | R$ 1,407.36 | Undo"]
+  expect tab.count(css(".bars .hole")) == 10
+
+  // They're all of one sale, which is refunded on January 9.
+  for (passing, today, action) in [(24h, "Jan 9", "Undo"), (48h, "Jan 11", "Final")] {
+    wait(passing)
+    expect shown(tab, ".today") == ["Today, {today}"]
+    expect listed(tab) == ["{terms} | 0 | R$ 0.00 | R$ 0.00 | {action}"]
+    expect tab.count(css(".hole")) == 0
   }
 }
 

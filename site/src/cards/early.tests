@@ -2,7 +2,7 @@ import random
 import test_tabs { BrowserTab, css, open_tab, wait }
 import time { Date }
 import ../by_hand { cost_of, landing_between, offered, on, reais, sold_between }
-import ../driving { brazil, noon_on, open_in, select_dates, shown }
+import ../driving { brazil, lines, noon_on, open_in, select_dates, shown }
 import ../rules/calendar { day_of }
 
 with test_tabs
@@ -19,6 +19,24 @@ test "the quote prices what's unpaid and unrefunded, at the slider's rate" {
     expect shown(tab, ".early output") == ["{rate.to_fixed(2)}% a month"]
     expect shown(tab, ".early dd") == [reais(face), "−{reais(cost)}", reais(face - cost)]
     expect shown(tab, ".caption dd").last() == reais(cost)
+  }
+}
+
+test "the card has the quote in three lines, and its confirmation has it in four" {
+  with Clock = noon_on("2027-01-08") {
+    tab = open_in(brazil)
+    expect lines(tab, ".early") == [
+      "648 installments, if you wait | R$ 76,305.77",
+      "Cost of not waiting | −R$ 6,146.46",
+      "You'd get on Jan 11 | R$ 70,159.31",
+    ]
+    tab.click(css(".early .take"))
+    expect lines(tab, "dialog") == [
+      "648 installments, if you wait | R$ 76,305.77",
+      "The last would land on | Nov 24, 2027",
+      "Cost, at 2.00% a month | −R$ 6,146.46",
+      "You'd get on Jan 11 | R$ 70,159.31",
+    ]
   }
 }
 

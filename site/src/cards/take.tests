@@ -1,5 +1,7 @@
 import test_tabs { css, role, wait }
-import ../driving { ask_for, brazil, clock_at, noon_on, open_in, shown, take_from, take_payroll }
+import ../driving {
+  ask_for, brazil, clock_at, listed, noon_on, open_in, shown, take_from, take_payroll,
+}
 
 with test_tabs
 with Clock = noon_on("2027-01-08")
@@ -54,6 +56,18 @@ test "a quote that changes at midnight can't be confirmed, and the page says why
     expect not shown(tab, ".left-out")[0].contains("already advanced")
     take_from(tab, "need")
     expect shown(tab, ".left-out")[0].contains("already advanced")
+  }
+}
+
+test "a quote that's the same after midnight can still be confirmed, and is taken on the new day" {
+  with Clock = clock_at("2027-01-09T23:59:00-03:00") {
+    tab = open_in(brazil)
+    tab.click(css(".early .take"))
+    wait(2m)
+    expect shown(tab, ".today") == ["Today, Jan 10"] and tab.count(role(:alert)) == 0
+    tab.click("Confirm")
+    expect listed(tab)
+      == ["Jan 10, 2027 | Jan 11, 2027 | 2.00% | 648 | R$ 6,146.46 | R$ 70,159.31 | Undo"]
   }
 }
 

@@ -1,6 +1,6 @@
 import test_tabs { css, open_tab, role }
 import ../by_hand { landing_between, on, reais, sold_between }
-import ../driving { search, select_dates, shown }
+import ../driving { brazil, noon_on, open_in, search, select_dates, shown }
 
 with test_tabs
 
@@ -64,6 +64,22 @@ test "a new selection starts at the first page" {
   tab.click("Next page")
   tab.click("Sales of June 2026")
   expect shown(tab, "tbody small") == june
+}
+
+test "the table of deposits starts at the first page too, and can be sorted by amount" {
+  with Clock = noon_on("2027-01-08") {
+    tab = open_in(brazil)
+    tab.click("All sales")
+    tab.click(role(:tab, "Deposits"))
+    tab.click("Next page")
+    expect tab.has_text(css(".ledger"), "11–20 of")
+    tab.click("Deposits of February 2027")
+    expect tab.is_visible("1–10 of 18") and shown(tab, "tbody .row-link")[0] == "Mon, Feb 1, 2027"
+
+    for _ in 0..2 { tab.click(css(".ledger thead button", text: "Deposit")) }
+    expect shown(tab, "tbody :is(.row-link, b)")[..4]
+      == ["Wed, Feb 10, 2027", "R$ 18,712.37", "Mon, Feb 22, 2027", "R$ 12,572.98"]
+  }
 }
 
 test "a receipt's row shows its figures, and a mark for each installment" {
