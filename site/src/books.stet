@@ -8,7 +8,7 @@ import ./rules/receipt { Receipt }
 import ./rules/sale { Tariff }
 import ./rules/selection { Side }
 import ./rules/shops { Shop }
-import ./saving
+import ./saving/saving
 
 pub var today = day_at(Clock.now())
 pub var shop = Shop.furniture
@@ -20,7 +20,7 @@ pub var seed = 1
 // If this is set, the whole page is about just one way to pay.
 pub var only: Tariff? = none
 
-pub live advances = saving.advances_of(@shop, @seed)
+pub live advances = saving.held.saved.advances_of((@shop, @seed))
 
 live invented = invent_receipts(@shop, @seed, @today)
 pub live all_receipts = @invented.map(receipt => receipt.under(@advances))
@@ -54,16 +54,13 @@ pub fn open_set(chosen: Int) { @seed = chosen }
 // that the date has turned, or that another tab has saved.
 pub fn take_advance(offer: Offer, at_rate: MonthlyRate) -> Bool {
   read_the_date()
-  if offer.today != @today { return false }
-  seen = @advances
-  saving.change(@shop, @seed, newest => newest == seen and newest.add(offer, at_rate))
+  offer.today == @today and saving.make(:add(offer, at_rate), (@shop, @seed))
 }
 
 // Returns false if the advance has arrived, or another tab's save has done away with it.
 pub fn undo_advance(number: Int) -> Bool {
   read_the_date()
-  (seen, day) = (@advances, @today)
-  saving.change(@shop, @seed, newest => newest.agrees_on(number, seen) and newest.undo(number, day))
+  saving.make(:undo(number, @today), (@shop, @seed))
 }
 
 fn read_the_date() {

@@ -8,7 +8,8 @@ import ../rules/calendar { Day, Span }
 import ../rules/invent { extent }
 import ../rules/selection { Selection }
 import ../rules/taken { Standing }
-import ../saving { Loss }
+import ../saving/held { Loss }
+import ../saving/saving
 import ../words { money }
 
 data Row {
@@ -121,7 +122,7 @@ fn open_set(seed: Int, event: PointerEvent) {
 }
 
 view OtherSets() {
-  live seeds = saving.seeds_with_advances(books.shop, extent(:deposits, books.today))
+  live seeds = saving.held.saved.sets_with_advances(books.shop, extent(:deposits, books.today))
     .filter(seed => seed != books.seed)
 
   if not @seeds.is_empty() {
@@ -140,14 +141,14 @@ table notice_of(loss: Loss) -> Str {
 }
 
 view SavingAlerts() {
-  if saving.loss is some(loss) {
+  if saving.held.loss is some(loss) {
     <p class="alert warning" role="alert">{notice_of(loss)}</p>
   }
-  if saving.has_unsaved_changes {
+  if saving.held.status is :unsaved {
     <p class="alert danger" role="alert">
       "Some changes couldn't be saved in this browser, so they will be lost when this page closes."
     </p>
-  } else if saving.is_unreadable {
+  } else if saving.held.status is :unreadable {
     <p class="alert warning" role="alert">"The advances that were saved here couldn't be read."</p>
   }
 }

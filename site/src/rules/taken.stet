@@ -22,10 +22,10 @@ pub fn id_of(it: Installment) -> InstallmentId { (it.receipt, it.number, it.sold
 pub type Advances {
   pub readonly by_number: Map<Int, Advance>,
   pub readonly holders: Map<InstallmentId, Int>,
-  last_number: Int,
+  pub readonly last_number: Int,
 }
   claim every _, number in @holders { @by_number.has(number) }
-  // A number is never used again, so a tab that's behind can't undo the wrong advance.
+  // The number after the last is free, so taking an advance never replaces another.
   claim every number, _ in @by_number { number <= @last_number }
 
 pub Advances is Json
@@ -101,29 +101,6 @@ pub fn Advances.undo(edit self, number: Int, today: Day) -> Bool {
   @holders.retain((_, holder) => holder != number)
   _ = @by_number.swap_remove(number)
   true
-}
-
-// Returns whether a number means the same advance in both. It may not if one tab couldn't save its
-// advance, and so another gave out that number too.
-pub fn Advances.agrees_on(self, number: Int, other: Advances) -> Bool {
-  @by_number.get(number) == other.by_number.get(number)
-    and @held_by(number) == other.held_by(number)
-}
-
-// Returns whether each of these advances is still in `later`, or looks to have been undone there.
-pub fn Advances.could_lead_to(self, later: Advances) -> Bool {
-  if self == later { return true }
-  @by_number.all((number, _) => {
-    if later.by_number.has(number) {
-      @agrees_on(number, later)
-    } else {
-      number <= later.last_number
-    }
-  })
-}
-
-fn Advances.held_by(self, number: Int) -> Set<InstallmentId> {
-  Set.of(@holders.keys().filter(id => @holders[id] == number))
 }
 
 // Nothing leaves a deposit that has been paid, or joins one, or changes in it.

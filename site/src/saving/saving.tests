@@ -1,6 +1,6 @@
 // Advances are kept in the browser, and shared by its tabs. Each test starts on January 8, 2027.
 import test_tabs { BrowserTab, css, open_tab, role }
-import ./driving {
+import ../driving {
   alerts, ask_for, brazil, dropped, erased, listed, noon_on, open_in, shown, take_from,
   take_payroll, unreadable, unsaved,
 }

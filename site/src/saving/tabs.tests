@@ -1,7 +1,7 @@
 // Two tabs take, undo and reload in any order, while the storage fills and frees, and while either
 // may miss the other's saves. What each shows, and what's saved, is compared with a plain model.
 import test_tabs { BrowserTab, css, in_row, open_blank_tab }
-import ./driving { alerts, dropped, erased, noon_on, select_dates, shown, take_from, unsaved }
+import ../driving { alerts, dropped, erased, noon_on, select_dates, shown, take_from, unsaved }
 
 with test_tabs
 
