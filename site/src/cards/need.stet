@@ -2,7 +2,7 @@
 import time { Date }
 import ../books
 import ../rules/advance { Offer }
-import ../rules/calendar { Span, date_of, first_business_day }
+import ../rules/calendar { Span, date_of, soonest_arrival }
 import ../rules/invent { extent }
 import ../rules/need { Need }
 import ../rules/sale { Tariff }
@@ -27,7 +27,7 @@ table advice(fault: AmountFault) -> Str {
 }
 
 live allowed = Span {
-  first: first_business_day(books.today + 1),
+  first: soonest_arrival(books.today),
   last: extent(:deposits, books.today).last,
 }
 

@@ -1,6 +1,6 @@
 // An advance's figures, before it's taken.
 import ../rules/advance { MonthlyRate, Offer }
-import ../rules/calendar { date_of, first_business_day }
+import ../rules/calendar { date_of, soonest_arrival }
 import ../rules/sale { Centavos }
 import ../words { money }
 
@@ -17,7 +17,7 @@ pub fn Quote.is_same_as(self, other: Quote) -> Bool {
 
 // An advance can be put off for a year, and then its month and day alone would mislead.
 fn arrival(offer: Offer) -> Text {
-  (soonest, day) = (first_business_day(offer.today + 1), offer.arrives_on)
+  (soonest, day) = (soonest_arrival(offer.today), offer.arrives_on)
   if date_of(day).year == date_of(soonest).year {
     words.month_and_day(day)
   } else {

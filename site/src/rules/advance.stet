@@ -1,5 +1,5 @@
 // Early payment, or "antecipação": the provider pays future installments now, less a discount.
-import ./calendar { Day, Span, first_business_day, is_business_day }
+import ./calendar { Day, Span, is_business_day, soonest_arrival }
 import ./receipt { Installment }
 import ./sale { Centavos }
 import ./selection { Side }
@@ -51,7 +51,7 @@ pub fn Offer.new(candidates: [Installment], today: Day) -> Offer {
       + result.left_out.advanced
       + result.left_out.imminent
 
-  arrives_on = first_business_day(today + 1)
+  arrives_on = soonest_arrival(today)
   installments = candidates.filter(it => is_waiting(it, today) and it.payday > arrives_on)
   left_out = LeftOut {
     refunded: candidates.count(it => it.refunded_on is not none),

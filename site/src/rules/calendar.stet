@@ -72,6 +72,14 @@ pub fn first_business_day(from: Day) -> Day {
   day
 }
 
+// Today's deposit has been paid, so no more money can arrive until the next business day.
+pub fn soonest_arrival(today: Day) -> Day {
+  claim result > today and is_business_day(result)
+  claim every skipped in today + 1..result { not is_business_day(skipped) }
+
+  first_business_day(today + 1)
+}
+
 // Returns the day itself if the banks are open, and otherwise the day that they were last open.
 pub fn last_business_day(by: Day) -> Day {
   claim result <= by and is_business_day(result)

@@ -1,6 +1,6 @@
 // Which installments to advance, to have some cash by some day.
 import ./advance { MonthlyRate, Offer, discount }
-import ./calendar { Day, first_business_day, is_business_day, last_business_day }
+import ./calendar { Day, is_business_day, last_business_day, soonest_arrival }
 import ./receipt { Installment }
 import ./sale { Centavos }
 import ./terms { brought, is_left_to_wait, promised_cost }
@@ -19,7 +19,7 @@ pub fn Need.anyway(self, installments: [Installment], today: Day) -> Centavos {
 
 pub fn Need.plan(self, installments: [Installment], today: Day, rate: MonthlyRate) -> Plan {
   // No advance could be in time for an earlier date, so the page refuses one.
-  require first_business_day(today + 1) <= @by
+  require soonest_arrival(today) <= @by
 
   claim result.anyway
     == installments.sum(it => if today < it.payday <= @by { brought(it) } else { 0 })
@@ -54,11 +54,7 @@ pub fn Need.plan(self, installments: [Installment], today: Day, rate: MonthlyRat
 
   anyway = @anyway(installments, today)
   queue = queue_after(@by, installments, today)
-  arrives_on = if @is_paid_on_the_day {
-    last_business_day(@by)
-  } else {
-    first_business_day(today + 1)
-  }
+  arrives_on = if @is_paid_on_the_day { last_business_day(@by) } else { soonest_arrival(today) }
 
   var count = 0, short = @amount - anyway
   while short > 0 and count < queue.size {
@@ -84,7 +80,7 @@ pub proof fn on_the_day_costs_no_more(
   today: Day,
   rate: MonthlyRate,
 ) {
-  require first_business_day(today + 1) <= by
+  require soonest_arrival(today) <= by
 
   spec soonest = Need { amount, by, is_paid_on_the_day: false }
   spec on_the_day = Need { amount, by, is_paid_on_the_day: true }
@@ -129,7 +125,7 @@ fn queue_after(by: Day, installments: [Installment], today: Day) -> List<Install
     is_permutation(result, offer.installments.filter(it => it.payday > by))
   }
 
-  claim if first_business_day(today + 1) returns arrives_on {
+  claim if soonest_arrival(today) returns arrives_on {
     every it in result {
       is_left_to_wait(it) and it.payday > arrives_on and it.payday > by
     }

@@ -1,5 +1,5 @@
 // Which deposit comes next, which are final, and which can still grow.
-import ./calendar { Day, Span, first_business_day, is_business_day }
+import ./calendar { Day, Span, first_business_day, is_business_day, soonest_arrival }
 import ./receipt { Installment }
 import ./sale { Payment, Tariff }
 import ./terms { brought, promised_due_day }
@@ -21,7 +21,7 @@ pub fn next_deposit(installments: [Installment], today: Day) -> Day {
   }
 
   coming = installments.filter(it => it.payday > today and it.deposited() > 0)
-  coming.min_by(it => it.payday)?.payday else first_business_day(today + 1)
+  coming.min_by(it => it.payday)?.payday else soonest_arrival(today)
 }
 
 spec fn lands_after(it: Installment, today: Int) -> Bool { today < it.payday and brought(it) > 0 }
