@@ -108,7 +108,7 @@ fn open_after_payroll() -> BrowserTab {
   installments = invent_receipts(:furniture, 1, taken_on).flat_map(it => it.installments)
   plan = Need { amount: 100_000_00, by: day_of(2027, 1, 20) }.plan(installments, taken_on, 200)
   var advances = Advances()
-  expect advances.add(plan.offer, 200)
+  expect advances.add(plan.quote.offer, 200)
   open_with(json.encode(advances))
 }
 

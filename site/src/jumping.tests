@@ -79,7 +79,7 @@ fn Books.step(edit self, step: Step) {
         "{arrival}",
       )
       expect plan.anyway == anyway
-      @add(plan.offer, quoted, rate, arrival)
+      @add(plan.quote.offer, quoted, rate, arrival)
     }
     :undo(back) => {
       number = @count - back % 3

@@ -3,7 +3,6 @@
 .rate input { width: 7rem; min-height: 0 }
 .rate output { font-variant-numeric: tabular-nums; font-weight: 600 }
 
-.cost { color: var(--fee); font-weight: 600 }
 .nothing { margin: auto; padding: 1.5rem 0; color: var(--muted-foreground) }
 .left-out { display: flex; flex-wrap: wrap; gap: 0.3rem; align-items: center }
 

@@ -3,13 +3,14 @@ import ../books
 import ../brush
 import ../rules/advance { MonthlyRate, Offer, Step }
 import ../rules/calendar { Day }
-import ../words { money, percent }
-import ./quote { Quote }
+import ../rules/quote { Quote }
+import ../words { percent }
+import ./figures { Figures }
 import ./take { TakeAdvance }
 
 pub view EarlyPayment() {
-  live offer = brush.offer
-  live left_out = @offer.left_out
+  live quote = Quote { offer: brush.offer, rate: books.rate }
+  live left_out = brush.offer.left_out
 
   <section class="panel early">
     <header>
@@ -29,11 +30,11 @@ pub view EarlyPayment() {
         <output>"{percent(books.rate)} a month"</output>
       </label>
     </header>
-    if @offer.installments.is_empty() {
+    if brush.offer.installments.is_empty() {
       <p class="nothing">"Nothing in this selection can be paid early."</p>
     } else {
-      <Sums offer={@offer} rate={books.rate}/>
-      <Race offer={@offer} rate={books.rate}/>
+      <Figures quote={@quote} is_brief={true}/>
+      <Race offer={brush.offer} rate={books.rate}/>
     }
     if @left_out.paid + @left_out.refunded + @left_out.advanced + @left_out.imminent > 0 {
       <p class="aside left-out">
@@ -44,28 +45,12 @@ pub view EarlyPayment() {
         <Reason count={@left_out.imminent} why="due on the next business day"/>
       </p>
     }
-    <TakeAdvance quote={Quote { offer: @offer, rate: books.rate }}/>
+    <TakeAdvance quote={@quote}/>
   </section>
 }
 
 view Reason(count: Int, why: Str) {
   if count > 0 { <span class="badge">"{count.with_commas()} {why}"</span> }
-}
-
-view Sums(offer: Offer, rate: MonthlyRate) {
-  <dl class="sums">
-    <div>
-      <dt>"{offer.installments.size.with_noun("installment", "installments")}, if you wait"</dt>
-      <dd>{money(offer.face_value())}</dd>
-    </div>
-    <div>
-      <dt>"Cost of not waiting"</dt><dd class="cost">{words.deduction(offer.cost(rate))}</dd>
-    </div>
-    <div class="total">
-      <dt>"You'd get on {words.month_and_day(offer.arrives_on)}"</dt>
-      <dd>{money(offer.proceeds(rate))}</dd>
-    </div>
-  </dl>
 }
 
 // Cash in hand over time: a level line for the advance, and a staircase for waiting. Both axes run

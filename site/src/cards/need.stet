@@ -1,23 +1,28 @@
 // How to have an amount by a date. It goes by all the money that's shown, and not by the selection.
 import time { Date }
 import ../books
-import ../rules/advance { Offer }
 import ../rules/calendar { Span, date_of, soonest_arrival }
 import ../rules/invent { extent }
-import ../rules/need { Need }
+import ../rules/need { Need, Plan }
 import ../rules/sale { Tariff }
 import ../words { AmountFault, money }
-import ./quote { Figures, Quote }
+import ./figures { Figures }
 import ./take { TakeAdvance }
 
-type Request = blank | bad_amount(AmountFault) | bad_date | valid(Need)
+type Answer = blank | bad_amount(AmountFault) | bad_date | planned(Need, Plan)
 
-fn request_of(amount: Str, date: Date?, is_paid_on_the_day: Bool, allowed: Span) -> Request {
+live allowed = Span {
+  first: soonest_arrival(books.today),
+  last: extent(:deposits, books.today).last,
+}
+
+fn answer_to(amount: Str, date: Date?, is_paid_on_the_day: Bool) -> Answer {
   by = date?.day_number() else return :bad_date
-  if not allowed.has(by) { return :bad_date }
+  if not @allowed.has(by) { return :bad_date }
   if amount.is_blank() { return :blank }
   centavos = words.read_amount(amount) catch fault { return :bad_amount(fault) }
-  :valid(Need { amount: centavos, by, is_paid_on_the_day })
+  need = Need { amount: centavos, by, is_paid_on_the_day }
+  :planned(need, need.plan(books.installments, books.today, books.rate))
 }
 
 table advice(fault: AmountFault) -> Str {
@@ -26,28 +31,12 @@ table advice(fault: AmountFault) -> Str {
   :too_large => "That amount is too large to count."
 }
 
-live allowed = Span {
-  first: soonest_arrival(books.today),
-  last: extent(:deposits, books.today).last,
-}
-
 pub view NeedCash() {
   var amount = ""
   var date: Date? = date_of(@allowed.first)
   var is_date_chosen = false
   var is_paid_on_the_day = false
-  live request = request_of(@amount, @date, @is_paid_on_the_day, @allowed)
-  live plan = if @request is :valid(need) {
-    some(need.plan(books.installments, books.today, books.rate))
-  } else {
-    none
-  }
-
-  live quote = Quote {
-    offer: @plan?.offer else Offer([], books.today),
-    rate: books.rate,
-    missing: @plan?.missing else 0,
-  }
+  live answer = answer_to(@amount, @date, @is_paid_on_the_day)
 
   task follow_the_date {
     restart on @allowed.first
@@ -62,7 +51,7 @@ pub view NeedCash() {
         <input
           inputmode="decimal"
           autocomplete="off"
-          aria-invalid={@request is :bad_amount(_)}
+          aria-invalid={@answer is :bad_amount(_)}
           aria-describedby="need-message"
           value={edit @amount}
         />
@@ -73,7 +62,7 @@ pub view NeedCash() {
           type="date"
           min="{date_of(@allowed.first)}"
           max="{date_of(@allowed.last)}"
-          aria-invalid={@request is :bad_date}
+          aria-invalid={@answer is :bad_date}
           aria-describedby="need-message"
           value={edit @date}
           on.input={@is_date_chosen = true}
@@ -85,25 +74,27 @@ pub view NeedCash() {
       "Pay it on the day I need it"
     </label>
     <div class="answer" role="status">
-      match @request {
+      match @answer {
         :blank => <p id="need-message" class="muted">"Enter an amount, such as 100,000."</p>
         :bad_amount(fault) => <p id="need-message" class="danger">{advice(fault)}</p>
         :bad_date => <p id="need-message" class="danger">
           "Choose a date from {words.date(@allowed.first)} to {words.date(@allowed.last)}."
         </p>
-        :valid(need) => if @plan is some(plan) {
-          <Answer need={need} anyway={plan.anyway} quote={@quote}/>
+        :planned(need, plan) => {
+          <Outcome need={need} plan={plan}/>
           if books.only is some(tariff) { <AllPayments need={need} only={tariff}/> }
         }
       }
     </div>
-    <TakeAdvance quote={@quote}/>
+    <TakeAdvance quote={if @answer is :planned(_, plan) { plan.quote } else { none }}/>
   </section>
 }
 
-view Answer(need: Need, anyway: Int, quote: Quote) {
+view Outcome(need: Need, plan: Plan) {
+  quote = plan.quote
+
   <p>
-    <b>{money(anyway)}</b> " lands anyway by {words.date(need.by)}, from sales already made."
+    <b>{money(plan.anyway)}</b> " lands anyway by {words.date(need.by)}, from sales already made."
   </p>
   if not quote.offer.installments.is_empty() {
     <Figures quote={quote}/>

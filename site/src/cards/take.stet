@@ -3,14 +3,16 @@ import widgets/dialog
 import widgets/toasts
 import ../books
 import ../brush
+import ../rules/quote { Quote }
 import ../words
-import ./quote { Figures, Quote }
+import ./figures { Figures }
 
-// Draw this even when `quote` is empty, so that an open confirmation can say what became of it.
-pub view TakeAdvance(quote: Quote) {
+// Draw this even when there's no quote, so that an open confirmation can say what became of it.
+pub view TakeAdvance(quote: Quote?) {
   var shown: Quote? = none
   var was_refused = false
-  live has_changed = @was_refused or (@shown is some(before) and not before.is_same_as(quote))
+  live has_changed =
+    @was_refused or (@shown is some(before) and not (quote is some(now) and now.is_same_as(before)))
 
   fn ask() {
     brush.pause()
@@ -18,21 +20,18 @@ pub view TakeAdvance(quote: Quote) {
     @was_refused = false
   }
 
-  fn confirm() {
-    if @has_changed or not books.take_advance(quote.offer, quote.rate) {
+  fn confirm(now: Quote) {
+    if @has_changed or not books.take_advance(now.offer, now.rate) {
       @was_refused = true
       return
     }
 
     @shown = none
     Window.focus("advances")
-    toasts.show(
-      "Advance taken. It arrives on {words.date(quote.offer.arrives_on)}.",
-      kind: :success,
-    )
+    toasts.show("Advance taken. It arrives on {words.date(now.offer.arrives_on)}.", kind: :success)
   }
 
-  if not quote.offer.installments.is_empty() {
+  if quote is some(now) and not now.offer.installments.is_empty() {
     <button class="take primary" on.click={ask()}>"Take this advance"</button>
   }
   if @shown is some(before) {
@@ -54,8 +53,8 @@ pub view TakeAdvance(quote: Quote) {
         <button autofocus={@has_changed} on.click={@shown = none}>
           if @has_changed { "Close" } else { "Cancel" }
         </button>
-        if not @has_changed {
-          <button class="primary" on.click={confirm()}>"Confirm"</button>
+        if not @has_changed and quote is some(now) {
+          <button class="primary" on.click={confirm(now)}>"Confirm"</button>
         }
       </footer>
     </dialog.Dialog>

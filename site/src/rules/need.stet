@@ -1,14 +1,15 @@
 // Which installments to advance, to have some cash by some day.
 import ./advance { MonthlyRate, Offer, discount }
 import ./calendar { Day, is_business_day, last_business_day, soonest_arrival }
+import ./quote { Quote }
 import ./receipt { Installment }
 import ./sale { Centavos }
 import ./terms { brought, is_left_to_wait, promised_cost }
 
 pub data Need { amount: Centavos, by: Day, is_paid_on_the_day: Bool = false }
 
-// `anyway` lands in time with no advance, and `missing` is what's still short after the offer.
-pub data Plan { anyway: Centavos, offer: Offer, missing: Centavos }
+// `anyway` lands in time with no advance, and the quote is for the rest.
+pub data Plan { anyway: Centavos, quote: Quote }
 
 // Returns what lands in time with no advance. Today's deposit has already been paid.
 pub fn Need.anyway(self, installments: [Installment], today: Day) -> Centavos {
@@ -23,33 +24,35 @@ pub fn Need.plan(self, installments: [Installment], today: Day, rate: MonthlyRat
 
   claim result.anyway
     == installments.sum(it => if today < it.payday <= @by { brought(it) } else { 0 })
-  claim result.offer.today == today
+  spec offer = result.quote.offer
+  spec missing = result.quote.missing
+  claim offer.today == today and result.quote.rate == rate
 
   // The money is never late.
-  claim result.offer.arrives_on <= @by
+  claim offer.arrives_on <= @by
 
   // It arrives on the last business day that's in time, or else on the first.
   claim if @is_paid_on_the_day {
-    every day in result.offer.arrives_on + 1..=@by { not is_business_day(day) }
+    every day in offer.arrives_on + 1..=@by { not is_business_day(day) }
   } else {
-    every day in today + 1..result.offer.arrives_on { not is_business_day(day) }
+    every day in today + 1..offer.arrives_on { not is_business_day(day) }
   }
 
   // It quotes from the front of the queue, and only falls short when it has quoted all of it.
   claim if queue_after(@by, installments, today) returns queue {
-    result.offer.installments.size <= queue.size
-      and result.offer.installments == queue[..result.offer.installments.size]
-      and (result.missing == 0 or result.offer.installments.size == queue.size)
+    offer.installments.size <= queue.size
+      and offer.installments == queue[..offer.installments.size]
+      and (missing == 0 or offer.installments.size == queue.size)
   }
 
   spec shortfall = @amount - result.anyway
-  spec quoted = result.offer.installments
-  claim result.missing == max(shortfall - raised(quoted, result.offer.arrives_on, rate), 0)
+  spec quoted = offer.installments
+  claim missing == max(shortfall - raised(quoted, offer.arrives_on, rate), 0)
 
   // The shop never pays for money that would have come in time, or for an installment too many.
   claim every it in quoted { it.payday > @by }
   claim if quoted.size > 0 {
-    raised(quoted[..quoted.size - 1], result.offer.arrives_on, rate) < shortfall
+    raised(quoted[..quoted.size - 1], offer.arrives_on, rate) < shortfall
   }
 
   anyway = @anyway(installments, today)
@@ -67,9 +70,9 @@ pub fn Need.plan(self, installments: [Installment], today: Day, rate: MonthlyRat
     count += 1
   }
 
-  offer = Offer(queue[..count], today).put_off_until(arrives_on)
-  prove offer.installments == queue[..count]
-  Plan { anyway, offer, missing: max(short, 0) }
+  front = Offer(queue[..count], today).put_off_until(arrives_on)
+  prove front.installments == queue[..count]
+  Plan { anyway, quote: Quote { offer: front, rate, missing: max(short, 0) } }
 }
 
 // For the same request, being paid on the day never costs more, or leaves more missing.
@@ -86,7 +89,8 @@ pub proof fn on_the_day_costs_no_more(
   spec on_the_day = Need { amount, by, is_paid_on_the_day: true }
   claim if soonest.plan(installments, today, rate) returns off
       and on_the_day.plan(installments, today, rate) returns on {
-    on.offer.cost(rate) <= off.offer.cost(rate) and on.missing <= off.missing
+    on.quote.offer.cost(rate) <= off.quote.offer.cost(rate)
+      and on.quote.missing <= off.quote.missing
   }
 
   // Both quote from one queue. Each installment brings more on the later day, so no more of them
@@ -94,8 +98,8 @@ pub proof fn on_the_day_costs_no_more(
   if soonest.plan(installments, today, rate) returns off
       and on_the_day.plan(installments, today, rate) returns on
       and queue_after(by, installments, today) returns queue {
-    (early, late) = (off.offer.arrives_on, on.offer.arrives_on)
-    (off_count, on_count) = (off.offer.installments.size, on.offer.installments.size)
+    (early, late) = (off.quote.offer.arrives_on, on.quote.offer.arrives_on)
+    (off_count, on_count) = (off.quote.offer.installments.size, on.quote.offer.installments.size)
     prove early <= late
     later_costs_no_more(queue[..off_count], early, late, rate)
     if off_count < on_count {

@@ -11,8 +11,8 @@ fn planned(installments: [Installment], amount: Centavos, by: Day) -> (Int, Text
   plan = Need { amount, by }.plan(installments, friday, 200)
   (
     plan.anyway,
-    plan.offer.installments.map(it => "{it.receipt}/{it.number}").join(" "),
-    plan.missing,
+    plan.quote.offer.installments.map(it => "{it.receipt}/{it.number}").join(" "),
+    plan.quote.missing,
   )
 }
 
@@ -31,7 +31,7 @@ test "installments are quoted until they cover the shortfall after their cost" {
 }
 
 fn sofa_offer_on_the_day(amount: Centavos, by: Day) -> Offer {
-  Need { amount, by, is_paid_on_the_day: true }.plan(sofa().installments, friday, 200).offer
+  Need { amount, by, is_paid_on_the_day: true }.plan(sofa().installments, friday, 200).quote.offer
 }
 
 test "paid on the day, an installment costs only its days from then, so fewer may be enough" {
@@ -73,6 +73,6 @@ test "the earliest payday goes first, then the smallest amount, then the lowest 
 test "a centavo more than the furniture shop has by January 20 takes its smallest next installment" {
   (today, by) = (day_of(2027, 1, 8), day_of(2027, 1, 20))
   installments = invent_receipts(:furniture, 1, today).flat_map(it => it.installments)
-  offer = Need { amount: 59_756_71, by }.plan(installments, today, 200).offer
+  offer = Need { amount: 59_756_71, by }.plan(installments, today, 200).quote.offer
   expect offer.installments.map(it => (it.receipt, it.net)) == [(374900, 13_12)]
 }

@@ -1,19 +1,8 @@
-// An advance's figures, before it's taken.
-import ../rules/advance { MonthlyRate, Offer }
+// A quote's figures, for both cards and for the confirmation.
+import ../rules/advance { Offer }
 import ../rules/calendar { date_of, soonest_arrival }
-import ../rules/sale { Centavos }
+import ../rules/quote { Quote }
 import ../words { money }
-
-// `missing` is how far it falls short of what was asked for.
-pub data Quote { offer: Offer, rate: MonthlyRate, missing: Centavos = 0 }
-
-// A quote can outlast midnight, if the same money would still arrive on the same day.
-pub fn Quote.is_same_as(self, other: Quote) -> Bool {
-  @offer.installments == other.offer.installments
-    and @offer.arrives_on == other.offer.arrives_on
-    and @rate == other.rate
-    and @missing == other.missing
-}
 
 // An advance can be put off for a year, and then its month and day alone would mislead.
 fn arrival(offer: Offer) -> Text {
@@ -25,7 +14,8 @@ fn arrival(offer: Offer) -> Text {
   }
 }
 
-pub view Figures(quote: Quote) {
+// The brief form leaves out the rate and the last payday, for a card that has a slider and a chart.
+pub view Figures(quote: Quote, is_brief: Bool = false) {
   live offer = quote.offer
 
   <dl class="sums">
@@ -33,11 +23,17 @@ pub view Figures(quote: Quote) {
       <dt>"{@offer.installments.size.with_noun("installment", "installments")}, if you wait"</dt>
       <dd>{money(@offer.face_value())}</dd>
     </div>
-    if @offer.installments.map(it => it.payday).max() is some(last) {
+    if not is_brief and @offer.installments.map(it => it.payday).max() is some(last) {
       <div><dt>"The last would land on"</dt><dd>{words.date(last)}</dd></div>
     }
     <div>
-      <dt>"Cost, at {words.percent(quote.rate)} a month"</dt>
+      <dt>
+        if is_brief {
+          "Cost of not waiting"
+        } else {
+          "Cost, at {words.percent(quote.rate)} a month"
+        }
+      </dt>
       <dd class="cost">{words.deduction(@offer.cost(quote.rate))}</dd>
     </div>
     <div class="total">
