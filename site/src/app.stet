@@ -55,10 +55,10 @@ view Masthead() {
         for tariff in Tariff.all { <option value={tariff.name}>"{tariff.label} only"</option> }
       </select>
       <div class="receipts">
-        <button class="ghost" on.click={books.invent_another_year()}>
+        <button class="ghost" on.click={books.open_next_set()}>
           <Icon name={icons.dices}/>"New receipts"
         </button>
-        <span class="set muted" aria-live="polite">"Set {books.seed}"</span>
+        <span class="set muted" aria-live="polite">"Set {books.set_number}"</span>
       </div>
     </div>
   </header>

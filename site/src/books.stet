@@ -4,7 +4,7 @@ import tab
 import ./rules/advance { MonthlyRate, Offer }
 import ./rules/calendar { Day }
 import ./rules/invent { extent, invent_receipts }
-import ./rules/receipt { Receipt }
+import ./rules/receipt { Installment, Receipt }
 import ./rules/sale { Tariff }
 import ./rules/selection { Side }
 import ./rules/shops { Shop }
@@ -14,31 +14,39 @@ pub var today = day_at(Clock.now())
 pub var shop = Shop.furniture
 pub var rate: MonthlyRate = 200
 
-// The page shows this as the number of the set of receipts.
-pub var seed = 1
+// Each shop has many sets of invented receipts, and "New receipts" goes on to the next.
+pub var set_number = 1
 
 // If this is set, the whole page is about just one way to pay.
 pub var only: Tariff? = none
 
-pub live advances = saving.held.saved.advances_of((@shop, @seed))
+pub live advances = saving.held.saved.advances_of((@shop, @set_number))
 
-live invented = invent_receipts(@shop, @seed, @today)
+// The lists that begin with `all_` have every way to pay, and those with `shown_` follow `only`.
+live invented = invent_receipts(@shop, @set_number, @today)
 pub live all_receipts = @invented.map(receipt => receipt.under(@advances))
-pub live receipts = @all_receipts.filter(it => @only is none or @only == it.sale.payment.tariff())
 
-// An old sale's first installments may have landed before the calendars begin. Only its slip has
-// those.
-pub live installments = Side.deposits.since(
-  extent(:deposits, @today).first,
-  @receipts.flat_map(receipt => receipt.installments),
-)
+pub live shown_receipts =
+  @all_receipts.filter(it => @only is none or @only == it.sale.payment.tariff())
+
+pub live all_installments = installments_on_calendar(@all_receipts)
+pub live shown_installments = installments_on_calendar(@shown_receipts)
 
 // These include any whose advance arrived before the calendars begin, since they still leave a
 // hole.
-pub live advanced =
-  @receipts.flat_map(receipt => receipt.installments.filter(it => it.is_advanced()))
+pub live shown_advanced_installments =
+  @shown_receipts.flat_map(receipt => receipt.installments.filter(it => it.is_advanced()))
 
-pub fn receipt(number: Int) -> Receipt? { @receipts.first_where(it => it.sale.number == number) }
+// An old sale's first installments may have landed before the calendars begin. Only its slip has
+// those.
+fn installments_on_calendar(receipts: [Receipt]) -> List<Installment> {
+  first = extent(:deposits, @today).first
+  Side.deposits.since(first, receipts.flat_map(receipt => receipt.installments))
+}
+
+pub fn shown_receipt(number: Int) -> Receipt? {
+  @shown_receipts.first_where(it => it.sale.number == number)
+}
 
 pub fn open(chosen: Shop) { @shop = chosen }
 
@@ -46,21 +54,21 @@ pub fn show_only(tariff: Tariff?) { @only = tariff }
 
 pub fn set_rate(chosen: MonthlyRate) { @rate = chosen }
 
-pub fn invent_another_year() { @seed += 1 }
+pub fn open_next_set() { @set_number += 1 }
 
-pub fn open_set(chosen: Int) { @seed = chosen }
+pub fn open_set(chosen: Int) { @set_number = chosen }
 
 // Returns false, and takes nothing, if the offer is out of date. The page may not have noticed yet
 // that the date has turned, or that another tab has saved.
 pub fn take_advance(offer: Offer, at_rate: MonthlyRate) -> Bool {
   read_the_date()
-  offer.today == @today and saving.make(:add(offer, at_rate), (@shop, @seed))
+  offer.today == @today and saving.make(:add(offer, at_rate), (@shop, @set_number))
 }
 
 // Returns false if the advance has arrived, or another tab's save has done away with it.
 pub fn undo_advance(number: Int) -> Bool {
   read_the_date()
-  saving.make(:undo(number, @today), (@shop, @seed))
+  saving.make(:undo(number, @today), (@shop, @set_number))
 }
 
 fn read_the_date() {

@@ -10,7 +10,7 @@ import ./rules/totals { Totals }
 // A drag covers everything from its anchor, where it began, to what's under the pointer now.
 data Drag { pointer: Int, anchor: Span, selection: Selection }
 
-var chosen = Preset.black_friday_week.selection(books.installments, books.today)
+var chosen = Preset.black_friday_week.selection(books.shown_installments, books.today)
 var drag: Drag? = none
 pub var is_playing = false
 var last_played: Selection? = none
@@ -19,8 +19,8 @@ var last_played: Selection? = none
 pub live settled = on_calendar(@chosen)
 pub live selection = on_calendar(@drag?.selection else @chosen)
 pub live is_dragging = @drag is not none
-pub live picked = @selection.pick(books.installments)
-pub live links = @selection.links(books.installments)
+pub live picked = @selection.pick(books.shown_installments)
+pub live links = @selection.links(books.shown_installments)
 pub live totals = Totals.of(@links, books.today)
 pub live offer = Offer(@picked, books.today)
 

@@ -12,7 +12,7 @@ pub view Toolbar() {
   <div class="toolbar">
     <div class="presets" role="group" aria-label="Things to try">
       for preset in Preset.all {
-        selection = preset.selection(books.installments, books.today)
+        selection = preset.selection(books.shown_installments, books.today)
         <button
           class="small"
           aria-pressed={selection == brush.settled}

@@ -115,21 +115,22 @@ pub view Advances() {
 }
 
 // A set has no address of its own, since the page always opens on the first.
-fn open_set(seed: Int, event: PointerEvent) {
+fn open_set(set_number: Int, event: PointerEvent) {
   event.prevent_default()
-  books.open_set(seed)
+  books.open_set(set_number)
   Window.focus("advances")
 }
 
 view OtherSets() {
-  live seeds = saving.held.saved.sets_with_advances(books.shop, extent(:deposits, books.today))
-    .filter(seed => seed != books.seed)
+  live calendar = extent(:deposits, books.today)
+  live set_numbers =
+    saving.held.saved.sets_with_advances(books.shop, @calendar).filter(it => it != books.set_number)
 
-  if not @seeds.is_empty() {
+  if not @set_numbers.is_empty() {
     <p class="other-sets">
       "Advances in other sets:"
-      for seed in @seeds {
-        " " <a href="#advances" on.click={open_set(seed, event)}>"Set {seed}"</a>
+      for set_number in @set_numbers {
+        " " <a href="#advances" on.click={open_set(set_number, event)}>"Set {set_number}"</a>
       }
     </p>
   }

@@ -71,7 +71,7 @@ view CanceledNote() {
 }
 
 view AdvancedNote() {
-  live amount = advanced_from(brush.selection.span, books.advanced)
+  live amount = advanced_from(brush.selection.span, books.shown_advanced_installments)
 
   if @amount > 0 {
     <p class="aside advanced-note">

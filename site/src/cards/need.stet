@@ -22,7 +22,7 @@ fn answer_to(amount: Str, date: Date?, is_paid_on_the_day: Bool) -> Answer {
   if amount.is_blank() { return :blank }
   centavos = words.read_amount(amount) catch fault { return :bad_amount(fault) }
   need = Need { amount: centavos, by, is_paid_on_the_day }
-  :planned(need, need.plan(books.installments, books.today, books.rate))
+  :planned(need, need.plan(books.shown_installments, books.today, books.rate))
 }
 
 table advice(fault: AmountFault) -> Str {
@@ -113,10 +113,10 @@ view Outcome(need: Need, plan: Plan) {
 
 // The way to pay is chosen a screen above, so it's easily forgotten.
 view AllPayments(need: Need, only: Tariff) {
-  live installments = books.all_receipts.flat_map(receipt => receipt.installments)
+  live anyway = need.anyway(books.all_installments, books.today)
 
   <p class="alert">
     "This counts {only.label} only. "
-    "With all payments, {money(need.anyway(@installments, books.today))} lands anyway by then."
+    "With all payments, {money(@anyway)} lands anyway by then."
   </p>
 }

@@ -16,11 +16,14 @@ import ./threads { Threads }
 live sales_grid = Grid { span: extent(:sales, books.today) }
 live deposits_grid = Grid { span: extent(:deposits, books.today) }
 
-live sales =
-  Series(:sales, Side.sales.since(@sales_grid.span.first, books.installments), @sales_grid.span)
+live sales = Series(
+  :sales,
+  Side.sales.since(@sales_grid.span.first, books.shown_installments),
+  @sales_grid.span,
+)
 
-live deposits = Series(:deposits, books.installments, @deposits_grid.span)
-live holes = holes_in(@deposits_grid, books.advanced)
+live deposits = Series(:deposits, books.shown_installments, @deposits_grid.span)
+live holes = holes_in(@deposits_grid, books.shown_advanced_installments)
 
 live best_weeks = @sales.tallest_bar(@sales_grid.weeks(), Map())
   + @deposits.tallest_bar(@deposits_grid.weeks(), @holes)

@@ -18,7 +18,7 @@ table Listing | label: Str {
 const page_size = 10
 
 // The tables wait for a drag to end, since they're slow to redraw and mostly out of sight.
-live links = brush.settled.links(books.installments)
+live links = brush.settled.links(books.shown_installments)
 
 pub view Ledger() {
   var listing = Listing.receipts
@@ -53,7 +53,7 @@ pub view Ledger() {
 view Receipts() {
   var opened: Int? = none
   var query = Query { page_size }
-  live rows = receipt_rows(books.receipts, @links, books.today)
+  live rows = receipt_rows(books.shown_receipts, @links, books.today)
   live columns = [
     column("item", "Item", also_shows: ["reference"]),
     column("sold", "Sold"),
@@ -95,7 +95,7 @@ view Receipts() {
           <small class="muted">{row.reference}</small>
         </span>
         "sold" => "{words.date(row.sold.day_number())}"
-        "progress" => <Progress receipt={books.receipt(row.number)} summary={row.progress}/>
+        "progress" => <Progress receipt={books.shown_receipt(row.number)} summary={row.progress}/>
         "price" => "{row.price_text}"
         "fee" => "{row.fee_text}"
         "deposited" => <b>{row.deposited_text}</b>
@@ -108,7 +108,7 @@ view Receipts() {
       </p>
     }
   </DataTable>
-  if @opened is some(number) and books.receipt(number) is some(receipt) {
+  if @opened is some(number) and books.shown_receipt(number) is some(receipt) {
     <Slip receipt={receipt} on.close={@opened = none}/>
   }
 }

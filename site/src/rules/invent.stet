@@ -86,7 +86,7 @@ pub proof fn paid_advances_stay(sale: Sale, advances: Advances, today: Day, late
 }
 
 // Returns the receipts that have a payout on the deposits calendar, as they stand today.
-pub fn invent_receipts(shop: Shop, seed: Int, today: Day) -> List<Receipt> {
+pub fn invent_receipts(shop: Shop, set_number: Int, today: Day) -> List<Receipt> {
   // No sale is from before the shop opened, or from the future.
   claim every it in result { opening_day <= it.sale.day <= today }
 
@@ -96,17 +96,19 @@ pub fn invent_receipts(shop: Shop, seed: Int, today: Day) -> List<Receipt> {
   // No sale that pays into the calendar is left out.
   claim if first_day_on_books(today) returns oldest and extent(:deposits, today) returns deposits {
     every day in oldest..=today {
-      every sale in invent_sales(shop, seed, day) { is_booked(sale, result, deposits.first, today) }
+      every sale in invent_sales(shop, set_number, day) {
+        is_booked(sale, result, deposits.first, today)
+      }
     }
   }
 
   var receipts = List<Receipt>()
   (oldest, first) = (first_day_on_books(today), extent(:deposits, today).first)
   for day in oldest..=today {
-    sales = invent_sales(shop, seed, day)
+    sales = invent_sales(shop, set_number, day)
     for at, sale in sales {
       invariant every done in oldest..day {
-        every earlier in invent_sales(shop, seed, done) {
+        every earlier in invent_sales(shop, set_number, done) {
           is_booked(earlier, receipts, first, today)
         }
       }
@@ -129,12 +131,12 @@ spec fn is_booked(sale: Sale, receipts: [Receipt], first: Day, today: Day) -> Bo
   }
 }
 
-// Returns a day's sales, with any refunds that they'll ever have. Each day has its own stream of
-// random numbers, so that tomorrow doesn't rewrite today's sales.
-pub fn invent_sales(shop: Shop, seed: Int, day: Day) -> List<Sale> {
+// Returns a day's sales, with any refunds that they'll ever have. The set's number is the seed,
+// and each day has its own stream of random numbers, so tomorrow doesn't rewrite today's sales.
+pub fn invent_sales(shop: Shop, set_number: Int, day: Day) -> List<Sale> {
   claim every it in result { it.day == day and (it.refunded_on else day + 1) > day }
 
-  var rng = random.stream(seed, day), sales = List<Sale>()
+  var rng = random.stream(set_number, day), sales = List<Sale>()
   count = (shop.expected_sales(day) * (0.6 + 0.8 * rng.float())).round()
     .to_int_clamped(0, most_sales_a_day)
   for at in 0..count {

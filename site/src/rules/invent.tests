@@ -73,10 +73,10 @@ fn statement(receipts: [Receipt], span: Span) -> List<(Day, Int, Int, Int)> {
     .map(it => (it.payday, it.receipt, it.net, it.fee))
 }
 
-fn expect_paid_deposits_stay(shop: Shop, seed: Int, today: Day, later: Day) {
+fn expect_paid_deposits_stay(shop: Shop, set_number: Int, today: Day, later: Day) {
   paid = Span { first: extent(:deposits, later).first, last: today }
-  before = statement(invent_receipts(shop, seed, today), paid)
-  after = statement(invent_receipts(shop, seed, later), paid)
+  before = statement(invent_receipts(shop, set_number, today), paid)
+  after = statement(invent_receipts(shop, set_number, later), paid)
   expect after.size == before.size and after == before
 }
 
@@ -85,13 +85,13 @@ type DaysLater = Int where 1 <= it <= 365
 
 test "a paid deposit has the same sales, amounts and fees on any later day that shows it" (
   shop: Shop,
-  seed: u8,
+  set_number: u8,
   days_open: DaysOpen,
   days_later: DaysLater,
 ) {
   set_time_limit(120s)
   today = day_of(2026, 1, 1) + days_open
-  expect_paid_deposits_stay(shop, seed, today, today + days_later)
+  expect_paid_deposits_stay(shop, set_number, today, today + days_later)
 }
 
 test "no paid deposit changes at the turn of any month of five years" {
