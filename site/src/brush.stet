@@ -4,7 +4,7 @@ import ./presets { Preset }
 import ./rules/advance { Offer }
 import ./rules/calendar { Span }
 import ./rules/invent { extent }
-import ./rules/selection { Selection, Side }
+import ./rules/selection { Selection, Side, bringing_money }
 import ./rules/totals { Totals }
 
 // A drag covers everything from its anchor, where it began, to what's under the pointer now.
@@ -19,7 +19,11 @@ var last_played: Selection? = none
 pub live settled = on_calendar(@chosen)
 pub live selection = on_calendar(@drag?.selection else @chosen)
 pub live is_dragging = @drag is not none
+
+// `picked` has all of the selection's installments, and `landing` has those that bring money.
+// `links` is the first for a selection of sales, and the second for one of deposits.
 pub live picked = @selection.pick(books.shown_installments)
+pub live landing = bringing_money(@picked)
 pub live links = @selection.links(books.shown_installments)
 pub live totals = Totals.of(@links, books.today)
 pub live offer = Offer(@picked, books.today)

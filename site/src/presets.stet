@@ -22,15 +22,12 @@ pub fn Preset.selection(self, installments: [Installment], today: Day) -> Select
       Selection { side: :sales, span: week }
     }
     :all_sales => Selection { side: :sales, span: extent(:sales, today) }
-    :next_deposit => Selection {
-      side: :deposits,
-      span: Span.of_day(next_deposit(installments, today)),
-    }
+    :next_deposit => Selection.of_day(:deposits, next_deposit(installments, today))
     :next_30_days => Selection {
       side: :deposits,
       span: Span { first: today + 1, last: today + 30 },
     }
-    :after_carnival => Selection { side: :deposits, span: Span.of_day(ash_wednesday(today)) }
+    :after_carnival => Selection.of_day(:deposits, ash_wednesday(today))
   }
 }
 

@@ -7,18 +7,24 @@ import ./rules/sale { Tariff }
 import ./rules/selection { Selection }
 import ./words { money }
 
-// `only` is the one way to pay that the page is narrowed to, if it is.
-pub fn story(selection: Selection, picked: [Installment], only: Tariff?, today: Day) -> Text {
+// `landing` has those of the `picked` installments that bring money. `only` is the one way to pay
+// that the page is narrowed to, if it is.
+pub fn story(
+  selection: Selection,
+  picked: [Installment],
+  landing: [Installment],
+  only: Tariff?,
+  today: Day,
+) -> Text {
   match selection.side {
-    :sales => story_of_sales(picked)
-    :deposits => story_of_deposits(selection.span, picked, only, today)
+    :sales => story_of_sales(picked, landing)
+    :deposits => story_of_deposits(selection.span, landing, only, today)
   }
 }
 
-fn story_of_sales(picked: [Installment]) -> Text {
+fn story_of_sales(picked: [Installment], landing: [Installment]) -> Text {
   if picked.is_empty() { return "Nothing was sold then." }
   sales = "{sale_count(picked)} worth {money(picked.sum(it => it.gross()))}"
-  landing = picked.filter(it => it.deposited() > 0)
   if landing.is_empty() {
     return "{sales}, refunded before any of it reached the bank."
   }
@@ -28,14 +34,13 @@ fn story_of_sales(picked: [Installment]) -> Text {
     + "in {paydays.size.with_noun("deposit", "deposits")} {period(landing.map(it => it.payday))}."
 }
 
-fn story_of_deposits(span: Span, picked: [Installment], only: Tariff?, today: Day) -> Text {
+fn story_of_deposits(span: Span, landing: [Installment], only: Tariff?, today: Day) -> Text {
   reopening = first_business_day(span.first)
   if reopening > span.last {
     return "The banks are closed{for_holidays(span)}, "
       + "so whatever falls due waits until {words.long_date(reopening)}."
   }
 
-  landing = picked.filter(it => it.deposited() > 0)
   can_grow =
     Tariff.all.any(it => (only is none or only == it) and can_new_sale_land(span, it, today))
   if landing.is_empty() {

@@ -4,12 +4,15 @@ import ./by_hand { next_open_day }
 import ./driving { brazil, none_yet, noon_on, open_in, select_dates, shown, take_from }
 import ./rules/calendar { day_of }
 import ./rules/examples { all_installments, refunded_desk }
-import ./rules/selection { Side }
+import ./rules/selection { Side, bringing_money }
+
+fn story_of_examples(selection: Selection, only: Tariff?, today: Day) -> Text {
+  picked = selection.pick(all_installments())
+  story(selection, picked, bringing_money(picked), only, today).replace("\u{a0}", " ")
+}
 
 fn told(side: Side, first: Day, last: Day) -> Text {
-  selection = Selection { side, span: Span { first, last } }
-  story(selection, selection.pick(all_installments()), none, day_of(2027, 1, 8))
-    .replace("\u{a0}", " ")
+  story_of_examples(Selection { side, span: Span { first, last } }, none, day_of(2027, 1, 8))
 }
 
 test "sales are followed to their deposits" {
@@ -37,7 +40,7 @@ test "a sale from before the calendar is told apart, if it put money in" {
       " 1 of the sales, which brought R$ 321.70, was made before the calendar begins.",
     ),
   )
-  expect story(selection, selection.pick(all_installments()), none, today).replace("\u{a0}", " ")
+  expect story_of_examples(selection, none, today)
     == "R$ 420.21 in 1 deposit, from 2 sales made between Nov 10, 2026 and Jan 8, 2027.{earlier}"
 }
 
@@ -47,7 +50,8 @@ test "an empty selection says why" {
     == "The banks are closed, so whatever falls due waits until Mon, Jan 11, 2027."
   expect told(:deposits, day_of(2027, 1, 12), day_of(2027, 1, 12)) == none_yet
   expect told(:deposits, day_of(2027, 1, 7), day_of(2027, 1, 8)) == "No money lands then."
-  expect story_of_sales(refunded_desk().installments[1..]).ends_with("reached the bank.")
+  canceled = refunded_desk().installments[1..]
+  expect story_of_sales(canceled, bringing_money(canceled)).ends_with("reached the bank.")
 }
 
 test "each holiday that closes the banks is named once" {
@@ -117,7 +121,7 @@ test "the caption never rules out money that a new sale could bring, or holds ou
   today = day_of(2026, 10, 1) + days_in
   span = Span { first: today + ahead, last: today + ahead + length - 1 }
   selection = Selection { side: :deposits, span }
-  said = story(selection, selection.pick(all_installments()), only, today)
+  said = story_of_examples(selection, only, today)
   is_hopeful = said == none_yet or said.ends_with("New sales will add to it.")
   expect is_hopeful == new_paydays(only, today).any(day => span.has(day))
 }

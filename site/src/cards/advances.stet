@@ -4,7 +4,7 @@ import extra/data_table { Query, actions_column, column }
 import widgets/toasts
 import ../books
 import ../brush
-import ../rules/calendar { Day, Span }
+import ../rules/calendar { Day }
 import ../rules/invent { extent }
 import ../rules/selection { Selection }
 import ../rules/taken { Standing }
@@ -54,7 +54,7 @@ const columns: List<data_table.Column> = [
 ]
 
 fn select_deposit(day: Day) {
-  brush.choose(Selection { side: :deposits, span: Span.of_day(day) })
+  brush.choose(Selection.of_day(:deposits, day))
   Window.scroll_into_view("calendars")
 }
 

@@ -19,7 +19,7 @@ pub view Caption() {
       {words.dates(brush.selection.span)}
     </h2>
     <p class="story" role="status" aria-busy={brush.is_dragging or brush.is_playing}>
-      {story(brush.selection, brush.picked, books.only, books.today)}
+      {story(brush.selection, brush.picked, brush.landing, books.only, books.today)}
     </p>
     <dl>
       <div>

@@ -87,7 +87,7 @@ view Chart() {
       style.width="{@sales_width}%"
     />
     <div class="between">
-      <Threads installments={brush.picked} grid={@deposits_grid}/>
+      <Threads landing={brush.landing} grid={@deposits_grid}/>
       <div class="today" style.left="{@sales_width - @column_width / 2.0}%">
         <span>"Today, {words.month_and_day(books.today)}"</span>
       </div>

@@ -9,10 +9,9 @@ const thinnest = 0.5
 // `from_column` is none for the one thread that stands for all the sales from before the calendar.
 data Thread { from_column: Int?, to_column: Int, amount: Int }
 
-fn threads_of(installments: [Installment], grid: Grid) -> List<Thread> {
+fn threads_of(landing: [Installment], grid: Grid) -> List<Thread> {
   var amounts = Map<(Int, Int), Int>(), earlier = Map<Int, Int>()
-  for it in installments {
-    if it.deposited() == 0 { continue }
+  for it in landing {
     to_column = grid.column(it.payday)
     if it.sold_on < grid.span.first {
       earlier.get_or_insert(to_column, 0) += it.deposited()
@@ -48,8 +47,9 @@ table opacity_for(thread_count: Int) -> F64 {
   else      => 0.18
 }
 
-pub view Threads(installments: List<Installment>, grid: Grid) {
-  live threads = threads_of(installments, grid)
+// Each installment in `landing` brings some money.
+pub view Threads(landing: List<Installment>, grid: Grid) {
+  live threads = threads_of(landing, grid)
   live largest = @threads.map(thread => thread.amount).max() else 1
 
   // A crowd of threads is drawn fainter, so that it doesn't turn into one solid shape. This

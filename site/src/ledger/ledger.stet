@@ -3,7 +3,7 @@ import extra/data_table { DataTable, Query, column }
 import widgets/tabs
 import ../books
 import ../brush
-import ../rules/calendar { Span }
+import ../rules/calendar { Day }
 import ../rules/receipt { Receipt }
 import ../rules/selection { Selection }
 import ../words
@@ -23,8 +23,8 @@ live links = brush.settled.links(books.shown_installments)
 pub view Ledger() {
   var listing = Listing.receipts
 
-  fn trace_deposit(day: Int) {
-    brush.choose(Selection { side: :deposits, span: Span.of_day(day) })
+  fn trace_deposit(day: Day) {
+    brush.choose(Selection.of_day(:deposits, day))
     @listing = :receipts
   }
 
@@ -130,7 +130,7 @@ view Progress(receipt: Receipt?, summary: Str) {
   </span>
 }
 
-view Deposits(on.trace: Int) {
+view Deposits(on.trace: Day) {
   var query = Query { page_size }
   live rows = deposit_rows(@links, books.today)
   live has_cost = @rows.any(row => row.cost > 0)

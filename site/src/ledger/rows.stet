@@ -29,10 +29,10 @@ pub data ReceiptRow {
 
 pub ReceiptRow is Fields
 
-// Returns a row for each receipt that has a picked installment.
-pub fn receipt_rows(receipts: [Receipt], picked: [Installment], today: Day) -> List<ReceiptRow> {
+// Returns a row for each receipt that has one of the selection's `links`.
+pub fn receipt_rows(receipts: [Receipt], links: [Installment], today: Day) -> List<ReceiptRow> {
   var deposited = Map<Int, Int>()
-  for it in picked { deposited.get_or_insert(it.receipt, 0) += it.deposited() }
+  for it in links { deposited.get_or_insert(it.receipt, 0) += it.deposited() }
 
   receipts.filter_map(receipt => {
     sale = receipt.sale
@@ -80,23 +80,23 @@ pub data DepositRow {
 
 pub DepositRow is Fields
 
-// Returns a row for each day on which some of the picked money lands.
-pub fn deposit_rows(picked: [Installment], today: Day) -> List<DepositRow> {
+// Returns a row for each day on which some of the selection's `links` bring money.
+pub fn deposit_rows(links: [Installment], today: Day) -> List<DepositRow> {
   // The rows add up to the money that lands, and to the fees and the cost of just that.
-  claim result.sum(row => row.amount.units) == picked.sum(it => it.deposited())
+  claim result.sum(row => row.amount.units) == links.sum(it => it.deposited())
   claim result.sum(row => row.fees.units)
-    == picked.sum(it => if it.deposited() > 0 { it.fee } else { 0 })
+    == links.sum(it => if it.deposited() > 0 { it.fee } else { 0 })
   claim result.sum(row => row.cost.units)
-    == picked.sum(it => if it.deposited() > 0 { it.cost } else { 0 })
+    == links.sum(it => if it.deposited() > 0 { it.cost } else { 0 })
 
   var by_payday = Map<Day, List<Installment>>()
-  for at, it in picked {
+  for at, it in links {
     invariant by_payday.values().sum(day => day.sum(part => part.deposited()))
-      == picked[..at].sum(part => part.deposited())
+      == links[..at].sum(part => part.deposited())
     invariant by_payday.values().sum(day => day.sum(part => part.fee))
-      == picked[..at].sum(part => if part.deposited() > 0 { part.fee } else { 0 })
+      == links[..at].sum(part => if part.deposited() > 0 { part.fee } else { 0 })
     invariant by_payday.values().sum(day => day.sum(part => part.cost))
-      == picked[..at].sum(part => if part.deposited() > 0 { part.cost } else { 0 })
+      == links[..at].sum(part => if part.deposited() > 0 { part.cost } else { 0 })
 
     if it.deposited() > 0 { by_payday.get_or_insert(it.payday, []).push(it) }
   }

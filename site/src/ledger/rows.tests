@@ -2,8 +2,8 @@ import ../rules/calendar { day_of }
 import ../rules/examples { advanced_sofa, all_installments, lamp, refunded_desk, sofa }
 
 test "a receipt's row has its whole price and fee, and its part of the selection" {
-  picked = all_installments().filter(it => it.payday == day_of(2027, 1, 11) and it.receipt != 3)
-  rows = receipt_rows([sofa(), refunded_desk(), lamp()], picked, day_of(2027, 1, 8))
+  links = all_installments().filter(it => it.payday == day_of(2027, 1, 11) and it.receipt != 3)
+  rows = receipt_rows([sofa(), refunded_desk(), lamp()], links, day_of(2027, 1, 8))
   expect rows.map(it => "{it.item} {it.payment} {it.progress} {it.price} {it.fee} {it.deposited}")
     == [
       "Sofa Credit 3x 1 of 3 paid 1000.00 34.90 321.70",

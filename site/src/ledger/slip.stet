@@ -3,7 +3,7 @@ import widgets/dialog
 import ../books
 import ../brush
 import ../rules/advance { MonthlyRate, Offer }
-import ../rules/calendar { Day, Span, holiday }
+import ../rules/calendar { Day, holiday }
 import ../rules/invent { extent }
 import ../rules/receipt { Installment, Receipt }
 import ../rules/selection { Selection, Side }
@@ -13,7 +13,7 @@ pub view Slip(receipt: Receipt, on.close) {
   live sale = receipt.sale
 
   fn go_to(side: Side, day: Day) {
-    brush.choose(Selection { side, span: Span.of_day(day) })
+    brush.choose(Selection.of_day(side, day))
     on.close()
     Window.scroll_into_view("calendars")
   }

@@ -64,6 +64,10 @@ pub fn advanced_from(span: Span, installments: [Installment]) -> Centavos {
 
 pub data Selection { side: Side, span: Span }
 
+pub fn Selection.of_day(side: Side, day: Day) -> Selection {
+  Selection { side, span: Span.of_day(day) }
+}
+
 pub fn Selection.pick(self, installments: [Installment]) -> List<Installment> {
   claim if @side is :sales {
     result == installments.filter(it => @span.first <= it.sold_on <= @span.last)
@@ -83,5 +87,12 @@ pub fn Selection.links(self, installments: [Installment]) -> List<Installment> {
   claim if @side is :deposits { result == @pick(installments).filter(it => brought(it) > 0) }
 
   picked = @pick(installments)
-  if @side is :sales { picked } else { picked.filter(it => it.deposited() > 0) }
+  if @side is :sales { picked } else { bringing_money(picked) }
+}
+
+// Leaves out the installments that put nothing into a deposit, as when a refund has canceled one.
+pub fn bringing_money(installments: [Installment]) -> List<Installment> {
+  claim result == installments.filter(it => brought(it) > 0)
+
+  installments.filter(it => it.deposited() > 0)
 }
