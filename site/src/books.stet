@@ -3,7 +3,8 @@ import locale
 import tab
 import ./rules/advance { MonthlyRate, Offer }
 import ./rules/calendar { Day }
-import ./rules/invent { extent, invent_receipts }
+import ./rules/extent { extent }
+import ./rules/invent { invent_receipts }
 import ./rules/receipt { Installment, Receipt }
 import ./rules/sale { Tariff }
 import ./rules/selection { Side }

@@ -3,7 +3,7 @@ import ./books
 import ./presets { Preset }
 import ./rules/advance { Offer }
 import ./rules/calendar { Span }
-import ./rules/invent { extent }
+import ./rules/extent { extent }
 import ./rules/selection { Selection, Side, bringing_money }
 import ./rules/totals { Totals }
 

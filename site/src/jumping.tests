@@ -7,7 +7,8 @@ import ./by_hand {
 import ./chart/series { Series }
 import ./rules/advance { MonthlyRate, Offer }
 import ./rules/calendar { Day, Span, date_of, day_of }
-import ./rules/invent { extent, invent_receipts }
+import ./rules/extent { extent }
+import ./rules/invent { invent_receipts }
 import ./rules/need { Need }
 import ./rules/receipt { Installment, Receipt }
 import ./rules/selection { Selection, Side }

@@ -1,6 +1,6 @@
 // Selections that are worth a look, whatever the date.
 import ./rules/calendar { Day, Span, date_of, easter }
-import ./rules/invent { extent }
+import ./rules/extent { extent }
 import ./rules/outlook { next_deposit }
 import ./rules/receipt { Installment }
 import ./rules/selection { Selection }

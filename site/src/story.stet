@@ -1,6 +1,6 @@
 // Says in a sentence what a selection comes to.
 import ./rules/calendar { Day, Span, first_business_day, holiday }
-import ./rules/invent { extent }
+import ./rules/extent { extent }
 import ./rules/outlook { can_new_sale_land }
 import ./rules/receipt { Installment }
 import ./rules/sale { Tariff }

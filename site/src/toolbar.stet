@@ -5,7 +5,7 @@ import ./books
 import ./brush
 import ./presets { Preset }
 import ./rules/calendar { Span, date_of }
-import ./rules/invent { extent }
+import ./rules/extent { extent }
 import ./rules/selection { Selection, Side }
 
 pub view Toolbar() {

@@ -5,7 +5,7 @@ import widgets/toasts
 import ../books
 import ../brush
 import ../rules/calendar { Day }
-import ../rules/invent { extent }
+import ../rules/extent { extent }
 import ../rules/selection { Selection }
 import ../rules/taken { Standing }
 import ../saving/held { Loss }

@@ -2,7 +2,7 @@
 import time { Date }
 import ../books
 import ../rules/calendar { Span, date_of, soonest_arrival }
-import ../rules/invent { extent }
+import ../rules/extent { extent }
 import ../rules/need { Need, Plan }
 import ../rules/sale { Tariff }
 import ../words { AmountFault, money }

@@ -1,5 +1,5 @@
 import ../rules/calendar { day_of }
-import ../rules/invent { extent }
+import ../rules/extent { extent }
 import ../rules/selection { Side }
 
 // This runs from a Wednesday to a Tuesday, so it has three columns.

@@ -3,7 +3,7 @@ import page
 import ../books
 import ../brush
 import ../rules/calendar { Day }
-import ../rules/invent { extent }
+import ../rules/extent { extent }
 import ../rules/receipt { Installment }
 import ../rules/selection { Side, advanced_from }
 import ../words

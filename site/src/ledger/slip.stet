@@ -4,7 +4,7 @@ import ../books
 import ../brush
 import ../rules/advance { MonthlyRate, Offer }
 import ../rules/calendar { Day, holiday }
-import ../rules/invent { extent }
+import ../rules/extent { extent }
 import ../rules/receipt { Installment, Receipt }
 import ../rules/selection { Selection, Side }
 import ../words { money }

@@ -1,41 +1,16 @@
 // Invents a shop's receipts, as far back as the calendars need them.
 import random { Rng }
-import ./calendar { Day, Span, date_of, day_of, first_business_day, is_business_day }
+import ./calendar { Day, day_of, is_business_day }
+import ./extent { extent, longest_wait }
 import ./receipt { Receipt }
-import ./sale { Sale, Tariff, most_installments }
-import ./selection { Side }
+import ./sale { Sale }
 import ./shops { Shop, habits, items }
 import ./taken { Advances }
 
 const opening_day = day_of(2026, 1, 1)
-const longest_wait = most_installments * Tariff.credit_long.wait
 const most_sales_a_day = 100
 const refund_chance = 0.035
 const latest_refund = 75
-
-// Returns the days that a calendar covers. Both begin at the start of this month last year,
-// and the deposits run on to the end of the month in which today's sales could last be paid.
-pub fn extent(side: Side, today: Day) -> Span {
-  date = date_of(today)
-  first = day_of(date.year - 1, date.month, 1)
-  if side is :sales { return Span { first, last: today } }
-  last_payday = first_business_day(today + longest_wait)
-  Span { first, last: Span.of_month(last_payday).last }
-}
-
-// Whatever is sold on a day of the sales calendar, each of its payouts has a day on the other.
-pub proof fn payouts_fit_calendar(receipt: Receipt, today: Day) {
-  claim if extent(:sales, today) returns sales and extent(:deposits, today) returns deposits {
-    if sales.first <= receipt.sale.day <= sales.last {
-      every it in receipt.installments { deposits.first <= it.payday <= deposits.last }
-    }
-  }
-
-  // Nor does an earlier sale pay after that calendar ends.
-  claim if extent(:deposits, today) returns deposits and receipt.sale.day <= today {
-    every it in receipt.installments { it.payday <= deposits.last }
-  }
-}
 
 // Returns the first day whose sales could pay into the deposits calendar. Older sales are never
 // invented, so the books don't grow as the years pass.
@@ -55,22 +30,8 @@ pub proof fn older_sales_are_paid_off(receipt: Receipt, today: Day) {
   }
 }
 
-// Once an installment's payday has come, no later day changes what it brought, or its fee.
-pub proof fn paid_installments_stay(sale: Sale, today: Day, later: Day) {
-  require today <= later
-  claim if Receipt(as_of(sale, today)) returns before
-      and Receipt(as_of(sale, later)) returns after {
-    before.installments.size == after.installments.size and every at, it in before.installments {
-      if it.payday <= today {
-        after.installments[at].payday == it.payday
-          and after.installments[at].deposited() == it.deposited()
-          and after.installments[at].fee == it.fee
-      }
-    }
-  }
-}
-
-// That's so with any advances too, and no later day moves an installment into a paid deposit.
+// With any advances or none, no later day changes an installment whose payday has come, or moves
+// one into a paid deposit.
 pub proof fn paid_advances_stay(sale: Sale, advances: Advances, today: Day, later: Day) {
   require today <= later
   claim if Receipt(as_of(sale, today)) returns before
@@ -78,7 +39,10 @@ pub proof fn paid_advances_stay(sale: Sale, advances: Advances, today: Day, late
     before.installments.size == after.installments.size and every at, it in before.installments {
       if it.under(advances) returns was and after.installments[at].under(advances) returns now {
         if was.payday <= today or now.payday <= today {
-          now.payday == was.payday and now.deposited() == was.deposited() and now.cost == was.cost
+          now.payday == was.payday
+            and now.deposited() == was.deposited()
+            and now.fee == was.fee
+            and now.cost == was.cost
         }
       }
     }
