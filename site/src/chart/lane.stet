@@ -13,12 +13,12 @@ const days_height = 7 * cell_size
 pub const room_for_bars = 140.0
 
 // `scale` is the length of bar for each centavo. Both lanes get the same, so they can be compared.
-pub view Lane(side: Side, grid: Grid, all: Series, holes: Map<Day, Int>, scale: F64, ...div) {
+pub view Lane(side: Side, grid: Grid, all: Series, scale: F64, ...div) {
   live lit = Series(side, side.since(grid.span.first, brush.links), grid.span)
 
   <div class="lane {side.name}" ...>
     <Months side={side} grid={grid} lit={@lit}/>
-    <Bars side={side} grid={grid} all={all} lit={@lit} holes={holes} scale={scale}/>
+    <Bars side={side} grid={grid} all={all} lit={@lit} scale={scale}/>
     <div class="rows">
       <Days side={side} grid={grid} all={all} lit={@lit}/>
       <Weekdays/>
@@ -77,8 +77,8 @@ view Brushable(side: Side, grid: Grid, height: F64, is_by_week: Bool, children: 
 
 // Sales rise from their calendar, and deposits hang from theirs. A hole goes on from its week's
 // bar.
-view Bars(side: Side, grid: Grid, all: Series, lit: Series, holes: Map<Day, Int>, scale: F64) {
-  live best = all.tallest_bar(grid.weeks(), holes)
+view Bars(side: Side, grid: Grid, all: Series, lit: Series, scale: F64) {
+  live best = all.tallest_bar(grid.weeks())
 
   // A large advance dwarfs the sales' bars, which still need room to be dragged across.
   live least = if side is :sales { room_for_bars / 3.0 } else { 0.0 }
@@ -99,7 +99,7 @@ view Bars(side: Side, grid: Grid, all: Series, lit: Series, holes: Map<Day, Int>
         x = grid.left(week.first) + 1
         <rect class="whole" x={x} width={cell_size - 2} height={F64(all.over(week)) * scale}/>
         <rect class="part" x={x} width={cell_size - 2} height={F64(lit.over(week)) * scale}/>
-        if holes.get(week.first) is some(hole) {
+        if all.hole_in(week) is some(hole) {
           <rect
             class="hole"
             x={x}

@@ -1,9 +1,10 @@
-// An amount for each day of one calendar.
+// An amount for each day of one calendar, and the holes that advances have left in its weeks.
 import ../rules/calendar { Day, Span }
 import ../rules/receipt { Installment }
-import ../rules/selection { Side }
+import ../rules/selection { Side, advanced_from }
 
-pub type Series { span: Span, amounts: List<Int> }
+// `holes` has what was advanced from each week that lost some.
+pub type Series { span: Span, amounts: List<Int>, holes: Map<Span, Int> = Map() }
 
 pub fn Series.new(side: Side, installments: [Installment], span: Span) -> Series {
   // Money that's off the calendar would just vanish from the chart, so this stops it loudly.
@@ -16,6 +17,12 @@ pub fn Series.new(side: Side, installments: [Installment], span: Span) -> Series
   Series { span, amounts: side.daily_amounts(installments, span) }
 }
 
+pub fn Series.with_holes(take self, weeks: [Span], advanced: [Installment]) -> Series {
+  @holes = Map.of(weeks, week => (week, Int(advanced_from(week, advanced))))
+  @holes.retain((_, amount) => amount > 0)
+  self
+}
+
 pub fn Series.on(self, day: Day) -> Int { @amounts[day - @span.first] }
 
 pub fn Series.over(self, days: Span) -> Int {
@@ -24,9 +31,12 @@ pub fn Series.over(self, days: Span) -> Int {
 
 pub fn Series.peak(self) -> Int { @amounts.max() else 0 }
 
-// `holes` has what was advanced from some of the weeks, by their first days.
-pub fn Series.tallest_bar(self, weeks: [Span], holes: Map<Day, Int>) -> Int {
-  weeks.map(week => @over(week) + (holes.get(week.first) else 0)).max() else 0
+pub fn Series.hole_in(self, week: Span) -> Int? { @holes.get(week) }
+
+pub fn Series.has_holes(self) -> Bool { not @holes.is_empty() }
+
+pub fn Series.tallest_bar(self, weeks: [Span]) -> Int {
+  weeks.map(week => @over(week) + (@hole_in(week) else 0)).max() else 0
 }
 
 // Returns a round amount, in centavos, that's no more than `most` and over a third of it.

@@ -2,10 +2,8 @@
 import page
 import ../books
 import ../brush
-import ../rules/calendar { Day }
 import ../rules/extent { extent }
-import ../rules/receipt { Installment }
-import ../rules/selection { Side, advanced_from }
+import ../rules/selection { Side }
 import ../words
 import ./caption { Caption }
 import ./grid { Grid }
@@ -23,19 +21,12 @@ live sales = Series(
 )
 
 live deposits = Series(:deposits, books.shown_installments, @deposits_grid.span)
-live holes = holes_in(@deposits_grid, books.shown_advanced_installments)
+  .with_holes(@deposits_grid.weeks(), books.shown_advanced_installments)
 
-live best_weeks = @sales.tallest_bar(@sales_grid.weeks(), Map())
-  + @deposits.tallest_bar(@deposits_grid.weeks(), @holes)
+live best_weeks =
+  @sales.tallest_bar(@sales_grid.weeks()) + @deposits.tallest_bar(@deposits_grid.weeks())
 
 live scale = room_for_bars / F64(max(@best_weeks, 1))
-
-// Returns what was advanced from each week that lost some, by the week's first day.
-fn holes_in(grid: Grid, advanced: [Installment]) -> Map<Day, Int> {
-  var found = Map.of(grid.weeks(), week => (week.first, Int(advanced_from(week, advanced))))
-  found.retain((_, amount) => amount > 0)
-  found
-}
 
 pub view Stage() {
   task keep_selection_in_sight {
@@ -82,7 +73,6 @@ view Chart() {
       side={:sales}
       grid={@sales_grid}
       all={@sales}
-      holes={Map()}
       scale={@scale}
       style.width="{@sales_width}%"
     />
@@ -92,7 +82,7 @@ view Chart() {
         <span>"Today, {words.month_and_day(books.today)}"</span>
       </div>
     </div>
-    <Lane side={:deposits} grid={@deposits_grid} all={@deposits} holes={@holes} scale={@scale}/>
+    <Lane side={:deposits} grid={@deposits_grid} all={@deposits} scale={@scale}/>
   </div>
 }
 
@@ -106,7 +96,7 @@ view Legend() {
     <ul>
       <li><i class="swatch sale"></i>"Sold"</li>
       <li><i class="swatch deposit"></i>"Deposited"</li>
-      if not @holes.is_empty() {
+      if @deposits.has_holes() {
         <li><i class="swatch hole"></i>"Advanced from this week"</li>
       }
       <li><i class="swatch dot"></i>"Today"</li>
