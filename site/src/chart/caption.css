@@ -1,7 +1,7 @@
 p, h2, dl, dd { margin: 0 }
 
-dt { align-self: end; color: #a5bab3; font-size: 0.76rem; white-space: nowrap }
-.eyebrow { color: #a5bab3; font-size: 0.72rem; letter-spacing: 0.07em; text-transform: uppercase }
+dt { align-self: end; color: var(--stage-muted); font-size: 0.76rem; white-space: nowrap }
+.eyebrow { color: var(--stage-muted); font-size: 0.72rem; letter-spacing: 0.07em; text-transform: uppercase }
 h2 { margin: 0.15rem 0 0.35rem; font-family: var(--font-heading); font-size: clamp(1.5rem, 2.3vw, 2.2rem); line-height: 1.15 }
 
 /* Room is kept for the longest story, so that nothing jumps during a drag. */
@@ -14,15 +14,7 @@ dl > :last-child dt { white-space: normal } /* It may have an amount in it. */
 dl > div { display: grid; grid-row: span 2; grid-template-rows: subgrid; gap: 0; padding-top: 0.5rem; border-top: 1px solid #ffffff26 }
 dd { font-size: clamp(0.9rem, 1.2vw, 1.2rem); font-weight: 600; white-space: nowrap; font-variant-numeric: tabular-nums }
 
-@container (width >= 66.4rem) {
-  .caption { z-index: 1; grid-area: 1 / 1; margin: 0.2rem 0 0 61.4%; pointer-events: none }
-  dd { font-size: min(1.24cqw, 1.2rem) }
-
-  /* Room is kept for a label's second line too. */
-  dl { grid-template-rows: minmax(2.2rem, auto) auto }
-  dl > div { padding-top: 0.3rem }
-  dt { font-size: 0.74rem; line-height: 1.2 }
-}
+/* On a wide page, stage.css sets the caption beside the sales, and tightens its figures to fit. */
 
 @container (width < 31rem) {
   /* The figures go below the chart, so that it reaches the first screen. */

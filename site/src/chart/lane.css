@@ -20,14 +20,12 @@ svg { display: block; width: 100%; overflow: visible; cursor: crosshair }
   width: calc(var(--names-width) - 3px);
   height: 100%;
   padding: 1px 0;
-  color: #a5bab3;
+  background: var(--names-background, none);
+  color: var(--stage-muted);
   font-size: clamp(9px, 0.72vw, 11px);
   line-height: 1;
   pointer-events: auto;
 }
-
-/* Squares pass under the names. */
-@container (width < 66.4rem) { .weekdays { background: #0e221f } }
 
 .months { position: relative; height: 2.3rem }
 
@@ -44,7 +42,7 @@ svg { display: block; width: 100%; overflow: visible; cursor: crosshair }
   margin-left: -0.15rem;
   padding: 0.1rem 0.15rem;
   border-radius: 6px;
-  color: #a5bab3;
+  color: var(--stage-muted);
   font-size: 0.75rem;
   line-height: 1.35;
 }
