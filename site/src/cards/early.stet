@@ -9,8 +9,9 @@ import ./figures { Figures }
 import ./take { TakeAdvance }
 
 pub view EarlyPayment() {
-  live quote = Quote { offer: brush.offer, rate: books.rate }
-  live left_out = brush.offer.left_out
+  live offer = brush.offer
+  live left_out = @offer.left_out
+  quote = Quote { offer: @offer, rate: books.rate }
 
   <section class="panel early">
     <header>
@@ -30,11 +31,11 @@ pub view EarlyPayment() {
         <output>"{percent(books.rate)} a month"</output>
       </label>
     </header>
-    if brush.offer.installments.is_empty() {
+    if @offer.installments.is_empty() {
       <p class="nothing">"Nothing in this selection can be paid early."</p>
     } else {
-      <Figures quote={@quote} is_brief={true}/>
-      <Race offer={brush.offer} rate={books.rate}/>
+      <Figures quote={quote} is_brief={true}/>
+      <Race offer={@offer} rate={books.rate}/>
     }
     if @left_out.paid + @left_out.refunded + @left_out.advanced + @left_out.imminent > 0 {
       <p class="aside left-out">
@@ -45,7 +46,7 @@ pub view EarlyPayment() {
         <Reason count={@left_out.imminent} why="due on the next business day"/>
       </p>
     }
-    <TakeAdvance quote={@quote}/>
+    <TakeAdvance quote={quote}/>
   </section>
 }
 

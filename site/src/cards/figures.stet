@@ -16,14 +16,14 @@ fn arrival(offer: Offer) -> Text {
 
 // The brief form leaves out the rate and the last payday, for a card that has a slider and a chart.
 pub view Figures(quote: Quote, is_brief: Bool = false) {
-  live offer = quote.offer
+  offer = quote.offer
 
   <dl class="sums">
     <div>
-      <dt>"{@offer.installments.size.with_noun("installment", "installments")}, if you wait"</dt>
-      <dd>{money(@offer.face_value())}</dd>
+      <dt>"{offer.installments.size.with_noun("installment", "installments")}, if you wait"</dt>
+      <dd>{money(offer.face_value())}</dd>
     </div>
-    if not is_brief and @offer.installments.map(it => it.payday).max() is some(last) {
+    if not is_brief and offer.installments.map(it => it.payday).max() is some(last) {
       <div><dt>"The last would land on"</dt><dd>{words.date(last)}</dd></div>
     }
     <div>
@@ -34,11 +34,11 @@ pub view Figures(quote: Quote, is_brief: Bool = false) {
           "Cost, at {words.percent(quote.rate)} a month"
         }
       </dt>
-      <dd class="cost">{words.deduction(@offer.cost(quote.rate))}</dd>
+      <dd class="cost">{words.deduction(offer.cost(quote.rate))}</dd>
     </div>
     <div class="total">
-      <dt>"You'd get on {arrival(@offer)}"</dt>
-      <dd>{money(@offer.proceeds(quote.rate))}</dd>
+      <dt>"You'd get on {arrival(offer)}"</dt>
+      <dd>{money(offer.proceeds(quote.rate))}</dd>
     </div>
     if quote.missing > 0 {
       <div><dt>"Still missing"</dt><dd class="cost">{money(quote.missing)}</dd></div>
