@@ -1,7 +1,7 @@
 // The simulated clock starts on Monday, March 1, 2027.
 import test_tabs { BrowserTab, css, open_tab }
-import ./by_hand { reais, sold_between }
-import ./driving { ask_for, listed, on_the_day, open_largest_slip, shown }
+import ./by_hand { black_friday_week, reais }
+import ./driving { ask_for, listed, march_1, on_the_day, open_largest_slip, shown }
 
 with test_tabs
 
@@ -15,7 +15,7 @@ test "the calendars have a square for each day, and say why the banks are closed
 
 test "the page can be narrowed to one way to pay, and widened again" {
   tab = open_tab("/")
-  week = sold_between("2026-11-23", "2026-11-29")
+  week = black_friday_week(march_1)
   tab.type("Payments", "pix")
   expect shown(tab, ".eyebrow") == ["Casa Jatobá · Sales · Pix only"]
   expect shown(tab, ".breakdown .total dd")

@@ -1,35 +1,35 @@
 // The page on other days than the usual Monday, and in other time zones than UTC.
 import clock { FakeClock }
 import test_tabs { BrowserTab, css, role, wait }
-import time
+import time { Date }
 import ./by_hand { Payout, breakdown_of, cost_of, offered, on, reais, sold_between }
 import ./driving { brazil, clock_at, open_in, open_largest_slip, open_slip, select_dates, shown }
 
 with test_tabs
 
-fn month_and_day(date: Str) -> Text { "{time.month_names[on(date).month - 1][..3]} {on(date).day}" }
+fn month_and_day(date: Date) -> Text { "{time.month_names[date.month - 1][..3]} {date.day}" }
 
 // Reads back the figures that rest on the date. `arrival` is the next business day.
-fn expect_date(tab: BrowserTab, today: Str, arrival: Str) {
+fn expect_date(tab: BrowserTab, today: Date, arrival: Date) {
   expect shown(tab, ".today") == ["Today, {month_and_day(today)}"]
   tab.click("All sales")
-  first = "{on(today).year - 1}-{today[5..7]}-01"
+  first = on("{today.year - 1}-{today.month.zero_pad(2)}-01")
   payouts = sold_between(first, today, today: today)
-  expect (tab.value("From"), tab.value("To")) == (first, today)
+  expect (tab.value("From"), tab.value("To")) == ("{first}", "{today}")
 
-  expect shown(tab, ".breakdown dd") == breakdown_of(payouts, today: today)
-  returned = payouts.filter(it => it.is_refunded).sum(it => it.cash())
+  expect shown(tab, ".breakdown dd") == breakdown_of(payouts, today)
+  returned = payouts.filter(it => it.is_refunded()).sum(it => it.cash())
   expect shown(tab, ".breakdown .aside")[0].contains("returned {reais(returned)} of")
 
-  early = offered(payouts, arrival: arrival)
-  (face, cost) = (early.sum(it => it.net), cost_of(early, 2.0, arrival: arrival))
+  early = offered(payouts, arrival)
+  (face, cost) = (early.sum(it => it.net), cost_of(early, 200, arrival))
   expect shown(tab, ".early dd") == [reais(face), "−{reais(cost)}", reais(face - cost)]
   expect shown(tab, ".early dt").last() == "You'd get on {month_and_day(arrival)}"
-  kept = payouts.filter(it => not it.is_refunded)
+  kept = payouts.filter(it => not it.is_refunded())
   expect shown(tab, ".left-out .badge") == [
-    "{kept.count(it => it.lands <= on(today)).with_commas()} already paid",
+    "{kept.count(it => it.lands <= today).with_commas()} already paid",
     "{payouts.size - kept.size} refunded",
-    "{kept.count(it => it.lands == on(arrival))} due on the next business day",
+    "{kept.count(it => it.lands == arrival)} due on the next business day",
   ]
 
   // Every payday has a square, and none of those is a closed one.
@@ -38,9 +38,9 @@ fn expect_date(tab: BrowserTab, today: Str, arrival: Str) {
   expect tab.count(css(".lit.closed")) == 0
 
   // The tables draw the same line between paid and to come.
-  latest = paydays.keys().filter(day => day <= on(today)).max() else panic("something was paid")
+  latest = paydays.keys().filter(day => day <= today).max() else panic("something was paid")
   tab.click("Next deposit")
-  expect (tab.value("From"), tab.value("To")) == (arrival, arrival)
+  expect (tab.value("From"), tab.value("To")) == ("{arrival}", "{arrival}")
   tab.type("From", "{latest}")
   tab.click("Select")
   tab.click(role(:tab, "Deposits"))
@@ -58,7 +58,9 @@ test "the page opens on a Friday, a weekend, a holiday or the edge of a month" {
     ("2027-01-01", "2027-01-04"),  // New Year's Day
     ("2028-02-29", "2028-03-01"),  // A leap day, in Carnival
   )
-  with Clock = clock_at("{date}T12:00:00-03:00") { expect_date(open_in(brazil), date, arrival) }
+  with Clock = clock_at("{date}T12:00:00-03:00") {
+    expect_date(open_in(brazil), on(date), on(arrival))
+  }
 }
 
 test "at one moment, today is the device's date, on either side of UTC's" {
@@ -68,7 +70,7 @@ test "at one moment, today is the device's date, on either side of UTC's" {
     ("2027-03-04T23:30:00-03:00", "UTC", "2027-03-05", "2027-03-08"),
     ("2027-03-05T00:30:00+09:00", "Asia/Tokyo", "2027-03-05", "2027-03-08"),
   )
-  with Clock = clock_at(moment) { expect_date(open_in(zone), date, arrival) }
+  with Clock = clock_at(moment) { expect_date(open_in(zone), on(date), on(arrival)) }
 }
 
 test "a page that's open in Brazil turns the month at its own midnight, and not at UTC's" {
@@ -80,9 +82,9 @@ test "a page that's open in Brazil turns the month at its own midnight, and not 
   with Clock = clock_at("{date}T20:30:00-03:00") {
     tab = open_in(brazil)
     wait(3h + 29m)
-    expect_date(tab, date, arrival)
+    expect_date(tab, on(date), on(arrival))
     wait(2m)
-    expect_date(tab, tomorrow, next_arrival)
+    expect_date(tab, on(tomorrow), on(next_arrival))
   }
 }
 
@@ -125,7 +127,7 @@ test "a selection of the oldest month leaves with it, and so does a slip that wa
     wait(3m)
     expect tab.count(role(:dialog)) == slips_left and tab.count(css(".slip header .link")) == 0
     expect shown(tab, ".ledger > header h2") == ["Sales of Wed, Apr 1, 2026"]
-    first_day = sold_between("2026-04-01", "2026-04-01", today: "2027-04-01")
+    first_day = sold_between(on("2026-04-01"), on("2026-04-01"), today: on("2027-04-01"))
     expect shown(tab, ".breakdown dd")[0] == reais(first_day.sum(it => it.net + it.fee))
   }
 }
@@ -140,7 +142,7 @@ test "a page that's come back to has the new date at once" {
     tab.hide()
     wait(20s)
     tab.show()
-    expect_date(tab, "2027-03-05", "2027-03-08")
+    expect_date(tab, on("2027-03-05"), on("2027-03-08"))
   }
 }
 
@@ -166,10 +168,10 @@ test "after the date skips a day or goes back a month, the page is as if it had 
 }
 
 // Returns the payouts of a sale that has one on each side of one that lands on this date.
-fn sale_around(payouts: [Payout], date: Str) -> List<Payout> {
+fn sale_around(payouts: [Payout], date: Date) -> List<Payout> {
   middle = payouts.first_where(it => {
-    it.lands == on(date)
-      and not it.is_refunded
+    it.lands == date
+      and not it.is_refunded()
       and it.payment is :credit(10)
       and 40 < time.days_between(it.sold, it.lands) < 280
   }) else panic("the furniture shop has such a sale for most days")
@@ -179,21 +181,21 @@ fn sale_around(payouts: [Payout], date: Str) -> List<Payout> {
 
 test "on a Friday night, a slip has Friday's installment as paid, and doesn't offer Monday's" {
   set_time_limit(120s)
-  (friday, monday, tuesday) = ("2027-03-05", "2027-03-08", "2027-03-09")
+  (friday, monday, tuesday) = (on("2027-03-05"), on("2027-03-08"), on("2027-03-09"))
   with Clock = clock_at("{friday}T23:30:00-03:00") {
     tab = open_in(brazil)
-    all = sold_between("2026-03-01", friday, today: friday)
+    all = sold_between(on("2026-03-01"), friday, today: friday)
     payouts = sale_around(all, each(friday, monday, tuesday))
     tab.click("All sales")
     open_slip(tab, payouts[0].receipt)
-    paid = payouts.count(it => it.lands <= on(friday))
+    paid = payouts.count(it => it.lands <= friday)
     expect shown(tab, ".slip .status-word")
       == List<Text>.filled(paid, "Paid") + List<Text>.filled(10 - paid, "To come")
     expect shown(tab, "tbody .progress") == ["{paid} of 10 paid"]
     expect tab.count(css(".marks .is-paid")) == paid
 
-    early = offered(payouts, arrival: monday)
-    (face, cost) = (early.sum(it => it.net), cost_of(early, 2.0, arrival: monday))
+    early = offered(payouts, monday)
+    (face, cost) = (early.sum(it => it.net), cost_of(early, 200, monday))
     expect shown(tab, ".verdict")
       == ["Getting {reais(face)} of it early would cost {reais(cost)}, at 2.00% a month."]
   }

@@ -1,11 +1,14 @@
 // A slow, plain version of the page's sums, for the page tests to compare with. It takes each
 // day's invented sales, and shares no other code with the page.
+//
+// Every day is a Date, every amount is in centavos, and every rate is in basis points a month. The
+// receipts are those that the page opens on, the furniture shop's set 1, unless a shop is given.
 import time { Date }
 import ./rules/invent { invent_sales }
 import ./rules/sale { Payment, Sale }
 import ./rules/shops { Shop }
 
-const opening = "2026-01-01"
+const opening = on("2026-01-01")
 
 // These are the ones that fall on a weekday, from January 2026 to March 2029.
 const holidays = """
@@ -16,6 +19,7 @@ const holidays = """
   2028-11-02 2028-11-15 2028-11-20 2028-12-25 2029-01-01 2029-02-12 2029-02-13 2029-03-30
   """
 
+// `refunded_on` is none until the refund has happened.
 pub data Payout {
   receipt: Int,
   number: Int,
@@ -24,15 +28,17 @@ pub data Payout {
   lands: Date,
   net: Int,
   fee: Int,
-  is_refunded: Bool,
-  is_canceled: Bool,
-  refunded: Date?,
+  refunded_on: Date?,
   is_advanced: Bool = false,
   cost: Int = 0,
 }
 
+pub fn Payout.is_refunded(self) -> Bool { @refunded_on is not none }
+
+pub fn Payout.is_canceled(self) -> Bool { @refunded_on is some(day) and day < @lands }
+
 pub fn Payout.cash(self) -> Int {
-  if @is_canceled { 0 } else { @net - @cost }
+  if @is_canceled() { 0 } else { @net - @cost }
 }
 
 pub fn on(text: Str) -> Date { Date.parse(text) else panic("that's a date") }
@@ -65,22 +71,18 @@ fn terms(price: Int, payment: Payment) -> (Int, Int, Int) {
   }
 }
 
-// Returns the payouts of the sales that were made between two dates.
-pub fn sold_between(
-  first: Str,
-  last: Str,
-  shop: Shop = :furniture,
-  today: Str = "2027-03-01",
-) -> List<Payout> {
+// Returns the payouts of the sales that were made between two dates, as they stand today.
+pub fn sold_between(first: Date, last: Date, today: Date, shop: Shop = :furniture) -> List<Payout> {
   var payouts = List<Payout>()
   var sales = List<Sale>()
-  for day in max(on(first), on(opening)).day_number()..=min(on(last), on(today)).day_number() {
+  for day in max(first, opening).day_number()..=min(last, today).day_number() {
     sales.append(invent_sales(shop, 1, day))
   }
 
   for sale in sales {
     sold = Date.from_day_number(sale.day)
-    is_refunded = sale.refunded_on is some(day) and day <= on(today).day_number()
+    refund = sale.refunded_on.map(day => Date.from_day_number(day))
+    refunded_on = if refund is some(day) and day <= today { refund } else { none }
     (whole_fee, count, gap) = terms(sale.price, sale.payment)
     var net_left = sale.price - whole_fee, fee_left = whole_fee
     for done in 0..count {
@@ -96,13 +98,7 @@ pub fn sold_between(
         lands,
         net,
         fee,
-        is_refunded,
-        is_canceled: is_refunded and sale.refunded_on is some(day) and day < lands.day_number(),
-        refunded: if is_refunded {
-          sale.refunded_on.map(day => Date.from_day_number(day))
-        } else {
-          none
-        },
+        refunded_on,
       })
     }
   }
@@ -110,51 +106,58 @@ pub fn sold_between(
   payouts
 }
 
+pub fn all_payouts(today: Date, shop: Shop = :furniture) -> List<Payout> {
+  sold_between(opening, today, today: today, shop: shop)
+}
+
+// These are selected when the page opens, until Black Friday of 2027.
+pub fn black_friday_week(today: Date) -> List<Payout> {
+  sold_between(on("2026-11-23"), on("2026-11-29"), today: today)
+}
+
 pub fn landing_between(
-  first: Str,
-  last: Str,
+  first: Date,
+  last: Date,
+  today: Date,
   shop: Shop = :furniture,
-  today: Str = "2027-03-01",
 ) -> List<Payout> {
-  sold_between(opening, last, shop: shop, today: today)
-    .filter(it => on(first) <= it.lands <= on(last))
+  sold_between(opening, last, today: today, shop: shop).filter(it => first <= it.lands <= last)
 }
 
 // Returns the six figures of "Where the money goes", for payouts that include a canceled one.
-pub fn breakdown_of(payouts: [Payout], today: Str = "2027-03-01") -> List<Text> {
+pub fn breakdown_of(payouts: [Payout], today: Date) -> List<Text> {
   [
     reais(payouts.sum(it => it.net + it.fee)),
     "−" + reais(payouts.sum(it => it.fee)),
     "−" + reais(payouts.sum(it => it.net - it.cash())),
     reais(payouts.sum(it => it.cash())),
-    reais(payouts.filter(it => it.lands <= on(today)).sum(it => it.cash())),
-    reais(payouts.filter(it => it.lands > on(today)).sum(it => it.cash())),
+    reais(payouts.filter(it => it.lands <= today).sum(it => it.cash())),
+    reais(payouts.filter(it => it.lands > today).sum(it => it.cash())),
   ]
 }
 
-pub fn offered(payouts: [Payout], arrival: Str = "2027-03-02") -> List<Payout> {
-  payouts.filter(it => not it.is_refunded and not it.is_advanced and it.lands > on(arrival))
+pub fn offered(payouts: [Payout], arrival: Date) -> List<Payout> {
+  payouts.filter(it => not it.is_refunded() and not it.is_advanced and it.lands > arrival)
 }
 
-pub fn cost_of(payouts: [Payout], percent_a_month: F64, arrival: Str = "2027-03-02") -> Int {
+pub fn cost_of(payouts: [Payout], rate: Int, arrival: Date) -> Int {
   payouts.sum(it => {
-    days = F64(time.days_between(on(arrival), it.lands))
-    basis_points = (percent_a_month * 100.0).round()  // This keeps half a centavo exact.
-    (F64(it.net) * basis_points * days / 300_000.0).round().to_int() else panic("that's a number")
+    days = time.days_between(arrival, it.lands)
+    (F64(it.net * rate * days) / 300_000.0).round().to_int() else panic("that's a number")
   })
 }
 
 // `payouts` has the receipt and the number of each that was taken.
-pub data Taken { arrival: Date, basis_points: Int, payouts: Set<(Int, Int)> }
+pub data Taken { arrival: Date, rate: Int, payouts: Set<(Int, Int)> }
 
 pub fn with_advances(payouts: [Payout], advances: [Taken]) -> List<Payout> {
   payouts.map(it => {
     holders = advances.filter(taken => taken.payouts.has((it.receipt, it.number)))
     expect holders.size <= 1
     taken = holders.first() else return it
-    if it.refunded is some(day) and day < taken.arrival { return it }
-    cost = cost_of([it], F64(taken.basis_points) / 100.0, arrival: "{taken.arrival}")
-    Payout { ..it, lands: taken.arrival, is_advanced: true, is_canceled: false, cost }
+    if it.refunded_on is some(day) and day < taken.arrival { return it }
+    cost = cost_of([it], taken.rate, taken.arrival)
+    Payout { ..it, lands: taken.arrival, is_advanced: true, cost }
   })
 }
 
@@ -162,13 +165,13 @@ pub fn with_advances(payouts: [Payout], advances: [Taken]) -> List<Payout> {
 pub fn needed(
   payouts: [Payout],
   amount: Int,
-  by: Str,
-  percent_a_month: F64,
-  today: Str,
-  arrival: Str,
+  by: Date,
+  rate: Int,
+  today: Date,
+  arrival: Date,
 ) -> (Int, List<Payout>) {
-  anyway = payouts.filter(it => on(today) < it.lands <= on(by)).sum(it => it.cash())
-  var late = offered(payouts, arrival: arrival).filter(it => it.lands > on(by))
+  anyway = payouts.filter(it => today < it.lands <= by).sum(it => it.cash())
+  var late = offered(payouts, arrival).filter(it => it.lands > by)
   late.sort_by(it => it.receipt)
   late.sort_by(it => it.net)
   late.sort_by(it => it.lands)
@@ -176,7 +179,7 @@ pub fn needed(
   for it in late {
     if in_hand >= amount { break }
     quoted.push(it)
-    in_hand += it.net - cost_of([it], percent_a_month, arrival: arrival)
+    in_hand += it.net - cost_of([it], rate, arrival)
   }
 
   (anyway, quoted)
@@ -186,5 +189,8 @@ pub fn reais(centavos: Int) -> Text {
   "R$ {(centavos / 100).with_commas()}.{(centavos % 100).zero_pad(2)}"
 }
 
-// Returns the calendars' column for a date.
-pub fn week_of(date: Date) -> Int { time.days_between(on("2026-02-23"), date) / 7 }
+// Returns the calendars' column for a date. They begin on the first of this month last year.
+pub fn week_of(date: Date, today: Date) -> Int {
+  first = Date.of(today.year - 1, today.month, 1) else panic("that's a date")
+  (time.days_between(first, date) + first.weekday() - 1) / 7
+}

@@ -1,7 +1,13 @@
-// Steps and questions that the page tests share. The simulated clock starts on March 1, 2027.
+// Steps and questions that the page tests share.
 import clock { FakeClock }
 import test_tabs { BrowserTab, css, open_blank_tab }
-import time { Date }
+import time
+import ./by_hand { on, week_of }
+
+// The simulated clock starts on this Monday, unless a test gives another. An advance that's taken
+// then arrives the next day.
+pub const march_1 = on("2027-03-01")
+pub const march_2 = on("2027-03-02")
 
 pub const brazil = "America/Sao_Paulo"
 
@@ -18,14 +24,10 @@ pub fn open_in(zone: Str) -> BrowserTab {
   tab
 }
 
-// Puts the pointer on a day's square. A square is 12 units wide, and both calendars begin in the
-// week of February 23, 2026.
+// Puts the pointer on a day's square, in a page that's open on March 1. A square is 12 units wide.
 pub fn point_at_day(tab: BrowserTab, lane: Str, date: Str) {
-  calendar = css(".{lane} .days")
-  day = Date.parse(date) else panic("that's a date")
-  first_monday = Date.of(2026, 2, 23) else panic("that's a date")
-  column = time.days_between(first_monday, day) / 7
-  tab.point_at(calendar, F64(12 * column + 6), F64(12 * day.weekday() - 6))
+  (column, row) = (week_of(on(date), today: march_1), on(date).weekday() - 1)
+  tab.point_at(css(".{lane} .days"), F64(12 * column + 6), F64(12 * row + 6))
 }
 
 // Selects some days as a person with only a keyboard would.

@@ -2,7 +2,7 @@
 // made to jump, so this calls the rules as the page does, and compares them with the plain model.
 import time { Date }
 import ./by_hand {
-  Payout, Taken, arrival_for, needed, next_open_day, offered, on, sold_between, with_advances,
+  Payout, Taken, all_payouts, arrival_for, needed, next_open_day, offered, with_advances,
 }
 import ./chart/series { Series }
 import ./rules/advance { MonthlyRate, Offer }
@@ -39,14 +39,13 @@ fn Books.installments(self) -> List<Installment> {
   Side.deposits.since(extent(:deposits, @today).first, all)
 }
 
-fn Books.payouts(self) -> List<Payout> {
-  today = "{date_of(@today)}"
-  first = date_of(extent(:deposits, @today).first)
-  with_advances(sold_between("2026-01-01", today, today: today), @taken.values())
-    .filter(it => it.lands >= first)
-}
+// The rules count in day numbers, and the model in dates.
+fn Books.date(self) -> Date { date_of(@today) }
 
-fn Books.arrival(self) -> Text { "{next_open_day(date_of(@today))}" }
+fn Books.payouts(self) -> List<Payout> {
+  first = date_of(extent(:deposits, @today).first)
+  with_advances(all_payouts(@date()), @taken.values()).filter(it => it.lands >= first)
+}
 
 fn Books.add(edit self, offer: Offer, quoted: [Payout], rate: MonthlyRate, arrival: Date) {
   ids = quoted.map(it => (it.receipt, it.number))
@@ -54,7 +53,7 @@ fn Books.add(edit self, offer: Offer, quoted: [Payout], rate: MonthlyRate, arriv
   expect @advances.add(offer, rate) == (ids.size > 0)
   if ids.is_empty() { return }
   @count += 1
-  @taken[@count] = Taken { arrival, basis_points: rate, payouts: Set.of(ids) }
+  @taken[@count] = Taken { arrival, rate, payouts: Set.of(ids) }
 }
 
 fn Books.step(edit self, step: Step) {
@@ -65,26 +64,21 @@ fn Books.step(edit self, step: Step) {
       span = Span { first: @today - days_ago - 6, last: @today - days_ago }
       offer = Offer(Selection { side: :sales, span }.pick(@installments()), @today)
       sold = @payouts().filter(it => date_of(span.first) <= it.sold <= date_of(span.last))
-      @add(offer, offered(sold, arrival: @arrival()), rate, on(@arrival()))
+      arrival = next_open_day(@date())
+      @add(offer, offered(sold, arrival), rate, arrival)
     }
     :ask(amount, days_ahead, rate, is_paid_on_the_day) => {
-      by = on(@arrival()).day_number() + days_ahead
-      arrival = arrival_for(date_of(@today), date_of(by), is_paid_on_the_day)
-      plan = Need { amount, by, is_paid_on_the_day }.plan(@installments(), @today, rate)
-      (anyway, quoted) = needed(
-        @payouts(),
-        amount,
-        "{date_of(by)}",
-        F64(rate) / 100.0,
-        "{date_of(@today)}",
-        "{arrival}",
-      )
+      by = next_open_day(@date()).plus_days(days_ahead) else panic("that's a date")
+      need = Need { amount, by: by.day_number(), is_paid_on_the_day }
+      plan = need.plan(@installments(), @today, rate)
+      arrival = arrival_for(@date(), by, is_paid_on_the_day)
+      (anyway, quoted) = needed(@payouts(), amount, by, rate, today: @date(), arrival: arrival)
       expect plan.anyway == anyway
       @add(plan.quote.offer, quoted, rate, arrival)
     }
     :undo(back) => {
       number = @count - back % 3
-      is_open = @taken.get(number) is some(taken) and date_of(@today) < taken.arrival
+      is_open = @taken.get(number) is some(taken) and @date() < taken.arrival
       expect @advances.undo(number, @today) == is_open
       if is_open { _ = @taken.swap_remove(number) }
     }

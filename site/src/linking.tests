@@ -2,8 +2,8 @@
 import random
 import test_tabs { BrowserTab, css, open_tab }
 import time { Date }
-import ./by_hand { Payout, on, sold_between }
-import ./driving { select_dates, shown }
+import ./by_hand { Payout, all_payouts, on }
+import ./driving { march_1, select_dates, shown }
 
 with test_tabs
 
@@ -34,7 +34,7 @@ fn draw_spans(opening: Str, days: Int) -> List<(Date, Date)> {
 test "the sales behind any deposits are just those that put money into them" {
   set_time_limit(120s)
   tab = open_tab("/")
-  payouts = sold_between("2026-01-01", "2027-03-01")
+  payouts = all_payouts(march_1)
   for (first, last) in draw_spans("2026-03-01", 731) {
     select_dates(tab, "deposits", "{first}", "{last}")
     expect_sales(tab, payouts.filter(it => first <= it.lands <= last and it.cash() > 0))
@@ -44,7 +44,7 @@ test "the sales behind any deposits are just those that put money into them" {
 test "the sales of any days are all that were made then, even if a refund left nothing of one" {
   set_time_limit(120s)
   tab = open_tab("/")
-  payouts = sold_between("2026-01-01", "2027-03-01")
+  payouts = all_payouts(march_1)
   for (first, last) in draw_spans("2026-03-01", 366) {
     select_dates(tab, "sales", "{first}", "{last}")
     expect_sales(tab, payouts.filter(it => first <= it.sold <= last))

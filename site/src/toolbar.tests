@@ -1,5 +1,5 @@
 import test_tabs { open_tab }
-import ./by_hand { on, sold_between }
+import ./by_hand { all_payouts, on }
 import ./driving { brazil, none_yet, noon_on, open_in, shown }
 import ./rules/shops { Shop }
 
@@ -61,8 +61,7 @@ test "in any shop and for any way to pay, the next deposit is the first that bri
     tab = open_in(brazil)
     for shop in Shop.all {
       tab.click(shop.trade)
-      coming = sold_between("2026-01-01", today, shop: shop, today: today)
-        .filter(it => it.lands > on(today) and it.cash() > 0)
+      coming = all_payouts(on(today), shop).filter(it => it.lands > on(today) and it.cash() > 0)
       for only in ["", "pix", "debit", "boleto", "credit_once", "credit_short", "credit_long"] {
         tab.type("Payments", only)
         tab.click("Next deposit")

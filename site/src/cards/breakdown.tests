@@ -1,20 +1,20 @@
 import test_tabs { BrowserTab, css, open_tab }
-import ../by_hand { Payout, breakdown_of, landing_between, on, reais, sold_between }
-import ../driving { none_yet, shown }
+import ../by_hand { Payout, black_friday_week, breakdown_of, landing_between, on, reais }
+import ../driving { march_1, none_yet, shown }
 
 with test_tabs
 
 fn expect_breakdown(tab: BrowserTab, payouts: [Payout]) {
-  expect shown(tab, ".breakdown dd") == breakdown_of(payouts)
+  expect shown(tab, ".breakdown dd") == breakdown_of(payouts, march_1)
 }
 
 // Deposits have only what lands, and a note of what was canceled.
 fn expect_deposits(tab: BrowserTab, payouts: [Payout]) {
-  var figures = breakdown_of(payouts.filter(it => not it.is_canceled))
+  var figures = breakdown_of(payouts.filter(it => not it.is_canceled()), march_1)
   _ = figures.remove(2)
   expect shown(tab, ".breakdown dd") == figures
   expect not tab.is_visible("Canceled by refunds") and tab.count(css(".meter .canceled")) == 0
-  canceled = payouts.filter(it => it.is_canceled)
+  canceled = payouts.filter(it => it.is_canceled())
   expect shown(tab, ".canceled-note") == [
     "Refunds canceled {reais(canceled.sum(it => it.net))} that would have landed then. "
       + "The fees on it, {reais(canceled.sum(it => it.fee))}, count with their sales.",
@@ -23,22 +23,22 @@ fn expect_deposits(tab: BrowserTab, payouts: [Payout]) {
 
 test "the breakdown follows the selection, on either calendar and in any shop" {
   tab = open_tab("/")
-  week = sold_between("2026-11-23", "2026-11-29")
+  week = black_friday_week(march_1)
   expect_breakdown(tab, week)
   expect tab.is_visible("Canceled by refunds") and tab.count(css(".canceled-note")) == 0
-  returned = week.filter(it => it.is_refunded).sum(it => it.cash())
+  returned = week.filter(it => it.is_refunded()).sum(it => it.cash())
   expect shown(tab, ".breakdown .aside")[0].contains("returned {reais(returned)} of")
 
   // March has today's deposit, which is paid, and later ones, which aren't.
   tab.click("Deposits of March 2027")
-  expect_deposits(tab, landing_between("2027-03-01", "2027-03-31"))
+  expect_deposits(tab, landing_between(march_1, on("2027-03-31"), today: march_1))
   tab.click("Boutique")
-  expect_deposits(tab, landing_between("2027-03-01", "2027-03-31", shop: :boutique))
+  expect_deposits(tab, landing_between(march_1, on("2027-03-31"), today: march_1, shop: :boutique))
 }
 
 test "the fees are split by the way that people paid" {
   tab = open_tab("/")
-  week = sold_between("2026-11-23", "2026-11-29")
+  week = black_friday_week(march_1)
   groups = [
     week.filter(it => it.payment is :pix),
     week.filter(it => it.payment is :debit),
@@ -75,9 +75,9 @@ test "a selection with nothing in it comes to zero" {
 
 test "the meter's parts and the fees' bars are in proportion" {
   tab = open_tab("/")
-  week = sold_between("2026-11-23", "2026-11-29")
+  week = black_friday_week(march_1)
   (fees, canceled) = (week.sum(it => it.fee), week.sum(it => it.net - it.cash()))
-  paid = week.filter(it => it.lands <= on("2027-03-01")).sum(it => it.cash())
+  paid = week.filter(it => it.lands <= march_1).sum(it => it.cash())
   upcoming = week.sum(it => it.cash()) - paid
   gross = week.sum(it => it.net + it.fee)
   for (part, amount) in [

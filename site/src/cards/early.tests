@@ -1,22 +1,24 @@
 import random
 import test_tabs { BrowserTab, css, open_tab, wait }
 import time { Date }
-import ../by_hand { cost_of, landing_between, offered, on, reais, sold_between }
-import ../driving { brazil, lines, noon_on, open_in, select_dates, shown }
+import ../by_hand {
+  all_payouts, black_friday_week, cost_of, landing_between, offered, on, reais, sold_between,
+}
+import ../driving { brazil, lines, march_1, march_2, noon_on, open_in, select_dates, shown }
 import ../rules/calendar { day_of }
 
 with test_tabs
 
 test "the quote prices what's unpaid and unrefunded, at the slider's rate" {
   tab = open_tab("/")
-  future = offered(sold_between("2026-11-23", "2026-11-29"))
+  future = offered(black_friday_week(march_1), march_2)
   face = future.sum(it => it.net)
   expect shown(tab, ".early dt")
     == ["{future.size} installments, if you wait", "Cost of not waiting", "You'd get on Mar 2"]
-  for (slider, rate) in [("200", 2.0), ("350", 3.5)] {
-    tab.type("Monthly rate", slider)
-    cost = cost_of(future, rate)
-    expect shown(tab, ".early output") == ["{rate.to_fixed(2)}% a month"]
+  for (rate, percent) in [(200, "2.00%"), (350, "3.50%")] {
+    tab.type("Monthly rate", "{rate}")
+    cost = cost_of(future, rate, march_2)
+    expect shown(tab, ".early output") == ["{percent} a month"]
     expect shown(tab, ".early dd") == [reais(face), "−{reais(cost)}", reais(face - cost)]
     expect shown(tab, ".caption dd").last() == reais(cost)
   }
@@ -43,21 +45,20 @@ test "the card has the quote in three lines, and its confirmation has it in four
 test "every installment that isn't offered is counted under its reason" {
   tab = open_tab("/")
   tab.click("Sales of January 2027")
-  (refunded, kept) = (
-    sold_between("2027-01-01", "2027-01-31").filter(it => it.is_refunded),
-    sold_between("2027-01-01", "2027-01-31").filter(it => not it.is_refunded),
-  )
+  january = sold_between(on("2027-01-01"), on("2027-01-31"), today: march_1)
+  (refunded, kept) =
+    (january.filter(it => it.is_refunded()), january.filter(it => not it.is_refunded()))
   expect shown(tab, ".left-out .badge") == [
-    "{kept.count(it => it.lands <= on("2027-03-01"))} already paid",
+    "{kept.count(it => it.lands <= march_1)} already paid",
     "{refunded.size} refunded",
-    "{kept.count(it => it.lands == on("2027-03-02"))} due on the next business day",
+    "{kept.count(it => it.lands == march_2)} due on the next business day",
   ]
 }
 
 test "the advance's line is at its share of the whole, and waiting crosses it on the day named" {
   tab = open_tab("/")
-  future = offered(sold_between("2026-11-23", "2026-11-29")).sorted_by(it => it.lands)
-  (face, cost) = (future.sum(it => it.net), cost_of(future, 2.0))
+  future = offered(black_friday_week(march_1), march_2).sorted_by(it => it.lands)
+  (face, cost) = (future.sum(it => it.net), cost_of(future, 200, march_2))
   level = tab.attribute(css(".advance"), "y1")?.to_float() else 0.0
   expect (level - 100.0 * F64(cost) / F64(face)).abs() < 0.001
 
@@ -94,8 +95,7 @@ test "a page that's left open overnight stops offering what has been paid" {
   tab = open_tab("/")
   tab.click("Deposits of March 2027")
   wait(16h)
-  landed =
-    landing_between("2027-03-01", "2027-03-02", today: "2027-03-02").count(it => not it.is_refunded)
+  landed = landing_between(march_1, march_2, today: march_2).count(it => not it.is_refunded())
   expect shown(tab, ".left-out .badge")[0] == "{landed} already paid"
   expect shown(tab, ".today") == ["Today, Mar 2"]
   expect shown(tab, ".early dt").last() == "You'd get on Mar 3"
@@ -124,19 +124,18 @@ test "in any selection, the caption's cost is of just the money that it names" {
   set_time_limit(120s)
   (side, days_ahead) = each(("sales", 0), ("deposits", 8))
   tab = open_tab("/")
-  payouts = sold_between("2026-01-01", "2027-03-01")
+  payouts = all_payouts(march_1)
   var rng = random.new(1), kinds = Set<Text>()
   for _ in 0..40 {
     // These are short runs of days. The deposits are near today, where the offer begins.
-    end = on("2027-03-01").day_number()
-      + days_ahead
-      - rng.below(if side == "sales" { 363 } else { 12 })
+    end = march_1.day_number() + days_ahead - rng.below(if side == "sales" { 363 } else { 12 })
     (first, last) = (Date.from_day_number(end - rng.below(3)), Date.from_day_number(end))
     select_dates(tab, side, "{first}", "{last}")
     picked =
       payouts.filter(it => first <= (if side == "sales" { it.sold } else { it.lands }) <= last)
-    to_come = picked.filter(it => it.lands > on("2027-03-01")).sum(it => it.cash())
-    (face, cost) = (offered(picked).sum(it => it.net), reais(cost_of(offered(picked), 2.0)))
+    to_come = picked.filter(it => it.lands > march_1).sum(it => it.cash())
+    early = offered(picked, march_2)
+    (face, cost) = (early.sum(it => it.net), reais(cost_of(early, 200, march_2)))
     (kind, label, figure) = if face == 0 {
       ("none", "Cost to get it early", "Not offered")
     } else if face == to_come {

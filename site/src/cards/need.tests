@@ -1,5 +1,5 @@
 import test_tabs { BrowserTab, css, wait }
-import ../by_hand { arrival_for, cost_of, needed, on, reais, sold_between }
+import ../by_hand { all_payouts, arrival_for, cost_of, needed, on, reais }
 import ../driving {
   ask_for, brazil, clock_at, noon_on, on_the_day, open_in, open_slip, shown, take_from,
 }
@@ -8,6 +8,8 @@ import ../rules/shops { Shop }
 
 with test_tabs
 with Clock = noon_on("2027-01-08")
+
+const today = on("2027-01-08")
 
 // Returns what lands anyway, the number of installments and then the quote's figures.
 fn answer(tab: BrowserTab) -> List<Text> {
@@ -101,16 +103,16 @@ test "the date moves on with the next business day, until one has been chosen" {
 test "in another shop, the quotes agree with the plain model" {
   tab = open_in(brazil)
   tab.click("Boutique")
-  payouts = sold_between("2026-01-01", "2027-01-08", shop: :boutique, today: "2027-01-08")
+  payouts = all_payouts(today, :boutique)
   is_paid_on_the_day = each(false, true)
   if is_paid_on_the_day { tab.click(on_the_day) }
   for (amount, by) in [
     (9_000_00, "2027-01-11"), (40_000_01, "2027-01-23"), (90_000_00, "2027-02-08"),
   ] {
-    arrival = "{arrival_for(on("2027-01-08"), on(by), is_paid_on_the_day)}"
+    arrival = arrival_for(today, on(by), is_paid_on_the_day)
     ask_for(tab, reais(amount)[3..], by)
-    (anyway, quoted) = needed(payouts, amount, by, 2.0, "2027-01-08", arrival)
-    (face, cost) = (quoted.sum(it => it.net), cost_of(quoted, 2.0, arrival: arrival))
+    (anyway, quoted) = needed(payouts, amount, on(by), 200, today: today, arrival: arrival)
+    (face, cost) = (quoted.sum(it => it.net), cost_of(quoted, 200, arrival))
     expect answer(tab)[..3]
       == [reais(anyway), "{quoted.size} installments, if you wait", reais(face)]
     expect answer(tab)[4..] == ["−{reais(cost)}", reais(face - cost)]
@@ -211,11 +213,11 @@ test "if the banks are closed on the day, the quote arrives before it, and says 
 }
 
 test "an arrival that's put off until another year says which" {
-  (today, by, soonest, arrival) = each(
+  (opened, by, soonest, arrival) = each(
     ("2027-03-01", "2028-01-20", "Mar 2", "Jan 20, 2028"),
     ("2026-12-31", "2027-01-20", "Jan 4", "Jan 20"),
   )
-  with Clock = noon_on(today) {
+  with Clock = noon_on(opened) {
     tab = open_in(brazil)
     ask_for(tab, "1,000,000", by)
     expect shown(tab, ".need .total dt") == ["You'd get on {soonest}"]
@@ -249,7 +251,7 @@ test "a quote for one way to pay says so, and what lands with all payments" {
 test "whatever the way to pay and the answer, a valid request is told all that lands by its date" {
   set_time_limit(120s)
   shop = each(Shop.furniture, Shop.boutique, Shop.bakery)
-  payouts = sold_between("2026-01-01", "2027-01-08", shop: shop, today: "2027-01-08")
+  payouts = all_payouts(today, shop)
   tab = open_in(brazil)
   tab.click(shop.trade)
   for tariff in Tariff.all {
@@ -261,7 +263,7 @@ test "whatever the way to pay and the answer, a valid request is told all that l
       ("9,000,000", "2028-01-31"),
     ] {
       ask_for(tab, amount, by)
-      all = payouts.filter(it => on("2027-01-08") < it.lands <= on(by)).sum(it => it.cash())
+      all = payouts.filter(it => today < it.lands <= on(by)).sum(it => it.cash())
       expect shown(tab, ".need .answer p").last()
         == "This counts {tariff.label} only. With all payments, {reais(all)} lands anyway by then."
     }

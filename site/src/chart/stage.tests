@@ -1,7 +1,9 @@
 import test_tabs { BrowserTab, css, open_blank_tab, open_tab, wait }
 import time { Date }
-import ../by_hand { Payout, landing_between, offered, on, reais, sold_between, week_of }
-import ../driving { brazil, none_yet, noon_on, open_in, select_dates, shown, take_from }
+import ../by_hand { black_friday_week, landing_between, offered, on, reais, sold_between, week_of }
+import ../driving {
+  brazil, march_1, march_2, none_yet, noon_on, open_in, select_dates, shown, take_from,
+}
 import ../rules/calendar { holiday }
 
 with test_tabs
@@ -10,19 +12,19 @@ fn number_at(tab: BrowserTab, selector: Str, attribute: Str) -> F64 {
   tab.attribute(css(selector), attribute)?.to_float() else panic("{selector} has no {attribute}")
 }
 
+fn column(date: Date) -> Int { week_of(date, today: march_1) }
+
 fn square(lane: Str, date: Date) -> Text {
-  ".{lane} .day[x='{12 * week_of(date) + 1}'][y='{12 * date.weekday() - 11}']"
+  ".{lane} .day[x='{12 * column(date) + 1}'][y='{12 * date.weekday() - 11}']"
 }
 
 fn tip(tab: BrowserTab, lane: Str, date: Str) -> Text {
   (tab.attribute(css(square(lane, on(date))), "data-tip") else "").replace("\u{a0}", " ")
 }
 
-fn black_friday_week() -> List<Payout> { sold_between("2026-11-23", "2026-11-29") }
-
 test "selected sales light up just the days on which their money lands" {
   tab = open_tab("/")
-  paydays = Set.of(black_friday_week().filter(it => it.cash() > 0).map(it => it.lands))
+  paydays = Set.of(black_friday_week(march_1).filter(it => it.cash() > 0).map(it => it.lands))
   expect tab.count(css(".deposits .lit")) == paydays.size
   for day in paydays { expect tab.count(css("{square("deposits", day)}.lit")) == 1 }
 }
@@ -30,7 +32,8 @@ test "selected sales light up just the days on which their money lands" {
 test "selected deposits light up just the days of the sales behind them" {
   tab = open_tab("/")
   tab.click("Deposits of January 2028")
-  landing = landing_between("2028-01-01", "2028-01-31").filter(it => it.cash() > 0)
+  landing =
+    landing_between(on("2028-01-01"), on("2028-01-31"), today: march_1).filter(it => it.cash() > 0)
   days = Set.of(landing.map(it => it.sold))
   expect tab.count(css(".sales .lit")) == days.size
   for day in days { expect tab.count(css("{square("sales", day)}.lit")) == 1 }
@@ -38,10 +41,10 @@ test "selected deposits light up just the days of the sales behind them" {
 
 test "a square's tip has the day's amount, and the selection's part of it" {
   tab = open_tab("/")
-  sold = sold_between("2026-11-27", "2026-11-27").sum(it => it.net + it.fee)
+  sold = sold_between(on("2026-11-27"), on("2026-11-27"), today: march_1).sum(it => it.net + it.fee)
   expect tip(tab, "sales", "2026-11-27") == "Fri, Nov 27, 2026 · {reais(sold)}"
-  whole = landing_between("2026-12-28", "2026-12-28").sum(it => it.cash())
-  part = black_friday_week().filter(it => it.lands == on("2026-12-28")).sum(it => it.cash())
+  whole = landing_between(on("2026-12-28"), on("2026-12-28"), today: march_1).sum(it => it.cash())
+  part = black_friday_week(march_1).filter(it => it.lands == on("2026-12-28")).sum(it => it.cash())
   expect tip(tab, "deposits", "2026-12-28") == "Mon, Dec 28, 2026 · {reais(part)} of {reais(whole)}"
 }
 
@@ -58,7 +61,7 @@ test "whatever a deposit's tip says, the caption says too when its day is select
     said = tip(tab, "deposits", "{date}").cut_text(" · ").1 else panic("a tip has two parts")
     expected = match said {
       "Weekend, so no deposit" => "The banks are closed"
-      "R$ 0.00" => if date > on("2027-03-01") { none_yet } else { "No money lands then." }
+      "R$ 0.00" => if date > march_1 { none_yet } else { "No money lands then." }
       else => said.replace(", so no deposit", "")
     }
 
@@ -68,7 +71,9 @@ test "whatever a deposit's tip says, the caption says too when its day is select
 
 test "each month is labeled with what the selection brings in it" {
   tab = open_tab("/")
-  march = black_friday_week().filter(it => "{it.lands}".starts_with("2027-03")).sum(it => it.cash())
+  march = black_friday_week(march_1)
+    .filter(it => "{it.lands}".starts_with("2027-03"))
+    .sum(it => it.cash())
   thousands = (F64(march) / 100_000.0).to_fixed(1)
   expect shown(tab, `[aria-label="Deposits of March 2027"] .amount`) == ["{thousands}k"]
 }
@@ -76,9 +81,9 @@ test "each month is labeled with what the selection brings in it" {
 test "the bars of both lanes are to one scale" {
   tab = open_tab("/")
   sales_bar = number_at(tab, `.sales .part[x="469"]`, "height")
-  per_centavo = sales_bar / F64(black_friday_week().sum(it => it.net + it.fee))
-  whole = landing_between("2026-12-28", "2027-01-03").sum(it => it.cash())
-  part = black_friday_week().filter(it => week_of(it.lands) == 44).sum(it => it.cash())
+  per_centavo = sales_bar / F64(black_friday_week(march_1).sum(it => it.net + it.fee))
+  whole = landing_between(on("2026-12-28"), on("2027-01-03"), today: march_1).sum(it => it.cash())
+  part = black_friday_week(march_1).filter(it => column(it.lands) == 44).sum(it => it.cash())
   for (class, amount) in [("whole", whole), ("part", part)] {
     drawn = number_at(tab, ".deposits .{class}[x='529']", "height")
     expect (drawn - F64(amount) * per_centavo).abs() < 0.001
@@ -88,8 +93,8 @@ test "the bars of both lanes are to one scale" {
 test "a thread runs to each week that the selection pays into, and is as wide as its share" {
   tab = open_tab("/")
   var weeks = Map<Int, Int>()
-  for it in black_friday_week() {
-    if it.cash() > 0 { weeks.get_or_insert(week_of(it.lands), 0) += it.cash() }
+  for it in black_friday_week(march_1) {
+    if it.cash() > 0 { weeks.get_or_insert(column(it.lands), 0) += it.cash() }
   }
 
   largest = weeks.values().max() else 1
@@ -103,13 +108,14 @@ test "a thread runs to each week that the selection pays into, and is as wide as
 test "one thread from the left edge stands for the sales from before the calendar" {
   tab = open_tab("/")
   tab.click("Deposits of December 2026")
-  landing = landing_between("2026-12-01", "2026-12-31").filter(it => it.cash() > 0)
+  landing =
+    landing_between(on("2026-12-01"), on("2026-12-31"), today: march_1).filter(it => it.cash() > 0)
   var threads = Map<(Int, Int), Int>(), earlier = Map<Int, Int>()
   for it in landing {
     if it.sold < on("2026-03-01") {
-      earlier.get_or_insert(week_of(it.lands), 0) += it.cash()
+      earlier.get_or_insert(column(it.lands), 0) += it.cash()
     } else {
-      threads.get_or_insert((week_of(it.sold), week_of(it.lands)), 0) += it.cash()
+      threads.get_or_insert((column(it.sold), column(it.lands)), 0) += it.cash()
     }
   }
 
@@ -125,7 +131,7 @@ test "one thread from the left edge stands for the sales from before the calenda
 
 test "the caption tells the selection's story" {
   tab = open_tab("/")
-  week = black_friday_week()
+  week = black_friday_week(march_1)
   (count, cash) = (Set.of(week.map(it => it.receipt)).size, week.sum(it => it.cash()))
   waited = week.sum(it => it.cash() * time.days_between(it.sold, it.lands))
   expect shown(tab, ".caption h2") == ["Nov 23 – Nov 29, 2026"]
@@ -135,7 +141,7 @@ test "the caption tells the selection's story" {
   expect shown(tab, ".caption dd")[..3] == [
     "{(F64(waited) / F64(cash)).to_fixed(0)} days",
     reais(week.sum(it => it.fee)),
-    reais(week.filter(it => it.lands > on("2027-03-01")).sum(it => it.cash())),
+    reais(week.filter(it => it.lands > march_1).sum(it => it.cash())),
   ]
 }
 
@@ -175,7 +181,7 @@ test "today is marked on both calendars, and the bars' scale is labeled" {
   tab = open_tab("/")
   expect tab.count(css(".now[cx='642'][cy='6']")) == 2
   expect shown(tab, ".bars text") == ["R$ 100k a week", "R$ 50k a week"]
-  sold = black_friday_week().sum(it => it.net + it.fee)
+  sold = black_friday_week(march_1).sum(it => it.net + it.fee)
   per_centavo = number_at(tab, `.sales .part[x="469"]`, "height") / F64(sold)
   expect (number_at(tab, ".deposits .mark", "y1") - 50_000_00.0 * per_centavo).abs() < 0.001
 }
@@ -183,7 +189,7 @@ test "today is marked on both calendars, and the bars' scale is labeled" {
 test "the brightest square is the one that gets the most of the selection" {
   tab = open_tab("/")
   var days = Map<Date, Int>()
-  for it in black_friday_week() { days.get_or_insert(it.lands, 0) += it.cash() }
+  for it in black_friday_week(march_1) { days.get_or_insert(it.lands, 0) += it.cash() }
   most = days.values().max() else 0
   for day, amount in days {
     if amount == 0 { continue }
@@ -269,10 +275,12 @@ test "an advance leaves an outline that goes on from each week's bar, to the bar
   take_from(tab, "early")
   expect tab.is_visible("Advanced from this week")
   var lost = Map<Int, Int>()
-  for it in offered(black_friday_week()) { lost.get_or_insert(week_of(it.lands), 0) += it.net }
+  for it in offered(black_friday_week(march_1), march_2) {
+    lost.get_or_insert(column(it.lands), 0) += it.net
+  }
 
   expect tab.count(css(".bars .hole")) == lost.size
-  sold = black_friday_week().sum(it => it.net + it.fee)
+  sold = black_friday_week(march_1).sum(it => it.net + it.fee)
   per_centavo = number_at(tab, `.sales .part[x="469"]`, "height") / F64(sold)
   for week, amount in lost {
     (hole, bar) = (".deposits .hole[x='{12 * week + 1}']", ".deposits .whole[x='{12 * week + 1}']")
@@ -281,8 +289,8 @@ test "an advance leaves an outline that goes on from each week's bar, to the bar
   }
 
   // The threads end where the money now lands, which is in today's week at the latest.
-  paid = black_friday_week().filter(it => it.cash() > 0 and it.lands <= on("2027-03-02"))
-  weeks = Set.of(paid.map(it => week_of(it.lands)) + [week_of(on("2027-03-02"))])
+  paid = black_friday_week(march_1).filter(it => it.cash() > 0 and it.lands <= march_2)
+  weeks = Set.of(paid.map(it => column(it.lands)) + [column(march_2)])
   expect tab.count(css(".threads path")) == weeks.size
 }
 

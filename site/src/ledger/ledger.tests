@@ -1,13 +1,13 @@
 import test_tabs { css, open_tab, role }
-import ../by_hand { landing_between, on, reais, sold_between }
-import ../driving { brazil, noon_on, open_in, search, select_dates, shown }
+import ../by_hand { black_friday_week, landing_between, on, reais, sold_between }
+import ../driving { brazil, march_1, noon_on, open_in, search, select_dates, shown }
 
 with test_tabs
 
 test "a deposit can be traced to the receipts that make it up" {
   tab = open_tab("/")
   tab.click(role(:tab, "Deposits"))
-  first = sold_between("2026-11-23", "2026-11-29").filter(it => it.lands == on("2026-11-24"))
+  first = black_friday_week(march_1).filter(it => it.lands == on("2026-11-24"))
   expect shown(tab, "tbody tr:first-child :is(td, th)") == [
     "Tue, Nov 24, 2026",
     "Paid",
@@ -18,7 +18,8 @@ test "a deposit can be traced to the receipts that make it up" {
 
   tab.click("Tue, Nov 24, 2026")
   expect shown(tab, ".ledger h2") == ["Deposits of Tue, Nov 24, 2026"]
-  largest = landing_between("2026-11-24", "2026-11-24").sorted_by(it => -it.cash())
+  largest =
+    landing_between(on("2026-11-24"), on("2026-11-24"), today: march_1).sorted_by(it => -it.cash())
   expect shown(tab, "tbody b") == largest[..10].map(it => reais(it.cash()))
   expect shown(tab, "tbody small") == largest[..10].map(it => "#{it.receipt}")
   expect tab.count(css(".marks .picked")) == 10
@@ -27,9 +28,7 @@ test "a deposit can be traced to the receipts that make it up" {
 test "a search finds the refunds" {
   tab = open_tab("/")
   search(tab, "refunded")
-  refunded = Set.of(
-    sold_between("2026-11-23", "2026-11-29").filter(it => it.is_refunded).map(it => it.receipt)
-  )
+  refunded = Set.of(black_friday_week(march_1).filter(it => it.is_refunded()).map(it => it.receipt))
   expect refunded.size > 0 and tab.count(css("tbody tr")) == refunded.size
 }
 
@@ -84,8 +83,8 @@ test "the table of deposits starts at the first page too, and can be sorted by a
 
 test "a receipt's row shows its figures, and a mark for each installment" {
   tab = open_tab("/")
-  day = sold_between("2026-11-27", "2026-11-27")
-  number = day.first_where(it => it.payment is :credit(10) and not it.is_refunded)?.receipt else 0
+  day = sold_between(on("2026-11-27"), on("2026-11-27"), today: march_1)
+  number = day.first_where(it => it.payment is :credit(10) and not it.is_refunded())?.receipt else 0
   payouts = day.filter(it => it.receipt == number)
   (net, fee) = (payouts.sum(it => it.net), payouts.sum(it => it.fee))
   search(tab, "{number}")

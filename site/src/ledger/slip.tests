@@ -1,19 +1,19 @@
 import test_tabs { css, open_tab, role }
-import ../by_hand { Payout, reais, sold_between }
-import ../driving { open_largest_slip, open_slip, shown }
+import ../by_hand { Payout, on, reais, sold_between }
+import ../driving { march_1, open_largest_slip, open_slip, shown }
 import ../rules/calendar { day_of }
 import ../rules/examples { lamp, refunded_desk, sofa }
 
 // Returns the payouts of the first sale on Black Friday that fits.
 fn black_friday_sale(fits: fn(Payout) -> Bool) -> List<Payout> {
-  day = sold_between("2026-11-27", "2026-11-27")
+  day = sold_between(on("2026-11-27"), on("2026-11-27"), today: march_1)
   number = day.first_where(fits)?.receipt else panic("Black Friday has every kind of sale")
   day.filter(it => it.receipt == number)
 }
 
 test "a slip lists installments that add up to its net, and says which were moved" with test_tabs {
   tab = open_tab("/")
-  payouts = black_friday_sale(it => it.payment is :credit(12) and not it.is_refunded)
+  payouts = black_friday_sale(it => it.payment is :credit(12) and not it.is_refunded())
   open_slip(tab, payouts[0].receipt)
   (net, fee) = (payouts.sum(it => it.net), payouts.sum(it => it.fee))
   expect shown(tab, ".slip dd") == [reais(net + fee), "−{reais(fee)}", reais(net)]
@@ -44,7 +44,7 @@ test "a slip quotes at the slider's rate, and leads back to its day's sales" wit
   tab.type("Monthly rate", "350")
   open_slip(
     tab,
-    black_friday_sale(it => it.payment is :credit(10) and not it.is_refunded)[0].receipt,
+    black_friday_sale(it => it.payment is :credit(10) and not it.is_refunded())[0].receipt,
   )
   expect shown(tab, ".verdict")[0].ends_with("at 3.50% a month.")
   tab.click("Sold on Fri, Nov 27, 2026")
@@ -54,9 +54,9 @@ test "a slip quotes at the slider's rate, and leads back to its day's sales" wit
 test "a sale from before the calendar has a whole slip, whose early dates are plain text"
     with test_tabs {
   tab = open_tab("/")
-  january = sold_between("2026-01-05", "2026-01-20")
+  january = sold_between(on("2026-01-05"), on("2026-01-20"), today: march_1)
   number =
-    january.first_where(it => it.payment is :credit(10) and not it.is_refunded)?.receipt else 0
+    january.first_where(it => it.payment is :credit(10) and not it.is_refunded())?.receipt else 0
   payouts = january.filter(it => it.receipt == number)
   dates = payouts.map(it => words.long_date(it.lands.day_number()))
   tab.click("Deposits of April 2026")
