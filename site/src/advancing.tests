@@ -3,12 +3,12 @@ import json
 import test_tabs { BrowserTab, css, role, wait }
 import ./driving {
   brazil, lines, listed, noon_on, open_in, open_slip, search, select_dates, shown, take_from,
-  take_payroll,
 }
 import ./rules/calendar { day_of }
 import ./rules/invent { invent_receipts }
 import ./rules/need { Need }
 import ./rules/taken { Advances }
+import ./sample_advances { old_save, payroll_row, sofa_installment, store_advances, take_payroll }
 
 with test_tabs
 with Clock = noon_on("2027-01-08")
@@ -109,23 +109,16 @@ fn open_after_payroll() -> BrowserTab {
   plan = Need { amount: 100_000_00, by: day_of(2027, 1, 20) }.plan(installments, taken_on, 200)
   var advances = Advances()
   expect advances.add(plan.quote.offer, 200)
-  open_with(json.encode(advances))
-}
-
-fn open_with(advances: Str) -> BrowserTab {
   tab = open_in(brazil)
-  tab.store(:local, "advances", `{"advances":[[["furniture",1],` + advances + "]]}")
+  store_advances(tab, 1, json.encode(advances))
   tab
 }
 
 test "a hole is still shown after the day that its advance arrived has left the calendar" {
   (today, count) = each(("2028-01-31", 1), ("2028-02-01", 0))
   with Clock = noon_on(today) {
-    // Receipt 378405 was sold on November 27, and its last installment was taken on January 8.
-    tab = open_with(
-      `{"by_number":[[1,{"taken_on":20826,"arrives_on":20829,"rate":200}]],`
-        + `"holders":[[[378405,5,20784],1]],"last_number":1}`
-    )
+    tab = open_in(brazil)
+    store_advances(tab, 1, old_save([sofa_installment]))
     expect listed(tab).size == count
     tab.click("Deposits of April 2027")
     expect tab.count(css(".deposits .hole")) == 1
@@ -170,8 +163,7 @@ test "an advance stays taken in a page that's opened on an earlier date" {
   with Clock = noon_on("2027-01-04") {
     tab = open_after_payroll()
     expect shown(tab, ".today") == ["Today, Jan 4"]
-    expect listed(tab)
-      == ["Jan 8, 2027 | Jan 11, 2027 | 2.00% | 306 | R$ 376.45 | R$ 40,301.82 | Undo"]
+    expect listed(tab) == [payroll_row]
     tab.click(css(".advances .link"))
     expect shown(tab, ".left-out .badge").has("306 already advanced")
   }

@@ -66,12 +66,6 @@ pub fn take_from(tab: BrowserTab, card: Str) {
   tab.click("Confirm")
 }
 
-// This is the first request in the ticket that brought advances. It's for January 8, 2027.
-pub fn take_payroll(tab: BrowserTab) {
-  ask_for(tab, "100,000", "2027-01-20")
-  take_from(tab, "need")
-}
-
 // Returns the text of each element that matches, with plain spaces.
 pub fn shown(tab: BrowserTab, selector: Str) -> List<Text> {
   tab.texts(css(selector)).map(text => text.replace("\u{a0}", " "))

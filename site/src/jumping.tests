@@ -129,14 +129,15 @@ fn run(steps: [Step]) -> Books {
   books
 }
 
-const payroll = Step.ask(100_000_00, 9, 200, false)
+// On January 8, this asks for R$ 100,000 by January 20.
+const first_request = Step.ask(100_000_00, 9, 200, false)
 
 test "an advance stays taken when the date skips its arrival, or goes back before it was taken" {
   set_time_limit(120s)
-  taken = run([payroll]).advances
+  taken = run([first_request]).advances
   expect taken.holders.size == 306
   expect run([
-    payroll,
+    first_request,
     :skip(2),
     :skip(2),
     :undo(0),
@@ -176,5 +177,5 @@ test "through any jumps of the date, advances and undos, the books agree with th
   steps: Steps,
 ) {
   set_time_limit(120s)
-  _ = run([payroll] + steps)
+  _ = run([first_request] + steps)
 }

@@ -3,13 +3,13 @@
 import test_tabs { BrowserTab, css, wait }
 import ./driving {
   ask_for, brazil, clock_at, listed, noon_on, on_the_day, open_in, select_dates, shown, take_from,
-  take_payroll,
+}
+import ./sample_advances {
+  old_save, on_the_day_payroll_row, sofa_installment, store_advances, take_payroll,
 }
 
 with test_tabs
 with Clock = noon_on("2027-01-08")
-
-const payroll = "Jan 8, 2027 | Jan 20, 2027 | 2.00% | 301 | R$ 130.79 | R$ 40,253.66 | Undo"
 
 fn open_with_checkbox_on() -> BrowserTab {
   tab = open_in(brazil)
@@ -28,9 +28,10 @@ test "the confirmation and the list show the arrival, which is kept after a relo
   tab.click(css(".need .take"))
   expect shown(tab, "dialog .total > *") == ["You'd get on Jan 20", "R$ 40,253.66"]
   tab.click("Confirm")
-  expect tab.is_visible("Advance taken. It arrives on Jan 20, 2027.") and listed(tab) == [payroll]
+  expect tab.is_visible("Advance taken. It arrives on Jan 20, 2027.")
+    and listed(tab) == [on_the_day_payroll_row]
   tab.reload()
-  expect listed(tab) == [payroll] and not tab.is_checked(on_the_day)
+  expect listed(tab) == [on_the_day_payroll_row] and not tab.is_checked(on_the_day)
 }
 
 test "the whole page goes by the arrival, and its installments are already advanced at once" {
@@ -55,8 +56,10 @@ test "a request for an earlier day neither counts that advance nor quotes its in
   expect shown(tab, ".need dt")[0] == "190 installments, if you wait"
   expect shown(tab, ".need dd")[1..] == ["Feb 1, 2027", "−R$ 102.10", "R$ 26,254.02"]
   take_from(tab, "need")
-  expect listed(tab)
-    == ["Jan 8, 2027 | Jan 15, 2027 | 2.00% | 190 | R$ 102.10 | R$ 26,254.02 | Undo", payroll]
+  expect listed(tab) == [
+    "Jan 8, 2027 | Jan 15, 2027 | 2.00% | 190 | R$ 102.10 | R$ 26,254.02 | Undo",
+    on_the_day_payroll_row,
+  ]
 }
 
 test "refunds shrink it and it can be undone until it arrives, and then its deposit stays put" {
@@ -94,17 +97,14 @@ test "a confirmation that's open when its day begins is refused, and nothing arr
 
 test "an advance that was saved before there was a checkbox still opens, beside a new one" {
   tab = open_with_checkbox_on()
-  tab.store(
-    :local,
-    "advances",
-    `{"advances":[[["furniture",1],{"by_number":[[1,{"taken_on":20826,"arrives_on":20829,"rate":200}]],`
-      + `"holders":[[[378405,5,20784],1]],"last_number":1}]]}`,
-  )
+  store_advances(tab, 1, old_save([sofa_installment]))
 
   // The saved advance brings R$ 735.43 of this, which leaves the payroll's shortfall.
   ask_for(tab, "100,735.43", "2027-01-20")
   take_from(tab, "need")
   tab.reload()
-  expect listed(tab)
-    == [payroll, "Jan 8, 2027 | Jan 11, 2027 | 2.00% | 1 | R$ 55.35 | R$ 735.43 | Undo"]
+  expect listed(tab) == [
+    on_the_day_payroll_row,
+    "Jan 8, 2027 | Jan 11, 2027 | 2.00% | 1 | R$ 55.35 | R$ 735.43 | Undo",
+  ]
 }

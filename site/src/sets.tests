@@ -2,7 +2,8 @@
 import test_tabs { BrowserTab, css, role }
 import time
 import ./rules/shops { Shop }
-import ./driving { brazil, listed, noon_on, open_in, shown, take_from, take_payroll }
+import ./driving { brazil, listed, noon_on, open_in, shown, take_from }
+import ./sample_advances { old_save, payroll_row, store_advances, take_payroll }
 
 with test_tabs
 with Clock = noon_on("2027-01-08")
@@ -25,8 +26,7 @@ test "an advance in another set is linked to, even after a reload, until it's un
 
   tab.reload()
   expect shown(tab, ".masthead .set") == ["Set 1"] and links(tab) == ["Set 2"]
-  expect listed(tab)
-    == ["Jan 8, 2027 | Jan 11, 2027 | 2.00% | 306 | R$ 376.45 | R$ 40,301.82 | Undo"]
+  expect listed(tab) == [payroll_row]
   tab.click("Boutique")
   expect tab.count(css(".other-sets")) == 0
   tab.click("Furniture")
@@ -107,13 +107,10 @@ test "links are in the order of their numbers, whichever set's advance was taken
 
 test "a set is linked to just while it has an advance to list" {
   // This one arrives on January 11, 2027, and the calendars begin with this month last year.
-  advance = `[1,{"taken_on":20826,"arrives_on":20829,"rate":200}]`
-  saved =
-    `{"advances":[[["furniture",2],{"by_number":[` + advance + `],"holders":[],"last_number":1}]]}`
   (today, count) = each(("2028-01-31", 1), ("2028-02-01", 0))
   with Clock = noon_on(today) {
     tab = open_in(brazil)
-    tab.store(:local, "advances", saved)
+    store_advances(tab, 2, old_save([]))
     expect links(tab).size == count
     tab.click("New receipts")
     expect listed(tab).size == count

@@ -1,13 +1,12 @@
 import test_tabs { BrowserTab, css, wait }
 import time
 import ../driving {
-  ask_for, brazil, clock_at, listed, noon_on, open_in, select_dates, shown, take_from, take_payroll,
+  ask_for, brazil, clock_at, listed, noon_on, open_in, select_dates, shown, take_from,
 }
+import ../sample_advances { payroll_row, take_payroll }
 
 with test_tabs
 with Clock = noon_on("2027-01-08")
-
-const payroll = "Jan 8, 2027 | Jan 11, 2027 | 2.00% | 306 | R$ 376.45 | R$ 40,301.82 | Undo"
 
 test "advances are listed newest first, and whole, whichever way to pay is shown" {
   tab = open_in(brazil)
@@ -19,12 +18,12 @@ test "advances are listed newest first, and whole, whichever way to pay is shown
   tab.type("Monthly rate", "500")
   tab.type("Payments", "pix")
   expect listed(tab)
-    == ["Jan 8, 2027 | Jan 11, 2027 | 2.00% | 90 | R$ 133.54 | R$ 10,092.32 | Undo", payroll]
+    == ["Jan 8, 2027 | Jan 11, 2027 | 2.00% | 90 | R$ 133.54 | R$ 10,092.32 | Undo", payroll_row]
 
   tab.click(css(".advances tbody tr:first-child .link"))
   expect shown(tab, ".ledger > header h2") == ["Deposits of Mon, Jan 11, 2027"]
   tab.double_click(css(".advances tbody tr:first-child button", text: "Undo"))
-  expect listed(tab) == [payroll] and tab.is_focused(css("#advances"))
+  expect listed(tab) == [payroll_row] and tab.is_focused(css("#advances"))
 }
 
 fn everything(tab: BrowserTab) -> List<Text> { shown(tab, ".stage, .panel") }

@@ -1,7 +1,6 @@
 import test_tabs { css, role, wait }
-import ../driving {
-  ask_for, brazil, clock_at, listed, noon_on, open_in, shown, take_from, take_payroll,
-}
+import ../driving { ask_for, brazil, clock_at, listed, noon_on, open_in, shown, take_from }
+import ../sample_advances { take_payroll }
 
 with test_tabs
 with Clock = noon_on("2027-01-08")

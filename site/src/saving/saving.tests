@@ -1,14 +1,13 @@
 // Advances are kept in the browser, and shared by its tabs. Each test starts on January 8, 2027.
 import test_tabs { BrowserTab, css, open_tab, role }
 import ../driving {
-  alerts, ask_for, brazil, dropped, erased, listed, noon_on, open_in, shown, take_from,
-  take_payroll, unreadable, unsaved,
+  alerts, ask_for, brazil, dropped, erased, listed, noon_on, open_in, shown, take_from, unreadable,
+  unsaved,
 }
+import ../sample_advances { payroll_row, take_payroll }
 
 with test_tabs
 with Clock = noon_on("2027-01-08")
-
-const payroll = "Jan 8, 2027 | Jan 11, 2027 | 2.00% | 306 | R$ 376.45 | R$ 40,301.82 | Undo"
 
 const other_tab =
   "Nothing was taken. The quote changed, because an advance was taken or undone in another tab."
@@ -27,9 +26,9 @@ test "a quote that two tabs are confirming is taken once, for just its shop and 
   first.click("Confirm")
   expect shown(second, "dialog .alert") == [other_tab] and not second.is_visible("Confirm")
   second.click("Close")
-  expect listed(first) == [payroll] and listed(second) == [payroll]
+  expect listed(first) == [payroll_row] and listed(second) == [payroll_row]
   first.reload()
-  expect listed(first) == [payroll]
+  expect listed(first) == [payroll_row]
 
   first.click("Boutique")
   expect listed(first).is_empty() and first.count(css(".hole")) == 0
@@ -41,7 +40,7 @@ test "a quote that two tabs are confirming is taken once, for just its shop and 
   take_from(second, "early")
   first.click("Undo")
   second.reload()
-  expect listed(second) == [payroll]
+  expect listed(second) == [payroll_row]
 }
 
 test "another tab's undo is followed, and stops a confirmation whose quote it changes" {
@@ -78,7 +77,7 @@ test "a tab that missed another's save doesn't take its old quote, or undo the w
   behind.click(css(".early .take"))
   behind.store(:local, "advances", saved, is_heard: false)
   behind.click("Confirm")
-  expect shown(behind, "dialog .alert") == [other_tab] and listed(behind) == [payroll]
+  expect shown(behind, "dialog .alert") == [other_tab] and listed(behind) == [payroll_row]
   behind.click("Close")
 
   behind.store(:local, "advances", replaced, is_heard: false)
@@ -92,7 +91,7 @@ test "if saving fails, the page says so until a save works" {
   tab.set_storage_full(true)
   take_payroll(tab)
   expect alerts(tab) == [unsaved]
-  expect listed(tab) == [payroll]
+  expect listed(tab) == [payroll_row]
   tab.set_storage_full(false)
   take_from(tab, "early")
   expect tab.count(role(:alert)) == 0
@@ -107,7 +106,7 @@ fn tabs_after_a_failed_save() -> (BrowserTab, BrowserTab) {
   first.set_storage_full(true)
   take_from(first, "early")
   expect shown(first, ".advances tbody :is(td, th):nth-child(4)") == ["567", "306"]
-  expect listed(second) == [payroll]
+  expect listed(second) == [payroll_row]
   first.set_storage_full(false)
   (first, second)
 }
@@ -170,7 +169,7 @@ test "saved advances that can't be read are reported, and the page goes on witho
   tab.reload()
   expect alerts(tab) == [unreadable]
   take_payroll(tab)
-  expect listed(tab) == [payroll] and tab.count(role(:alert)) == 0
+  expect listed(tab) == [payroll_row] and tab.count(role(:alert)) == 0
   expect tab.stored(:local, "advances.unread") == damaged
 }
 
@@ -211,7 +210,7 @@ test "a tab tells when its advances have been erased, and can save the same one 
   take_payroll(tab)
   expect alerts(tab).is_empty()
   tab.reload()
-  expect listed(tab) == [payroll]
+  expect listed(tab) == [payroll_row]
 }
 
 test "a tab tells when its advance is gone because another tab started afresh and saved" {
@@ -224,5 +223,5 @@ test "a tab tells when its advance is gone because another tab started afresh an
   // Either the tab missed the erasing, or it kept its advance when the saved text was damaged.
   if each(false, true) { tab.store(:local, "advances", "damaged") }
   tab.store(:local, "advances", afresh.stored(:local, "advances"))
-  expect not listed(tab).has(payroll) and alerts(tab) == [erased]
+  expect not listed(tab).has(payroll_row) and alerts(tab) == [erased]
 }
