@@ -2,7 +2,8 @@
 import json
 import test_tabs { BrowserTab, css, role, wait }
 import ./driving {
-  brazil, lines, listed, noon_on, open_in, open_slip, search, select_dates, shown, take_from,
+  brazil, lines, listed, noon_on, on_the_day, open_in, open_slip, search, select_dates, shown,
+  take_from,
 }
 import ./rules/calendar { day_of }
 import ./rules/invent { invent_receipts }
@@ -99,6 +100,26 @@ test "the deposits that were advanced from shrink, and a note says by how much" 
   tab.type("Payments", "")
   tab.click("Deposits of February 2027")
   expect tab.count(css(".advanced-note")) == 0
+}
+
+fn deposit_of(tab: BrowserTab, first: Str, last: Str) -> Text {
+  select_dates(tab, "deposits", first, last)
+  shown(tab, ".breakdown .total dd")[0]
+}
+
+test "paid on the day, the whole page goes by the arrival, and its installments are taken at once" {
+  tab = open_in(brazil)
+  tab.click(on_the_day)
+  take_payroll(tab)
+  expect deposit_of(tab, "2027-01-11", "2027-01-11") == "R$ 20,071.93"
+  expect deposit_of(tab, "2027-01-20", "2027-01-20") == "R$ 45,326.67"
+  expect shown(tab, ".breakdown dd")[1..3] == ["−R$ 1,798.28", "−R$ 130.79"]
+  expect shown(tab, ".early dt")[0] == "27 installments, if you wait"
+  expect shown(tab, ".early dd")[1] == "−R$ 30.44"
+  expect shown(tab, ".left-out .badge") == ["4 refunded", "301 already advanced"]
+  expect deposit_of(tab, "2027-01-21", "2027-01-31") == "R$ 5,120.98"
+  expect shown(tab, ".advanced-note")
+    == ["R$ 40,384.45 was advanced from these days, before its cost."]
 }
 
 // Opens the page with the payroll's advance already saved. All of a test's tabs have one clock, so

@@ -1,7 +1,7 @@
 import test_tabs { BrowserTab, css, wait }
 import time
 import ../driving {
-  ask_for, brazil, clock_at, listed, noon_on, open_in, select_dates, shown, take_from,
+  ask_for, brazil, clock_at, listed, noon_on, on_the_day, open_in, select_dates, shown, take_from,
 }
 import ../sample_advances { payroll_row, take_payroll }
 
@@ -51,6 +51,24 @@ test "a refund shrinks an advance until it arrives, and from that day it's final
     }
 
     expect shown(tab, ".today") == ["Today, Jan 11"]
+  }
+}
+
+test "paid on the day, it shrinks and can be undone until it arrives, and then its deposit stays put" {
+  set_time_limit(120s)
+  tab = open_in(brazil)
+  tab.click(on_the_day)
+  take_payroll(tab)
+  tab.click(css(".advances .link"))
+  shrunk = "Jan 8, 2027 | Jan 20, 2027 | 2.00% | 300 | R$ 130.27 | R$ 40,097.85"
+  for (days, today, action) in [
+    (1, "Jan 9", "Undo"), (10, "Jan 19", "Undo"), (1, "Jan 20", "Final"), (2, "Jan 22", "Final"),
+  ] {
+    wait(24h * days)
+    expect shown(tab, ".today") == ["Today, {today}"] and listed(tab) == ["{shrunk} | {action}"]
+    if action == "Final" {
+      expect shown(tab, ".breakdown .total dd") == ["R$ 45,925.22"]
+    }
   }
 }
 

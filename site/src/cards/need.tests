@@ -1,10 +1,11 @@
 import test_tabs { BrowserTab, css, wait }
 import ../by_hand { all_payouts, arrival_for, cost_of, needed, on, reais }
 import ../driving {
-  ask_for, brazil, clock_at, noon_on, on_the_day, open_in, open_slip, shown, take_from,
+  ask_for, brazil, clock_at, listed, noon_on, on_the_day, open_in, open_slip, shown, take_from,
 }
 import ../rules/sale { Tariff }
 import ../rules/shops { Shop }
+import ../sample_advances { on_the_day_payroll_row, take_payroll }
 
 with test_tabs
 with Clock = noon_on("2027-01-08")
@@ -194,6 +195,21 @@ test "paid on the day, a request may need no advance, one installment, or more t
   ask_for(tab, "1,000,000", "2028-01-31")
   expect shown(tab, ".need p")[1]
     == "Nothing later can be paid early, so R$ 322,644.38 is still missing."
+}
+
+test "a request for a day before an advance arrives neither counts it nor quotes its installments" {
+  tab = open_in(brazil)
+  tab.click(on_the_day)
+  take_payroll(tab)
+  ask_for(tab, "65,000", "2027-01-15")
+  expect shown(tab, ".need p b") == ["R$ 38,755.45"]
+  expect shown(tab, ".need dt")[0] == "190 installments, if you wait"
+  expect shown(tab, ".need dd")[1..] == ["Feb 1, 2027", "−R$ 102.10", "R$ 26,254.02"]
+  take_from(tab, "need")
+  expect listed(tab) == [
+    "Jan 8, 2027 | Jan 15, 2027 | 2.00% | 190 | R$ 102.10 | R$ 26,254.02 | Undo",
+    on_the_day_payroll_row,
+  ]
 }
 
 test "if the banks are closed on the day, the quote arrives before it, and says why" {

@@ -1,6 +1,8 @@
 import test_tabs { css, role, wait }
-import ../driving { ask_for, brazil, clock_at, listed, noon_on, open_in, shown, take_from }
-import ../sample_advances { take_payroll }
+import ../driving {
+  ask_for, brazil, clock_at, listed, noon_on, on_the_day, open_in, shown, take_from,
+}
+import ../sample_advances { on_the_day_payroll_row, take_payroll }
 
 with test_tabs
 with Clock = noon_on("2027-01-08")
@@ -39,6 +41,19 @@ test "what's taken lands on the next business day, and is never offered again" {
     == ["1 refunded", "306 already advanced", "107 due on the next business day"]
 }
 
+test "paid on the day, the confirmation and the list show the arrival, which is kept after a reload" {
+  tab = open_in(brazil)
+  tab.click(on_the_day)
+  ask_for(tab, "100,000", "2027-01-20")
+  tab.click(css(".need .take"))
+  expect shown(tab, "dialog .total > *") == ["You'd get on Jan 20", "R$ 40,253.66"]
+  tab.click("Confirm")
+  expect tab.is_visible("Advance taken. It arrives on Jan 20, 2027.")
+    and listed(tab) == [on_the_day_payroll_row]
+  tab.reload()
+  expect listed(tab) == [on_the_day_payroll_row] and not tab.is_checked(on_the_day)
+}
+
 test "a quote that changes at midnight can't be confirmed, and the page says why" {
   // Receipt 375300 is refunded on the 9th, and from the 11th an advance arrives a day later.
   (today, tomorrow) = each(("2027-01-08", "Jan 9"), ("2027-01-10", "Jan 11"))
@@ -67,6 +82,23 @@ test "a quote that's the same after midnight can still be confirmed, and is take
     tab.click("Confirm")
     expect listed(tab)
       == ["Jan 10, 2027 | Jan 11, 2027 | 2.00% | 648 | R$ 6,146.46 | R$ 70,159.31 | Undo"]
+  }
+}
+
+test "paid on the day, a confirmation that's open when that day begins is refused" {
+  // On Friday the 22nd, it's too late for an advance that's needed by Sunday.
+  (eve, by) = each(("2027-01-19", "2027-01-20"), ("2027-01-21", "2027-01-24"))
+  with Clock = clock_at("{eve}T23:59:00-03:00") {
+    tab = open_in(brazil)
+    tab.click(on_the_day)
+    ask_for(tab, "100,000", by)
+    tab.click(css(".need .take"))
+    expect tab.is_visible("Confirm")
+    wait(2m)
+    expect not tab.is_visible("Confirm")
+    tab.click("Close")
+    expect shown(tab, ".need .answer")[0].starts_with("Choose a date from")
+    expect tab.count(css(".need .take")) == 0 and listed(tab).is_empty()
   }
 }
 

@@ -1,10 +1,12 @@
 // Advances are kept in the browser, and shared by its tabs. Each test starts on January 8, 2027.
 import test_tabs { BrowserTab, css, open_tab, role }
 import ../driving {
-  alerts, ask_for, brazil, dropped, erased, listed, noon_on, open_in, shown, take_from, unreadable,
-  unsaved,
+  alerts, ask_for, brazil, dropped, erased, listed, noon_on, on_the_day, open_in, shown, take_from,
+  unreadable, unsaved,
 }
-import ../sample_advances { payroll_row, take_payroll }
+import ../sample_advances {
+  old_save, on_the_day_payroll_row, payroll_row, sofa_installment, store_advances, take_payroll,
+}
 
 with test_tabs
 with Clock = noon_on("2027-01-08")
@@ -158,6 +160,21 @@ test "a loss that a change brings to light is told, until the change after that"
   expect alerts(first) == [dropped] and listed(first).is_empty()
   take_payroll(first)
   expect alerts(first).is_empty()
+}
+
+test "an advance that the first version saved still opens, beside one that's paid on the day" {
+  tab = open_in(brazil)
+  tab.click(on_the_day)
+  store_advances(tab, 1, old_save([sofa_installment]))
+
+  // The saved advance brings R$ 735.43 of this, which leaves the payroll's shortfall.
+  ask_for(tab, "100,735.43", "2027-01-20")
+  take_from(tab, "need")
+  tab.reload()
+  expect listed(tab) == [
+    on_the_day_payroll_row,
+    "Jan 8, 2027 | Jan 11, 2027 | 2.00% | 1 | R$ 55.35 | R$ 735.43 | Undo",
+  ]
 }
 
 test "saved advances that can't be read are reported, and the page goes on without them" {
