@@ -200,20 +200,3 @@ test "on a Friday night, a slip has Friday's installment as paid, and doesn't of
       == ["Getting {reais(face)} of it early would cost {reais(cost)}, at 2.00% a month."]
   }
 }
-
-test "new sales aren't said to add to deposits that they're too late for" {
-  with Clock = clock_at("2027-01-08T12:00:00-03:00") {
-    tab = open_in(brazil)
-    tab.click("Next deposit")
-    expect shown(tab, ".story")[0].ends_with("New sales will add to it.")
-
-    // A credit sale takes 30 days to bring anything.
-    tab.type("Payments", "credit_long")
-    expect shown(tab, ".story")[0].ends_with("and Dec 12, 2026.")
-
-    // It's Friday, so the week's last deposit has been paid.
-    tab.type("Payments", "")
-    select_dates(tab, "deposits", "2027-01-04", "2027-01-10")
-    expect shown(tab, ".story")[0].ends_with("and Jan 8, 2027.")
-  }
-}

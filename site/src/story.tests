@@ -78,6 +78,23 @@ test "empty days say that new sales can add to them, unless they're past or clos
   }
 }
 
+test "new sales aren't said to add to deposits that they're too late for" with test_tabs {
+  with Clock = noon_on("2027-01-08") {
+    tab = open_in(brazil)
+    tab.click("Next deposit")
+    expect shown(tab, ".story")[0].ends_with("New sales will add to it.")
+
+    // A credit sale takes 30 days to bring anything.
+    tab.type("Payments", "credit_long")
+    expect shown(tab, ".story")[0].ends_with("and Dec 12, 2026.")
+
+    // It's Friday, so the week's last deposit has been paid.
+    tab.type("Payments", "")
+    select_dates(tab, "deposits", "2027-01-04", "2027-01-10")
+    expect shown(tab, ".story")[0].ends_with("and Jan 8, 2027.")
+  }
+}
+
 test "days that an advance has emptied can only grow once a new sale could land" with test_tabs {
   set_time_limit(120s)
   with Clock = noon_on("2027-01-08") {

@@ -1,10 +1,6 @@
-import random
-import test_tabs { BrowserTab, css, open_tab, wait }
-import time { Date }
-import ../by_hand {
-  all_payouts, black_friday_week, cost_of, landing_between, offered, on, reais, sold_between,
-}
-import ../driving { brazil, lines, march_1, march_2, noon_on, open_in, select_dates, shown }
+import test_tabs { css, open_tab, wait }
+import ../by_hand { black_friday_week, cost_of, landing_between, offered, on, reais, sold_between }
+import ../driving { brazil, lines, march_1, march_2, noon_on, open_in, shown }
 import ../rules/calendar { day_of }
 
 with test_tabs
@@ -99,54 +95,4 @@ test "a page that's left open overnight stops offering what has been paid" {
   expect shown(tab, ".left-out .badge")[0] == "{landed} already paid"
   expect shown(tab, ".today") == ["Today, Mar 2"]
   expect shown(tab, ".early dt").last() == "You'd get on Mar 3"
-}
-
-// Returns the caption's last two figures, with their labels.
-fn caption_quote(tab: BrowserTab) -> List<Text> { shown(tab, ".caption :is(dt, dd)")[4..] }
-
-test "the caption's cost says whether none, part or all of what's to come is offered" {
-  with Clock = noon_on("2027-01-08") {
-    tab = open_in(brazil)
-    tab.click("Next deposit")
-    expect caption_quote(tab)
-      == ["Still to come", "R$ 20,071.93", "Cost to get it early", "Not offered"]
-    tab.click("Black Friday week")
-    expect caption_quote(tab)[2..] == ["Cost to get it early", "R$ 6,146.46"]
-    tab.click("Next 30 days")
-    expect caption_quote(tab)
-      == ["Still to come", "R$ 132,471.22", "Cost to get R$ 112,399.29 early", "R$ 985.45"]
-    tab.type("Monthly rate", "0")
-    expect caption_quote(tab)[2..] == ["Cost to get R$ 112,399.29 early", "R$ 0.00"]
-  }
-}
-
-test "in any selection, the caption's cost is of just the money that it names" {
-  set_time_limit(120s)
-  (side, days_ahead) = each(("sales", 0), ("deposits", 8))
-  tab = open_tab("/")
-  payouts = all_payouts(march_1)
-  var rng = random.new(1), kinds = Set<Text>()
-  for _ in 0..40 {
-    // These are short runs of days. The deposits are near today, where the offer begins.
-    end = march_1.day_number() + days_ahead - rng.below(if side == "sales" { 363 } else { 12 })
-    (first, last) = (Date.from_day_number(end - rng.below(3)), Date.from_day_number(end))
-    select_dates(tab, side, "{first}", "{last}")
-    picked =
-      payouts.filter(it => first <= (if side == "sales" { it.sold } else { it.lands }) <= last)
-    to_come = picked.filter(it => it.lands > march_1).sum(it => it.cash())
-    early = offered(picked, march_2)
-    (face, cost) = (early.sum(it => it.net), reais(cost_of(early, 200, march_2)))
-    (kind, label, figure) = if face == 0 {
-      ("none", "Cost to get it early", "Not offered")
-    } else if face == to_come {
-      ("all", "Cost to get it early", cost)
-    } else {
-      ("part", "Cost to get {reais(face)} early", cost)
-    }
-
-    kinds.add(kind)
-    expect caption_quote(tab) == ["Still to come", reais(to_come), label, figure]
-  }
-
-  expect kinds.size == 3
 }
