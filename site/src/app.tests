@@ -1,9 +1,44 @@
 // The simulated clock starts on Monday, March 1, 2027.
 import test_tabs { BrowserTab, css, open_tab }
 import ./by_hand { black_friday_week, reais }
-import ./driving { ask_for, listed, march_1, on_the_day, open_largest_slip, shown }
+import ./driving {
+  ask_for, brazil, lines, listed, march_1, noon_on, on_the_day, open_in, open_largest_slip, shown,
+  take_from,
+}
+import ./sample_advances { payroll_row }
 
 with test_tabs
+
+test "the example in README.md goes as it says" {
+  with Clock = noon_on("2027-01-08") {
+    tab = open_in(brazil)
+    tab.click("Next deposit")
+    story = shown(tab, ".story")
+    expect shown(tab, ".caption h2") == ["Mon, Jan 11, 2027"]
+    expect story[0].starts_with(
+      "R$ 20,071.93 in 1 deposit, from 107 sales made between Jan 15, 2026 and Jan 8, 2027."
+    )
+    tab.click("Sofa #376801")
+    expect shown(tab, ".slip header .link") == ["Sold on Wed, Nov 11, 2026"]
+    expect tab.count(css(".slip li")) == 5
+    expect shown(tab, ".slip li:nth-child(2) > :not(.count)")
+      == ["Mon, Jan 11, 2027", "To come", "R$ 803.14", "Moved from Jan 10, a weekend"]
+    tab.click("Close")
+
+    ask_for(tab, "100,000", "2027-01-20")
+    expect shown(tab, ".need p b") == ["R$ 59,756.70"]
+    expect shown(tab, ".need dt")[0] == "306 installments, if you wait"
+    expect lines(tab, ".need")[2..]
+      == ["Cost, at 2.00% a month | −R$ 376.45", "You'd get on Jan 11 | R$ 40,301.82"]
+
+    take_from(tab, "need")
+    expect listed(tab) == [payroll_row] and tab.count(css(".bars .hole")) == 2
+    expect shown(tab, ".story")[0].starts_with("R$ 60,373.75 in 1 deposit")
+
+    tab.click("Undo")
+    expect listed(tab).is_empty() and shown(tab, ".story") == story
+  }
+}
 
 test "the page can be narrowed to one way to pay, and widened again" {
   tab = open_tab("/")
