@@ -88,9 +88,10 @@ pub proof fn on_the_day_costs_no_more(
   spec soonest = Need { amount, by, is_paid_on_the_day: false }
   spec on_the_day = Need { amount, by, is_paid_on_the_day: true }
   claim if soonest.plan(installments, today, rate) returns off
-      and on_the_day.plan(installments, today, rate) returns on {
-    on.quote.offer.cost(rate) <= off.quote.offer.cost(rate)
-      and on.quote.missing <= off.quote.missing
+      and on_the_day.plan(installments, today, rate) returns on
+      and off.quote.offer.cost(rate) returns off_cost
+      and on.quote.offer.cost(rate) returns on_cost {
+    on_cost <= off_cost and on.quote.missing <= off.quote.missing
   }
 
   // Both quote from one queue. Each installment brings more on the later day, so no more of them
