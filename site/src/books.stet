@@ -53,7 +53,7 @@ pub fn open(chosen: Shop) { @shop = chosen }
 
 pub fn show_only(tariff: Tariff?) { @only = tariff }
 
-pub fn set_rate(chosen: MonthlyRate) { @rate = chosen }
+pub fn choose_rate(chosen: MonthlyRate) { @rate = chosen }
 
 pub fn open_next_set() { @set_number += 1 }
 
@@ -63,13 +63,13 @@ pub fn open_set(chosen: Int) { @set_number = chosen }
 // that the date has turned, or that another tab has saved.
 pub fn take_advance(offer: Offer, at_rate: MonthlyRate) -> Bool {
   read_the_date()
-  offer.today == @today and saving.make(:add(offer, at_rate), (@shop, @set_number))
+  offer.today == @today and saving.make_change(:add(offer, at_rate), (@shop, @set_number))
 }
 
 // Returns false if the advance has arrived, or another tab's save has done away with it.
 pub fn undo_advance(number: Int) -> Bool {
   read_the_date()
-  saving.make(:undo(number, @today), (@shop, @set_number))
+  saving.make_change(:undo(number, @today), (@shop, @set_number))
 }
 
 fn read_the_date() {

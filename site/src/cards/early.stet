@@ -26,7 +26,7 @@ pub view EarlyPayment() {
           max="500"
           step="5"
           value={books.rate}
-          on.input={books.set_rate(value)}
+          on.input={books.choose_rate(value)}
         />
         <output>"{percent(books.rate)} a month"</output>
       </label>

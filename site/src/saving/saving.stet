@@ -19,7 +19,7 @@ fn stored() -> Text? { Storage.get(:local, key) }
 
 // Returns false if the change is refused. Otherwise it holds in this tab even if it can't be saved,
 // and then the next save that works takes it along.
-pub fn make(change: Change, set: ReceiptSet) -> Bool {
+pub fn make_change(change: Change, set: ReceiptSet) -> Bool {
   if not @held.change(set, change, stored()) { return false }
   @slot.set(@held.saved)
   if not @slot.has_failed { @held.mark_saved(stored()) }
