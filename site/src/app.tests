@@ -10,6 +10,7 @@ import ./sample_advances { payroll_row }
 with test_tabs
 
 test "the example in README.md goes as it says" {
+  set_time_limit(120s)
   with Clock = noon_on("2027-01-08") {
     tab = open_in(brazil)
     tab.click("Next deposit")

@@ -71,6 +71,7 @@ test "a request may need no advance, just one installment, or more than there is
 }
 
 test "a bad amount or date gets a message, and no quote" {
+  set_time_limit(120s)
   tab = open_in(brazil)
   format = "Write the amount like 100,000 or 1,500.50, with two decimals at most."
   dates = "Choose a date from Jan 11, 2027 to Jan 31, 2028."

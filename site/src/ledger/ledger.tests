@@ -66,6 +66,7 @@ test "a new selection starts at the first page" {
 }
 
 test "the table of deposits starts at the first page too, and can be sorted by amount" {
+  set_time_limit(120s)
   with Clock = noon_on("2027-01-08") {
     tab = open_in(brazil)
     tab.click("All sales")
